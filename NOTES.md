@@ -1,0 +1,23 @@
+# Notes
+
+## Open questions about the spec
+- **What is a record?** The spec doesn't say. Here it's a run of bytes of one fixed size, chosen when
+  the vector is made, and it has to fit in a page.
+- **Who reuses the old pages?** The spec has a commit return them, but not who keeps the list. A list
+  that the caller kept would be lost in a crash, or could name a live page. So the vector picks every
+  page number, and keeps its free list in pages of its own. The caller may discard what a freed page
+  holds, but may not put its own data there.
+- **Which neighbor?** A page may have two under the same parent. It merges only if neither can spare
+  anything.
+
+## Rules that must always hold
+1. I get back the records that I put in, in the order that I put them, as from a plain list.
+2. An operation that asks me for a page, or refuses, has changed nothing yet.
+3. No page that my last committed root can reach is ever overwritten. Wherever a commit is
+   interrupted, I find all of it or none of it.
+4. The old pages that a commit gives back are exactly those that the new root no longer reaches, and
+   no page is lost, even across a crash.
+5. Every page of the tree but the top one is at least half full. An underfull page borrows from a
+   neighbor that can spare items, and merges with it otherwise.
+6. A damaged, misplaced or outdated page is reported, and never read as my records.
+7. Memory depends on my cache limit and my uncommitted changes, and not on the length of the list.
