@@ -20,18 +20,26 @@ pub const root_size = 60
 const magic = "pagevec\u{1}"
 
 pub type Root {
-  // How many commits there have been, counting this one.
-  pub readonly generation: Size,
-  // The number of records.
-  pub readonly size: Size,
-  // Every page that's in use or free has a number below this.
-  pub readonly page_count: Size,
-  pub readonly layout: Layout,
+  pub readonly generation: Size,  // How many commits there have been, counting this one.
+  pub readonly size: Size,        // The number of records.
+  pub readonly page_count: Size,  // Every page that's in use or free has a number below this.
+  internal layout: Layout,
   internal level: Level,
   internal top: Address,
 }
 
 pub Root is Equal
+
+internal fn Root.new(
+  generation: Size,
+  size: Size,
+  page_count: Size,
+  layout: Layout,
+  level: Level,
+  top: Address,
+) -> Root {
+  Root { generation, size, page_count, layout, level, top }
+}
 
 pub fn Root.to_bytes(self) -> List<u8> {
   claim result.size == root_size

@@ -1,0 +1,61 @@
+import ./src/page { encode_leaf }
+import ./src/samples { a_to_k, records, tiny }
+
+test "a lookup asks for the pages on its path, from the top down" {
+  sample = a_to_k()
+  var vector = Vector.open(sample.root)
+  for number in [6, 4, 1] {
+    expect vector.get(3) == :needs([number])
+    vector.supply(number, sample.pages[number].bytes)
+  }
+
+  expect vector.get(3) == :done(records("d"))
+  expect vector.get(5) == :needs([5])
+}
+
+test "a range asks for a whole level at a time, and only for its own pages" {
+  sample = a_to_k()
+  var vector = Vector.open(sample.root)
+  rounds: List<List<PageNumber>> = [[6], [4, 5], [1, 2]]
+  for numbers in rounds {
+    expect vector.read(2, 7) == :needs(numbers)
+    for number in numbers { vector.supply(number, sample.pages[number].bytes) }
+  }
+
+  expect vector.read(2, 7) == :done(records("cdefghi"))
+}
+
+test "every range reads back" {
+  sample = a_to_k()
+  for start in 0..=11 {
+    for end in start..=11 {
+      var vector = Vector.open(sample.root)
+      found =
+        vector.run(number => sample.pages[number].bytes, (edit v) => v.read(start, end - start))
+      expect found == records("abcdefghijk"[start..end])
+    }
+  }
+}
+
+test "a range outside the vector is refused before any page is asked for" {
+  var vector = Vector.open(a_to_k().root)
+  expect vector.get(each(-1, 11, Int.max_value(), Int.min_value())) fails :out_of_range
+  expect vector.read(each(0, 5, Int.max_value()), each(-1, 12, Int.max_value())) fails :out_of_range
+  expect vector.read(12, 0) fails :out_of_range
+  expect vector.read(11, 0) == :done([])
+}
+
+test "a misplaced or outdated page is reported, and the right one can still be supplied" {
+  sample = a_to_k()
+  var vector = Vector.open(sample.root)
+  for number in [6, 4] { vector.supply(number, sample.pages[number].bytes) }
+  expect vector.supply(0, sample.pages[3].bytes) fails :damaged(0)
+  expect vector.get(0) == :needs([0])
+
+  // This is what a write that the disk lost would leave: an intact page from an earlier commit.
+  vector.supply(0, encode_leaf(tiny, 0, records("xy")).bytes)
+  expect vector.get(0) fails :damaged(0)
+
+  vector.supply(0, sample.pages[0].bytes)
+  expect vector.get(0) == :done(records("a"))
+}

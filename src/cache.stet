@@ -1,0 +1,47 @@
+// The stored pages that the caller has supplied. An edit works on a copy, so these never change.
+
+import lru { Lru }
+import ./layout { Layout, Level }
+import ./node { Link, Node, PageNumber }
+import ./page
+import ./problem { Missing, Problem }
+import ./root { Root }
+
+pub type Cache { pub readonly layout: Layout, pages: Lru<PageNumber, Supplied> }
+
+type Supplied { checksum: u32, node: Node }
+
+pub fn Cache.new(layout: Layout) -> Cache { Cache { layout, pages: Lru.new(Int.max_value(), 0) } }
+
+pub fn Cache.of(root: Root) -> Cache { Cache.new(root.layout) }
+
+// Replaces any page that has the same number, so that a bad read can be tried again.
+pub fn Cache.supply(edit self, number: PageNumber, bytes: [u8]) fails Problem {
+  claim if fails { identical(self, old self) }
+
+  node = page.decode(@layout, number, bytes) else fail :damaged(number)
+  _ = @pages.put(number, Supplied { checksum: bytes.load_le32(0), node }, 0)
+}
+
+// Returns the page that a link leads to. An intact page can still be left over from another commit,
+// so it's compared with all that its parent says of it.
+pub fn Cache.follow(self, link: Link, level: Level, size: Size) -> read Node
+    fails Missing | Problem {
+  match link {
+    :changed(node) => node.value
+    :stored(address) => {
+      supplied = @get(address.number) else fail Missing { pages: [address.number] }
+      if supplied.checksum != address.checksum
+          or supplied.node.level() != level
+          or supplied.node.size(@layout) != size {
+        fail Problem.damaged(address.number)
+      }
+
+      supplied.node
+    }
+  }
+}
+
+fn Cache.get(self, number: PageNumber) -> read Supplied? {
+  @pages.value(try @pages.peek_index(number))
+}

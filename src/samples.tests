@@ -1,0 +1,35 @@
+// A stored vector that's put together by hand, for tests of what reads one.
+
+import ./layout { Layout }
+import ./page { Page, StoredChild, encode_branch, encode_leaf }
+import ./root { Root }
+
+// A leaf holds four records of 15 bytes, and a branch holds three children.
+pub const tiny = Layout { page_size: 72, record_size: 15 }
+
+// Each letter stands for a record that's filled with it.
+pub fn records(letters: Str) -> List<u8> {
+  letters.bytes.flat_map(letter => List.filled(15, letter))
+}
+
+pub data Sample { root: Root, pages: List<Page> }
+
+//               6
+//       4               5
+//   0       1       2       3
+//   ab      cde     fghi    jk
+pub fn a_to_k() -> Sample {
+  var pages = List<Page>()
+  for letters in ["ab", "cde", "fghi", "jk"] {
+    pages.push(encode_leaf(tiny, pages.size, records(letters)))
+  }
+
+  pages.push(encode_branch(tiny, 4, 1, [child(2, pages[0]), child(3, pages[1])]))
+  pages.push(encode_branch(tiny, 5, 1, [child(4, pages[2]), child(2, pages[3])]))
+  pages.push(encode_branch(tiny, 6, 2, [child(5, pages[4]), child(6, pages[5])]))
+  root =
+    Root(generation: 1, size: 11, page_count: 7, layout: tiny, level: 2, top: pages[6].address())
+  Sample { root, pages }
+}
+
+fn child(size: Size, page: Page) -> StoredChild { StoredChild { size, address: page.address() } }
