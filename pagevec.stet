@@ -6,6 +6,7 @@
 pub module
 
 import ./src/cache { Cache }
+import ./src/layout { Layout }
 import ./src/node
 import ./src/problem { Missing }
 import ./src/root
@@ -23,6 +24,12 @@ pub type Outcome<T> = done(T) | needs(List<PageNumber>)
 
 pub type Vector { tree: Tree, cache: Cache }
 
+// Makes an empty vector. Both sizes are in bytes.
+pub fn Vector.new(record_size: Int, page_size: Int = 4096) -> Vector fails Problem {
+  layout = Layout.of(page_size, record_size) else fail :bad_layout
+  Vector { tree: Tree.empty(), cache: Cache.new(layout) }
+}
+
 // Opens the vector as it was at a commit. It asks for pages only when an operation needs them.
 pub fn Vector.open(committed: Root) -> Vector {
   Vector { tree: Tree.of(committed), cache: Cache.of(committed) }
@@ -34,6 +41,9 @@ pub fn Vector.size(self) -> Size { @tree.size }
 pub fn Vector.page_size(self) -> Size { @cache.layout.page_size }
 
 pub fn Vector.record_size(self) -> Size { @cache.layout.record_size }
+
+// How many pages have changed since the last commit. They stay in memory until the next.
+pub fn Vector.changed_pages(self) -> Size { @tree.changes.page_count }
 
 // Gives the vector a page as it was stored. It may be one that no operation has asked for yet.
 pub fn Vector.supply(edit self, number: PageNumber, bytes: [u8]) fails Problem {
@@ -66,4 +76,35 @@ pub fn Vector.read(self, position: Int, count: Int) -> Outcome<List<u8>> fails P
   :done(@tree.read(@cache, position, position + count) catch Missing(missing) {
     return :needs(missing.pages)
   })
+}
+
+// Replaces the record at a position.
+pub fn Vector.set(edit self, position: Int, record: [u8]) -> Outcome<()> fails Problem {
+  claim if fails or result is :needs(_) { identical(self, old self) }
+  claim @size() == (old self).size()
+
+  if not 0 <= position < @size() { fail :out_of_range }
+  if record.size != @record_size() { fail :wrong_record_size }
+  @tree.set(@cache, position, record) catch Missing(missing) { return :needs(missing.pages) }
+  :done(())
+}
+
+// Inserts any number of records, given end to end, so that the first is at `position`.
+pub fn Vector.insert(edit self, position: Int, records: [u8]) -> Outcome<()> fails Problem {
+  claim if fails or result is :needs(_) { identical(self, old self) }
+  claim if succeeds and result is :done(_) {
+    (@size() - (old self).size()) * @record_size() == records.size
+  }
+
+  if not 0 <= position <= @size() { fail :out_of_range }
+  if records.size % @record_size() != 0 { fail :wrong_record_size }
+  @tree.insert(@cache, position, records) catch Missing(missing) { return :needs(missing.pages) }
+  :done(())
+}
+
+// Adds any number of records at the end. Large batches leave the pages nearly full.
+pub fn Vector.append(edit self, records: [u8]) -> Outcome<()> fails Problem {
+  claim if fails or result is :needs(_) { identical(self, old self) }
+
+  @insert(@size(), records)
 }

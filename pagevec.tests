@@ -59,3 +59,46 @@ test "a misplaced or outdated page is reported, and the right one can still be s
   vector.supply(0, sample.pages[0].bytes)
   expect vector.get(0) == :done(records("a"))
 }
+
+test "records go in anywhere, one at a time or many at once" {
+  var vector = Vector.new(record_size: 15, page_size: 72)
+  expect vector.append(records("cx")) == :done(())
+  expect vector.insert(0, records("a")) == :done(())
+  expect vector.insert(1, records("b")) == :done(())
+  expect vector.changed_pages() == 1
+
+  // These make six leaves, and so two new levels.
+  expect vector.insert(3, records("defghijklmnopqrstuvw")) == :done(())
+  expect vector.changed_pages() == 6 + 2 + 1
+  expect vector.set(23, records("!")) == :done(())
+  expect vector.read(0, vector.size()) == :done(records("abcdefghijklmnopqrstuvw!"))
+}
+
+test "an insertion into a stored vector changes nothing until it has its whole path" {
+  sample = a_to_k()
+  var vector = Vector.open(sample.root)
+  for number in [6, 5, 2] {
+    expect vector.insert(7, records("+")) == :needs([number])
+    expect vector.size() == 11 and vector.changed_pages() == 0
+    vector.supply(number, sample.pages[number].bytes)
+  }
+
+  expect vector.insert(7, records("+")) == :done(())
+  expect vector.changed_pages() == 4
+  found = vector.run(number => sample.pages[number].bytes, (edit v) => v.read(0, 12))
+  expect found == records("abcdefg+hijk")
+}
+
+test "an edit with a bad position or a bad size is refused" {
+  var vector = Vector.open(a_to_k().root)
+  expect vector.set(each(-1, 11), records("a")) fails :out_of_range
+  expect vector.insert(each(-1, 12), records("a")) fails :out_of_range
+  expect vector.set(0, records(each("", "ab"))) fails :wrong_record_size
+  expect vector.insert(0, records("ab")[1..]) fails :wrong_record_size
+  expect vector.insert(3, []) == :done(()) and vector.changed_pages() == 0
+}
+
+test "a layout that can't work is refused" {
+  expect Vector.new(record_size: each(0, -1, 4085)) fails :bad_layout
+  expect Vector.new(record_size: 1, page_size: each(71, 1 << 32)) fails :bad_layout
+}

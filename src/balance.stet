@@ -105,3 +105,14 @@ pub fn move_boundary<T: Owned>(edit left: List<T>, edit right: List<T>, left_siz
     left.append(replace(edit right, kept))
   }
 }
+
+// Cuts a list into pieces that have the given numbers of entries, where an entry is `width` items.
+pub fn cut<T: Owned>(take items: List<T>, shares: [Size], width: Size) -> List<List<T>> {
+  require shares.sum() * width == items.size
+
+  // Cutting from the end moves each item only once.
+  var pieces = List<List<T>>()
+  for share in reverse shares { pieces.push(items.split_off(items.size - share * width)) }
+  pieces.reverse()
+  pieces
+}

@@ -42,6 +42,12 @@ pub fn Cache.follow(self, link: Link, level: Level, size: Size) -> read Node
   }
 }
 
+// Returns a page that `follow` has already accepted.
+pub fn Cache.copy_of(self, number: PageNumber) -> Node {
+  supplied = @get(number) else panic("an edit checks for its pages before it starts")
+  supplied.node
+}
+
 fn Cache.get(self, number: PageNumber) -> read Supplied? {
   @pages.value(try @pages.peek_index(number))
 }

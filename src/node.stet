@@ -1,5 +1,6 @@
 // The tree's pages, as they are in memory.
 
+import ./balance { cut, split_shares }
 import ./layout { Layout, Level }
 
 pub type PageNumber = Size
@@ -56,4 +57,65 @@ pub fn Branch.child_size(self, index: Size) -> Size { @ends[index] - @start(inde
 pub fn Branch.locate(self, position: Size) -> (Size, Size) {
   index = @ends[..@ends.size - 1].partition_point(end => end <= position)
   (index, position - @start(index))
+}
+
+pub fn Node.is_overfull(self, layout: Layout) -> Bool {
+  @entries(layout) > layout.capacity(@level())
+}
+
+// Divides an overfull page evenly among as few pages as will hold it.
+pub fn Node.split(take self, layout: Layout) -> List<Child> {
+  shares = split_shares(@entries(layout), layout.capacity(@level()))
+  var children = List<Child>()
+  match take self {
+    :leaf(records) => for piece in take cut(records, shares, layout.record_size) {
+      children.push(Child.of(:leaf(piece), layout))
+    }
+    :branch(branch) => {
+      level = branch.level
+      for piece in take cut(branch.into_children(), shares, 1) {
+        children.push(Child.of(:branch(Branch.of(level, piece)), layout))
+      }
+    }
+  }
+
+  children
+}
+
+pub fn Child.of(take node: Node, layout: Layout) -> Child {
+  Child { size: node.size(layout), link: :changed(Box.of(node)) }
+}
+
+pub fn Branch.of(level: Level, take children: List<Child>) -> Branch {
+  var branch = Branch { level, ends: [], links: [] }, end: Size = 0
+  for child in take children {
+    end += child.size
+    branch.ends.push(end)
+    branch.links.push(take child.link)
+  }
+
+  branch
+}
+
+pub fn Branch.into_children(take self) -> List<Child> {
+  Branch { ends, links, .. } = take self
+  var children = List<Child>(), start: Size = 0
+  for index, link in take links {
+    children.push(Child { size: ends[index] - start, link })
+    start = ends[index]
+  }
+
+  children
+}
+
+// Notes that a child has gained or lost records.
+pub fn Branch.resize_child(edit self, index: Size, change: Int) {
+  for edit end in @ends[index..] { end += change }
+}
+
+// Lets `change` add, remove and resize children, and then works out the running totals again.
+pub fn Branch.edit_children(edit self, change: fn(edit List<Child>)) {
+  var children = replace(edit self, Branch { level: @level, ends: [], links: [] }).into_children()
+  change(edit children)
+  self = Branch.of(@level, children)
 }

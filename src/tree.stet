@@ -1,12 +1,30 @@
 // A B+ tree that's searched by position. Its leaves hold the records, and are all at one depth.
+//
+// An edit first reads every page that it will touch, and fails if one is missing or damaged. Only
+// then does it call changes.stet, so it's never left half done.
 
 import ./cache { Cache }
+import ./changes { Changes }
 import ./layout { Level }
-import ./node { Link, PageNumber }
+import ./node { Branch, Link, Node, PageNumber }
 import ./problem { Missing, Problem }
 import ./root { Root }
 
-pub type Tree { pub readonly size: Size, level: Level, top: Link }
+pub type Tree {
+  pub readonly size: Size,
+  level: Level,
+  top: Link,
+  pub readonly changes: Changes = Changes {},
+}
+
+pub fn Tree.empty() -> Tree {
+  Tree {
+    size: 0,
+    level: 0,
+    top: :changed(Box.of(Node.leaf([]))),
+    changes: Changes { page_count: 1 },
+  }
+}
 
 pub fn Tree.of(root: Root) -> Tree {
   Tree { size: root.size, level: root.level, top: :stored(root.top) }
@@ -54,5 +72,47 @@ fn Reading.add(
         (index, offset, left) = (index + 1, 0, left - count)
       }
     }
+  }
+}
+
+pub fn Tree.set(edit self, cache: Cache, position: Size, record: [u8]) fails Missing | Problem {
+  require position < @size, record.size == cache.layout.record_size
+  claim if fails { identical(self, old self) }
+  claim @size == old @size
+
+  check_path(cache, @top, @level, @size, position)
+  @changes.set(cache, edit @top, position, record)
+}
+
+pub fn Tree.insert(edit self, cache: Cache, position: Size, records: [u8]) fails Missing | Problem {
+  require position <= @size
+  claim if fails { identical(self, old self) }
+  claim if succeeds { @size == old @size + records.size / cache.layout.record_size }
+
+  size = Size.of(@size + records.size / cache.layout.record_size) else fail Problem.too_large
+  if size == @size { return }
+  check_path(cache, @top, @level, @size, position)
+
+  @size = size
+  var is_overfull = @changes.insert(cache, edit @top, position, records)
+  while is_overfull {
+    // A large insertion can add several levels.
+    pieces = @changes.split(cache.layout, replace(edit @top, :changed(Box.of(Node.leaf([])))))
+    @level += 1
+    top = Node.branch(Branch.of(@level, pieces))
+    is_overfull = top.is_overfull(cache.layout)
+    @top = :changed(Box.of(top))
+    @changes.page_count += 1
+  }
+}
+
+// Fails unless every page on the way to a position is at hand.
+fn check_path(cache: Cache, link: Link, level: Level, size: Size, position: Size)
+    fails Missing | Problem {
+  decreases level
+
+  if cache.follow(link, level, size) is :branch(branch) {
+    (index, offset) = branch.locate(position)
+    check_path(cache, branch.links[index], level - 1, branch.child_size(index), offset)
   }
 }
