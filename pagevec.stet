@@ -6,12 +6,16 @@
 pub module
 
 import ./src/cache { Cache }
+import ./src/commit
 import ./src/layout { Layout }
 import ./src/node
+import ./src/page
 import ./src/problem { Missing }
 import ./src/root
 import ./src/tree { Tree }
 
+pub type Commit = commit.Commit
+pub type Page = page.Page
 pub type PageNumber = node.PageNumber
 pub type Problem = problem.Problem
 pub type Root = root.Root
@@ -22,17 +26,26 @@ pub const root_size = root.root_size
 // An operation that needs pages has changed nothing. Supply them all, and call it again.
 pub type Outcome<T> = done(T) | needs(List<PageNumber>)
 
-pub type Vector { tree: Tree, cache: Cache }
+// It can't be copied, since two copies would pick the same numbers for different pages.
+pub unique type Vector {
+  tree: Tree,
+  cache: Cache,
+  committed: Root?,  // This is none until the first commit is confirmed.
+  pending: Pending? = none,
+}
+
+// A commit that the caller has been given, and the pages that it writes or frees.
+type Pending { root: Root, outdated: List<PageNumber> }
 
 // Makes an empty vector. Both sizes are in bytes.
 pub fn Vector.new(record_size: Int, page_size: Int = 4096) -> Vector fails Problem {
   layout = Layout.of(page_size, record_size) else fail :bad_layout
-  Vector { tree: Tree.empty(), cache: Cache.new(layout) }
+  Vector { tree: Tree.empty(), cache: Cache.new(layout), committed: none }
 }
 
 // Opens the vector as it was at a commit. It asks for pages only when an operation needs them.
 pub fn Vector.open(committed: Root) -> Vector {
-  Vector { tree: Tree.of(committed), cache: Cache.of(committed) }
+  Vector { tree: Tree.of(committed), cache: Cache.of(committed), committed }
 }
 
 // The number of records.
@@ -83,6 +96,7 @@ pub fn Vector.set(edit self, position: Int, record: [u8]) -> Outcome<()> fails P
   claim if fails or result is :needs(_) { identical(self, old self) }
   claim @size() == (old self).size()
 
+  if @pending is not none { fail :commit_pending }
   if not 0 <= position < @size() { fail :out_of_range }
   if record.size != @record_size() { fail :wrong_record_size }
   @tree.set(@cache, position, record) catch Missing(missing) { return :needs(missing.pages) }
@@ -96,6 +110,7 @@ pub fn Vector.insert(edit self, position: Int, records: [u8]) -> Outcome<()> fai
     (@size() - (old self).size()) * @record_size() == records.size
   }
 
+  if @pending is not none { fail :commit_pending }
   if not 0 <= position <= @size() { fail :out_of_range }
   if records.size % @record_size() != 0 { fail :wrong_record_size }
   @tree.insert(@cache, position, records) catch Missing(missing) { return :needs(missing.pages) }
@@ -107,4 +122,34 @@ pub fn Vector.append(edit self, records: [u8]) -> Outcome<()> fails Problem {
   claim if fails or result is :needs(_) { identical(self, old self) }
 
   @insert(@size(), records)
+}
+
+// Returns the pages to store, the root to record after them, and the pages that are then free.
+//
+// Until `confirm` is called, the storage may hold either root, so edits are refused. Reads still
+// work, and calling this again returns the same commit, for another try at storing it.
+pub fn Vector.commit(edit self) -> Outcome<Commit> fails Problem {
+  claim if fails or result is :needs(_) { identical(self, old self) }
+  claim identical(@tree, old @tree) and @committed == old @committed
+
+  prepared = commit.prepare(@tree, @cache.layout, @committed)
+  @pending = Pending {
+    root: prepared.root,
+    outdated: prepared.pages.map(each_page => each_page.number) + prepared.freed,
+  }
+
+  :done(prepared)
+}
+
+// Says that a commit's pages and then its root have reached the storage.
+pub fn Vector.confirm(edit self, recorded: Root) fails Problem {
+  claim succeeds == (old @pending is some(pending) and pending.root == recorded)
+  claim if fails { identical(self, old self) } else { @committed == recorded and @pending is none }
+
+  pending = @pending else fail :wrong_root
+  if pending.root != recorded { fail :wrong_root }
+  @cache.forget(pending.outdated)
+  @tree = Tree.of(recorded)
+  @committed = recorded
+  @pending = none
 }

@@ -102,3 +102,47 @@ test "a layout that can't work is refused" {
   expect Vector.new(record_size: each(0, -1, 4085)) fails :bad_layout
   expect Vector.new(record_size: 1, page_size: each(71, 1 << 32)) fails :bad_layout
 }
+
+test "a commit writes only the changed path, under new numbers, and frees the old one" {
+  sample = a_to_k()
+  var vector = Vector.open(sample.root)
+  vector.run(number => sample.pages[number].bytes, (edit v) => v.set(3, records("D")))
+  :done(saved) = vector.commit() else panic("nothing is missing")
+  expect saved.pages.map(written => written.number) == [7, 8, 9]
+  expect saved.freed == [1, 4, 6]
+  expect saved.root.generation == 2 and saved.root.size == 11
+
+  stored = sample.pages + saved.pages
+  for (version, letters) in [(sample.root, "abcdefghijk"), (saved.root, "abcDefghijk")] {
+    var reopened = Vector.open(version)
+    expect reopened.run(number => stored[number].bytes, (edit v) => v.read(0, 11))
+      == records(letters)
+  }
+}
+
+test "until a commit is confirmed, it can be read and asked for again, but not edited" {
+  var vector = Vector.new(record_size: 15, page_size: 72)
+  expect vector.append(records("abcde")) == :done(())
+  :done(saved) = vector.commit() else panic("nothing is missing")
+
+  expect vector.set(0, records("x")) fails :commit_pending
+  expect vector.append(records("x")) fails :commit_pending
+  expect vector.confirm(a_to_k().root) fails :wrong_root
+  expect vector.read(0, 5) == :done(records("abcde"))
+  expect vector.commit() == :done(saved)
+
+  vector.confirm(saved.root)
+  expect vector.confirm(saved.root) fails :wrong_root
+  expect vector.changed_pages() == 0
+  vector.run(number => saved.pages[number].bytes, (edit v) => v.set(0, records("x")))
+}
+
+test "an empty vector can be committed, and a commit with no changes writes no pages" {
+  var vector = Vector.new(record_size: 8)
+  :done(first) = vector.commit() else panic("nothing is missing")
+  expect first.pages.size == 1 and first.pages[0].bytes.size == 4096 and first.freed == []
+
+  var reopened = Vector.open(first.root)
+  :done(second) = reopened.commit() else panic("nothing is missing")
+  expect second.pages == [] and second.freed == [] and second.root.size == 0
+}

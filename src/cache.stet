@@ -23,6 +23,10 @@ pub fn Cache.supply(edit self, number: PageNumber, bytes: [u8]) fails Problem {
   _ = @pages.put(number, Supplied { checksum: bytes.load_le32(0), node }, 0)
 }
 
+pub fn Cache.forget(edit self, numbers: [PageNumber]) {
+  for number in numbers { @pages.remove(number) }
+}
+
 // Returns the page that a link leads to. An intact page can still be left over from another commit,
 // so it's compared with all that its parent says of it.
 pub fn Cache.follow(self, link: Link, level: Level, size: Size) -> read Node

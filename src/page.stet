@@ -18,7 +18,9 @@ pub data Page { number: PageNumber, bytes: List<u8> }
 // A stored page, as its parent describes it.
 pub data StoredChild { size: Size, address: Address }
 
-pub fn Page.address(self) -> Address { Address { number: @number, checksum: @bytes.load_le32(0) } }
+internal fn Page.address(self) -> Address {
+  Address { number: @number, checksum: @bytes.load_le32(0) }
+}
 
 pub fn encode_leaf(layout: Layout, number: PageNumber, records: [u8]) -> Page {
   var bytes = begin(layout, 0, records.size / layout.record_size)

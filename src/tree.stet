@@ -12,8 +12,8 @@ import ./root { Root }
 
 pub type Tree {
   pub readonly size: Size,
-  level: Level,
-  top: Link,
+  pub readonly level: Level,
+  pub readonly top: Link,
   pub readonly changes: Changes = Changes {},
 }
 
