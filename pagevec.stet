@@ -124,6 +124,20 @@ pub fn Vector.append(edit self, records: [u8]) -> Outcome<()> fails Problem {
   @insert(@size(), records)
 }
 
+// Removes the record at a position, and returns it.
+pub fn Vector.remove(edit self, position: Int) -> Outcome<List<u8>> fails Problem {
+  claim if fails or result is :needs(_) {
+    identical(self, old self)
+  } else {
+    @size() == (old self).size() - 1
+  }
+
+  if @pending is not none { fail :commit_pending }
+  if not 0 <= position < @size() { fail :out_of_range }
+  record = @tree.remove(@cache, position) catch Missing(missing) { return :needs(missing.pages) }
+  :done(record)
+}
+
 // Returns the pages to store, the root to record after them, and the pages that are then free.
 //
 // Until `confirm` is called, the storage may hold either root, so edits are refused. Reads still

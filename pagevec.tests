@@ -92,6 +92,7 @@ test "an insertion into a stored vector changes nothing until it has its whole p
 test "an edit with a bad position or a bad size is refused" {
   var vector = Vector.open(a_to_k().root)
   expect vector.set(each(-1, 11), records("a")) fails :out_of_range
+  expect vector.remove(each(-1, 11)) fails :out_of_range
   expect vector.insert(each(-1, 12), records("a")) fails :out_of_range
   expect vector.set(0, records(each("", "ab"))) fails :wrong_record_size
   expect vector.insert(0, records("ab")[1..]) fails :wrong_record_size
@@ -127,6 +128,7 @@ test "until a commit is confirmed, it can be read and asked for again, but not e
 
   expect vector.set(0, records("x")) fails :commit_pending
   expect vector.append(records("x")) fails :commit_pending
+  expect vector.remove(0) fails :commit_pending
   expect vector.confirm(a_to_k().root) fails :wrong_root
   expect vector.read(0, 5) == :done(records("abcde"))
   expect vector.commit() == :done(saved)
@@ -145,4 +147,15 @@ test "an empty vector can be committed, and a commit with no changes writes no p
   var reopened = Vector.open(first.root)
   :done(second) = reopened.commit() else panic("nothing is missing")
   expect second.pages == [] and second.freed == [] and second.root.size == 0
+}
+
+test "a removal asks for a page's neighbor only if the page would be underfull" {
+  sample = a_to_k()
+  var vector = Vector.open(sample.root)
+  for number in [6, 5, 3] { vector.supply(number, sample.pages[number].bytes) }
+  expect vector.remove(10) == :needs([2])
+  expect vector.size() == 11 and vector.changed_pages() == 0
+
+  for number in [4, 1] { vector.supply(number, sample.pages[number].bytes) }
+  expect vector.remove(2) == :done(records("c"))
 }

@@ -46,6 +46,16 @@ pub fn Cache.follow(self, link: Link, level: Level, size: Size) -> read Node
   }
 }
 
+// Fails with all of these links' pages that are missing, so that they can be loaded together.
+pub fn Cache.need_all(self, links: [Link]) fails Missing {
+  var pages = List<PageNumber>()
+  for link in links {
+    if link is :stored(address) and @get(address.number) is none { pages.push(address.number) }
+  }
+
+  if not pages.is_empty() { fail Missing { pages } }
+}
+
 // Returns a page that `follow` has already accepted.
 pub fn Cache.copy_of(self, number: PageNumber) -> Node {
   supplied = @get(number) else panic("an edit checks for its pages before it starts")

@@ -1,8 +1,8 @@
 // The second half of each edit, which changes the tree. Nothing here can fail or ask for a page,
 // since tree.stet has already seen every page that the edit will touch.
 
+import ./balance { Repair }
 import ./cache { Cache }
-import ./layout { Layout }
 import ./node { Child, Link, Node, PageNumber }
 
 // What has happened to the tree since its last commit.
@@ -42,7 +42,7 @@ pub fn Changes.insert(
       // allow(may-not-terminate): each call is one level further down the tree.
       if @insert(cache, edit branch.links[index], offset, added) {
         branch.edit_children((edit children) => {
-          pieces = @split(layout, children.remove(index).link)
+          pieces = @split(cache, children.remove(index).link)
           children.replace_range(index, index, pieces)
         })
       }
@@ -53,23 +53,89 @@ pub fn Changes.insert(
 }
 
 // Returns the pages that take the place of an overfull one.
-pub fn Changes.split(edit self, layout: Layout, take link: Link) -> List<Child> {
-  :changed(node) = take link else panic("only an edit overfills a page")
-  pieces = (take node.value).split(layout)
+pub fn Changes.split(edit self, cache: Cache, take link: Link) -> List<Child> {
+  pieces = @take_node(cache, link).split(cache.layout)
   @page_count += pieces.size - 1
   pieces
+}
+
+// Removes a record and returns it. `repairs` has one for each level, from the leaf's up, at which
+// that leaves a page underfull.
+pub fn Changes.remove(
+  edit self,
+  cache: Cache,
+  edit link: Link,
+  position: Size,
+  repairs: [Repair],
+) -> List<u8> {
+  match edit open(edit link, cache, edit self) {
+    :leaf(records) => {
+      width = cache.layout.record_size
+      record = copy records.chunk(position, width)
+      records.remove_range(position * width, (position + 1) * width)
+      record
+    }
+    :branch(branch) => {
+      (index, offset) = branch.locate(position)
+      branch.resize_child(index, -1)
+
+      // allow(may-not-terminate): each call is one level further down the tree.
+      record = @remove(cache, edit branch.links[index], offset, repairs)
+      if repairs.get(branch.level - 1) is some(repair) {
+        branch.edit_children((edit children) => @repair(cache, edit children, index, repair))
+      }
+
+      record
+    }
+  }
+}
+
+fn Changes.repair(
+  edit self,
+  cache: Cache,
+  edit children: List<Child>,
+  underfull: Size,
+  repair: Repair,
+) {
+  layout = cache.layout
+  first = if repair is :borrow(:left, _) | :merge(:left) { underfull - 1 } else { underfull }
+  var left = @take_node(cache, children.remove(first).link)
+  var right = @take_node(cache, children.remove(first).link)
+  gained = match repair {
+    :borrow(:left, count) => -count
+    :borrow(:right, count) => count
+    :merge(_) => right.entries(layout)
+  }
+
+  left.share_with(edit right, left.entries(layout) + gained, layout)
+  children.insert(first, Child.of(left, layout))
+  if repair is :merge(_) {
+    @page_count -= 1
+  } else {
+    children.insert(first + 1, Child.of(right, layout))
+  }
 }
 
 // Returns a link's page for editing. A stored page is first replaced by a copy that has no number.
 fn open(edit link: Link, cache: Cache, edit changes: Changes) -> edit Node {
   if link is :stored(address) {
-    changes.replaced.push(address.number)
-    changes.page_count += 1
-    link = :changed(Box.of(cache.copy_of(address.number)))
+    link = :changed(Box.of(changes.take_node(cache, :stored(address))))
   }
 
   :changed(node) = edit link else panic("the link was just replaced")
   node.value
+}
+
+// Returns a link's page as a changed one, which the caller has to put back in the tree.
+fn Changes.take_node(edit self, cache: Cache, take link: Link) -> Node {
+  match take link {
+    :changed(node) => take node.value
+    :stored(address) => {
+      @replaced.push(address.number)
+      @page_count += 1
+      cache.copy_of(address.number)
+    }
+  }
 }
 
 fn splice(edit bytes: List<u8>, at: Size, added: [u8]) {

@@ -1,6 +1,6 @@
 // The tree's pages, as they are in memory.
 
-import ./balance { cut, split_shares }
+import ./balance { cut, move_boundary, split_shares }
 import ./layout { Layout, Level }
 
 pub type PageNumber = Size
@@ -80,6 +80,20 @@ pub fn Node.split(take self, layout: Layout) -> List<Child> {
   }
 
   children
+}
+
+// Moves entries between a page and its right neighbor, until the page has this many.
+pub fn Node.share_with(edit self, edit neighbor: Node, entries: Size, layout: Layout) {
+  match (edit self, edit neighbor) {
+    (:leaf(left), :leaf(right)) =>
+      move_boundary(edit left, edit right, entries * layout.record_size)
+    (:branch(left), :branch(right)) => left.edit_children((edit left_children) => {
+      right.edit_children(
+        (edit right_children) => move_boundary(edit left_children, edit right_children, entries)
+      )
+    })
+    else => panic("neighbors are at the same level")
+  }
 }
 
 pub fn Child.of(take node: Node, layout: Layout) -> Child {

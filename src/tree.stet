@@ -3,6 +3,7 @@
 // An edit first reads every page that it will touch, and fails if one is missing or damaged. Only
 // then does it call changes.stet, so it's never left half done.
 
+import ./balance { Repair, choose_repair, is_underfull }
 import ./cache { Cache }
 import ./changes { Changes }
 import ./layout { Level }
@@ -97,7 +98,7 @@ pub fn Tree.insert(edit self, cache: Cache, position: Size, records: [u8]) fails
   var is_overfull = @changes.insert(cache, edit @top, position, records)
   while is_overfull {
     // A large insertion can add several levels.
-    pieces = @changes.split(cache.layout, replace(edit @top, :changed(Box.of(Node.leaf([])))))
+    pieces = @changes.split(cache, replace(edit @top, :changed(Box.of(Node.leaf([])))))
     @level += 1
     top = Node.branch(Branch.of(@level, pieces))
     is_overfull = top.is_overfull(cache.layout)
@@ -115,4 +116,64 @@ fn check_path(cache: Cache, link: Link, level: Level, size: Size, position: Size
     (index, offset) = branch.locate(position)
     check_path(cache, branch.links[index], level - 1, branch.child_size(index), offset)
   }
+}
+
+// Removes the record at a position, and returns it.
+pub fn Tree.remove(edit self, cache: Cache, position: Size) -> List<u8> fails Missing | Problem {
+  require position < @size
+  claim if fails { identical(self, old self) } else { @size == old @size - 1 }
+
+  var repairs = List<Repair>()
+  _ = plan_removal(cache, @top, @level, @size, position, edit repairs)
+
+  @size -= 1
+  record = @changes.remove(cache, edit @top, position, repairs)
+
+  // A merge can leave the top page with one child, which then takes its place.
+  if edit @top is :changed(top) and edit top.value is :branch(branch) and branch.links.size == 1 {
+    only_child = branch.links.remove(0)
+    @top = only_child
+    @level -= 1
+    @changes.page_count -= 1
+  }
+
+  record
+}
+
+// Adds the repairs that a removal calls for below this page, and fails unless every page that they
+// touch is at hand. If this page will lose an entry, it returns how many are left.
+fn plan_removal(
+  cache: Cache,
+  link: Link,
+  level: Level,
+  size: Size,
+  position: Size,
+  edit repairs: List<Repair>,
+) -> Size? fails Missing | Problem {
+  decreases level
+
+  :branch(branch) = cache.follow(link, level, size) else return size - 1
+  (index, offset) = branch.locate(position)
+  entries = try plan_removal(
+    cache,
+    branch.links[index],
+    level - 1,
+    branch.child_size(index),
+    offset,
+    edit repairs,
+  )
+  capacity = cache.layout.capacity(level - 1)
+  if not is_underfull(entries, capacity) { return none }
+
+  cache.need_all(branch.links[max(index - 1, 0)..min(index + 2, branch.links.size)])
+  (left, right) = (child_entries(cache, branch, index - 1), child_entries(cache, branch, index + 1))
+  repair = choose_repair(entries, left, right, capacity)
+  repairs.push(repair)
+  if repair is :merge(_) { branch.links.size - 1 } else { none }
+}
+
+// Returns none if the branch has no such child.
+fn child_entries(cache: Cache, branch: Branch, index: Int) -> Size? fails Missing | Problem {
+  link = try branch.links.get(index)
+  cache.follow(link, branch.level - 1, branch.child_size(index)).entries(cache.layout)
 }

@@ -1,0 +1,67 @@
+import ./node { Child }
+import ./samples { records, tiny }
+
+// Builds a tree from a picture in which a branch is in parentheses, such as "(ab cde)".
+fn tree_of(picture: Str) -> Tree {
+  var open: List<List<Child>> = [[]]
+  for word in picture.replace("(", " ( ").replace(")", " ) ").words() {
+    if word == "(" {
+      open.push([])
+      continue
+    }
+
+    node: Node = if word == ")" {
+      children = open.pop() else panic("the picture is balanced")
+      :changed(first) = children[0].link else panic("nothing is stored")
+      :branch(Branch.of(first.value.level() + 1, children))
+    } else {
+      :leaf(records(word))
+    }
+
+    open[open.size - 1].push(Child.of(node, tiny))
+  }
+
+  Child { size, link } = open[0][0]
+  level = picture.size - picture.trim_start_chars("(").size
+  page_count = picture.count("(") + picture.words().count()
+  Tree { size, level, top: link, changes: Changes { page_count } }
+}
+
+fn picture_of(link: Link) -> Text {
+  :changed(node) = link else panic("nothing is stored")
+  match node.value {
+    :leaf(bytes) => bytes.chunks(15).map(record => record[0]).utf8_lossy()
+    :branch(branch) => "({branch.links.map(child => picture_of(child)).join(" ")})"
+  }
+}
+
+// Returns the picture that's left when a letter is removed.
+fn without(picture: Str, letter: Char) -> Text {
+  var tree = tree_of(picture)
+  expect tree.remove(Cache.new(tiny), Int(letter) - 'a') == records("{letter}")
+  after = picture_of(tree.top)
+  expect tree == tree_of(after)
+  after
+}
+
+test without {
+  // A page that's still half full is left alone, and so is the top one.
+  "(abc de)", 'b'                  => "(ac de)"
+  "ab", 'a'                        => "b"
+
+  // It borrows from whichever neighbor can spare a record, or from the fuller if both can.
+  "(abc de fg)", 'd'               => "(ab ce fg)"
+  "(ab cd efg)", 'c'               => "(ab de fg)"
+  "(abc de fghi)", 'd'             => "(abc ef ghi)"
+
+  // It merges if neither can.
+  "(ab cd ef)", 'd'                => "(abc ef)"
+  "(ab cd efgh)", 'a'              => "(bcd efgh)"
+  "(ab cd)", 'd'                   => "abc"
+
+  // A branch that a merge leaves underfull does the same.
+  "((ab cd) (ef gh ij))", 'a'      => "((bcd ef) (gh ij))"
+  "((ab cd ef) (gh ij))", 'j'      => "((ab cd) (ef ghi))"
+  "((ab cd) (ef gh) (ij kl))", 'e' => "((ab cd fgh) (ij kl))"
+  "((ab cd) (ef gh))", 'a'         => "(bcd ef gh)"
+}
