@@ -1,0 +1,206 @@
+// Runs the same steps on a vector and on a plain list, through commits and crashes, and audits the
+// storage after each of those.
+
+import pagevec { Commit, Outcome, Root, Vector }
+import random
+import ./audit { Audit, Storage, audit }
+
+// A position is taken modulo the number that there are to choose from.
+type Step =
+  | insert(position: u16, count: u8)
+  | set(position: u16)
+  | remove(position: u16, count: u8)
+  | read(position: u16, count: u8)
+  | commit
+  | crash_while_storing(seed: u8)
+  | crash_before_confirming
+  | crash
+
+// With these, a leaf holds from 1 to 30 records, and a branch 3, 4 or 5 children.
+table Shape   | page_size: Int | record_size: Int {
+  one_record  | 72             | 60
+  two_records | 92             | 33
+  odd_leaves  | 72             | 20
+  even_leaves | 112            | 25
+  wide_leaves | 73             | 2
+}
+
+type World {
+  shape: Shape,
+  vector: Vector,
+  storage: Storage = Map(),
+  root: List<u8>? = none,
+  stored: Audit = Audit {},  // What that root leads to.
+  list: List<u16> = [],      // The model. Each item stands for a record.
+  committed_list: List<u16> = [],
+  last_item: u16 = 0,
+}
+
+fn World.new(shape: Shape) -> World {
+  World { shape, vector: Vector.new(shape.record_size, shape.page_size) }
+}
+
+fn World.take_step(edit self, step: Step) {
+  match step {
+    :insert(pick, count) => @insert(Int(pick) % (@list.size + 1), count)
+    :set(pick) => if not @list.is_empty() { @set(Int(pick) % @list.size) }
+    :remove(pick, count) => for _ in 0..min(count, @list.size) { @remove(Int(pick) % @list.size) }
+    :read(pick, count) => {
+      position = Int(pick) % (@list.size + 1)
+      @read(position, min(count, @list.size - position))
+    }
+    :commit => @vector.confirm(@store_commit().root)
+    :crash_while_storing(seed) => {
+      @store_in_part(@prepare_commit(), seed)
+      @restart()
+    }
+    :crash_before_confirming => {
+      _ = @store_commit()
+      @restart()
+    }
+    :crash => @restart()
+  }
+
+  expect @vector.size() == @list.size
+}
+
+fn World.insert(edit self, position: Int, count: Int) {
+  items = List.filled_by(count, _ => @new_item())
+  records = @records(items)
+  @run((edit v) => v.insert(position, records))
+  @list.replace_range(position, position, items)
+}
+
+fn World.set(edit self, position: Int) {
+  @list[position] = @new_item()
+  record = @records([@list[position]])
+  @run((edit v) => v.set(position, record))
+}
+
+fn World.remove(edit self, position: Int) {
+  removed = @list.remove(position)
+  expect @run((edit v) => v.remove(position)) == @records([removed])
+}
+
+fn World.read(edit self, position: Int, count: Int) {
+  expect @run((edit v) => v.read(position, count)) == @records(@list[position..position + count])
+}
+
+fn World.prepare_commit(edit self) -> Commit {
+  commit = @run((edit v) => v.commit())
+  for index, page in commit.pages {
+    expect not @stored.reachable.has(page.number)
+    expect index == 0 or commit.pages[index - 1].number < page.number
+  }
+
+  commit
+}
+
+fn World.store_commit(edit self) -> Commit {
+  commit = @prepare_commit()
+  for page in commit.pages { @storage[page.number] = page.bytes }
+  @root = commit.root.to_bytes()
+  @committed_list = @list
+
+  // The freed pages are discarded before the audit, which fails if it needs one.
+  for number in commit.freed { @storage.swap_remove(number) }
+  before = replace(edit @stored, audit(@storage, commit.root.to_bytes()))
+  expect @stored.records == @records(@list)
+  expect commit.freed == before.reachable.difference(@stored.reachable).keys().sorted()
+  expect commit.pages.all(page => @stored.reachable.has(page.number))
+  commit
+}
+
+// Each page is stored, torn or left out.
+fn World.store_in_part(edit self, commit: Commit, seed: u8) {
+  var rng = random.new(seed)
+  for page in commit.pages {
+    match rng.below(3) {
+      0 => @storage[page.number] = page.bytes
+      1 => @storage[page.number] = rng.bytes(page.bytes.size)
+      else => {}
+    }
+  }
+}
+
+// Loses all that's in memory, and opens the last root that was recorded.
+fn World.restart(edit self) {
+  @list = @committed_list
+  bytes = @root else {
+    @vector = Vector.new(@shape.record_size, @shape.page_size)
+    return
+  }
+
+  expect audit(@storage, bytes) == @stored
+  @vector = Vector.open(Root.from_bytes(bytes) else panic("the root was recorded whole"))
+}
+
+// An operation may only ask for pages of the last commit, and for each of those only once.
+fn World.run<T: Owned>(
+  edit self,
+  operation: fn(edit Vector) -> Outcome<T> fails pagevec.Problem,
+) -> T {
+  var asked = Set<Int>()
+  loop {
+    match take operation(edit @vector) {
+      :done(value) => return value
+      :needs(numbers) => {
+        expect not numbers.is_empty()
+        for number in numbers {
+          is_new = asked.add(number)
+          expect is_new and @stored.reachable.has(number)
+          @vector.supply(number, @storage[number])
+        }
+      }
+    }
+  }
+}
+
+fn World.new_item(edit self) -> u16 {
+  @last_item = @last_item +% 1
+  @last_item
+}
+
+fn World.records(self, items: [u16]) -> List<u8> {
+  size = @shape.record_size
+  items.flat_map(item => List.filled_by(size, at => item.le_bytes()[at % 2]))
+}
+
+type Steps = List<Step> where it.size <= 24
+
+test "a vector agrees with a plain list" (shape: Shape, steps: Steps) {
+  var world = World.new(shape)
+  for step in steps { world.take_step(step) }
+  world.take_step(:commit)
+  world.read(0, world.list.size)
+}
+
+// Generated lists of steps are short, and seldom take a deep tree all the way down again.
+test "a vector that grows deep and then empties agrees with a plain list" {
+  var world = World.new(each(Shape.all)), rng = random.new(1)
+  while world.stored.levels < 5 {
+    world.take_step(random_step(edit rng, inserts: 12, removals: 2))
+  }
+
+  while not world.list.is_empty() {
+    world.take_step(random_step(edit rng, inserts: 1, removals: 12))
+  }
+
+  world.take_step(:commit)
+  expect world.stored.levels == 1
+}
+
+// An edit has up to `inserts` or `removals` records, and is often at the front.
+fn random_step(edit rng: random.Rng, inserts: u8, removals: u8) -> Step {
+  position = if rng.below(4) == 0 { u16(0) } else { u16.wrap(rng.next()) }
+  match rng.below(40) {
+    0..=14 => :insert(position, u8(rng.below(inserts) + 1))
+    15..=29 => :remove(position, u8(rng.below(removals) + 1))
+    30..=31 => :set(position)
+    32..=33 => :read(position, u8.wrap(rng.next()))
+    34..=36 => :commit
+    37 => :crash_while_storing(u8.wrap(position))
+    38 => :crash_before_confirming
+    else => :crash
+  }
+}
