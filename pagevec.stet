@@ -138,7 +138,8 @@ pub fn Vector.remove(edit self, position: Int) -> Outcome<List<u8>> fails Proble
   :done(record)
 }
 
-// Returns the pages to store, the root to record after them, and the pages that are then free.
+// Returns the pages to store, the root to record after them, and the pages that are then free. Like
+// any operation it may need pages, which are those of the free list.
 //
 // Until `confirm` is called, the storage may hold either root, so edits are refused. Reads still
 // work, and calling this again returns the same commit, for another try at storing it.
@@ -146,7 +147,10 @@ pub fn Vector.commit(edit self) -> Outcome<Commit> fails Problem {
   claim if fails or result is :needs(_) { identical(self, old self) }
   claim identical(@tree, old @tree) and @committed == old @committed
 
-  prepared = commit.prepare(@tree, @cache.layout, @committed)
+  prepared = commit.prepare(@tree, @cache, @committed) catch Missing(missing) {
+    return :needs(missing.pages)
+  }
+
   @pending = Pending {
     root: prepared.root,
     outdated: prepared.pages.map(each_page => each_page.number) + prepared.freed,

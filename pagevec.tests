@@ -109,7 +109,9 @@ test "a commit writes only the changed path, under new numbers, and frees the ol
   var vector = Vector.open(sample.root)
   vector.run(number => sample.pages[number].bytes, (edit v) => v.set(3, records("D")))
   :done(saved) = vector.commit() else panic("nothing is missing")
-  expect saved.pages.map(written => written.number) == [7, 8, 9]
+
+  // The fourth is the free list's first page.
+  expect saved.pages.map(written => written.number) == [7, 8, 9, 10]
   expect saved.freed == [1, 4, 6]
   expect saved.root.generation == 2 and saved.root.size == 11
 
@@ -158,4 +160,20 @@ test "a removal asks for a page's neighbor only if the page would be underfull" 
 
   for number in [4, 1] { vector.supply(number, sample.pages[number].bytes) }
   expect vector.remove(2) == :done(records("c"))
+}
+
+test "freed pages are reused by the next commit, even after a restart" {
+  sample = a_to_k()
+  var stored = sample.pages.map(each_page => each_page.bytes), vector = Vector.open(sample.root)
+  vector.run(number => stored[number], (edit v) => v.set(3, records("D")))
+  :done(first) = vector.commit() else panic("there's no free list yet")
+  for written in first.pages { stored.push(written.bytes) }
+
+  var reopened = Vector.open(first.root)
+  reopened.run(number => stored[number], (edit v) => v.set(0, records("A")))
+  expect reopened.commit() == :needs([10])
+  reopened.supply(10, stored[10])
+  :done(second) = reopened.commit() else panic("the free list has one page")
+  expect second.pages.map(written => written.number) == [1, 4, 6, 11]
+  expect second.freed == [0, 8, 9, 10]
 }

@@ -2,14 +2,14 @@
 
 import lru { Lru }
 import ./layout { Layout, Level }
-import ./node { Link, Node, PageNumber }
-import ./page
+import ./node { Address, Link, Node, PageNumber }
+import ./page { Contents, FreePage }
 import ./problem { Missing, Problem }
 import ./root { Root }
 
 pub type Cache { pub readonly layout: Layout, pages: Lru<PageNumber, Supplied> }
 
-type Supplied { checksum: u32, node: Node }
+type Supplied { checksum: u32, contents: Contents }
 
 pub fn Cache.new(layout: Layout) -> Cache { Cache { layout, pages: Lru.new(Int.max_value(), 0) } }
 
@@ -19,31 +19,39 @@ pub fn Cache.of(root: Root) -> Cache { Cache.new(root.layout) }
 pub fn Cache.supply(edit self, number: PageNumber, bytes: [u8]) fails Problem {
   claim if fails { identical(self, old self) }
 
-  node = page.decode(@layout, number, bytes) else fail :damaged(number)
-  _ = @pages.put(number, Supplied { checksum: bytes.load_le32(0), node }, 0)
+  contents = page.decode(@layout, number, bytes) else fail :damaged(number)
+  _ = @pages.put(number, Supplied { checksum: bytes.load_le32(0), contents }, 0)
 }
 
 pub fn Cache.forget(edit self, numbers: [PageNumber]) {
   for number in numbers { @pages.remove(number) }
 }
 
-// Returns the page that a link leads to. An intact page can still be left over from another commit,
-// so it's compared with all that its parent says of it.
+// Returns the page that a link leads to, if it has the level and the size that its parent gives it.
 pub fn Cache.follow(self, link: Link, level: Level, size: Size) -> read Node
     fails Missing | Problem {
   match link {
     :changed(node) => node.value
     :stored(address) => {
-      supplied = @get(address.number) else fail Missing { pages: [address.number] }
-      if supplied.checksum != address.checksum
-          or supplied.node.level() != level
-          or supplied.node.size(@layout) != size {
-        fail Problem.damaged(address.number)
+      if @find(address) is :node(node) and node.level() == level and node.size(@layout) == size {
+        return node
       }
 
-      supplied.node
+      fail Problem.damaged(address.number)
     }
   }
+}
+
+pub fn Cache.free_page(self, address: Address) -> read FreePage fails Missing | Problem {
+  :free(listed) = @find(address) else fail Problem.damaged(address.number)
+  listed
+}
+
+// An intact page can still be left over from another commit, which its checksum shows.
+fn Cache.find(self, address: Address) -> read Contents fails Missing | Problem {
+  supplied = @get(address.number) else fail Missing { pages: [address.number] }
+  if supplied.checksum != address.checksum { fail Problem.damaged(address.number) }
+  supplied.contents
 }
 
 // Fails with all of these links' pages that are missing, so that they can be loaded together.
@@ -58,8 +66,8 @@ pub fn Cache.need_all(self, links: [Link]) fails Missing {
 
 // Returns a page that `follow` has already accepted.
 pub fn Cache.copy_of(self, number: PageNumber) -> Node {
-  supplied = @get(number) else panic("an edit checks for its pages before it starts")
-  supplied.node
+  if @get(number) is some(supplied) and supplied.contents is :node(node) { return node }
+  panic("an edit checks for its pages before it starts")
 }
 
 fn Cache.get(self, number: PageNumber) -> read Supplied? {

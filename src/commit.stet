@@ -1,10 +1,13 @@
 // Gives the changed pages their numbers, and writes them out as bytes.
 
+import ./balance { even_shares }
+import ./cache { Cache }
 import ./layout { Layout }
 import ./node { Address, Link, PageNumber }
-import ./page { Page, StoredChild, encode_branch, encode_leaf }
-import ./problem { Problem }
+import ./page { Page, StoredChild, encode_branch, encode_free, encode_leaf }
+import ./problem { Missing, Problem }
 import ./root { Root }
+import ./space { allocate }
 import ./tree { Tree }
 
 // What the caller has to do to make a commit last, in order.
@@ -14,26 +17,32 @@ pub data Commit {
   pages: List<Page>,
   // Then record this in place of the last root, and make sure of that too.
   root: Root,
-  // Only then are these pages out of use. Their contents may be discarded.
+  // Only then are these pages out of use. Their contents may be discarded, and later
+  // commits will reuse their numbers.
   freed: List<PageNumber>,
 }
 
 // Works out the commit that follows `last`, which is none for a new vector.
-pub fn prepare(tree: Tree, layout: Layout, last: Root?) -> Commit fails Problem {
-  first_unused = last?.page_count else 0
-  page_count = Size.of(first_unused + tree.changes.page_count) else fail :too_large
-  generation = Size.of((last?.generation else 0) + 1) else fail :too_large
+pub fn prepare(tree: Tree, cache: Cache, last: Root?) -> Commit fails Missing | Problem {
+  generation = Size.of((last?.generation else 0) + 1) else fail Problem.too_large
+  allocation = allocate(
+    cache,
+    last?.free_list,
+    last?.page_count else 0,
+    tree.changes.page_count,
+    tree.changes.replaced,
+  )
 
-  var writer = Writer {
-    layout,
-    numbers: List.filled_by(tree.changes.page_count, i => Size(first_unused + i)),
-  }
-
+  var writer = Writer { layout: cache.layout, numbers: allocation.numbers }
   top = writer.write(tree.top)
+  free_list =
+    writer.write_free_list(allocation.to_list, allocation.list_pages, allocation.rest_of_list)
   Commit {
     pages: writer.finish(),
-    root: Root(generation, tree.size, page_count, layout, tree.level, top),
-    freed: tree.changes.replaced.sorted(),
+    root: Root(
+      generation, tree.size, allocation.page_count, cache.layout, tree.level, top, free_list,
+    ),
+    freed: allocation.freed,
   }
 }
 
@@ -57,6 +66,25 @@ fn Writer.write(edit self, link: Link) -> Address {
       }
     }
   }
+}
+
+// Spreads numbers over new pages at the front of the free list, and returns its first page.
+fn Writer.write_free_list(
+  edit self,
+  numbers: [PageNumber],
+  page_count: Size,
+  rest: Address?,
+) -> Address? {
+  if page_count == 0 { return rest }
+
+  // The chain is built from its far end, so that the lowest numbers are the first to be reused.
+  var first = rest, end = numbers.size
+  for share in even_shares(numbers.size, page_count) {
+    first = @add(encode_free(@layout, @next_number(), first, numbers[end - share..end]))
+    end -= share
+  }
+
+  first
 }
 
 fn Writer.next_number(self) -> PageNumber { @numbers[@pages.size] }

@@ -34,3 +34,6 @@ pub fn Layout.of(page_size: Int, record_size: Int) -> Layout? {
 pub fn Layout.capacity(self, level: Level) -> Capacity {
   (@page_size - header_size) / if level == 0 { @record_size } else { child_size }
 }
+
+// How many page numbers a page of the free list holds.
+pub fn Layout.free_capacity(self) -> Capacity { (@page_size - header_size - address_size) / 8 }

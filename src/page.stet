@@ -1,22 +1,32 @@
 // The format of a stored page. Numbers are little-endian.
 //
 //   4 bytes   the CRC-32C of the page's number, as 8 bytes, and then of the rest of the page
-//   4 bytes   its kind, which is its level in the tree
+//   4 bytes   its kind, which is its level in the tree, or all ones for a page of the free list
 //   4 bytes   how many entries follow
 //   the rest  the entries, and then zeros
 //
 // A leaf's entry is a record. A branch's entry is the number of records below one child (8 bytes),
 // and that child's address, which is its page number (8 bytes) and its checksum (4 bytes).
+//
+// A page of the free list has the address of the next one before its entries, or all ones if it's
+// the last. Its entries are page numbers (8 bytes).
 
 import crc
-import ./layout { Layout, Level, child_size, header_size }
+import ./layout { Layout, Level, address_size, child_size, header_size }
 import ./node { Address, Branch, Link, Node, PageNumber }
+
+const free_kind: u32 = 0xffff_ffff
+const no_address = [u8(0xff); address_size]
 
 // A page as the caller stores it.
 pub data Page { number: PageNumber, bytes: List<u8> }
 
 // A stored page, as its parent describes it.
 pub data StoredChild { size: Size, address: Address }
+
+pub data FreePage { next: Address?, numbers: List<PageNumber> }
+
+pub type Contents = node(Node) | free(FreePage)
 
 internal fn Page.address(self) -> Address {
   Address { number: @number, checksum: @bytes.load_le32(0) }
@@ -40,6 +50,18 @@ pub fn encode_branch(
     put_address(edit bytes, child.address)
   }
 
+  finish(layout, number, bytes)
+}
+
+pub fn encode_free(
+  layout: Layout,
+  number: PageNumber,
+  next: Address?,
+  numbers: [PageNumber],
+) -> Page {
+  var bytes = begin(layout, free_kind, numbers.size)
+  put_optional_address(edit bytes, next)
+  for free in numbers { bytes.put_le64(u64(free)) }
   finish(layout, number, bytes)
 }
 
@@ -67,7 +89,7 @@ fn checksum(number: PageNumber, body: [u8]) -> u32 {
 }
 
 // Returns none unless the bytes are an intact page with this number.
-pub fn decode(layout: Layout, number: PageNumber, bytes: [u8]) -> Node? {
+pub fn decode(layout: Layout, number: PageNumber, bytes: [u8]) -> Contents? {
   claim never panics
   claim if result is not none {
     bytes.size == layout.page_size and bytes.le32(0) == checksum(number, bytes[4..])
@@ -76,11 +98,24 @@ pub fn decode(layout: Layout, number: PageNumber, bytes: [u8]) -> Node? {
   if bytes.size != layout.page_size { return none }
   if bytes.load_le32(0) != checksum(number, bytes[4..]) { return none }
 
-  level = try Level.of(bytes.load_le32(4))
-  (entries, body) = (Int(bytes.load_le32(8)), bytes[header_size..])
+  (kind, entries, body) = (bytes.load_le32(4), Int(bytes.load_le32(8)), bytes[header_size..])
+  if kind == free_kind { return :free(try decode_free(entries, body)) }
+
+  level = try Level.of(kind)
   if entries > layout.capacity(level) { return none }
-  if level == 0 { return :leaf(copy body[..entries * layout.record_size]) }
-  :branch(try decode_branch(level, entries, body))
+  if level == 0 {
+    return :node(:leaf(copy body[..entries * layout.record_size]))
+  }
+
+  :node(:branch(try decode_branch(level, entries, body)))
+}
+
+// A commit would never get to the end of a chain of empty pages that led back to itself.
+fn decode_free(entries: Size, body: [u8]) -> FreePage? {
+  if entries == 0 { return none }
+  var numbers = List<PageNumber>()
+  for index in 0..entries { numbers.push(try size_at(body, address_size + index * 8)) }
+  FreePage { next: try optional_address_at(body, 0), numbers }
 }
 
 // The tree relies on every child having a record and a neighbor.
@@ -107,6 +142,16 @@ pub fn put_address(edit bytes: List<u8>, address: Address) {
 
 pub fn address_at(bytes: [u8], at: Int) -> Address? {
   Address { number: try size_at(bytes, at), checksum: try bytes.le32(at + 8) }
+}
+
+pub fn put_optional_address(edit bytes: List<u8>, address: Address?) {
+  if address is some(present) { put_address(edit bytes, present) } else { bytes.extend(no_address) }
+}
+
+// The outer optional is none if the bytes are impossible.
+pub fn optional_address_at(bytes: [u8], at: Int) -> (Address?)? {
+  if (try bytes.slice(at, at + address_size)) == no_address { return some(none) }
+  some(some(try address_at(bytes, at)))
 }
 
 pub fn size_at(bytes: [u8], at: Int) -> Size? { Size.of(try bytes.le_i64(at)) }

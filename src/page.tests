@@ -10,7 +10,7 @@ test "a leaf's bytes, worked by hand" {
   expect page.bytes[12..] == concat(["0123456789abcdefghij", List.filled(40, u8(0))])
   expect page.address().checksum
     == crc.crc32c(0, concat([[7, 0, 0, 0, 0, 0, 0, 0], page.bytes[4..]]))
-  expect decode(small, 7, page.bytes) == Node.leaf(copy "0123456789abcdefghij".bytes)
+  expect decode(small, 7, page.bytes) == Contents.node(:leaf(copy "0123456789abcdefghij".bytes))
 }
 
 test "a branch's bytes, worked by hand" {
@@ -22,7 +22,20 @@ test "a branch's bytes, worked by hand" {
 
   links = children.map(each_child => Link.stored(each_child.address))
   expect decode(small, 0, page.bytes)
-    == Node.branch(Branch { level: 2, ends: [3, 3 + (1 << 40)], links })
+    == Contents.node(:branch(Branch { level: 2, ends: [3, 3 + (1 << 40)], links }))
+}
+
+test "a free-list page's bytes, worked by hand" {
+  last = encode_free(small, 3, none, [5, 0x0601])
+  expect last.bytes[4..24]
+    == concat([[0xff, 0xff, 0xff, 0xff], [2, 0, 0, 0], List.filled(12, u8(0xff))])
+  expect last.bytes[24..40] == [5, 0, 0, 0, 0, 0, 0, 0, 1, 6, 0, 0, 0, 0, 0, 0]
+  expect decode(small, 3, last.bytes)
+    == Contents.free(FreePage { next: none, numbers: [5, 0x0601] })
+
+  full = FreePage { next: last.address(), numbers: [6, 7, 8, 9, 10, 11] }
+  expect decode(small, 4, encode_free(small, 4, full.next, full.numbers).bytes)
+    == Contents.free(full)
 }
 
 test "a page with any bit flipped is refused" {
@@ -46,6 +59,8 @@ test "an impossible page is refused, even with the right checksum" {
   page = each(
     finish(small, 0, begin(small, 0, 7)),
     finish(small, 0, begin(small, 57, 0)),
+    finish(small, 0, begin(small, free_kind, 0)),
+    finish(small, 0, begin(small, free_kind, 7)),
     encode_branch(small, 0, 1, [child(3, 1)]),
     encode_branch(small, 0, 1, [child(3, 1), child(0, 2)]),
     encode_branch(small, 0, 1, [child(1 << 56, 1), child(1, 2)]),

@@ -8,14 +8,15 @@
 //   8 bytes    the number of pages
 //   4 bytes    the level of the tree's top page
 //   12 bytes   that page's address
+//   12 bytes   the address of the free list's first page, or all ones if it's empty
 //   4 bytes    the CRC-32C of all of the above
 
 import crc
 import ./layout { Layout, Level }
 import ./node { Address }
-import ./page { address_at, put_address, size_at }
+import ./page { address_at, optional_address_at, put_address, put_optional_address, size_at }
 
-pub const root_size = 60
+pub const root_size = 72
 
 const magic = "pagevec\u{1}"
 
@@ -26,6 +27,7 @@ pub type Root {
   internal layout: Layout,
   internal level: Level,
   internal top: Address,
+  internal free_list: Address?,
 }
 
 pub Root is Equal
@@ -37,8 +39,9 @@ internal fn Root.new(
   layout: Layout,
   level: Level,
   top: Address,
+  free_list: Address?,
 ) -> Root {
-  Root { generation, size, page_count, layout, level, top }
+  Root { generation, size, page_count, layout, level, top, free_list }
 }
 
 pub fn Root.to_bytes(self) -> List<u8> {
@@ -52,6 +55,7 @@ pub fn Root.to_bytes(self) -> List<u8> {
   bytes.put_le64(u64(@page_count))
   bytes.put_le32(u32(@level))
   put_address(edit bytes, @top)
+  put_optional_address(edit bytes, @free_list)
   bytes.put_le32(crc.crc32c(0, bytes))
   bytes
 }
@@ -70,5 +74,6 @@ pub fn Root.from_bytes(bytes: [u8]) -> Root? {
     page_count: try size_at(bytes, 32),
     level: try Level.of(bytes.load_le32(40)),
     top: try address_at(bytes, 44),
+    free_list: try optional_address_at(bytes, 56),
   }
 }

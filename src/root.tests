@@ -9,6 +9,7 @@ const sample = Root {
   layout: Layout { page_size: 4096, record_size: 8 },
   level: 2,
   top: Address { number: 7, checksum: 0xaabbccdd },
+  free_list: none,
 }
 
 test "a root's bytes, worked by hand" {
@@ -17,6 +18,7 @@ test "a root's bytes, worked by hand" {
   expect bytes[16..32] == [3, 0, 0, 0, 0, 0, 0, 0, 0, 0xca, 0x9a, 0x3b, 0, 0, 0, 0]
   expect bytes[32..44] == [1, 2, 0, 0, 0, 0, 0, 0, 2, 0, 0, 0]
   expect bytes[44..56] == [7, 0, 0, 0, 0, 0, 0, 0, 0xdd, 0xcc, 0xbb, 0xaa]
+  expect bytes[56..68] == List.filled(12, u8(0xff))
 }
 
 test "a root that's cut short or has a bit flipped is refused" {

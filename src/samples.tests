@@ -27,8 +27,15 @@ pub fn a_to_k() -> Sample {
   pages.push(encode_branch(tiny, 4, 1, [child(2, pages[0]), child(3, pages[1])]))
   pages.push(encode_branch(tiny, 5, 1, [child(4, pages[2]), child(2, pages[3])]))
   pages.push(encode_branch(tiny, 6, 2, [child(5, pages[4]), child(6, pages[5])]))
-  root =
-    Root(generation: 1, size: 11, page_count: 7, layout: tiny, level: 2, top: pages[6].address())
+  root = Root(
+    generation: 1,
+    size: 11,
+    page_count: 7,
+    layout: tiny,
+    level: 2,
+    top: pages[6].address(),
+    free_list: none,
+  )
   Sample { root, pages }
 }
 

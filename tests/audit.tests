@@ -6,16 +6,36 @@ pub type Storage = Map<Int, List<u8>>
 pub data Audit {
   records: List<u8> = [],
   reachable: Set<Int> = Set(),  // Every page that the root leads to.
+  free: Set<Int> = Set(),
   levels: Int = 0,
 }
 
-// Fails the test unless the root leads to a sound tree.
+// Fails the test unless the root leads to a sound tree, and every other page is on its free list.
 pub fn audit(storage: Storage, root: [u8]) -> Audit {
   level = Int(root.load_le32(40))
   var found = Audit { levels: level + 1 }
   size = found.add_tree(storage, root, root[44..56], level)
   expect size == Int(root.load_le64(24))
+
+  found.add_free_list(storage, root)
+  expect not found.free.has_any(found.reachable)
+  expect found.free.size + found.reachable.size == Int(root.load_le64(32))
   found
+}
+
+fn Audit.add_free_list(edit self, storage: Storage, root: [u8]) {
+  var address = copy root[56..68]
+  while address.any(byte => byte != 0xff) {
+    page = @visit(storage, root, address)
+    expect page.load_le32(4) == 0xffff_ffff
+    for index in 0..Int(page.load_le32(8)) {
+      number = Int(page.load_le64(24 + 8 * index))
+      is_new = @free.add(number)
+      expect is_new and number < Int(root.load_le64(32))
+    }
+
+    address = copy page[12..24]
+  }
 }
 
 // Returns the number of records at or below the page.

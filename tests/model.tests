@@ -108,6 +108,12 @@ fn World.store_commit(edit self) -> Commit {
   expect @stored.records == @records(@list)
   expect commit.freed == before.reachable.difference(@stored.reachable).keys().sorted()
   expect commit.pages.all(page => @stored.reachable.has(page.number))
+
+  // The storage grows only when every page that was free has been used.
+  if commit.root.page_count > before.reachable.size + before.free.size {
+    expect @stored.reachable.has_all(before.free)
+  }
+
   commit
 }
 
