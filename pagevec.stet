@@ -93,6 +93,7 @@ pub fn Vector.read(self, position: Int, count: Int) -> Outcome<List<u8>> fails P
 
 // Replaces the record at a position.
 pub fn Vector.set(edit self, position: Int, record: [u8]) -> Outcome<()> fails Problem {
+  claim if old @pending is not none { fails :commit_pending }
   claim if fails or result is :needs(_) { identical(self, old self) }
   claim @size() == (old self).size()
 
@@ -105,6 +106,7 @@ pub fn Vector.set(edit self, position: Int, record: [u8]) -> Outcome<()> fails P
 
 // Inserts any number of records, given end to end, so that the first is at `position`.
 pub fn Vector.insert(edit self, position: Int, records: [u8]) -> Outcome<()> fails Problem {
+  claim if old @pending is not none { fails :commit_pending }
   claim if fails or result is :needs(_) { identical(self, old self) }
   claim if succeeds and result is :done(_) {
     (@size() - (old self).size()) * @record_size() == records.size
@@ -126,6 +128,7 @@ pub fn Vector.append(edit self, records: [u8]) -> Outcome<()> fails Problem {
 
 // Removes the record at a position, and returns it.
 pub fn Vector.remove(edit self, position: Int) -> Outcome<List<u8>> fails Problem {
+  claim if old @pending is not none { fails :commit_pending }
   claim if fails or result is :needs(_) {
     identical(self, old self)
   } else {
@@ -146,6 +149,15 @@ pub fn Vector.remove(edit self, position: Int) -> Outcome<List<u8>> fails Proble
 pub fn Vector.commit(edit self) -> Outcome<Commit> fails Problem {
   claim if fails or result is :needs(_) { identical(self, old self) }
   claim identical(@tree, old @tree) and @committed == old @committed
+
+  // It writes only where the last confirmed root says that nothing is in use.
+  claim if succeeds and result is :done(next) {
+    every written in next.pages { commit.is_unused(written.number, old @cache, @committed) }
+  }
+
+  claim if succeeds and result is :done(next) {
+    @pending is some(pending) and pending.root == next.root
+  }
 
   prepared = commit.prepare(@tree, @cache, @committed) catch Missing(missing) {
     return :needs(missing.pages)

@@ -7,7 +7,7 @@ import ./node { Address, Link, PageNumber }
 import ./page { Page, StoredChild, encode_branch, encode_free, encode_leaf }
 import ./problem { Missing, Problem }
 import ./root { Root }
-import ./space { allocate }
+import ./space { allocate, is_listed }
 import ./tree { Tree }
 
 // What the caller has to do to make a commit last, in order.
@@ -24,6 +24,10 @@ pub data Commit {
 
 // Works out the commit that follows `last`, which is none for a new vector.
 pub fn prepare(tree: Tree, cache: Cache, last: Root?) -> Commit fails Missing | Problem {
+  claim if succeeds {
+    every page in result.pages { is_unused(page.number, cache, last) }
+  }
+
   generation = Size.of((last?.generation else 0) + 1) else fail Problem.too_large
   allocation = allocate(
     cache,
@@ -46,12 +50,21 @@ pub fn prepare(tree: Tree, cache: Cache, last: Root?) -> Commit fails Missing | 
   }
 }
 
+// Whether the last root has no use for a number, since it's past its end or on its free list.
+pub spec fn is_unused(number: PageNumber, cache: Cache, last: Root?) -> Bool {
+  root = last else return true
+  number >= root.page_count or is_listed(cache, root.free_list, number)
+}
+
 // Each page takes the next of the numbers that were set aside.
 type Writer { layout: Layout, numbers: List<PageNumber>, pages: List<Page> = [] }
+  claim every page in @pages { @numbers.has(page.number) }
 
 // Writes the changed pages at and below a link. Children come first, since a branch holds their
 // checksums.
 fn Writer.write(edit self, link: Link) -> Address {
+  claim @numbers == old @numbers
+
   match link {
     :stored(address) => address
     :changed(node) => match node.value {
@@ -90,6 +103,8 @@ fn Writer.write_free_list(
 fn Writer.next_number(self) -> PageNumber { @numbers[@pages.size] }
 
 fn Writer.add(edit self, take page: Page) -> Address {
+  proved require @numbers.has(page.number)
+
   address = page.address()
   @pages.push(page)
   address
