@@ -23,6 +23,9 @@ pub type Root = root.Root
 // The size of `Root.to_bytes()`.
 pub const root_size = root.root_size
 
+// How many bytes of unchanged pages a vector keeps between operations, unless it's told otherwise.
+pub const default_cache_bytes = 64 << 20
+
 // An operation that needs pages has changed nothing. Supply them all, and call it again.
 pub type Outcome<T> = done(T) | needs(List<PageNumber>)
 
@@ -37,15 +40,19 @@ pub unique type Vector {
 // A commit that the caller has been given, and the pages that it writes or frees.
 type Pending { root: Root, outdated: List<PageNumber> }
 
-// Makes an empty vector. Both sizes are in bytes.
-pub fn Vector.new(record_size: Int, page_size: Int = 4096) -> Vector fails Problem {
+// Makes an empty vector. All three sizes are in bytes.
+pub fn Vector.new(
+  record_size: Int,
+  page_size: Int = 4096,
+  cache_bytes: Size = default_cache_bytes,
+) -> Vector fails Problem {
   layout = Layout.of(page_size, record_size) else fail :bad_layout
-  Vector { tree: Tree.empty(), cache: Cache.new(layout), committed: none }
+  Vector { tree: Tree.empty(), cache: Cache.new(layout, cache_bytes), committed: none }
 }
 
 // Opens the vector as it was at a commit. It asks for pages only when an operation needs them.
-pub fn Vector.open(committed: Root) -> Vector {
-  Vector { tree: Tree.of(committed), cache: Cache.of(committed), committed }
+pub fn Vector.open(committed: Root, cache_bytes: Size = default_cache_bytes) -> Vector {
+  Vector { tree: Tree.of(committed), cache: Cache.of(committed, cache_bytes), committed }
 }
 
 // The number of records.
@@ -58,7 +65,11 @@ pub fn Vector.record_size(self) -> Size { @cache.layout.record_size }
 // How many pages have changed since the last commit. They stay in memory until the next.
 pub fn Vector.changed_pages(self) -> Size { @tree.changes.page_count }
 
-// Gives the vector a page as it was stored. It may be one that no operation has asked for yet.
+// How many of the supplied pages are still in memory.
+pub fn Vector.cached_pages(self) -> Size { @cache.size() }
+
+// Gives the vector a page as it was stored. It may be one that no operation has asked for yet. No
+// page is dropped until an operation finishes, so retries get there however small the cache is.
 pub fn Vector.supply(edit self, number: PageNumber, bytes: [u8]) fails Problem {
   claim identical(@tree, old @tree)
   claim if fails { identical(self, old self) }
@@ -80,15 +91,26 @@ pub fn Vector.run<T: Owned, E>(
   }
 }
 
-// Returns the record at a position.
-pub fn Vector.get(self, position: Int) -> Outcome<List<u8>> fails Problem { @read(position, 1) }
+// Returns the record at a position. Like every operation, it trims the cache when it finishes.
+pub fn Vector.get(edit self, position: Int) -> Outcome<List<u8>> fails Problem {
+  claim if fails or result is :needs(_) { identical(self, old self) }
+  claim identical(@tree, old @tree)
+
+  @read(position, 1)
+}
 
 // Returns `count` records from a position on, end to end.
-pub fn Vector.read(self, position: Int, count: Int) -> Outcome<List<u8>> fails Problem {
+pub fn Vector.read(edit self, position: Int, count: Int) -> Outcome<List<u8>> fails Problem {
+  claim if fails or result is :needs(_) { identical(self, old self) }
+  claim identical(@tree, old @tree)
+
   if position < 0 or count < 0 or count > @size() - position { fail :out_of_range }
-  :done(@tree.read(@cache, position, position + count) catch Missing(missing) {
+  records = @tree.read(@cache, position, position + count) catch Missing(missing) {
     return :needs(missing.pages)
-  })
+  }
+
+  @cache.trim()
+  :done(records)
 }
 
 // Replaces the record at a position.
@@ -101,6 +123,7 @@ pub fn Vector.set(edit self, position: Int, record: [u8]) -> Outcome<()> fails P
   if not 0 <= position < @size() { fail :out_of_range }
   if record.size != @record_size() { fail :wrong_record_size }
   @tree.set(@cache, position, record) catch Missing(missing) { return :needs(missing.pages) }
+  @cache.trim()
   :done(())
 }
 
@@ -116,6 +139,7 @@ pub fn Vector.insert(edit self, position: Int, records: [u8]) -> Outcome<()> fai
   if not 0 <= position <= @size() { fail :out_of_range }
   if records.size % @record_size() != 0 { fail :wrong_record_size }
   @tree.insert(@cache, position, records) catch Missing(missing) { return :needs(missing.pages) }
+  @cache.trim()
   :done(())
 }
 
@@ -138,6 +162,7 @@ pub fn Vector.remove(edit self, position: Int) -> Outcome<List<u8>> fails Proble
   if @pending is not none { fail :commit_pending }
   if not 0 <= position < @size() { fail :out_of_range }
   record = @tree.remove(@cache, position) catch Missing(missing) { return :needs(missing.pages) }
+  @cache.trim()
   :done(record)
 }
 
@@ -168,6 +193,7 @@ pub fn Vector.commit(edit self) -> Outcome<Commit> fails Problem {
     outdated: prepared.pages.map(each_page => each_page.number) + prepared.freed,
   }
 
+  @cache.trim()
   :done(prepared)
 }
 

@@ -177,3 +177,18 @@ test "freed pages are reused by the next commit, even after a restart" {
   expect second.pages.map(written => written.number) == [1, 4, 6, 11]
   expect second.freed == [0, 8, 9, 10]
 }
+
+test "an operation may need more pages than the cache holds, which is trimmed when it finishes" {
+  sample = a_to_k()
+  limit = each(0, 2)
+  var vector = Vector.open(sample.root, cache_bytes: limit * 72), loads = 0
+  found = vector.run(
+    number => {
+      loads += 1
+      sample.pages[number].bytes
+    },
+    (edit v) => v.read(0, 11),
+  )
+  expect found == records("abcdefghijk")
+  expect loads == 7 and vector.cached_pages() == limit
+}

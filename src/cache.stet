@@ -7,13 +7,24 @@ import ./page { Contents, FreePage }
 import ./problem { Missing, Problem }
 import ./root { Root }
 
-pub type Cache { pub readonly layout: Layout, pages: Lru<PageNumber, Supplied> }
+pub type Cache { pub readonly layout: Layout, max_pages: Size, pages: Lru<PageNumber, Supplied> }
 
 type Supplied { checksum: u32, contents: Contents }
 
-pub fn Cache.new(layout: Layout) -> Cache { Cache { layout, pages: Lru.new(Int.max_value(), 0) } }
+// The Lru itself has no limit. If supplying one page could drop another, an operation that needs
+// more than the cache holds would ask for them forever.
+pub fn Cache.new(layout: Layout, max_bytes: Size) -> Cache {
+  Cache { layout, max_pages: max_bytes / layout.page_size, pages: Lru.new(Int.max_value(), 0) }
+}
 
-pub fn Cache.of(root: Root) -> Cache { Cache.new(root.layout) }
+pub fn Cache.of(root: Root, max_bytes: Size) -> Cache { Cache.new(root.layout, max_bytes) }
+
+pub fn Cache.size(self) -> Size { @pages.size() }
+
+// Drops pages until the cache is within its limit, starting with those that were supplied first.
+pub fn Cache.trim(edit self) {
+  for _ in @max_pages..@size() { _ = @pages.pop_oldest() }
+}
 
 // Replaces any page that has the same number, so that a bad read can be tried again.
 pub fn Cache.supply(edit self, number: PageNumber, bytes: [u8]) fails Problem {

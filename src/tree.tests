@@ -38,7 +38,7 @@ fn picture_of(link: Link) -> Text {
 // Returns the picture that's left when a letter is removed.
 fn without(picture: Str, letter: Char) -> Text {
   var tree = tree_of(picture)
-  expect tree.remove(Cache.new(tiny), Int(letter) - 'a') == records("{letter}")
+  expect tree.remove(Cache.new(tiny, 0), Int(letter) - 'a') == records("{letter}")
   after = picture_of(tree.top)
   expect tree == tree_of(after)
   after

@@ -17,13 +17,17 @@ type Step =
   | crash
 
 // With these, a leaf holds from 1 to 30 records, and a branch 3, 4 or 5 children.
-table Shape   | page_size: Int | record_size: Int {
-  one_record  | 72             | 60
-  two_records | 92             | 33
-  odd_leaves  | 72             | 20
-  even_leaves | 112            | 25
-  wide_leaves | 73             | 2
+table Shape   | page_size: Int | record_size: Int | cache_pages: Size {
+  one_record  | 72             | 60               | 3
+  two_records | 92             | 33               | 1000
+  odd_leaves  | 72             | 20               | 0
+  even_leaves | 112            | 25               | 12
+  wide_leaves | 73             | 2                | 1000
 }
+
+fn Shape.cache_bytes(self) -> Size { @cache_pages * @page_size }
+
+fn Shape.new_vector(self) -> Vector { Vector.new(@record_size, @page_size, @cache_bytes()) }
 
 type World {
   shape: Shape,
@@ -36,9 +40,7 @@ type World {
   last_item: u16 = 0,
 }
 
-fn World.new(shape: Shape) -> World {
-  World { shape, vector: Vector.new(shape.record_size, shape.page_size) }
-}
+fn World.new(shape: Shape) -> World { World { shape, vector: shape.new_vector() } }
 
 fn World.take_step(edit self, step: Step) {
   match step {
@@ -61,7 +63,7 @@ fn World.take_step(edit self, step: Step) {
     :crash => @restart()
   }
 
-  expect @vector.size() == @list.size
+  expect @vector.size() == @list.size and @vector.cached_pages() <= @shape.cache_pages
 }
 
 fn World.insert(edit self, position: Int, count: Int) {
@@ -133,12 +135,13 @@ fn World.store_in_part(edit self, commit: Commit, seed: u8) {
 fn World.restart(edit self) {
   @list = @committed_list
   bytes = @root else {
-    @vector = Vector.new(@shape.record_size, @shape.page_size)
+    @vector = @shape.new_vector()
     return
   }
 
   expect audit(@storage, bytes) == @stored
-  @vector = Vector.open(Root.from_bytes(bytes) else panic("the root was recorded whole"))
+  root = Root.from_bytes(bytes) else panic("the root was recorded whole")
+  @vector = Vector.open(root, @shape.cache_bytes())
 }
 
 // An operation may only ask for pages of the last commit, and for each of those only once.
