@@ -1,0 +1,56 @@
+// A program that uses the package. It edits a list of words in a file.
+
+import cli
+import ./vector_file { VectorFile }
+
+const record_size = 32
+
+// Edits a list of words that's kept in a file.
+type Command =
+  | create(file: cli.File)                               // make an empty list
+  | insert(file: cli.File, position: Int, words: Words)  // insert words at a position
+  | remove(file: cli.File, position: Int)                // remove a word, and print it
+  | show(file: cli.File)                                 // print every word
+
+Command is cli.Cli
+
+type Words = List<Word> where it.size > 0
+
+type Word = Text
+  where it.size <= record_size and not it.ends_with(" "), "is too long, or ends with a space"
+
+fn main() -> u8 {
+  command = cli.read<Command>("words") catch e { return cli.report(e) }
+  match command {
+    :create(file) => vector_file.create(file.path(), record_size)
+    :insert(file, position, words) => {
+      records = words.flat_map(word => to_record(word))
+      var list = vector_file.open(file.path())
+      list.run((edit vector) => vector.insert(position, records))
+      list.commit()
+    }
+    :remove(file, position) => {
+      var list = vector_file.open(file.path())
+      record = list.run((edit vector) => vector.remove(position))
+      list.commit()
+      Console.print(to_word(record))
+    }
+    :show(file) => show(vector_file.open(file.path()))
+  }
+
+  0
+}
+
+// The list may be larger than memory, so it's read a part at a time.
+fn show(take list: VectorFile) {
+  size = list.vector.size()
+  for start in 0..size by 10_000 {
+    records = list.run((edit vector) => vector.read(start, min(10_000, size - start)))
+    for record in records.chunks(list.vector.record_size()) { Console.print(to_word(record)) }
+  }
+}
+
+// A record is a word, padded with spaces.
+fn to_record(word: Word) -> List<u8> { concat([word, " ".repeat(record_size - word.size)]) }
+
+fn to_word(record: [u8]) -> Text { record.trim_end_chars(" ").utf8_lossy() }

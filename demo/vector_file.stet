@@ -1,0 +1,76 @@
+// Keeps a vector in one file, in a way that survives a crash or a power cut.
+//
+// The file begins with two slots for roots, and the pages follow. Commits take turns with the
+// slots, so a root that's only partly written leaves the one before it whole.
+
+import io
+import pagevec { Commit, Outcome, PageNumber, Problem, Root, Vector }
+
+// Each slot has a disk block to itself, so that a torn write can't reach the other.
+const slot_size = 4096
+
+pub type VectorFile { file: io.File, pub readonly vector: Vector }
+
+pub data NoRoot {}
+
+NoRoot is Shown {
+  fn text(self) -> Text { "the file isn't a vector, or both of its roots are damaged" }
+}
+
+// Makes a file that holds an empty vector. It fails if there's a file already.
+pub fn create(path: Path, record_size: Int) {
+  var vector = Vector.new(record_size)
+  :done(first) = vector.commit() else panic("a new vector has no pages to ask for")
+  var bytes = List.filled(page_offset(first.root.page_count, vector.page_size()), u8(0))
+  for page in first.pages {
+    place(edit bytes, page_offset(page.number, page.bytes.size), page.bytes)
+  }
+
+  place(edit bytes, slot_offset(first.root), first.root.to_bytes())
+  io.save_new(path, bytes)
+}
+
+fn place(edit bytes: [u8], at: Int, part: [u8]) { bytes[at..at + part.size].copy_from(part) }
+
+pub fn open(path: Path) -> VectorFile {
+  file = io.open_to_write(path, create: false)
+  file.lock()
+
+  // A run that was killed may have left a root that can be read but isn't on the disk yet. It has
+  // to be there before the pages of the root before it are reused.
+  file.sync()
+
+  roots =
+    [0, slot_size].filter_map(at => Root.from_bytes(try file.read_exact(at, pagevec.root_size)))
+  newest = roots.max_by(root => root.generation) else fail NoRoot {}
+  VectorFile { vector: Vector.open(newest), file }
+}
+
+// Runs one operation, and loads the pages that it needs.
+pub fn VectorFile.run<T: Owned>(
+  edit self,
+  operation: fn(edit Vector) -> Outcome<T> fails Problem,
+) -> T {
+  page_size = @vector.page_size()
+  @vector.run(number => load(@file, number, page_size), operation)
+}
+
+fn load(file: io.File, number: PageNumber, page_size: Int) -> List<u8> {
+  file.read_exact(page_offset(number, page_size), page_size) else fail Problem.damaged(number)
+}
+
+pub fn VectorFile.commit(edit self) {
+  commit = @run((edit vector) => vector.commit())
+  for page in commit.pages {
+    @file.write_at(page_offset(page.number, page.bytes.size), page.bytes)
+  }
+
+  @file.sync()
+  @file.write_at(slot_offset(commit.root), commit.root.to_bytes())
+  @file.sync()
+  @vector.confirm(commit.root)
+}
+
+fn slot_offset(root: Root) -> Int { root.generation % 2 * slot_size }
+
+fn page_offset(number: PageNumber, page_size: Int) -> Int { 2 * slot_size + number * page_size }

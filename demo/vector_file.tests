@@ -1,0 +1,49 @@
+import system { FakeDisk }
+
+with Fs, Disk, FileInfo, FileControl = FakeDisk.new()
+
+// Each record takes a quarter of a page, so a few of them make a tree.
+fn records(letters: Str) -> List<u8> { letters.bytes.flat_map(letter => List.filled(1000, letter)) }
+
+fn letters_in(path: Path) -> Text {
+  var list = open(path)
+  all = list.run((edit vector) => vector.read(0, vector.size()))
+  all.chunks(1000).map(record => record[0]).utf8_lossy()
+}
+
+const versions: List<Text> = ["", "abcdefghij", "abcdXYefghij", "bcdXYefghij", "cdXYefghij"]
+
+// Commits each version in turn, and counts those that were confirmed.
+fn commit_versions(edit confirmed: Int) {
+  var list = open("list")
+  for version in 1..versions.size {
+    match version {
+      1 => list.run((edit vector) => vector.append(records("abcdefghij")))
+      2 => list.run((edit vector) => vector.insert(4, records("XY")))
+      else => _ = list.run((edit vector) => vector.remove(0))
+    }
+
+    list.commit()
+    confirmed += 1
+  }
+}
+
+test "a power cut at any point leaves the last commit, or the one that was under way" {
+  create("list", 1000)
+  Disk.garbles_torn_writes = true
+  changes = each(0..=32)
+  Disk.power_loss_after = changes
+  var confirmed = 0
+  commit_versions(edit confirmed) catch io.Error(_) {}
+  expect changes < 32 or confirmed == versions.size - 1
+
+  Disk.restart(each(0..6))
+  expect versions[confirmed..].first_items(2).has(letters_in("list"))
+}
+
+test "a file that isn't a vector is refused, and isn't replaced" {
+  io.save("notes", "my notes")
+  expect open("notes") fails NoRoot {}
+  expect create("notes", 8) fails io.Error { .. }
+  expect io.read_text("notes") == "my notes"
+}
