@@ -12,6 +12,7 @@ import ./src/node
 import ./src/page
 import ./src/problem { Missing }
 import ./src/root
+import ./src/space { Space }
 import ./src/tree { Tree }
 
 pub type Commit = commit.Commit
@@ -33,9 +34,11 @@ pub type Outcome<T> = done(T) | needs(List<PageNumber>)
 pub unique type Vector {
   tree: Tree,
   cache: Cache,
+  space: Space,
   committed: Root?,  // This is none until the first commit is confirmed.
   pending: Pending? = none,
 }
+  claim @space.is_of(@committed)
 
 // A commit that the caller has been given, and the pages that it writes or frees.
 type Pending { root: Root, outdated: List<PageNumber> }
@@ -47,12 +50,22 @@ pub fn Vector.new(
   cache_bytes: Size = default_cache_bytes,
 ) -> Vector fails Problem {
   layout = Layout.of(page_size, record_size) else fail :bad_layout
-  Vector { tree: Tree.empty(), cache: Cache.new(layout, cache_bytes), committed: none }
+  Vector {
+    tree: Tree.empty(),
+    cache: Cache.new(layout, cache_bytes),
+    space: Space.empty(),
+    committed: none,
+  }
 }
 
 // Opens the vector as it was at a commit. It asks for pages only when an operation needs them.
 pub fn Vector.open(committed: Root, cache_bytes: Size = default_cache_bytes) -> Vector {
-  Vector { tree: Tree.of(committed), cache: Cache.of(committed, cache_bytes), committed }
+  Vector {
+    tree: Tree.of(committed),
+    cache: Cache.of(committed, cache_bytes),
+    space: Space.of(committed),
+    committed,
+  }
 }
 
 // The number of records.
@@ -74,7 +87,11 @@ pub fn Vector.supply(edit self, number: PageNumber, bytes: [u8]) fails Problem {
   claim identical(@tree, old @tree)
   claim if fails { identical(self, old self) }
 
-  @cache.supply(number, bytes)
+  if @space.is_next(number) {
+    @space.supply_next(@cache.layout, bytes)
+  } else {
+    @cache.supply(number, bytes)
+  }
 }
 
 // Tries one operation until it finishes, and calls `load` for each page that it needs.
@@ -177,14 +194,14 @@ pub fn Vector.commit(edit self) -> Outcome<Commit> fails Problem {
 
   // It writes only where the last confirmed root says that nothing is in use.
   claim if succeeds and result is :done(next) {
-    every written in next.pages { commit.is_unused(written.number, old @cache, @committed) }
+    every written in next.pages { @space.is_unused(written.number) }
   }
 
   claim if succeeds and result is :done(next) {
     @pending is some(pending) and pending.root == next.root
   }
 
-  prepared = commit.prepare(@tree, @cache, @committed) catch Missing(missing) {
+  prepared = commit.prepare(@tree, @space, @cache.layout, @committed) catch Missing(missing) {
     return :needs(missing.pages)
   }
 
@@ -206,6 +223,7 @@ pub fn Vector.confirm(edit self, recorded: Root) fails Problem {
   if pending.root != recorded { fail :wrong_root }
   @cache.forget(pending.outdated)
   @tree = Tree.of(recorded)
+  @space = Space.of(recorded)
   @committed = recorded
   @pending = none
 }

@@ -1,4 +1,4 @@
-import ./src/page { encode_leaf }
+import ./src/page { encode_free, encode_leaf }
 import ./src/samples { a_to_k, records, tiny }
 
 test "a lookup asks for the pages on its path, from the top down" {
@@ -191,4 +191,19 @@ test "an operation may need more pages than the cache holds, which is trimmed wh
   )
   expect found == records("abcdefghijk")
   expect loads == 7 and vector.cached_pages() == limit
+}
+
+test "a free-list page from another commit is reported, and never trusted" {
+  sample = a_to_k()
+  var stored = sample.pages.map(each_page => each_page.bytes), vector = Vector.open(sample.root)
+  vector.run(number => stored[number], (edit v) => v.set(3, records("D")))
+  :done(first) = vector.commit() else panic("there's no free list yet")
+  for written in first.pages { stored.push(written.bytes) }
+  vector.confirm(first.root)
+
+  // The first of these would have the next commit overwrite a leaf that's in use.
+  vector.run(number => stored[number], (edit v) => v.set(0, records("A")))
+  outdated = each(encode_free(tiny, 10, none, [2]), encode_leaf(tiny, 10, records("xy")))
+  expect vector.supply(10, outdated.bytes) fails :damaged(10)
+  expect vector.commit() == :needs([10])
 }

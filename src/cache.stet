@@ -3,7 +3,7 @@
 import lru { Lru }
 import ./layout { Layout, Level }
 import ./node { Address, Link, Node, PageNumber }
-import ./page { Contents, FreePage }
+import ./page { Contents }
 import ./problem { Missing, Problem }
 import ./root { Root }
 
@@ -51,11 +51,6 @@ pub fn Cache.follow(self, link: Link, level: Level, size: Size) -> read Node
       fail Problem.damaged(address.number)
     }
   }
-}
-
-pub fn Cache.free_page(self, address: Address) -> read FreePage fails Missing | Problem {
-  :free(listed) = @find(address) else fail Problem.damaged(address.number)
-  listed
 }
 
 // An intact page can still be left over from another commit, which its checksum shows.

@@ -1,13 +1,12 @@
 // Gives the changed pages their numbers, and writes them out as bytes.
 
 import ./balance { even_shares }
-import ./cache { Cache }
 import ./layout { Layout }
 import ./node { Address, Link, PageNumber }
 import ./page { Page, StoredChild, encode_branch, encode_free, encode_leaf }
 import ./problem { Missing, Problem }
 import ./root { Root }
-import ./space { allocate, is_listed }
+import ./space { Space }
 import ./tree { Tree }
 
 // What the caller has to do to make a commit last, in order.
@@ -23,37 +22,24 @@ pub data Commit {
 }
 
 // Works out the commit that follows `last`, which is none for a new vector.
-pub fn prepare(tree: Tree, cache: Cache, last: Root?) -> Commit fails Missing | Problem {
+pub fn prepare(tree: Tree, space: Space, layout: Layout, last: Root?) -> Commit
+    fails Missing | Problem {
   claim if succeeds {
-    every page in result.pages { is_unused(page.number, cache, last) }
+    every page in result.pages { space.is_unused(page.number) }
   }
 
   generation = Size.of((last?.generation else 0) + 1) else fail Problem.too_large
-  allocation = allocate(
-    cache,
-    last?.free_list,
-    last?.page_count else 0,
-    tree.changes.page_count,
-    tree.changes.replaced,
-  )
+  allocation = space.allocate(layout, tree.changes.page_count, tree.changes.replaced)
 
-  var writer = Writer { layout: cache.layout, numbers: allocation.numbers }
+  var writer = Writer { layout, numbers: allocation.numbers }
   top = writer.write(tree.top)
   free_list =
     writer.write_free_list(allocation.to_list, allocation.list_pages, allocation.rest_of_list)
   Commit {
     pages: writer.finish(),
-    root: Root(
-      generation, tree.size, allocation.page_count, cache.layout, tree.level, top, free_list,
-    ),
+    root: Root(generation, tree.size, allocation.page_count, layout, tree.level, top, free_list),
     freed: allocation.freed,
   }
-}
-
-// Whether the last root has no use for a number, since it's past its end or on its free list.
-pub spec fn is_unused(number: PageNumber, cache: Cache, last: Root?) -> Bool {
-  root = last else return true
-  number >= root.page_count or is_listed(cache, root.free_list, number)
 }
 
 // Each page takes the next of the numbers that were set aside.

@@ -4,9 +4,30 @@
 // a crash can't lose a free page, and like the tree it's never overwritten. A commit takes pages
 // off the front of the chain, and puts new ones there.
 
-import ./cache { Cache }
+import ./layout { Layout }
 import ./node { Address, PageNumber }
+import ./page { FreePage }
 import ./problem { Missing, Problem }
+import ./root { Root }
+
+// The pages that the last commit left unused.
+//
+// Each page of the chain names only the next, so a large commit asks for them one at a time.
+// They're kept here with a running count, and not in the cache, so that a retry doesn't walk them
+// all again.
+pub type Space {
+  page_count: Size = 0,
+  first: Address? = none,
+  loaded: List<Loaded> = [],
+  loaded_numbers: Size = 0,
+}
+  // The loaded pages are the front of the chain, in order.
+  claim every index, each_page in @loaded {
+    each_page.address == if index == 0 { @first } else { @loaded[index - 1].contents.next }
+  }
+  claim @loaded_numbers == @loaded.sum(each_page => each_page.contents.numbers.size)
+
+type Loaded { address: Address, contents: FreePage }
 
 pub data Allocation {
   numbers: List<PageNumber>,  // For the tree's changed pages, and then for the free list's.
@@ -17,67 +38,92 @@ pub data Allocation {
   page_count: Size,
 }
 
-// Finds numbers for `tree_pages` changed pages, which replace the pages in `replaced`. The free
-// list and the page count are those of the last commit.
-pub fn allocate(
-  cache: Cache,
-  free_list: Address?,
-  page_count: Size,
-  tree_pages: Size,
-  replaced: [PageNumber],
-) -> Allocation fails Missing | Problem {
+pub fn Space.empty() -> Space { Space {} }
+
+pub fn Space.of(root: Root) -> Space {
+  Space { page_count: root.page_count, first: root.free_list }
+}
+
+// Whether this is the page of the free list that comes after those that are loaded.
+pub fn Space.is_next(self, number: PageNumber) -> Bool { @after(@loaded.size)?.number == number }
+
+pub fn Space.supply_next(edit self, layout: Layout, bytes: [u8]) fails Problem {
+  claim if fails { identical(self, old self) }
+  claim @page_count == old @page_count and @first == old @first
+
+  address = @after(@loaded.size) else panic("the caller has asked is_next")
+  some(:free(contents)) =
+    page.decode(layout, address.number, bytes) else fail :damaged(address.number)
+  if bytes.load_le32(0) != address.checksum
+      or contents.numbers.any(number => number >= @page_count) {
+    fail :damaged(address.number)
+  }
+
+  @loaded_numbers += contents.numbers.size
+  @loaded.push(Loaded { address, contents })
+}
+
+// Finds numbers for the tree's changed pages, which take the place of those in `replaced`.
+pub fn Space.allocate(self, layout: Layout, tree_pages: Size, replaced: [PageNumber]) -> Allocation
+    fails Missing | Problem {
   claim if succeeds {
-    every number in result.numbers { number >= page_count or is_listed(cache, free_list, number) }
+    every number in result.numbers { @is_unused(number) }
   }
 
   // The storage only grows once the free list is used up.
-  claim if succeeds and result.page_count != page_count { result.rest_of_list is none }
+  claim if succeeds and result.page_count != @page_count { result.rest_of_list is none }
+
+  if @after(@loaded.size) is some(next)
+      and @loaded_numbers
+        < pages_to_write(layout, tree_pages, @loaded_numbers, replaced.size + @loaded.size) {
+    fail Missing { pages: [next.number] }
+  }
 
   // The last root still needs the freed pages, so they can't be spare until the next commit.
-  var spare = List<PageNumber>(), freed = copy replaced, rest = free_list
-  capacity = cache.layout.free_capacity()
-  var list_pages = freed.size.ceil_div(capacity)
-  spec var depth = 0
-  while spare.size < tree_pages + list_pages and rest is some(address) {
-    invariant 0 <= depth <= freed.size and rest == list_address(cache, free_list, depth)
-    invariant every number in spare { is_listed(cache, free_list, number) }
+  var spare = List<PageNumber>(), freed = copy replaced, used: Size = 0
+  while used < @loaded.size
+      and spare.size < pages_to_write(layout, tree_pages, spare.size, freed.size) {
+    invariant used <= @loaded.size and freed.size == replaced.size + used
+    invariant spare.size == @loaded[..used].sum(each_page => each_page.contents.numbers.size)
+    invariant every number in spare { @is_unused(number) }
 
-    listed = cache.free_page(address)
-    if listed.numbers.any(number => number >= page_count) { fail Problem.damaged(address.number) }
-    spare.extend(listed.numbers)
-    freed.push(address.number)
-    rest = listed.next
-    list_pages = (max(spare.size - tree_pages, 0) + freed.size).ceil_div(capacity)
-    spec depth += 1
+    spare.extend(@loaded[used].contents.numbers)
+    freed.push(@loaded[used].address.number)
+    used += 1
   }
 
+  wanted = pages_to_write(layout, tree_pages, spare.size, freed.size)
   spare.sort()
   freed.sort()
-  wanted = tree_pages + list_pages
   left_over = spare.split_off(min(wanted, spare.size))
-  new_count = Size.of(page_count + wanted - spare.size) else fail Problem.too_large
-  for number in page_count..new_count { spare.push(number) }
+  page_count = Size.of(@page_count + wanted - spare.size) else fail Problem.too_large
+  for number in @page_count..page_count { spare.push(number) }
   Allocation {
     numbers: spare,
-    list_pages,
+    list_pages: wanted - tree_pages,
     to_list: left_over + freed,
-    rest_of_list: rest,
+    rest_of_list: @after(used),
     freed,
-    page_count: new_count,
+    page_count,
   }
 }
 
-// Whether a number is on the free list that begins at `first`.
-pub spec fn is_listed(cache: Cache, first: Address?, number: PageNumber) -> Bool {
-  any depth: Size {
-    list_address(cache, first, depth) is some(address)
-      and cache.free_page(address) returns listed
-      and listed.numbers.has(number)
-  }
+// A commit writes the tree's pages, and enough more to list what's freed or left over.
+fn pages_to_write(layout: Layout, tree_pages: Size, spare: Size, freed: Size) -> Size {
+  tree_pages + (max(spare - tree_pages, 0) + freed).ceil_div(layout.free_capacity())
 }
 
-spec fn list_address(cache: Cache, first: Address?, depth: Int) -> Address? {
-  if depth <= 0 { return first }
-  address = try list_address(cache, first, depth - 1)
-  if cache.free_page(address) returns listed { listed.next } else { none }
+// The address of the page that follows the first `count` of the chain.
+fn Space.after(self, count: Size) -> Address? {
+  if count == 0 { @first } else { @loaded[count - 1].contents.next }
+}
+
+// Whether a number is past the end of the storage, or on the free list.
+pub spec fn Space.is_unused(self, number: PageNumber) -> Bool {
+  number >= @page_count or any each_page in @loaded { each_page.contents.numbers.has(number) }
+}
+
+// Whether this is the space that a root describes. There's no root before the first commit.
+pub spec fn Space.is_of(self, root: Root?) -> Bool {
+  @page_count == (root?.page_count else 0) and @first == root?.free_list
 }
