@@ -110,9 +110,32 @@ pub fn move_boundary<T: Owned>(edit left: List<T>, edit right: List<T>, left_siz
 pub fn cut<T: Owned>(take items: List<T>, shares: [Size], width: Size) -> List<List<T>> {
   require shares.sum() * width == items.size
 
+  // Each piece is the run of items that follows the pieces before it.
+  claim result.size == shares.size
+  claim every index, piece in result {
+    identical(piece, (old items)[offset(shares, index, width)..offset(shares, index + 1, width)])
+  }
+
   // Cutting from the end moves each item only once.
   var pieces = List<List<T>>()
-  for share in reverse shares { pieces.push(items.split_off(items.size - share * width)) }
+  for left, share in reverse shares {
+    invariant pieces.size == shares.size - left
+    invariant 0 <= offset(shares, left, width) <= (old items).size
+      and identical(items, (old items)[..offset(shares, left, width)])
+    invariant every back, piece in pieces {
+      index = shares.size - 1 - back
+      0 <= offset(shares, index, width) <= offset(shares, index + 1, width) <= (old items).size
+        and identical(
+          piece,
+          (old items)[offset(shares, index, width)..offset(shares, index + 1, width)],
+        )
+    }
+
+    pieces.push(items.split_off(items.size - share * width))
+  }
+
   pieces.reverse()
   pieces
 }
+
+spec fn offset(shares: [Size], index: Int, width: Int) -> Int { shares[..index].sum() * width }

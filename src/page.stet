@@ -33,6 +33,8 @@ internal fn Page.address(self) -> Address {
 }
 
 pub fn encode_leaf(layout: Layout, number: PageNumber, records: [u8]) -> Page {
+  require records.size <= layout.page_size - header_size
+
   var bytes = begin(layout, 0, records.size / layout.record_size)
   bytes.extend(records)
   finish(layout, number, bytes)

@@ -12,8 +12,14 @@ fn tree_of(picture: Str) -> Tree {
 
     node: Node = if word == ")" {
       children = open.pop() else panic("the picture is balanced")
-      :changed(first) = children[0].link else panic("nothing is stored")
-      :branch(Branch.of(first.value.level() + 1, children))
+      levels = children.map(child => node_of(child.link).level())
+
+      // The package never makes such a branch, and refuses a stored one as damaged.
+      if levels.size < 2 or levels.min() != levels.max() {
+        panic("a branch has two or more children, of one level")
+      }
+
+      :branch(Branch.of(levels[0] + 1, children))
     } else {
       :leaf(records(word))
     }
@@ -22,14 +28,18 @@ fn tree_of(picture: Str) -> Tree {
   }
 
   Child { size, link } = open[0][0]
-  level = picture.size - picture.trim_start_chars("(").size
+  level = node_of(link).level()
   page_count = picture.count("(") + picture.words().count()
   Tree { size, level, top: link, changes: Changes { page_count } }
 }
 
-fn picture_of(link: Link) -> Text {
+fn node_of(link: Link) -> read Node {
   :changed(node) = link else panic("nothing is stored")
-  match node.value {
+  node.value
+}
+
+fn picture_of(link: Link) -> Text {
+  match node_of(link) {
     :leaf(bytes) => bytes.chunks(15).map(record => record[0]).utf8_lossy()
     :branch(branch) => "({branch.links.map(child => picture_of(child)).join(" ")})"
   }
