@@ -1,5 +1,5 @@
 import ./src/page { encode_free, encode_leaf }
-import ./src/samples { a_to_k, records, tiny }
+import ./src/samples { a_to_k, forged_root, records, tiny }
 
 test "a lookup asks for the pages on its path, from the top down" {
   sample = a_to_k()
@@ -207,3 +207,23 @@ test "a free-list page from another commit is reported, and never trusted" {
   expect vector.supply(10, outdated.bytes) fails :damaged(10)
   expect vector.commit() == :needs([10])
 }
+
+test "a page that isn't as its parent describes it is reported" {
+  var vector =
+    Vector.open(each(forged_root(size: 12), forged_root(level: 0), forged_root(level: 3)))
+  vector.supply(6, a_to_k().pages[6].bytes)
+  expect vector.get(0) fails :damaged(6)
+  expect vector.remove(0) fails :damaged(6)
+}
+
+test "a count that can't grow is refused" {
+  var longest = Vector.open(forged_root(size: 1 << 56))
+  expect longest.append(records("a")) fails :too_large
+
+  sample = a_to_k()
+  var vector = Vector.open(each(forged_root(generation: 1 << 56), forged_root(page_count: 1 << 56)))
+  vector.run(number => sample.pages[number].bytes, (edit v) => v.set(0, records("A")))
+  expect vector.commit() fails :too_large
+}
+
+expect "{Problem.damaged(7)}" == "page 7 is damaged, or belongs to another commit"

@@ -1,6 +1,6 @@
 // A stored vector that's put together by hand, for tests of what reads one.
 
-import ./layout { Layout }
+import ./layout { Layout, Level }
 import ./page { Page, StoredChild, encode_branch, encode_leaf }
 import ./root { Root }
 
@@ -40,3 +40,13 @@ pub fn a_to_k() -> Sample {
 }
 
 fn child(size: Size, page: Page) -> StoredChild { StoredChild { size, address: page.address() } }
+
+// The sample's root with other numbers in it, as no real commit would write them.
+pub fn forged_root(
+  generation: Size = 1,
+  size: Size = 11,
+  page_count: Size = 7,
+  level: Level = 2,
+) -> Root {
+  Root(generation, size, page_count, tiny, level, a_to_k().root.top, none)
+}

@@ -1,7 +1,7 @@
 // Runs the same steps on a vector and on a plain list, through commits and crashes, and audits the
 // storage after each of those.
 
-import pagevec { Commit, Outcome, Root, Vector }
+import pagevec { Commit, Outcome, Problem, Root, Vector }
 import random
 import ./audit { Audit, Storage, audit }
 
@@ -145,10 +145,7 @@ fn World.restart(edit self) {
 }
 
 // An operation may only ask for pages of the last commit, and for each of those only once.
-fn World.run<T: Owned>(
-  edit self,
-  operation: fn(edit Vector) -> Outcome<T> fails pagevec.Problem,
-) -> T {
+fn World.run<T: Owned>(edit self, operation: fn(edit Vector) -> Outcome<T> fails Problem) -> T {
   var asked = Set<Int>()
   loop {
     match take operation(edit @vector) {
@@ -212,4 +209,30 @@ fn random_step(edit rng: random.Rng, inserts: u8, removals: u8) -> Step {
     38 => :crash_before_confirming
     else => :crash
   }
+}
+
+test "whichever write the storage loses, the loss is reported" {
+  var world = World.new(:odd_leaves)
+  world.take_step(:insert(0, 40))
+  world.take_step(:commit)
+
+  // The third commit reuses the numbers of the first, so a lost write leaves an intact page.
+  first_pages = copy world.storage
+  for step in [Step.remove(5, 30), :commit, :insert(3, 8)] { world.take_step(step) }
+  commit = world.store_commit()
+  for lost in commit.pages {
+    var storage = copy world.storage
+    storage[lost.number] = first_pages[lost.number]
+    expect use_every_page(commit.root, storage) fails Problem.damaged(lost.number)
+  }
+
+  expect use_every_page(commit.root, world.storage) succeeds
+}
+
+// Reads the whole tree, and then commits enough to use up the free list.
+fn use_every_page(root: Root, storage: Storage) {
+  var vector = Vector.open(root)
+  all = vector.run(number => storage[number], (edit v) => v.read(0, v.size()))
+  vector.run(number => storage[number], (edit v) => v.append(all.repeat(10)))
+  _ = vector.run(number => storage[number], (edit v) => v.commit())
 }
