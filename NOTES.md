@@ -21,3 +21,18 @@
    neighbor that can spare items, and merges with it otherwise.
 6. A damaged, misplaced or outdated page is reported, and never read as my records.
 7. Memory depends on my cache limit and my uncommitted changes, and not on the length of the list.
+
+## Other rules that a user would notice
+- A page has from 72 to 2^32 - 1 bytes, of which 12 are a header. Counts of records, pages and commits
+  stop at 2^56, with `:too_large`.
+- An operation may need more pages than the cache holds. They're all kept until one finishes, and then
+  those that were supplied first are dropped. The free-list pages that a commit needs are kept apart
+  from the cache until it's confirmed.
+- If both neighbors can spare items, the fuller lends, and the two pages end up level. A tie, or a
+  merge, goes to the left.
+- Between `commit` and `confirm`, reads still work, and `commit` returns the same commit again. To
+  give up on uncommitted changes, or on a commit, open the recorded root again.
+- A commit with no changes writes no pages, but still has a new root. An empty vector has one page.
+- `:damaged` doesn't end a vector. Supply the right bytes for that page, and try again.
+- An older root can be read until a later commit reuses its pages. After that it gives `:damaged`.
+- The storage never shrinks: `page_count` stays at its highest, and free pages are reused first.
