@@ -39,9 +39,9 @@ pub unique type Vector {
   pending: Pending? = none,
 }
   claim @space.is_of(@committed)
-  // Only `confirm` moves on from the last root, or ends the wait for the next.
-  claim every pub method except [confirm, run] {
-    @committed == old @committed and (old @pending is none or @pending is not none)
+  // Only `commit` and `confirm` touch these. `run` does whatever its operation does.
+  claim every pub method except [commit, confirm, run] {
+    @committed == old @committed and @pending == old @pending
   }
 
 // A commit that the caller has been given, and the pages that it writes or frees.
