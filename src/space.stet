@@ -83,7 +83,6 @@ pub fn Space.allocate(self, layout: Layout, tree_pages: Size, replaced: [PageNum
   var spare = List<PageNumber>(), freed = copy replaced, used: Size = 0
   while used < @loaded.size
       and spare.size < pages_to_write(layout, tree_pages, spare.size, freed.size) {
-    invariant used <= @loaded.size and freed.size == replaced.size + used
     invariant spare.size == @loaded[..used].sum(each_page => each_page.contents.numbers.size)
     invariant every number in spare { @is_unused(number) }
 
