@@ -92,5 +92,6 @@ to edit a list of words:
   catches accidents, but not someone who forges pages.
 - The demo's file survives a power cut at each of its writes and syncs.
 - slow/billion.stet runs a billion 8-byte records through the demo's file, in about 250 MB of memory.
-  On one four-core machine, with the 8.1 GB file in the system's cache, appending them took 26 s and
-  reading them 9 s. A random lookup took 10 µs, and a random edit 43 µs with a commit every 10,000.
+  In two runs on one machine, with the 8.1 GB file in the system's cache, appending them took 26 to
+  28 s and reading them 9 to 13 s. A random lookup took 10 to 13 µs, and a random edit 43 to 55 µs
+  with a commit every 10,000.
