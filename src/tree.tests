@@ -56,22 +56,32 @@ fn without(picture: Str, letter: Char) -> Text {
 
 test without {
   // A page that's still half full is left alone, and so is the top one.
-  "(abc de)", 'b'                  => "(ac de)"
-  "ab", 'a'                        => "b"
+  "(abc de)", 'b'                        => "(ac de)"
+  "ab", 'a'                              => "b"
 
   // It borrows from whichever neighbor can spare a record, or from the fuller if both can.
-  "(abc de fg)", 'd'               => "(ab ce fg)"
-  "(ab cd efg)", 'c'               => "(ab de fg)"
-  "(abc de fghi)", 'd'             => "(abc ef ghi)"
+  "(abc de fg)", 'd'                     => "(ab ce fg)"
+  "(ab cd efg)", 'c'                     => "(ab de fg)"
+  "(abc de fghi)", 'd'                   => "(abc ef ghi)"
 
   // It merges if neither can.
-  "(ab cd ef)", 'd'                => "(abc ef)"
-  "(ab cd efgh)", 'a'              => "(bcd efgh)"
-  "(ab cd)", 'd'                   => "abc"
+  "(ab cd ef)", 'd'                      => "(abc ef)"
+  "(ab cd efgh)", 'a'                    => "(bcd efgh)"
+  "(ab cd)", 'd'                         => "abc"
 
   // A branch that a merge leaves underfull does the same.
-  "((ab cd) (ef gh ij))", 'a'      => "((bcd ef) (gh ij))"
-  "((ab cd ef) (gh ij))", 'j'      => "((ab cd) (ef ghi))"
-  "((ab cd) (ef gh) (ij kl))", 'e' => "((ab cd fgh) (ij kl))"
-  "((ab cd) (ef gh))", 'a'         => "(bcd ef gh)"
+  "((ab cd) (ef gh ij))", 'a'            => "((bcd ef) (gh ij))"
+  "((ab cd ef) (gh ij))", 'j'            => "((ab cd) (ef ghi))"
+  "((ab cd) (ef gh) (ij kl))", 'e'       => "((ab cd fgh) (ij kl))"
+  "((ab cd) (ef gh))", 'a'               => "(bcd ef gh)"
+
+  // A branch between two others borrows from either, and from the left one in a tie.
+  "((ab cd) (ef gh) (ij kl mn))", 'e'    => "((ab cd) (fgh ij) (kl mn))"
+  "((ab cd ef) (gh ij) (kl mn))", 'g'    => "((ab cd) (ef hij) (kl mn))"
+  "((ab cd ef) (gh ij) (kl mn op))", 'g' => "((ab cd) (ef hij) (kl mn op))"
+}
+
+test "a branch of branches borrows from its right neighbor, when only that one can lend" {
+  expect without("(((ab cd) (ef gh)) ((ij kl) (mn op)) ((qr st) (uv wx) (yz YZ)))", 'i')
+    == "(((ab cd) (ef gh)) ((jkl mn op) (qr st)) ((uv wx) (yz YZ)))"
 }
