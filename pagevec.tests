@@ -178,6 +178,29 @@ test "freed pages are reused by the next commit, even after a restart" {
   expect second.freed == [0, 8, 9, 10]
 }
 
+test "a free page that was read ahead is forgotten when a commit reuses it" {
+  sample = a_to_k()
+  var stored = Map.of(sample.pages, each_page => (each_page.number, each_page.bytes))
+  var vector = Vector.open(sample.root)
+  is_read_late = each(false, true)
+  for letter in ["x", "y", "z"] {
+    vector.run(number => stored[number], (edit v) => v.set(3, records(letter)))
+    if not is_read_late {
+      for number, bytes in stored { vector.supply(number, bytes) }
+    }
+
+    next = vector.run(number => stored[number], (edit v) => v.commit())
+    if is_read_late {
+      for number, bytes in stored { vector.supply(number, bytes) }
+    }
+
+    for written in next.pages { stored[written.number] = written.bytes }
+    vector.confirm(next.root)
+    expect vector.run(number => stored[number], (edit v) => v.read(0, 11))
+      == records("abc{letter}efghijk")
+  }
+}
+
 test "an operation may need more pages than the cache holds, which is trimmed when it finishes" {
   sample = a_to_k()
   limit = each(0, 2)

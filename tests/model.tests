@@ -11,6 +11,7 @@ type Step =
   | set(position: u16)
   | remove(position: u16, count: u8)
   | read(position: u16, count: u8)
+  | read_ahead
   | commit
   | crash_while_storing(seed: u8)
   | crash_before_confirming
@@ -51,6 +52,7 @@ fn World.take_step(edit self, step: Step) {
       position = Int(pick) % (@list.size + 1)
       @read(position, min(count, @list.size - position))
     }
+    :read_ahead => @read_ahead()
     :commit => @vector.confirm(@store_commit().root)
     :crash_while_storing(seed) => {
       @store_in_part(@prepare_commit(), seed)
@@ -88,6 +90,19 @@ fn World.read(edit self, position: Int, count: Int) {
   expect @run((edit v) => v.read(position, count)) == @records(@list[position..position + count])
 }
 
+// Supplies all that the storage holds, though nothing asked for it. Only a page that's out of use
+// may be refused, since a crash can have torn it.
+fn World.read_ahead(edit self) {
+  for number, bytes in @storage {
+    @vector.supply(number, bytes) catch problem {
+      expect problem == :damaged(number) and not @stored.reachable.has(number)
+    }
+  }
+
+  // The cache is only trimmed when an operation finishes.
+  @read(0, 0)
+}
+
 fn World.prepare_commit(edit self) -> Commit {
   commit = @run((edit v) => v.commit())
   for index, page in commit.pages {
@@ -104,9 +119,10 @@ fn World.store_commit(edit self) -> Commit {
   @root = commit.root.to_bytes()
   @committed_list = @list
 
-  // The freed pages are discarded before the audit, which fails if it needs one.
-  for number in commit.freed { @storage.swap_remove(number) }
-  before = replace(edit @stored, audit(@storage, commit.root.to_bytes()))
+  // The audit fails if it needs a freed page. The storage keeps them, to be read ahead.
+  var in_use = copy @storage
+  for number in commit.freed { in_use.swap_remove(number) }
+  before = replace(edit @stored, audit(in_use, commit.root.to_bytes()))
   expect @stored.records == @records(@list)
   expect commit.freed == before.reachable.difference(@stored.reachable).keys().sorted()
   expect commit.pages.all(page => @stored.reachable.has(page.number))
@@ -199,7 +215,7 @@ test "a vector that grows deep and then empties agrees with a plain list" {
 // An edit has up to `inserts` or `removals` records, and is often at the front.
 fn random_step(edit rng: random.Rng, inserts: u8, removals: u8) -> Step {
   position = if rng.below(4) == 0 { u16(0) } else { u16.wrap(rng.next()) }
-  match rng.below(40) {
+  match rng.below(42) {
     0..=14 => :insert(position, u8(rng.below(inserts) + 1))
     15..=29 => :remove(position, u8(rng.below(removals) + 1))
     30..=31 => :set(position)
@@ -207,6 +223,7 @@ fn random_step(edit rng: random.Rng, inserts: u8, removals: u8) -> Step {
     34..=36 => :commit
     37 => :crash_while_storing(u8.wrap(position))
     38 => :crash_before_confirming
+    39..=40 => :read_ahead
     else => :crash
   }
 }
