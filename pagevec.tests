@@ -1,5 +1,5 @@
 import ./src/page { encode_free, encode_leaf }
-import ./src/samples { a_to_k, forged_root, records, tiny }
+import ./src/samples { a_to_k, forged_root, records, tiny, with_free_list }
 
 test "a lookup asks for the pages on its path, from the top down" {
   sample = a_to_k()
@@ -229,6 +229,16 @@ test "a free-list page from another commit is reported, and never trusted" {
   outdated = each(encode_free(tiny, 10, none, [2]), encode_leaf(tiny, 10, records("xy")))
   expect vector.supply(10, outdated.bytes) fails :damaged(10)
   expect vector.commit() == :needs([10])
+}
+
+// A commit would use such a number twice: once from the list, and once as the storage grows.
+test "a free list may only name pages that are before the storage's end" {
+  (bad, good) = (with_free_list([8, each(9, 10)]), with_free_list([8]))
+  var vector = Vector.open(bad.root)
+  expect vector.supply(7, bad.pages[7].bytes) fails :damaged(7)
+
+  vector = Vector.open(good.root)
+  expect vector.supply(7, good.pages[7].bytes) succeeds
 }
 
 test "a page that isn't as its parent describes it is reported" {

@@ -1,7 +1,7 @@
 // A stored vector that's put together by hand, for tests of what reads one.
 
 import ./layout { Layout, Level }
-import ./page { Page, StoredChild, encode_branch, encode_leaf }
+import ./page { Page, StoredChild, encode_branch, encode_free, encode_leaf }
 import ./root { Root }
 
 // A leaf holds four records of 15 bytes, and a branch holds three children.
@@ -49,4 +49,13 @@ pub fn forged_root(
   level: Level = 2,
 ) -> Root {
   Root(generation, size, page_count, tiny, level, a_to_k().root.top, none)
+}
+
+// The sample with two more pages: 7 lists these numbers as free, and 8 was never written.
+pub fn with_free_list(numbers: [Size]) -> Sample {
+  (sample, list) = (a_to_k(), encode_free(tiny, 7, none, numbers))
+  Sample {
+    root: Root(1, 11, 9, tiny, 2, sample.root.top, list.address()),
+    pages: sample.pages + [list],
+  }
 }
