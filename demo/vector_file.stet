@@ -33,6 +33,11 @@ pub fn create(path: Path, record_size: Int) {
 fn place(edit bytes: [u8], at: Int, part: [u8]) { bytes[at..at + part.size].copy_from(part) }
 
 pub fn open(path: Path) -> VectorFile {
+  // The roots are read only once the file has been locked, and then synced.
+  claim before io.File.sync { io.File.lock(shared: false) returned _ }
+  claim before io.File.read_exact { io.File.sync returned _ }
+  claim never uses io.File.unlock
+
   file = io.open_to_write(path, create: false)
   file.lock()
 
@@ -60,15 +65,27 @@ fn load(file: io.File, number: PageNumber, page_size: Int) -> List<u8> {
 }
 
 pub fn VectorFile.commit(edit self) {
+  // The root is written only once the pages are synced, and confirmed only once it's synced too.
+  claim before write_root { is_synced() }
+  claim before Vector.confirm { write_root returned _ and is_synced() }
+
   commit = @run((edit vector) => vector.commit())
   for page in commit.pages {
     @file.write_at(page_offset(page.number, page.bytes.size), page.bytes)
   }
 
   @file.sync()
-  @file.write_at(slot_offset(commit.root), commit.root.to_bytes())
-  @file.sync()
+  write_root(@file, commit.root)
   @vector.confirm(commit.root)
+}
+
+spec fn is_synced() -> Bool {
+  after io.File.write_at returned _ { io.File.sync returned _ }
+}
+
+fn write_root(file: io.File, root: Root) {
+  file.write_at(slot_offset(root), root.to_bytes())
+  file.sync()
 }
 
 fn slot_offset(root: Root) -> Int { root.generation % 2 * slot_size }

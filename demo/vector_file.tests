@@ -1,4 +1,5 @@
 import system { FakeDisk }
+import tasks
 
 with Fs, Disk, FileInfo, FileControl = FakeDisk.new()
 
@@ -39,6 +40,59 @@ test "a power cut at any point leaves the last commit, or the one that was under
 
   Disk.restart(each(0..6))
   expect versions[confirmed..].first_items(2).has(letters_in("list"))
+}
+
+fn append(letters: Str) {
+  var list = open("list")
+  list.run((edit vector) => vector.append(records(letters)))
+  list.commit()
+}
+
+// Cuts the power at each point of one more commit, or after it, and returns what's left.
+fn letters_after_a_power_cut() -> Text {
+  changes = each(0..=12)
+  Disk.power_loss_after = changes
+  var is_confirmed = true
+  append("g") catch io.Error(_) { is_confirmed = false }
+  expect changes < 12 or is_confirmed
+
+  Disk.restart(each(0..6))
+  letters = letters_in("list")
+  expect letters.ends_with("g") or not is_confirmed
+  letters
+}
+
+test "a root that a killed run never synced is synced before it's built on" {
+  create("list", 1000)
+  append("abcde")
+  append_without_the_last_sync("f")
+  expect ["abcde", "abcdef", "abcdefg"].has(letters_after_a_power_cut())
+}
+
+fn append_without_the_last_sync(letters: Str) {
+  var list = open("list")
+  list.run((edit vector) => vector.append(records(letters)))
+  commit = list.run((edit vector) => vector.commit())
+  for page in commit.pages {
+    list.file.write_at(page_offset(page.number, 4096), page.bytes)
+  }
+
+  list.file.sync()
+  list.file.write_at(slot_offset(commit.root), commit.root.to_bytes())
+}
+
+test "writers take turns, so none of their records is lost" {
+  create("list", 1000)
+  simulate(only: [], () => {
+    _ = tasks.map(["a", "b", "c"], letter => {
+      var list = open("list")
+      list.run((edit vector) => vector.append(records(letter)))
+      _ = tasks.sleep(1s)
+      list.commit()
+    })
+  })
+
+  expect letters_in("list").bytes.sorted() == "abc".bytes
 }
 
 test "a file that isn't a vector is refused, and isn't replaced" {
