@@ -9,7 +9,12 @@ import pagevec { Commit, Outcome, PageNumber, Problem, Root, Vector }
 // Each slot has a disk block to itself, so that a torn write can't reach the other.
 const slot_size = 4096
 
-pub type VectorFile { file: io.File, pub readonly vector: Vector }
+pub type VectorFile {
+  path: Path,
+  file: io.File,
+  page_count: Size,  // As the last root gives it.
+  pub readonly vector: Vector,
+}
 
 pub data NoRoot {}
 
@@ -48,7 +53,7 @@ pub fn open(path: Path) -> VectorFile {
   roots =
     [0, slot_size].filter_map(at => Root.from_bytes(try file.read_exact(at, pagevec.root_size)))
   newest = roots.max_by(root => root.generation) else fail NoRoot {}
-  VectorFile { vector: Vector.open(newest), file }
+  VectorFile { path, file, page_count: newest.page_count, vector: Vector.open(newest) }
 }
 
 // Runs one operation, and loads the pages that it needs.
@@ -70,12 +75,23 @@ pub fn VectorFile.commit(edit self) {
   claim before Vector.confirm { write_root returned _ and is_synced() }
 
   commit = @run((edit vector) => vector.commit())
+
+  // If a commit added pages and failed to sync them, they may not be saved even when they're
+  // written again, until they've been cut off.
+  end = page_offset(@page_count, @vector.page_size())
+  if @file.size() > end { @file.resize(end) }
+
   for page in commit.pages {
     @file.write_at(page_offset(page.number, page.bytes.size), page.bytes)
   }
 
   @file.sync()
-  write_root(@file, commit.root)
+  write_root(@file, commit.root) catch error {
+    erase_root(@path, commit.root)
+    fail error
+  }
+
+  @page_count = commit.root.page_count
   @vector.confirm(commit.root)
 }
 
@@ -86,6 +102,13 @@ spec fn is_synced() -> Bool {
 fn write_root(file: io.File, root: Root) {
   file.write_at(slot_offset(root), root.to_bytes())
   file.sync()
+}
+
+// A root whose sync failed can still be read, but no later sync saves it. The next run would build
+// on it, and overwrite the pages of the root that's really on the disk. The handle that failed
+// takes no more writes, so this opens another.
+fn erase_root(path: Path, root: Root) {
+  io.open_to_write(path, create: false).write_at(slot_offset(root), [u8(0); pagevec.root_size])
 }
 
 fn slot_offset(root: Root) -> Int { root.generation % 2 * slot_size }

@@ -81,6 +81,17 @@ fn append_without_the_last_sync(letters: Str) {
   list.file.write_at(slot_offset(commit.root), commit.root.to_bytes())
 }
 
+test "a commit whose pages or root failed to sync does no harm to the next" {
+  create("list", 1000)
+  append("abcde")
+  Disk.syncs_before_failure = each(1, 2)
+  expect append("f") fails io.Error { .. }
+  Disk.syncs_before_failure = none
+
+  // A root may have reached the disk although its sync failed, and then its whole commit is there.
+  expect ["abcde", "abcdef", "abcdeg"].has(letters_after_a_power_cut())
+}
+
 test "writers take turns, so none of their records is lost" {
   create("list", 1000)
   simulate(only: [], () => {
