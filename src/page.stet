@@ -34,6 +34,10 @@ internal fn Page.address(self) -> Address {
 
 pub fn encode_leaf(layout: Layout, number: PageNumber, records: [u8]) -> Page {
   require records.size <= layout.page_size - header_size
+  claim result.number == number
+  claim if records.size % layout.record_size == 0 {
+    contents_of(result, layout) is some(:node(:leaf(found))) and found == records
+  }
 
   var bytes = begin(layout, 0, records.size / layout.record_size)
   bytes.extend(records)
@@ -46,8 +50,22 @@ pub fn encode_branch(
   level: Level,
   children: [StoredChild],
 ) -> Page {
+  claim result.number == number
+  claim if level > 0
+      and children.size >= 2
+      and children.all(child => child.size > 0)
+      and children.sum(child => child.size) <= 1 << 56 {
+    contents_of(result, layout) is some(:node(:branch(found)))
+      and found.level == level
+      and has_children(found, children)
+  }
+
   var bytes = begin(layout, u32(level), children.size)
-  for child in children {
+  for done, child in children {
+    invariant has_header(bytes, u32(level), children.size)
+      and bytes.size == header_size + done * child_size
+    invariant lists_children(bytes[header_size..], children[..done])
+
     bytes.put_le64(u64(child.size))
     put_address(edit bytes, child.address)
   }
@@ -61,13 +79,29 @@ pub fn encode_free(
   next: Address?,
   numbers: [PageNumber],
 ) -> Page {
+  claim result.number == number
+  claim if numbers.size > 0 {
+    contents_of(result, layout) is some(:free(found))
+      and found.next == next
+      and found.numbers == numbers
+  }
+
   var bytes = begin(layout, free_kind, numbers.size)
   put_optional_address(edit bytes, next)
-  for free in numbers { bytes.put_le64(u64(free)) }
+  for done, free in numbers {
+    invariant has_header(bytes, free_kind, numbers.size)
+      and bytes.size == header_size + address_size + done * 8
+    invariant lists_free(bytes[header_size..], next, numbers[..done])
+
+    bytes.put_le64(u64(free))
+  }
+
   finish(layout, number, bytes)
 }
 
 fn begin(layout: Layout, kind: u32, entries: Size) -> List<u8> {
+  claim result.size == header_size and has_header(result, kind, entries)
+
   var bytes = List<u8>()
   bytes.reserve_exact(layout.page_size)
   bytes.put_le32(0)
@@ -79,6 +113,8 @@ fn begin(layout: Layout, kind: u32, entries: Size) -> List<u8> {
 fn finish(layout: Layout, number: PageNumber, take bytes: List<u8>) -> Page {
   require 4 <= bytes.size <= layout.page_size
   claim result.number == number and result.bytes.size == layout.page_size
+  claim result.bytes[4..bytes.size] == bytes[4..]
+  claim result.bytes.le32(0) == checksum(number, result.bytes[4..])
 
   bytes.grow_to(layout.page_size, 0)
   bytes.store_le32(0, checksum(number, bytes[4..]))
@@ -114,6 +150,15 @@ pub fn decode(layout: Layout, number: PageNumber, bytes: [u8]) -> Contents? {
 
 // A commit would never get to the end of a chain of empty pages that led back to itself.
 fn decode_free(entries: Size, body: [u8]) -> FreePage? {
+  claim if result is some(found) {
+    found.numbers.size == entries and lists_free(body, found.next, found.numbers)
+  }
+
+  claim (result is not none)
+    == (entries > 0
+      and optional_address_at(body, 0) is not none
+      and every index in 0..entries { size_at(body, address_size + index * 8) is not none })
+
   if entries == 0 { return none }
   var numbers = List<PageNumber>()
   for index in 0..entries { numbers.push(try size_at(body, address_size + index * 8)) }
@@ -122,11 +167,28 @@ fn decode_free(entries: Size, body: [u8]) -> FreePage? {
 
 // The tree relies on every child having a record and a neighbor.
 fn decode_branch(level: Level, entries: Size, body: [u8]) -> Branch? {
+  claim every children: List<StoredChild> {
+    if lists_children(body, children)
+        and children.size == entries
+        and entries >= 2
+        and children.all(child => child.size > 0)
+        and children.sum(child => child.size) <= 1 << 56 {
+      result is some(found) and found.level == level and has_children(found, children)
+    }
+  }
+
   if entries < 2 { return none }
   var branch = Branch { level, ends: [], links: [] }, end: Size = 0
   branch.ends.reserve_exact(entries)
   branch.links.reserve_exact(entries)
   for index in 0..entries {
+    invariant every children: List<StoredChild> {
+      if lists_children(body, children) and children.size == entries {
+        has_children(branch, children[..index])
+          and end == children[..index].sum(child => child.size)
+      }
+    }
+
     size = try size_at(body, index * child_size)
     if size == 0 { return none }
     end = try Size.of(end + size)
@@ -157,3 +219,35 @@ pub fn optional_address_at(bytes: [u8], at: Int) -> (Address?)? {
 }
 
 pub fn size_at(bytes: [u8], at: Int) -> Size? { Size.of(try bytes.le_i64(at)) }
+
+// What a page reads back as.
+pub spec fn contents_of(page: Page, layout: Layout) -> Contents? {
+  decode(layout, page.number, page.bytes)
+}
+
+// Whether a branch has just these children.
+pub spec fn has_children(branch: Branch, children: [StoredChild]) -> Bool {
+  branch.links.size == children.size
+    and branch.ends.size == children.size
+    and every index, child in children {
+      branch.links[index] is :stored(address)
+        and address == child.address
+        and branch.ends[index] == children[..index + 1].sum(each_child => each_child.size)
+    }
+}
+
+spec fn has_header(bytes: [u8], kind: u32, entries: Int) -> Bool {
+  bytes.le32(4) == kind and bytes.le32(8) is some(count) and count == entries
+}
+
+spec fn lists_children(body: [u8], children: [StoredChild]) -> Bool {
+  every index, child in children {
+    size_at(body, index * child_size) == child.size
+      and address_at(body, index * child_size + 8) == child.address
+  }
+}
+
+spec fn lists_free(body: [u8], next: Address?, numbers: [PageNumber]) -> Bool {
+  optional_address_at(body, 0) == some(next)
+    and every index, number in numbers { size_at(body, address_size + index * 8) == number }
+}

@@ -46,6 +46,7 @@ internal fn Root.new(
 
 pub fn Root.to_bytes(self) -> List<u8> {
   claim result.size == root_size
+  claim Root.from_bytes(result) == self
 
   var bytes = copy magic.bytes
   bytes.put_le32(u32(@layout.page_size))
