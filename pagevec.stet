@@ -13,13 +13,15 @@ import ./src/page
 import ./src/problem { Missing }
 import ./src/root
 import ./src/space { Space }
-import ./src/tree { Tree }
+import ./src/storage { no_pages }
+import ./src/tree { Tree, is_range }
 
 pub type Commit = commit.Commit
 pub type Page = page.Page
 pub type PageNumber = node.PageNumber
 pub type Problem = problem.Problem
 pub type Root = root.Root
+pub type StoredPages = storage.StoredPages
 
 // The size of `Root.to_bytes()`.
 pub const root_size = root.root_size
@@ -63,10 +65,17 @@ pub fn Vector.new(
 }
 
 // Opens the vector as it was at a commit. It asks for pages only when an operation needs them.
-pub fn Vector.open(committed: Root, cache_bytes: Size = default_cache_bytes) -> Vector {
+//
+// `stored` is what the storage holds. Only claims read it, so leave it out unless you prove your
+// own.
+pub fn Vector.open(
+  committed: Root,
+  cache_bytes: Size = default_cache_bytes,
+  stored: ProofOnly<StoredPages> = no_pages(),
+) -> Vector {
   Vector {
     tree: Tree.of(committed),
-    cache: Cache.of(committed, cache_bytes),
+    cache: Cache.of(committed, cache_bytes, stored),
     space: Space.of(committed),
     committed,
   }
@@ -116,6 +125,11 @@ pub fn Vector.run<T: Owned, E>(
 pub fn Vector.get(edit self, position: Int) -> Outcome<List<u8>> fails Problem {
   claim if fails or result is :needs(_) { identical(self, old self) }
   claim identical(@tree, old @tree)
+  claim if (old self).is_sound() and succeeds and result is :done(record) {
+    @has_at(position, 1, record)
+  }
+
+  claim if (old self).is_current() { succeeds == (0 <= position < @size()) }
 
   @read(position, 1)
 }
@@ -124,6 +138,11 @@ pub fn Vector.get(edit self, position: Int) -> Outcome<List<u8>> fails Problem {
 pub fn Vector.read(edit self, position: Int, count: Int) -> Outcome<List<u8>> fails Problem {
   claim if fails or result is :needs(_) { identical(self, old self) }
   claim identical(@tree, old @tree)
+  claim if (old self).is_sound() and succeeds and result is :done(records) {
+    @has_at(position, count, records)
+  }
+
+  claim if (old self).is_current() { succeeds == (0 <= position <= position + count <= @size()) }
 
   if position < 0 or count < 0 or count > @size() - position { fail :out_of_range }
   records = @tree.read(@cache, position, position + count) catch Missing(missing) {
@@ -231,3 +250,19 @@ pub fn Vector.confirm(edit self, recorded: Root) fails Problem {
   @committed = recorded
   @pending = none
 }
+
+// The plain list that a vector stands for: all of its records, end to end, loaded or not.
+pub spec fn Vector.records(self) -> [u8] { @tree.records(@cache.storage) }
+
+// Whether these are the `count` records from a position on.
+pub spec fn Vector.has_at(self, position: Int, count: Int, records: [u8]) -> Bool {
+  is_range(records, @records(), position * @record_size(), (position + count) * @record_size())
+}
+
+// The tree is in order, and no page that was supplied is a forgery.
+pub spec fn Vector.is_sound(self) -> Bool {
+  @tree.is_sound(@cache.storage) and @cache.is_unforged()
+}
+
+// It's sound, and each page that was supplied is the one that's stored.
+pub spec fn Vector.is_current(self) -> Bool { @is_sound() and @cache.is_current() }

@@ -6,29 +6,53 @@ import ./node { Address, Link, Node, PageNumber }
 import ./page { Contents }
 import ./problem { Missing, Problem }
 import ./root { Root }
+import ./storage { Storage, StoredPages, no_pages }
 
-pub type Cache { pub readonly layout: Layout, max_pages: Size, pages: Lru<PageNumber, Supplied> }
+pub type Cache {
+  pub readonly layout: Layout,
+  max_pages: Size,
+  pages: Lru<PageNumber, Supplied>,
+  pub readonly storage: ProofOnly<Storage>,  // What it's a cache of.
+}
+  claim lru.is_well_formed(@pages) and @storage.layout == @layout
 
 type Supplied { checksum: u32, contents: Contents }
 
 // The Lru itself has no limit. If supplying one page could drop another, an operation that needs
 // more than the cache holds would ask for them forever.
-pub fn Cache.new(layout: Layout, max_bytes: Size) -> Cache {
-  Cache { layout, max_pages: max_bytes / layout.page_size, pages: Lru.new(Int.max_value(), 0) }
+pub fn Cache.new(
+  layout: Layout,
+  max_bytes: Size,
+  stored: ProofOnly<StoredPages> = no_pages(),
+) -> Cache {
+  Cache {
+    layout,
+    max_pages: max_bytes / layout.page_size,
+    pages: Lru.new(Int.max_value(), 0),
+    storage: proof_only(Storage { layout, pages: stored }),
+  }
 }
 
-pub fn Cache.of(root: Root, max_bytes: Size) -> Cache { Cache.new(root.layout, max_bytes) }
+pub fn Cache.of(root: Root, max_bytes: Size, stored: ProofOnly<StoredPages>) -> Cache {
+  Cache.new(root.layout, max_bytes, stored)
+}
 
 pub fn Cache.size(self) -> Size { @pages.size() }
 
 // Drops pages until the cache is within its limit, starting with those that were supplied first.
 pub fn Cache.trim(edit self) {
+  claim @is_as_good_as(old self)
+  claim @size() <= @max_pages
+
   for _ in @max_pages..@size() { _ = @pages.pop_oldest() }
 }
 
 // Replaces any page that has the same number, so that a bad read can be tried again.
 pub fn Cache.supply(edit self, number: PageNumber, bytes: [u8]) fails Problem {
   claim if fails { identical(self, old self) }
+  claim identical(@storage, old @storage)
+  claim if (old self).is_unforged() and not @storage.is_forgery(number, bytes) { @is_unforged() }
+  claim if (old self).is_current() and @storage.holds(number, bytes) { @is_current() }
 
   contents = page.decode(@layout, number, bytes) else fail :damaged(number)
   _ = @pages.put(number, Supplied { checksum: bytes.load_le32(0), contents }, 0)
@@ -41,6 +65,13 @@ pub fn Cache.forget(edit self, numbers: [PageNumber]) {
 // Returns the page that a link leads to, if it has the level and the size that its parent gives it.
 pub fn Cache.follow(self, link: Link, level: Level, size: Size) -> read Node
     fails Missing | Problem {
+  claim if succeeds and @is_unforged() and @storage.has(link) {
+    identical(result, @storage.node(link))
+  }
+
+  claim if succeeds { @is_at_hand(link) }
+  claim if @is_current() and @storage.leads_to(link, level, size) { never fails Problem }
+
   match link {
     :changed(node) => node.value
     :stored(address) => {
@@ -78,4 +109,33 @@ pub fn Cache.copy_of(self, number: PageNumber) -> Node {
 
 fn Cache.get(self, number: PageNumber) -> read Supplied? {
   @pages.value(try @pages.peek_index(number))
+}
+
+// Whether every page in the cache is the one that's in the storage.
+pub spec fn Cache.is_current(self) -> Bool {
+  every entry in @pages.entries {
+    @storage.at(Address { number: entry.key, checksum: entry.value.checksum }) is some(stored)
+      and identical(stored, entry.value.contents)
+  }
+}
+
+// This allows a page that differs from the stored one, so long as its checksum differs too.
+pub spec fn Cache.is_unforged(self) -> Bool {
+  every entry in @pages.entries {
+    if @storage.at(Address { number: entry.key, checksum: entry.value.checksum }) is some(stored) {
+      identical(stored, entry.value.contents)
+    }
+  }
+}
+
+// Whether a link's page is in memory.
+pub spec fn Cache.is_at_hand(self, link: Link) -> Bool {
+  if link is :stored(address) { @get(address.number)?.checksum == address.checksum } else { true }
+}
+
+// Whether this is a cache of the same storage, and as true to it.
+pub spec fn Cache.is_as_good_as(self, before: Cache) -> Bool {
+  identical(@storage, before.storage)
+    and (@is_unforged() or not before.is_unforged())
+    and (@is_current() or not before.is_current())
 }

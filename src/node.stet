@@ -55,6 +55,9 @@ pub fn Branch.child_size(self, index: Size) -> Size { @ends[index] - @start(inde
 // Returns the child that has a position, and the position within that child. The position just
 // past the end belongs to the last child.
 pub fn Branch.locate(self, position: Size) -> (Size, Size) {
+  claim result.0 < @ends.size and @start(result.0) + result.1 == position
+  claim result.0 == @ends.size - 1 or position < @ends[result.0]
+
   index = @ends[..@ends.size - 1].partition_point(end => end <= position)
   (index, position - @start(index))
 }
@@ -132,4 +135,39 @@ pub fn Branch.edit_children(edit self, change: fn(edit List<Child>)) {
   var children = replace(edit self, Branch { level: @level, ends: [], links: [] }).into_children()
   change(edit children)
   self = Branch.of(@level, children)
+}
+
+// Whether a page is between half full and full.
+pub spec fn Node.is_balanced(self, layout: Layout) -> Bool {
+  @entries(layout) <= layout.capacity(@level()) <= 2 * @entries(layout)
+}
+
+// Whether each child has a running total, and those never fall.
+pub spec fn Branch.is_counted(self) -> Bool {
+  @ends.size == @links.size and every index in 0..@ends.size { @start(index) <= @ends[index] }
+}
+
+// A branch's children, each with its own size.
+pub spec fn Branch.children(self) -> [Child] {
+  opaque
+
+  claim result.size == @links.size
+  claim every index, child in result { identical(child.link, @links[index]) }
+  claim if @is_counted() {
+    every index, child in result { child.size == @ends[index] - @start(index) }
+  }
+
+  range_list(0, @links.size).map(index => Child {
+    size: Size.of((@ends.get(index) else 0) - (@ends.get(index - 1) else 0)) else 0,
+    link: @links[index],
+  })
+}
+
+pub spec fn total_size(children: [Child]) -> Int { children.sum(child => child.size) }
+
+pub proof fn starts_are_sums(branch: Branch, index: Size) {
+  require branch.is_counted(), index <= branch.links.size
+  claim branch.start(index) == total_size(branch.children()[..index])
+
+  if index > 0 { starts_are_sums(branch, index - 1) }
 }

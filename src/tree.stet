@@ -10,6 +10,7 @@ import ./layout { Level }
 import ./node { Branch, Link, Node, PageNumber }
 import ./problem { Missing, Problem }
 import ./root { Root }
+import ./storage { Storage, child_is_in_place, size_is_right }
 
 pub type Tree {
   pub readonly size: Size,
@@ -35,7 +36,18 @@ pub fn Tree.of(root: Root) -> Tree {
 // that it can name so far, so any range takes at most one try for each level, and one more.
 pub fn Tree.read(self, cache: Cache, start: Size, end: Size) -> List<u8> fails Missing | Problem {
   require start <= end <= @size
+  claim if succeeds and cache.is_unforged() and @is_sound(cache.storage) {
+    is_range(
+      result,
+      @records(cache.storage),
+      start * cache.layout.record_size,
+      end * cache.layout.record_size,
+    )
+  }
 
+  claim if cache.is_current() and @is_sound(cache.storage) { never fails Problem }
+
+  proof if @is_sound(cache.storage) { size_is_right(cache.storage, cache.storage.node(@top)) }
   var reading = Reading {}
   if start < end { reading.add(cache, @top, @level, @size, start, end) }
   if not reading.missing.is_empty() { fail Missing { pages: reading.missing } }
@@ -53,8 +65,24 @@ fn Reading.add(
   start: Size,
   end: Size,
 ) fails Problem {
-  decreases level
+  spec storage = cache.storage
+  spec is_sound = cache.is_unforged()
+    and storage.leads_to(link, level, size)
+    and storage.is_sound(storage.node(link))
+    and start <= end <= size
+  spec record_size = cache.layout.record_size
 
+  decreases level
+  claim (old @missing).is_empty() or not @missing.is_empty()
+  claim if is_sound and succeeds and @missing.is_empty() {
+    end * record_size <= storage.records_at(link).size
+      and @records
+        == old @records + storage.records_at(link)[start * record_size..end * record_size]
+  }
+
+  claim if is_sound and cache.is_current() { succeeds }
+
+  proof if is_sound { size_is_right(storage, storage.node(link)) }
   node = cache.follow(link, level, size) catch Missing(missing) {
     return @missing.extend(missing.pages)
   }
@@ -67,6 +95,22 @@ fn Reading.add(
     :branch(branch) => {
       var (index, offset) = branch.locate(start), left = end - start
       while left > 0 {
+        invariant (old @missing).is_empty() or not @missing.is_empty()
+        invariant if is_sound {
+          0 <= left <= end - start
+            and (left == 0
+              or index < branch.ends.size
+                and branch.start(index) + offset == end - left
+                and end - left <= branch.ends[index])
+        }
+
+        invariant if is_sound and @missing.is_empty() {
+          @records
+            == old @records
+              + storage.records_at(link)[start * record_size..(end - left) * record_size]
+        }
+
+        proof if is_sound { child_is_in_place(storage, branch, index) }
         child_size = branch.child_size(index)
         count = min(left, child_size - offset)
         @add(cache, branch.links[index], level - 1, child_size, offset, offset + count)
@@ -176,4 +220,21 @@ fn plan_removal(
 fn child_entries(cache: Cache, branch: Branch, index: Int) -> Size? fails Missing | Problem {
   link = try branch.links.get(index)
   cache.follow(link, branch.level - 1, branch.child_size(index)).entries(cache.layout)
+}
+
+// All the records, end to end.
+pub spec fn Tree.records(self, storage: Storage) -> [u8] { storage.records_at(@top) }
+
+// Only the top page may be less than half full.
+pub spec fn Tree.is_sound(self, storage: Storage) -> Bool {
+  top = storage.node(@top)
+  storage.leads_to(@top, @level, @size)
+    and storage.is_sound(top)
+    and not top.is_overfull(storage.layout)
+    and (@level == 0 or top.entries(storage.layout) >= 2)
+}
+
+// Whether `part` is `all[start..end]`.
+pub spec fn is_range(part: [u8], all: [u8], start: Int, end: Int) -> Bool {
+  0 <= start <= end <= all.size and part == all[start..end]
 }

@@ -1,0 +1,146 @@
+// What the caller's storage holds, and what that means as a tree. It's only for claims, so none of
+// it is built, and it can look at pages that were never loaded.
+
+import ./layout { Layout, Level }
+import ./node { Address, Branch, Child, Link, Node, PageNumber, starts_are_sums, total_size }
+import ./page { Contents }
+
+// The bytes that are stored under each number.
+pub type StoredPages = SpecMap<PageNumber, List<u8>>
+
+pub fn no_pages() -> ProofOnly<StoredPages> { proof_only(SpecMap<PageNumber, List<u8>>()) }
+
+pub spec data Storage { layout: Layout, pages: StoredPages }
+
+// Returns none unless there's an intact page with that number and that checksum.
+pub spec fn Storage.at(self, address: Address) -> Contents? {
+  opaque
+
+  bytes = try @pages.get(address.number)
+  if bytes.le32(0) == address.checksum { page.decode(@layout, address.number, bytes) } else { none }
+}
+
+pub spec fn Storage.holds(self, number: PageNumber, bytes: [u8]) -> Bool {
+  @pages.get(number) is some(stored) and stored == bytes
+}
+
+// Whether these bytes would pass for the stored page, though they're another one.
+pub spec fn Storage.is_forgery(self, number: PageNumber, bytes: [u8]) -> Bool {
+  @pages.get(number) is some(stored)
+    and stored != bytes
+    and stored.le32(0) == bytes.le32(0)
+    and page.decode(@layout, number, bytes) is not none
+}
+
+// Whether a link leads to a page of a tree.
+pub spec fn Storage.has(self, link: Link) -> Bool {
+  if link is :stored(address) { @at(address) is some(:node(_)) } else { true }
+}
+
+// The page that a link leads to, or else an empty leaf.
+pub spec fn Storage.node(self, link: Link) -> Node {
+  match link {
+    :changed(node) => node.value
+    :stored(address) => if @at(address) is some(:node(node)) { node } else { :leaf([]) }
+  }
+}
+
+// The records in a page or below it, end to end.
+pub spec fn Storage.records(self, node: Node) -> [u8] {
+  decreases (node.level(), 2)
+
+  match node {
+    :leaf(records) => records
+    :branch(branch) => @records_below(branch.level, branch.children())
+  }
+}
+
+pub spec fn Storage.records_below(self, level: Level, children: [Child]) -> [u8] {
+  decreases (level, 1)
+
+  children.flat_map(child => @child_records(level, child))
+}
+
+// Stored links could lead in a circle, so only those that lead down from `level` count.
+pub spec fn Storage.child_records(self, level: Level, child: Child) -> [u8] {
+  decreases (level, 0)
+
+  if @node(child.link).level() < level { @records(@node(child.link)) } else { [] }
+}
+
+pub spec fn Storage.records_at(self, link: Link) -> [u8] { @records(@node(link)) }
+
+// Whether all that's below a page is in order. The page itself may be underfull or overfull.
+pub spec fn Storage.is_sound(self, node: Node) -> Bool {
+  decreases (node.level(), 1)
+
+  match node {
+    :leaf(records) => records.size % @layout.record_size == 0
+    :branch(branch) => branch.level > 0
+      and branch.links.size > 0
+      and branch.is_counted()
+      and every child in branch.children() { @is_sound_child(branch.level, child) }
+  }
+}
+
+// A child is as its parent describes it, and is between half full and full.
+pub spec fn Storage.is_sound_child(self, level: Level, child: Child) -> Bool {
+  decreases (level, 0)
+
+  node = @node(child.link)
+  @leads_to(child.link, level - 1, child.size) and node.is_balanced(@layout) and @is_sound(node)
+}
+
+// Whether a link leads to a page that has this level and this number of records.
+pub spec fn Storage.leads_to(self, link: Link, level: Int, size: Int) -> Bool {
+  @has(link) and @node(link).level() == level and @node(link).size(@layout) == size
+}
+
+// A sound page's count of its records is right.
+pub proof fn size_is_right(storage: Storage, node: Node) {
+  require storage.is_sound(node)
+  decreases (node.level(), 1, 0)
+  claim storage.records(node).size == node.size(storage.layout) * storage.layout.record_size
+
+  if node is :branch(branch) {
+    sizes_are_right(storage, branch.level, branch.children())
+    starts_are_sums(branch, branch.links.size)
+  }
+}
+
+pub proof fn sizes_are_right(storage: Storage, level: Level, children: [Child]) {
+  require every child in children { storage.is_sound_child(level, child) }
+  decreases (level, 0, children.size)
+  claim storage.records_below(level, children).size
+    == total_size(children) * storage.layout.record_size
+
+  if children.last() is some(last) {
+    sizes_are_right(storage, level, children[..children.size - 1])
+    size_is_right(storage, storage.node(last.link))
+  }
+}
+
+// A child's records are the part of its parent's that the running totals give.
+pub proof fn child_is_in_place(storage: Storage, branch: Branch, index: Size) {
+  require storage.is_sound(:branch(branch)), index < branch.links.size
+
+  spec width = storage.layout.record_size
+  spec all = storage.records(:branch(branch))
+  claim storage.is_sound_child(branch.level, branch.children()[index])
+  claim branch.start(index) * width <= branch.ends[index] * width <= all.size
+    and storage.records_at(branch.links[index])
+      == all[branch.start(index) * width..branch.ends[index] * width]
+
+  children = branch.children()
+  prove identical(children, children[..index] + [children[index]] + children[index + 1..])
+  joins(storage, branch.level, children[..index], [children[index]])
+  joins(storage, branch.level, children[..index] + [children[index]], children[index + 1..])
+  sizes_are_right(storage, branch.level, children[..index])
+  size_is_right(storage, storage.node(branch.links[index]))
+  starts_are_sums(branch, index)
+}
+
+pub proof fn joins(storage: Storage, level: Level, left: [Child], right: [Child]) {
+  claim storage.records_below(level, left + right)
+    == storage.records_below(level, left) + storage.records_below(level, right)
+}
