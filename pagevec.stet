@@ -13,7 +13,7 @@ import ./src/page
 import ./src/problem { Missing }
 import ./src/root
 import ./src/space { Space }
-import ./src/storage { no_pages }
+import ./src/storage { is_spliced, no_pages }
 import ./src/tree { Tree, is_range }
 
 pub type Commit = commit.Commit
@@ -158,6 +158,15 @@ pub fn Vector.set(edit self, position: Int, record: [u8]) -> Outcome<()> fails P
   claim if old @pending is not none { fails :commit_pending }
   claim if fails or result is :needs(_) { identical(self, old self) }
   claim @size() == (old self).size()
+  claim if (old self).is_sound() and succeeds and result is :done(_) {
+    @is_edit_of(old self, position, 1, record)
+  }
+
+  claim if (old self).is_current() and old @pending is none {
+    succeeds == (0 <= position < @size() and record.size == @record_size())
+  }
+
+  claim @is_as_good_as(old self)
 
   if @pending is not none { fail :commit_pending }
   if not 0 <= position < @size() { fail :out_of_range }
@@ -266,3 +275,25 @@ pub spec fn Vector.is_sound(self) -> Bool {
 
 // It's sound, and each page that was supplied is the one that's stored.
 pub spec fn Vector.is_current(self) -> Bool { @is_sound() and @cache.is_current() }
+
+// Whether its records are those of `before`, with `added` in place of `count` from a position on.
+pub spec fn Vector.is_edit_of(
+  self,
+  before: Vector,
+  position: Int,
+  count: Int,
+  added: [u8],
+) -> Bool {
+  is_spliced(
+    @records(),
+    before.records(),
+    position * @record_size(),
+    (position + count) * @record_size(),
+    added,
+  )
+}
+
+// It's still sound if it was, and still current if it was.
+pub spec fn Vector.is_as_good_as(self, before: Vector) -> Bool {
+  (@is_sound() or not before.is_sound()) and (@is_current() or not before.is_current())
+}

@@ -102,8 +102,12 @@ pub fn Cache.need_all(self, links: [Link]) fails Missing {
 }
 
 // Returns a page that `follow` has already accepted.
-pub fn Cache.copy_of(self, number: PageNumber) -> Node {
-  if @get(number) is some(supplied) and supplied.contents is :node(node) { return node }
+pub fn Cache.copy_of(self, address: Address) -> Node {
+  claim if @is_unforged() and @is_at_hand(:stored(address)) and @storage.has(:stored(address)) {
+    identical(result, @storage.node(:stored(address)))
+  }
+
+  if @get(address.number) is some(supplied) and supplied.contents is :node(node) { return node }
   panic("an edit checks for its pages before it starts")
 }
 

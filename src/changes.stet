@@ -4,6 +4,7 @@
 import ./balance { Repair }
 import ./cache { Cache }
 import ./node { Child, Link, Node, PageNumber }
+import ./storage { Storage, child_is_in_place, is_spliced, replaces_one, single, size_is_right }
 
 // What has happened to the tree since its last commit.
 pub data Changes {
@@ -12,13 +13,49 @@ pub data Changes {
 }
 
 pub fn Changes.set(edit self, cache: Cache, edit link: Link, position: Size, record: [u8]) {
+  spec storage = cache.storage
+  spec width = cache.layout.record_size
+  spec was = storage.node(old link)
+  spec is_ready = can_edit(cache, old link, position)
+    and position < was.size(cache.layout)
+    and record.size == width
+
+  claim if is_ready {
+    is_spliced(
+      storage.records_at(link),
+      storage.records(was),
+      position * width,
+      (position + 1) * width,
+      record,
+    )
+  }
+
+  claim if is_ready {
+    storage.leads_to(link, was.level(), was.size(cache.layout))
+      and storage.is_sound_at(link)
+      and storage.node(link).entries(cache.layout) == was.entries(cache.layout)
+  }
+
+  claim if is_ready {
+    is_permutation(
+      storage.numbers_at(link) + @replaced,
+      storage.numbers_at(old link) + old @replaced,
+    )
+  }
+
   match edit open(edit link, cache, edit self) {
     :leaf(records) => records.chunk(position, record.size).copy_from(record)
     :branch(branch) => {
+      spec before = branch
       (index, offset) = branch.locate(position)
+      proof if is_ready { child_is_in_place(storage, branch, index) }
 
       // allow(may-not-terminate): each call is one level further down the tree.
       @set(cache, edit branch.links[index], offset, record)
+      proof if is_ready {
+        replaces_one(storage, before, branch, index, [branch.children()[index]])
+        single(storage, branch.level, branch.children()[index])
+      }
     }
   }
 }
@@ -128,12 +165,21 @@ fn open(edit link: Link, cache: Cache, edit changes: Changes) -> edit Node {
 
 // Returns a link's page as a changed one, which the caller has to put back in the tree.
 fn Changes.take_node(edit self, cache: Cache, take link: Link) -> Node {
+  spec is_ready = cache.is_unforged() and cache.is_at_hand(old link) and cache.storage.has(old link)
+  claim if is_ready { identical(result, cache.storage.node(link)) }
+  claim if is_ready {
+    is_permutation(
+      cache.storage.numbers(result) + @replaced,
+      cache.storage.numbers_at(link) + old @replaced,
+    )
+  }
+
   match take link {
     :changed(node) => take node.value
     :stored(address) => {
       @replaced.push(address.number)
       @page_count += 1
-      cache.copy_of(address.number)
+      cache.copy_of(address)
     }
   }
 }
@@ -146,4 +192,19 @@ fn splice(edit bytes: List<u8>, at: Size, added: [u8]) {
   bytes.grow_by(added.size, 0)
   bytes.copy_items(at, at + added.size, moved)
   bytes[at..at + added.size].copy_from(added)
+}
+
+// Whether every page on the way to a position is in memory.
+pub spec fn has_path(cache: Cache, link: Link, position: Size) -> Bool {
+  decreases cache.storage.node(link).level()
+
+  if not cache.is_at_hand(link) { return false }
+  :branch(branch) = cache.storage.node(link) else return true
+  if not cache.storage.is_sound(:branch(branch)) { return false }
+  (index, offset) = branch.locate(position)
+  has_path(cache, branch.children()[index].link, offset)
+}
+
+pub spec fn can_edit(cache: Cache, link: Link, position: Size) -> Bool {
+  cache.is_unforged() and cache.storage.is_sound_at(link) and has_path(cache, link, position)
 }

@@ -70,6 +70,43 @@ pub spec fn Storage.child_records(self, level: Level, child: Child) -> [u8] {
 
 pub spec fn Storage.records_at(self, link: Link) -> [u8] { @records(@node(link)) }
 
+// The numbers of the stored pages below a page.
+pub spec fn Storage.numbers(self, node: Node) -> [PageNumber] {
+  decreases (node.level(), 2)
+
+  if node is :branch(branch) { @numbers_below(branch.level, branch.children()) } else { [] }
+}
+
+pub spec fn Storage.numbers_below(self, level: Level, children: [Child]) -> [PageNumber] {
+  decreases (level, 1)
+
+  children.flat_map(child => @child_numbers(level, child))
+}
+
+pub spec fn Storage.child_numbers(self, level: Level, child: Child) -> [PageNumber] {
+  decreases (level, 0)
+
+  if @node(child.link).level() < level { @numbers_at(child.link) } else { [] }
+}
+
+// Every stored page that a link reaches, once for each way to reach it.
+pub spec fn Storage.numbers_at(self, link: Link) -> [PageNumber] {
+  decreases (@node(link).level(), 3)
+
+  if link is :stored(address) {
+    @numbers(@node(link)) + [address.number]
+  } else {
+    @numbers(@node(link))
+  }
+}
+
+pub spec fn Storage.is_sound_at(self, link: Link) -> Bool { @has(link) and @is_sound(@node(link)) }
+
+// Whether `after` is `before`, with `added` in place of `before[start..end]`.
+pub spec fn is_spliced(after: [u8], before: [u8], start: Int, end: Int, added: [u8]) -> Bool {
+  0 <= start <= end <= before.size and after == before[..start] + added + before[end..]
+}
+
 // Whether all that's below a page is in order. The page itself may be underfull or overfull.
 pub spec fn Storage.is_sound(self, node: Node) -> Bool {
   decreases (node.level(), 1)
@@ -141,6 +178,98 @@ pub proof fn child_is_in_place(storage: Storage, branch: Branch, index: Size) {
 }
 
 pub proof fn joins(storage: Storage, level: Level, left: [Child], right: [Child]) {
+  claim storage.numbers_below(level, left + right)
+    == storage.numbers_below(level, left) + storage.numbers_below(level, right)
   claim storage.records_below(level, left + right)
     == storage.records_below(level, left) + storage.records_below(level, right)
+}
+
+// Putting other pages in place of some children changes just that part of their parent.
+pub proof fn replaces(
+  storage: Storage,
+  before: Branch,
+  after: Branch,
+  start: Size,
+  end: Size,
+  pieces: [Child],
+) {
+  spec level = before.level
+  spec children = before.children()
+  spec width = storage.layout.record_size
+
+  require storage.is_sound(:branch(before)), start < end <= before.links.size
+  require after.level == level, after.is_counted(), pieces.size > 0
+  require identical(after.children(), children[..start] + pieces + children[end..])
+  require every piece in pieces { storage.is_sound_child(level, piece) }
+
+  claim storage.is_sound(:branch(after))
+  claim is_spliced(
+    storage.records(:branch(after)),
+    storage.records(:branch(before)),
+    before.start(start) * width,
+    before.start(end) * width,
+    storage.records_below(level, pieces),
+  )
+  claim is_spliced(
+    storage.records(:branch(before)),
+    storage.records(:branch(before)),
+    before.start(start) * width,
+    before.start(end) * width,
+    storage.records_below(level, children[start..end]),
+  )
+  claim is_permutation(
+    storage.numbers(:branch(after)) + storage.numbers_below(level, children[start..end]),
+    storage.numbers(:branch(before)) + storage.numbers_below(level, pieces),
+  )
+
+  prove identical(children, children[..start] + children[start..end] + children[end..])
+  joins(storage, level, children[..start], children[start..end])
+  joins(storage, level, children[..start] + children[start..end], children[end..])
+  joins(storage, level, children[..start], pieces)
+  joins(storage, level, children[..start] + pieces, children[end..])
+  sizes_are_right(storage, level, children[..start])
+  sizes_are_right(storage, level, children[..start] + children[start..end])
+  starts_are_sums(before, start)
+  starts_are_sums(before, end)
+}
+
+// The same, for a change to one child.
+pub proof fn replaces_one(
+  storage: Storage,
+  before: Branch,
+  after: Branch,
+  index: Size,
+  pieces: [Child],
+) {
+  spec level = before.level
+  spec children = before.children()
+  spec width = storage.layout.record_size
+
+  require storage.is_sound(:branch(before)), index < before.links.size
+  require after.level == level, after.is_counted(), pieces.size > 0
+  require identical(after.children(), children[..index] + pieces + children[index + 1..])
+  require every piece in pieces { storage.is_sound_child(level, piece) }
+
+  claim storage.is_sound(:branch(after))
+  claim is_spliced(
+    storage.records(:branch(after)),
+    storage.records(:branch(before)),
+    before.start(index) * width,
+    before.ends[index] * width,
+    storage.records_below(level, pieces),
+  )
+  claim is_permutation(
+    storage.numbers(:branch(after)) + storage.numbers_at(before.links[index]),
+    storage.numbers(:branch(before)) + storage.numbers_below(level, pieces),
+  )
+
+  replaces(storage, before, after, index, index + 1, pieces)
+  prove identical(children[index..index + 1], [children[index]])
+  single(storage, level, children[index])
+}
+
+pub proof fn single(storage: Storage, level: Level, child: Child) {
+  require storage.node(child.link).level() < level
+  claim storage.records_below(level, [child]) == storage.records_at(child.link)
+  claim storage.numbers_below(level, [child]) == storage.numbers_at(child.link)
 }

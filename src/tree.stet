@@ -5,12 +5,12 @@
 
 import ./balance { Repair, choose_repair, is_underfull }
 import ./cache { Cache }
-import ./changes { Changes }
+import ./changes { Changes, has_path }
 import ./layout { Level }
 import ./node { Branch, Link, Node, PageNumber }
 import ./problem { Missing, Problem }
 import ./root { Root }
-import ./storage { Storage, child_is_in_place, size_is_right }
+import ./storage { Storage, child_is_in_place, is_spliced, size_is_right }
 
 pub type Tree {
   pub readonly size: Size,
@@ -125,6 +125,21 @@ pub fn Tree.set(edit self, cache: Cache, position: Size, record: [u8]) fails Mis
   claim if fails { identical(self, old self) }
   claim @size == old @size
 
+  spec storage = cache.storage
+  claim if succeeds and cache.is_unforged() and (old self).is_sound(storage) {
+    is_spliced(
+      @records(storage),
+      (old self).records(storage),
+      position * record.size,
+      (position + 1) * record.size,
+      record,
+    )
+      and @is_sound(storage)
+      and is_permutation(@numbers(storage), (old self).numbers(storage))
+  }
+
+  claim if cache.is_current() and (old self).is_sound(storage) { never fails Problem }
+
   check_path(cache, @top, @level, @size, position)
   @changes.set(cache, edit @top, position, record)
 }
@@ -155,9 +170,13 @@ pub fn Tree.insert(edit self, cache: Cache, position: Size, records: [u8]) fails
 fn check_path(cache: Cache, link: Link, level: Level, size: Size, position: Size)
     fails Missing | Problem {
   decreases level
+  spec is_sound = cache.storage.leads_to(link, level, size) and cache.storage.is_sound_at(link)
+  claim if succeeds and is_sound and cache.is_unforged() { has_path(cache, link, position) }
+  claim if is_sound and cache.is_current() { never fails Problem }
 
   if cache.follow(link, level, size) is :branch(branch) {
     (index, offset) = branch.locate(position)
+    proof if is_sound and cache.is_unforged() { child_is_in_place(cache.storage, branch, index) }
     check_path(cache, branch.links[index], level - 1, branch.child_size(index), offset)
   }
 }
@@ -224,6 +243,12 @@ fn child_entries(cache: Cache, branch: Branch, index: Int) -> Size? fails Missin
 
 // All the records, end to end.
 pub spec fn Tree.records(self, storage: Storage) -> [u8] { storage.records_at(@top) }
+
+// The stored pages that the tree still reaches, and those that its edits have replaced. No edit
+// changes which these are, so they're just the pages of the tree that was last committed.
+pub spec fn Tree.numbers(self, storage: Storage) -> [PageNumber] {
+  storage.numbers_at(@top) + @changes.replaced
+}
 
 // Only the top page may be less than half full.
 pub spec fn Tree.is_sound(self, storage: Storage) -> Bool {
