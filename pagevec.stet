@@ -184,6 +184,16 @@ pub fn Vector.insert(edit self, position: Int, records: [u8]) -> Outcome<()> fai
     (@size() - (old self).size()) * @record_size() == records.size
   }
 
+  claim if (old self).is_sound() and succeeds and result is :done(_) {
+    @is_edit_of(old self, position, 0, records)
+  }
+
+  claim if (old self).is_current() and old @pending is none {
+    succeeds == (0 <= position <= (old self).size() and (old self).can_take(records))
+  }
+
+  claim @is_as_good_as(old self)
+
   if @pending is not none { fail :commit_pending }
   if not 0 <= position <= @size() { fail :out_of_range }
   if records.size % @record_size() != 0 { fail :wrong_record_size }
@@ -194,7 +204,17 @@ pub fn Vector.insert(edit self, position: Int, records: [u8]) -> Outcome<()> fai
 
 // Adds any number of records at the end. Large batches leave the pages nearly full.
 pub fn Vector.append(edit self, records: [u8]) -> Outcome<()> fails Problem {
+  claim if old @pending is not none { fails :commit_pending }
   claim if fails or result is :needs(_) { identical(self, old self) }
+  claim if (old self).is_sound() and succeeds and result is :done(_) {
+    @is_edit_of(old self, (old self).size(), 0, records)
+  }
+
+  claim if (old self).is_current() and old @pending is none {
+    succeeds == (old self).can_take(records)
+  }
+
+  claim @is_as_good_as(old self)
 
   @insert(@size(), records)
 }
@@ -296,4 +316,9 @@ pub spec fn Vector.is_edit_of(
 // It's still sound if it was, and still current if it was.
 pub spec fn Vector.is_as_good_as(self, before: Vector) -> Bool {
   (@is_sound() or not before.is_sound()) and (@is_current() or not before.is_current())
+}
+
+// Whether these are whole records, and would leave it with no more than 2^56.
+pub spec fn Vector.can_take(self, records: [u8]) -> Bool {
+  records.size % @record_size() == 0 and @size() + records.size / @record_size() <= 1 << 56
 }

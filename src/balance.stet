@@ -116,6 +116,9 @@ pub fn cut<T: Owned>(take items: List<T>, shares: [Size], width: Size) -> List<L
     identical(piece, (old items)[offset(shares, index, width)..offset(shares, index + 1, width)])
   }
 
+  claim identical(result.flat_map(piece => piece), old items)
+  claim every index, piece in result { piece.size == shares[index] * width }
+
   // Cutting from the end moves each item only once.
   var pieces = List<List<T>>()
   for left, share in reverse shares {
@@ -135,6 +138,10 @@ pub fn cut<T: Owned>(take items: List<T>, shares: [Size], width: Size) -> List<L
   }
 
   pieces.reverse()
+  prove every count in 0..=pieces.size {
+    identical(pieces[..count].flat_map(piece => piece), (old items)[..offset(shares, count, width)])
+  }
+
   pieces
 }
 

@@ -3,8 +3,9 @@
 
 import ./balance { Repair }
 import ./cache { Cache }
-import ./node { Child, Link, Node, PageNumber }
-import ./storage { Storage, child_is_in_place, is_spliced, replaces_one, single, size_is_right }
+import ./layout { max_level }
+import ./node { Branch, Child, Link, Node, PageNumber, resizes }
+import ./storage { Storage, child_is_in_place, edits_child, pieces_join, single }
 
 // What has happened to the tree since its last commit.
 pub data Changes {
@@ -14,34 +15,24 @@ pub data Changes {
 
 pub fn Changes.set(edit self, cache: Cache, edit link: Link, position: Size, record: [u8]) {
   spec storage = cache.storage
-  spec width = cache.layout.record_size
   spec was = storage.node(old link)
   spec is_ready = can_edit(cache, old link, position)
     and position < was.size(cache.layout)
-    and record.size == width
+    and record.size == cache.layout.record_size
 
   claim if is_ready {
-    is_spliced(
-      storage.records_at(link),
-      storage.records(was),
-      position * width,
-      (position + 1) * width,
-      record,
-    )
+    storage.is_edit(storage.node(link), was, position, 1, record)
   }
 
   claim if is_ready {
-    storage.leads_to(link, was.level(), was.size(cache.layout))
-      and storage.is_sound_at(link)
-      and storage.node(link).entries(cache.layout) == was.entries(cache.layout)
+    storage.node(link).entries(cache.layout) == was.entries(cache.layout)
   }
 
   claim if is_ready {
-    is_permutation(
-      storage.numbers_at(link) + @replaced,
-      storage.numbers_at(old link) + old @replaced,
-    )
+    is_permutation(@numbers(storage, link), (old self).numbers(storage, old link))
   }
+
+  claim link is :changed(_)
 
   match edit open(edit link, cache, edit self) {
     :leaf(records) => records.chunk(position, record.size).copy_from(record)
@@ -53,8 +44,9 @@ pub fn Changes.set(edit self, cache: Cache, edit link: Link, position: Size, rec
       // allow(may-not-terminate): each call is one level further down the tree.
       @set(cache, edit branch.links[index], offset, record)
       proof if is_ready {
-        replaces_one(storage, before, branch, index, [branch.children()[index]])
-        single(storage, branch.level, branch.children()[index])
+        child = branch.children()[index]
+        single(storage, branch.level, child)
+        edits_child(storage, before, branch, index, [child], child.node(), offset, 1, record)
       }
     }
   }
@@ -68,20 +60,66 @@ pub fn Changes.insert(
   position: Size,
   added: [u8],
 ) -> Bool {
+  spec storage = cache.storage
+  spec was = storage.node(old link)
+  spec is_ready = can_edit(cache, old link, position)
+    and position <= was.size(cache.layout)
+    and added.size % cache.layout.record_size == 0
+
+  claim if is_ready { storage.is_edit(storage.node(link), was, position, 0, added) }
+  claim if is_ready {
+    storage.node(link).entries(cache.layout) >= was.entries(cache.layout)
+  }
+
+  claim if is_ready {
+    is_permutation(@numbers(storage, link), (old self).numbers(storage, old link))
+  }
+
+  claim link is :changed(_) and result == storage.node(link).is_overfull(cache.layout)
+
   layout = cache.layout
   edit node = open(edit link, cache, edit self)
   match edit node {
     :leaf(records) => splice(edit records, position * layout.record_size, added)
     :branch(branch) => {
+      spec before = branch
       (index, offset) = branch.locate(position)
+      proof if is_ready { child_is_in_place(storage, branch, index) }
+      spec opened = @replaced
+      prove if is_ready {
+        is_permutation(
+          storage.numbers(:branch(before)) + opened,
+          (old self).numbers(storage, old link),
+        )
+      }
+
       branch.resize_child(index, added.size / layout.record_size)
 
       // allow(may-not-terminate): each call is one level further down the tree.
-      if @insert(cache, edit branch.links[index], offset, added) {
-        branch.edit_children((edit children) => {
-          pieces = @split(cache, children.remove(index).link)
-          children.replace_range(index, index, pieces)
-        })
+      is_overfull = @insert(cache, edit branch.links[index], offset, added)
+      spec child = branch.children()[index]
+      proof if is_ready {
+        resizes(before, branch, index, added.size / layout.record_size)
+      }
+
+      if is_overfull { @split_child(cache, edit branch, index) }
+      proof if is_ready {
+        pieces = if is_overfull {
+          branch.children()[index..index + 1 + branch.links.size - before.links.size]
+        } else {
+          [child]
+        }
+
+        single(storage, branch.level, child)
+        edits_child(storage, before, branch, index, pieces, child.node(), offset, 0, added)
+        prove is_permutation(
+          storage.numbers(child.node()) + @replaced,
+          storage.numbers_at(before.links[index]) + opened,
+        )
+        prove is_permutation(
+          storage.numbers(:branch(branch)) + @replaced,
+          storage.numbers(:branch(before)) + opened,
+        )
       }
     }
   }
@@ -89,9 +127,44 @@ pub fn Changes.insert(
   node.is_overfull(layout)
 }
 
+fn Changes.split_child(edit self, cache: Cache, edit branch: Branch, index: Size) {
+  spec before = (old branch).children()
+  claim if (old branch).is_counted()
+      and before.get(index) is some(child)
+      and child.link is :changed(_)
+      and cache.storage.is_sound(child.node())
+      and child.node().level() == old branch.level - 1 {
+    end = index + 1 + branch.links.size - before.size
+    branch.level == old branch.level
+      and branch.is_counted()
+      and @replaced == old @replaced
+      and index < end
+      and identical(
+        branch.children(),
+        before[..index] + branch.children()[index..end] + before[index + 1..],
+      )
+      and cache.storage.stand_for(branch.children()[index..end], branch.level, child.node())
+  }
+
+  branch.edit_children((edit children) => {
+    pieces = @split(cache, children.remove(index).link)
+    children.replace_range(index, index, pieces)
+  })
+}
+
 // Returns the pages that take the place of an overfull one.
 pub fn Changes.split(edit self, cache: Cache, take link: Link) -> List<Child> {
+  spec node = cache.storage.node(old link)
+  spec is_ready =
+    old link is :changed(_) and cache.storage.is_sound(node) and node.level() < max_level
+  claim if is_ready {
+    result.size >= 2
+      and cache.storage.stand_for(result, node.level() + 1, node)
+      and @replaced == old @replaced
+  }
+
   pieces = @take_node(cache, link).split(cache.layout)
+  proof if is_ready { pieces_join(cache.storage, node.level() + 1, pieces) }
   @page_count += pieces.size - 1
   pieces
 }
@@ -192,6 +265,12 @@ fn splice(edit bytes: List<u8>, at: Size, added: [u8]) {
   bytes.grow_by(added.size, 0)
   bytes.copy_items(at, at + added.size, moved)
   bytes[at..at + added.size].copy_from(added)
+}
+
+// The stored pages that a link still reaches, and those that edits have replaced. No edit changes
+// which these are, so at the top they're just the pages of the tree that was last committed.
+pub spec fn Changes.numbers(self, storage: Storage, link: Link) -> [PageNumber] {
+  storage.numbers_at(link) + @replaced
 }
 
 // Whether every page on the way to a position is in memory.

@@ -68,15 +68,40 @@ pub fn Node.is_overfull(self, layout: Layout) -> Bool {
 
 // Divides an overfull page evenly among as few pages as will hold it.
 pub fn Node.split(take self, layout: Layout) -> List<Child> {
+  claim if @is_whole(layout) {
+    result.size >= 2
+      and are_pieces(result, @level(), layout)
+      and result.flat_map(piece => piece.node().bytes()) == @bytes()
+      and identical(result.flat_map(piece => piece.node().children()), @children())
+  }
+
   shares = split_shares(@entries(layout), layout.capacity(@level()))
   var children = List<Child>()
   match take self {
-    :leaf(records) => for piece in take cut(records, shares, layout.record_size) {
-      children.push(Child.of(:leaf(piece), layout))
+    :leaf(records) => {
+      pieces = cut(records, shares, layout.record_size)
+      spec all = pieces
+      for done, piece in take pieces {
+        invariant children.size == done and are_pieces(children, 0, layout)
+        invariant children.flat_map(child => child.node().bytes())
+          == all[..done].flat_map(part => part)
+        invariant children.flat_map(child => child.node().children()).size == 0
+
+        children.push(Child.of(:leaf(piece), layout))
+      }
     }
     :branch(branch) => {
       level = branch.level
-      for piece in take cut(branch.into_children(), shares, 1) {
+      pieces = cut(branch.into_children(), shares, 1)
+      spec all = pieces
+      for done, piece in take pieces {
+        invariant children.size == done and (level == 0 or are_pieces(children, level, layout))
+        invariant identical(
+          children.flat_map(child => child.node().children()),
+          all[..done].flat_map(part => part),
+        )
+        invariant children.flat_map(child => child.node().bytes()).size == 0
+
         children.push(Child.of(:branch(Branch.of(level, piece)), layout))
       }
     }
@@ -104,8 +129,19 @@ pub fn Child.of(take node: Node, layout: Layout) -> Child {
 }
 
 pub fn Branch.of(level: Level, take children: List<Child>) -> Branch {
+  claim result.level == level and result.is_counted() and identical(result.children(), children)
+
   var branch = Branch { level, ends: [], links: [] }, end: Size = 0
-  for child in take children {
+  for done, child in take children {
+    invariant branch.level == level
+      and branch.ends.size == done
+      and branch.links.size == done
+      and end == branch.start(done)
+    invariant every index in 0..done {
+      branch.ends[index] == branch.start(index) + (old children)[index].size
+        and identical(branch.links[index], (old children)[index].link)
+    }
+
     end += child.size
     branch.ends.push(end)
     branch.links.push(take child.link)
@@ -115,9 +151,15 @@ pub fn Branch.of(level: Level, take children: List<Child>) -> Branch {
 }
 
 pub fn Branch.into_children(take self) -> List<Child> {
+  claim if @is_counted() { identical(result, @children()) }
+
   Branch { ends, links, .. } = take self
   var children = List<Child>(), start: Size = 0
   for index, link in take links {
+    invariant if (old self).is_counted() {
+      start == (old self).start(index) and identical(children, (old self).children()[..index])
+    }
+
     children.push(Child { size: ends[index] - start, link })
     start = ends[index]
   }
@@ -127,6 +169,11 @@ pub fn Branch.into_children(take self) -> List<Child> {
 
 // Notes that a child has gained or lost records.
 pub fn Branch.resize_child(edit self, index: Size, change: Int) {
+  claim @level == old @level and identical(@links, old @links) and @ends.size == old @ends.size
+  claim every at, end in @ends {
+    end == (old @ends)[at] + if at < index { 0 } else { change }
+  }
+
   for edit end in @ends[index..] { end += change }
 }
 
@@ -163,6 +210,40 @@ pub spec fn Branch.children(self) -> [Child] {
   })
 }
 
+// A page's own entries. A branch has no bytes, and a leaf has no children.
+pub spec fn Node.bytes(self) -> [u8] {
+  if self is :leaf(records) { records } else { [] }
+}
+
+pub spec fn Node.children(self) -> [Child] {
+  if self is :branch(branch) { branch.children() } else { [] }
+}
+
+// Whether a page makes sense by itself, whatever is below it.
+pub spec fn Node.is_whole(self, layout: Layout) -> Bool {
+  match self {
+    :leaf(records) => records.size % layout.record_size == 0
+    :branch(branch) => branch.level > 0 and branch.is_counted()
+  }
+}
+
+// A changed child's page, or else an empty leaf.
+pub spec fn Child.node(self) -> Node {
+  if @link is :changed(node) { node.value } else { :leaf([]) }
+}
+
+// Whether each of these is a changed page of this level, between half full and full.
+pub spec fn are_pieces(pieces: [Child], level: Level, layout: Layout) -> Bool {
+  every piece in pieces {
+    node = piece.node()
+    piece.link is :changed(_)
+      and piece.size == node.size(layout)
+      and node.level() == level
+      and node.is_whole(layout)
+      and node.is_balanced(layout)
+  }
+}
+
 pub spec fn total_size(children: [Child]) -> Int { children.sum(child => child.size) }
 
 pub proof fn starts_are_sums(branch: Branch, index: Size) {
@@ -170,4 +251,21 @@ pub proof fn starts_are_sums(branch: Branch, index: Size) {
   claim branch.start(index) == total_size(branch.children()[..index])
 
   if index > 0 { starts_are_sums(branch, index - 1) }
+}
+
+// Adding to the running totals from one child on changes the size of just that child.
+pub proof fn resizes(before: Branch, after: Branch, index: Size, change: Int) {
+  require before.is_counted(), index < before.links.size, before.child_size(index) + change >= 0
+  require after.ends.size == before.ends.size, after.links.size == before.links.size
+  require every at, end in after.ends {
+    end == before.ends[at] + if at < index { 0 } else { change }
+  }
+
+  require every at, link in after.links { at == index or identical(link, before.links[at]) }
+  claim after.is_counted()
+    and after.children()[index].size == before.children()[index].size + change
+  claim identical(
+    after.children(),
+    before.children()[..index] + [after.children()[index]] + before.children()[index + 1..],
+  )
 }

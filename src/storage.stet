@@ -2,7 +2,9 @@
 // it is built, and it can look at pages that were never loaded.
 
 import ./layout { Layout, Level }
-import ./node { Address, Branch, Child, Link, Node, PageNumber, starts_are_sums, total_size }
+import ./node {
+  Address, Branch, Child, Link, Node, PageNumber, are_pieces, starts_are_sums, total_size,
+}
 import ./page { Contents }
 
 // The bytes that are stored under each number.
@@ -101,6 +103,36 @@ pub spec fn Storage.numbers_at(self, link: Link) -> [PageNumber] {
 }
 
 pub spec fn Storage.is_sound_at(self, link: Link) -> Bool { @has(link) and @is_sound(@node(link)) }
+
+// Whether these children of a branch at `level` are sound, and have all that a page had.
+pub spec fn Storage.stand_for(self, pieces: [Child], level: Level, node: Node) -> Bool {
+  (every piece in pieces { @is_sound_child(level, piece) })
+    and @records_below(level, pieces) == @records(node)
+    and @numbers_below(level, pieces) == @numbers(node)
+}
+
+// Whether `after` is a sound page that has the records of `before`, with `added` in place of
+// `count` of them from a position on.
+pub spec fn Storage.is_edit(
+  self,
+  after: Node,
+  before: Node,
+  position: Int,
+  count: Int,
+  added: [u8],
+) -> Bool {
+  width = @layout.record_size
+  @is_sound(after)
+    and after.level() == before.level()
+    and after.size(@layout) == before.size(@layout) - count + added.size / width
+    and is_spliced(
+      @records(after),
+      @records(before),
+      position * width,
+      (position + count) * width,
+      added,
+    )
+}
 
 // Whether `after` is `before`, with `added` in place of `before[start..end]`.
 pub spec fn is_spliced(after: [u8], before: [u8], start: Int, end: Int, added: [u8]) -> Bool {
@@ -233,43 +265,66 @@ pub proof fn replaces(
   starts_are_sums(before, end)
 }
 
-// The same, for a change to one child.
-pub proof fn replaces_one(
+// An edit of a child is an edit of its parent, whatever pieces the child ends up in.
+pub proof fn edits_child(
   storage: Storage,
   before: Branch,
   after: Branch,
   index: Size,
   pieces: [Child],
+  edited: Node,
+  offset: Size,
+  count: Size,
+  added: [u8],
 ) {
-  spec level = before.level
   spec children = before.children()
-  spec width = storage.layout.record_size
 
   require storage.is_sound(:branch(before)), index < before.links.size
-  require after.level == level, after.is_counted(), pieces.size > 0
+  require after.level == before.level, after.is_counted(), pieces.size > 0
   require identical(after.children(), children[..index] + pieces + children[index + 1..])
-  require every piece in pieces { storage.is_sound_child(level, piece) }
+  require storage.stand_for(pieces, before.level, edited)
+  require storage.is_edit(edited, storage.node(before.links[index]), offset, count, added)
 
-  claim storage.is_sound(:branch(after))
-  claim is_spliced(
-    storage.records(:branch(after)),
-    storage.records(:branch(before)),
-    before.start(index) * width,
-    before.ends[index] * width,
-    storage.records_below(level, pieces),
-  )
+  claim storage.is_edit(:branch(after), :branch(before), before.start(index) + offset, count, added)
   claim is_permutation(
     storage.numbers(:branch(after)) + storage.numbers_at(before.links[index]),
-    storage.numbers(:branch(before)) + storage.numbers_below(level, pieces),
+    storage.numbers(:branch(before)) + storage.numbers(edited),
   )
 
   replaces(storage, before, after, index, index + 1, pieces)
   prove identical(children[index..index + 1], [children[index]])
-  single(storage, level, children[index])
+  single(storage, before.level, children[index])
+  size_is_right(storage, :branch(before))
+  size_is_right(storage, :branch(after))
 }
 
 pub proof fn single(storage: Storage, level: Level, child: Child) {
   require storage.node(child.link).level() < level
   claim storage.records_below(level, [child]) == storage.records_at(child.link)
   claim storage.numbers_below(level, [child]) == storage.numbers_at(child.link)
+}
+
+pub proof fn pieces_join(storage: Storage, level: Level, pieces: [Child]) {
+  spec bytes = pieces.flat_map(piece => piece.node().bytes())
+  spec children = pieces.flat_map(piece => piece.node().children())
+
+  require level > 0, are_pieces(pieces, level - 1, storage.layout)
+  require every child in children { storage.is_sound_child(level - 1, child) }
+  decreases pieces.size
+
+  claim every piece in pieces { storage.is_sound_child(level, piece) }
+  claim storage.records_below(level, pieces)
+    == if level == 1 { bytes } else { storage.records_below(level - 1, children) }
+  claim storage.numbers_below(level, pieces) == storage.numbers_below(level - 1, children)
+
+  if pieces.last() is some(last) {
+    rest = pieces[..pieces.size - 1]
+    earlier = rest.flat_map(piece => piece.node().children())
+    prove identical(pieces, rest + [last])
+    prove identical(children, earlier + last.node().children())
+    pieces_join(storage, level, rest)
+    joins(storage, level, rest, [last])
+    joins(storage, level - 1, earlier, last.node().children())
+    single(storage, level, last)
+  }
 }

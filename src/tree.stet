@@ -149,6 +149,24 @@ pub fn Tree.insert(edit self, cache: Cache, position: Size, records: [u8]) fails
   claim if fails { identical(self, old self) }
   claim if succeeds { @size == old @size + records.size / cache.layout.record_size }
 
+  spec storage = cache.storage
+  spec at = position * cache.layout.record_size
+  spec is_ready = cache.is_unforged()
+    and (old self).is_sound(storage)
+    and records.size % cache.layout.record_size == 0
+  claim if succeeds and is_ready {
+    is_spliced(@records(storage), (old self).records(storage), at, at, records)
+      and @is_sound(storage)
+      and is_permutation(@numbers(storage), (old self).numbers(storage))
+  }
+
+  claim if cache.is_current()
+      and is_ready
+      and old @size + records.size / cache.layout.record_size <= 1 << 56 {
+    never fails Problem
+  }
+
+  proof if is_ready { size_is_right(storage, storage.node(@top)) }
   size = Size.of(@size + records.size / cache.layout.record_size) else fail Problem.too_large
   if size == @size { return }
   check_path(cache, @top, @level, @size, position)
@@ -156,10 +174,30 @@ pub fn Tree.insert(edit self, cache: Cache, position: Size, records: [u8]) fails
   @size = size
   var is_overfull = @changes.insert(cache, edit @top, position, records)
   while is_overfull {
+    invariant @size == size
+      and @top is :changed(_)
+      and is_overfull == storage.node(@top).is_overfull(cache.layout)
+    invariant if is_ready {
+      storage.leads_to(@top, @level, @size)
+        and storage.is_sound_at(@top)
+        and (@level == 0 or storage.node(@top).entries(cache.layout) >= 2)
+    }
+
+    invariant if is_ready {
+      is_spliced(@records(storage), (old self).records(storage), at, at, records)
+    }
+
+    invariant if is_ready {
+      is_permutation(@numbers(storage), (old self).numbers(storage))
+    }
+
+    proof if is_ready { size_is_right(storage, storage.node(@top)) }
+
     // A large insertion can add several levels.
     pieces = @changes.split(cache, replace(edit @top, :changed(Box.of(Node.leaf([])))))
     @level += 1
     top = Node.branch(Branch.of(@level, pieces))
+    proof if is_ready { size_is_right(storage, top) }
     is_overfull = top.is_overfull(cache.layout)
     @top = :changed(Box.of(top))
     @changes.page_count += 1
@@ -244,11 +282,8 @@ fn child_entries(cache: Cache, branch: Branch, index: Int) -> Size? fails Missin
 // All the records, end to end.
 pub spec fn Tree.records(self, storage: Storage) -> [u8] { storage.records_at(@top) }
 
-// The stored pages that the tree still reaches, and those that its edits have replaced. No edit
-// changes which these are, so they're just the pages of the tree that was last committed.
-pub spec fn Tree.numbers(self, storage: Storage) -> [PageNumber] {
-  storage.numbers_at(@top) + @changes.replaced
-}
+// The pages of the tree that was last committed.
+pub spec fn Tree.numbers(self, storage: Storage) -> [PageNumber] { @changes.numbers(storage, @top) }
 
 // Only the top page may be less than half full.
 pub spec fn Tree.is_sound(self, storage: Storage) -> Bool {
