@@ -13,8 +13,8 @@ import ./src/page
 import ./src/problem { Missing }
 import ./src/root
 import ./src/space { Space }
-import ./src/storage { is_spliced, no_pages }
-import ./src/tree { Tree, is_range }
+import ./src/storage { is_range, is_spliced, no_pages }
+import ./src/tree { Tree }
 
 pub type Commit = commit.Commit
 pub type Page = page.Page
@@ -227,6 +227,16 @@ pub fn Vector.remove(edit self, position: Int) -> Outcome<List<u8>> fails Proble
   } else {
     @size() == (old self).size() - 1
   }
+
+  claim if (old self).is_sound() and succeeds and result is :done(record) {
+    (old self).has_at(position, 1, record) and @is_edit_of(old self, position, 1, [])
+  }
+
+  claim if (old self).is_current() and old @pending is none {
+    succeeds == (0 <= position < (old self).size())
+  }
+
+  claim @is_as_good_as(old self)
 
   if @pending is not none { fail :commit_pending }
   if not 0 <= position < @size() { fail :out_of_range }

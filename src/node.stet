@@ -112,6 +112,21 @@ pub fn Node.split(take self, layout: Layout) -> List<Child> {
 
 // Moves entries between a page and its right neighbor, until the page has this many.
 pub fn Node.share_with(edit self, edit neighbor: Node, entries: Size, layout: Layout) {
+  claim if (old self).is_whole(layout) and (old neighbor).is_whole(layout) {
+    @is_whole(layout)
+      and neighbor.is_whole(layout)
+      and @level() == (old self).level()
+      and neighbor.level() == (old neighbor).level()
+      and @entries(layout) == entries
+      and entries + neighbor.entries(layout)
+        == (old self).entries(layout) + (old neighbor).entries(layout)
+      and @bytes() + neighbor.bytes() == (old self).bytes() + (old neighbor).bytes()
+      and identical(
+        @children() + neighbor.children(),
+        (old self).children() + (old neighbor).children(),
+      )
+  }
+
   match (edit self, edit neighbor) {
     (:leaf(left), :leaf(right)) =>
       move_boundary(edit left, edit right, entries * layout.record_size)

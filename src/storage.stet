@@ -328,3 +328,85 @@ pub proof fn pieces_join(storage: Storage, level: Level, pieces: [Child]) {
     single(storage, level, last)
   }
 }
+
+// What two neighbors hold depends only on their entries, and not on which of them has each.
+pub proof fn pair_joins(storage: Storage, left: Node, right: Node) {
+  spec children = left.children() + right.children()
+
+  require left.is_whole(storage.layout),
+    right.is_whole(storage.layout),
+    left.level() == right.level()
+
+  claim storage.records(left) + storage.records(right)
+    == left.bytes() + right.bytes() + storage.records_below(left.level(), children)
+  claim storage.numbers(left) + storage.numbers(right)
+    == storage.numbers_below(left.level(), children)
+
+  joins(storage, left.level(), left.children(), right.children())
+}
+
+pub proof fn pair(storage: Storage, level: Level, children: [Child]) {
+  require children.size == 2, every child in children { storage.node(child.link).level() < level }
+  claim storage.records_below(level, children)
+    == storage.records_at(children[0].link) + storage.records_at(children[1].link)
+  claim storage.numbers_below(level, children)
+    == storage.numbers_at(children[0].link) + storage.numbers_at(children[1].link)
+
+  prove identical(children, [children[0]] + [children[1]])
+
+  joins(storage, level, [children[0]], [children[1]])
+  single(storage, level, children[0])
+  single(storage, level, children[1])
+}
+
+// A removal from a child is a removal from its parent, even if that child then shares its entries
+// with a neighbor. `first` is the left one of those two.
+pub proof fn edits_pair(
+  storage: Storage,
+  before: Branch,
+  after: Branch,
+  index: Size,
+  first: Size,
+  pieces: [Child],
+  edited: Child,
+  offset: Size,
+) {
+  spec level = before.level
+  spec children = before.children()
+  spec both = children.with_item_at(index, edited)[first..first + 2]
+
+  require storage.is_sound(:branch(before)), first <= index <= first + 1 < before.links.size
+  require after.level == level, after.is_counted(), pieces.size > 0
+  require identical(after.children(), children[..first] + pieces + children[first + 2..])
+  require every piece in pieces { storage.is_sound_child(level, piece) }
+  require storage.records_below(level, pieces) == storage.records_below(level, both)
+  require storage.is_edit(
+    storage.node(edited.link),
+    storage.node(before.links[index]),
+    offset,
+    1,
+    [],
+  )
+
+  claim storage.is_edit(:branch(after), :branch(before), before.start(index) + offset, 1, [])
+  claim is_permutation(
+    storage.numbers(:branch(after))
+      + storage.numbers_at(before.links[index])
+      + storage.numbers_below(level, both),
+    storage.numbers(:branch(before))
+      + storage.numbers_at(edited.link)
+      + storage.numbers_below(level, pieces),
+  )
+
+  replaces(storage, before, after, first, first + 2, pieces)
+  pair(storage, level, children[first..first + 2])
+  pair(storage, level, both)
+  child_is_in_place(storage, before, first)
+  size_is_right(storage, :branch(before))
+  size_is_right(storage, :branch(after))
+}
+
+// Whether `part` is `all[start..end]`.
+pub spec fn is_range(part: [u8], all: [u8], start: Int, end: Int) -> Bool {
+  0 <= start <= end <= all.size and part == all[start..end]
+}

@@ -5,12 +5,12 @@
 
 import ./balance { Repair, choose_repair, is_underfull }
 import ./cache { Cache }
-import ./changes { Changes, has_path }
+import ./changes { Changes, entries_left, entries_of, has_child, has_path, is_planned, plan_grows }
 import ./layout { Level }
 import ./node { Branch, Link, Node, PageNumber }
 import ./problem { Missing, Problem }
 import ./root { Root }
-import ./storage { Storage, child_is_in_place, is_spliced, size_is_right }
+import ./storage { Storage, child_is_in_place, is_range, is_spliced, single, size_is_right }
 
 pub type Tree {
   pub readonly size: Size,
@@ -224,11 +224,28 @@ pub fn Tree.remove(edit self, cache: Cache, position: Size) -> List<u8> fails Mi
   require position < @size
   claim if fails { identical(self, old self) } else { @size == old @size - 1 }
 
+  spec storage = cache.storage
+  spec start = position * cache.layout.record_size
+  spec end = (position + 1) * cache.layout.record_size
+  spec is_ready = cache.is_unforged() and (old self).is_sound(storage)
+  claim if succeeds and is_ready {
+    is_range(result, (old self).records(storage), start, end)
+      and is_spliced(@records(storage), (old self).records(storage), start, end, [])
+      and @is_sound(storage)
+      and is_permutation(@numbers(storage), (old self).numbers(storage))
+  }
+
+  claim if cache.is_current() and is_ready { never fails Problem }
+
   var repairs = List<Repair>()
   _ = plan_removal(cache, @top, @level, @size, position, edit repairs)
 
   @size -= 1
   record = @changes.remove(cache, edit @top, position, repairs)
+  proof if is_ready and storage.node(@top) is :branch(branch) and branch.links.size == 1 {
+    prove identical(branch.children(), [branch.children()[0]])
+    single(storage, @level, branch.children()[0])
+  }
 
   // A merge can leave the top page with one child, which then takes its place.
   if edit @top is :changed(top) and edit top.value is :branch(branch) and branch.links.size == 1 {
@@ -252,9 +269,23 @@ fn plan_removal(
   edit repairs: List<Repair>,
 ) -> Size? fails Missing | Problem {
   decreases level
+  spec is_ready = cache.is_unforged()
+    and cache.storage.leads_to(link, level, size)
+    and cache.storage.is_sound_at(link)
+    and (old repairs).is_empty()
+  claim if succeeds and is_ready { is_planned(cache, link, position, repairs) }
+  claim if succeeds and is_ready {
+    entries_left(cache, link, repairs)
+        == (result else cache.storage.node(link).entries(cache.layout))
+      and repairs.size <= level
+      and (result is none or repairs.size == level)
+  }
+
+  claim if cache.is_current() and is_ready { never fails Problem }
 
   :branch(branch) = cache.follow(link, level, size) else return size - 1
   (index, offset) = branch.locate(position)
+  proof if is_ready { child_is_in_place(cache.storage, branch, index) }
   entries = try plan_removal(
     cache,
     branch.links[index],
@@ -269,13 +300,25 @@ fn plan_removal(
   cache.need_all(branch.links[max(index - 1, 0)..min(index + 2, branch.links.size)])
   (left, right) = (child_entries(cache, branch, index - 1), child_entries(cache, branch, index + 1))
   repair = choose_repair(entries, left, right, capacity)
+  proof if is_ready {
+    plan_grows(cache, branch.links[index], offset, repairs, repair)
+  }
+
   repairs.push(repair)
   if repair is :merge(_) { branch.links.size - 1 } else { none }
 }
 
 // Returns none if the branch has no such child.
 fn child_entries(cache: Cache, branch: Branch, index: Int) -> Size? fails Missing | Problem {
+  spec is_ready = cache.is_unforged() and cache.storage.is_sound(:branch(branch))
+  claim if succeeds and is_ready {
+    result == entries_of(cache, branch, index) and has_child(cache, branch, index)
+  }
+
+  claim if cache.is_current() and is_ready { never fails Problem }
+
   link = try branch.links.get(index)
+  proof if is_ready { child_is_in_place(cache.storage, branch, index) }
   cache.follow(link, branch.level - 1, branch.child_size(index)).entries(cache.layout)
 }
 
@@ -292,9 +335,4 @@ pub spec fn Tree.is_sound(self, storage: Storage) -> Bool {
     and storage.is_sound(top)
     and not top.is_overfull(storage.layout)
     and (@level == 0 or top.entries(storage.layout) >= 2)
-}
-
-// Whether `part` is `all[start..end]`.
-pub spec fn is_range(part: [u8], all: [u8], start: Int, end: Int) -> Bool {
-  0 <= start <= end <= all.size and part == all[start..end]
 }
