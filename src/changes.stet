@@ -1,13 +1,15 @@
 // The second half of each edit, which changes the tree. Nothing here can fail or ask for a page,
 // since tree.stet has already seen every page that the edit will touch.
 
+part lemmas/changes
+
 import ./balance { Repair, choose_repair, is_underfull }
 import ./cache { Cache }
 import ./layout { Level, max_level }
-import ./node { Branch, Child, Link, Node, PageNumber, resizes }
+import ./node { Branch, Child, Link, Node, PageNumber, resizes_child }
 import ./storage {
-  Storage, child_is_in_place, edits_child, edits_pair, is_range, pair, pair_joins, pieces_join,
-  single,
+  Storage, child_is_in_place, edits_child, edits_pair, is_range, two_children, pair_joins,
+  pieces_join, one_child,
 }
 
 // What has happened to the tree since its last commit.
@@ -48,7 +50,7 @@ pub fn Changes.set(edit self, cache: Cache, edit link: Link, position: Size, rec
       @set(cache, edit branch.links[index], offset, record)
       proof if is_ready {
         child = branch.children()[index]
-        single(storage, branch.level, child)
+        one_child(storage, branch.level, child)
         edits_child(storage, before, branch, index, [child], child.node(), offset, 1, record)
       }
     }
@@ -102,7 +104,7 @@ pub fn Changes.insert(
       is_overfull = @insert(cache, edit branch.links[index], offset, added)
       spec child = branch.children()[index]
       proof if is_ready {
-        resizes(before, branch, index, added.size / layout.record_size)
+        resizes_child(before, branch, index, added.size / layout.record_size)
       }
 
       if is_overfull { @split_child(cache, edit branch, index) }
@@ -113,7 +115,7 @@ pub fn Changes.insert(
           [child]
         }
 
-        single(storage, branch.level, child)
+        one_child(storage, branch.level, child)
         edits_child(storage, before, branch, index, pieces, child.node(), offset, 0, added)
         prove is_permutation(
           storage.numbers(child.node()) + @replaced,
@@ -251,7 +253,7 @@ fn Changes.remove_below(
   record = @remove(cache, edit branch.links[index], offset, repairs)
   spec child = branch.children()[index]
   proof if is_ready {
-    resizes(old branch, branch, index, -1)
+    resizes_child(old branch, branch, index, -1)
     prove identical(branch.children(), (old branch).children().with_item_at(index, child))
     prove storage.is_edit(child.node(), storage.node((old branch).links[index]), offset, 1, [])
     prove is_range(
@@ -288,7 +290,7 @@ fn Changes.remove_below(
     }
   } else {
     proof if is_ready {
-      single(storage, branch.level, child)
+      one_child(storage, branch.level, child)
       edits_child(storage, old branch, branch, index, [child], child.node(), offset, 1, [])
     }
   }
@@ -328,7 +330,7 @@ fn Changes.repair(
       )
   }
 
-  proof if is_ready { pair(storage, level, children[start..start + 2]) }
+  proof if is_ready { two_children(storage, level, children[start..start + 2]) }
   layout = cache.layout
   first = if repair is :borrow(:left, _) | :merge(:left) { underfull - 1 } else { underfull }
   var left = @take_node(cache, children.remove(first).link)
@@ -365,9 +367,9 @@ fn Changes.repair(
   proof if is_ready {
     if repair is :merge(_) {
       prove identical(children[start..end], [children[start]])
-      single(storage, level, children[start])
+      one_child(storage, level, children[start])
     } else {
-      pair(storage, level, children[start..end])
+      two_children(storage, level, children[start..end])
     }
   }
 }
@@ -552,42 +554,3 @@ spec fn can_take(cache: Cache, link: Link, level: Int) -> Bool {
 }
 
 spec fn fits(entries: Int, capacity: Int) -> Bool { entries <= capacity <= 2 * entries }
-
-// A repair at a higher level doesn't affect those below it.
-pub proof fn plan_grows(cache: Cache, link: Link, position: Size, repairs: [Repair], next: Repair) {
-  require is_planned(cache, link, position, repairs),
-    cache.storage.node(link).level() <= repairs.size
-  decreases cache.storage.node(link).level()
-  claim is_planned(cache, link, position, repairs + [next])
-  claim entries_left(cache, link, repairs + [next]) == entries_left(cache, link, repairs)
-
-  if cache.storage.node(link) is :branch(branch) {
-    (index, offset) = branch.locate(position)
-    plan_grows(cache, branch.children()[index].link, offset, repairs, next)
-  }
-}
-
-// Whatever is called for leaves the child, and any neighbor that it involves, balanced.
-proof fn call_is_right(cache: Cache, branch: Branch, index: Size, edited: Child, repair: Repair?) {
-  spec entries = edited.node().entries(cache.layout)
-
-  require cache.is_unforged(), cache.storage.is_sound(:branch(branch)), index < branch.links.size
-  require edited.link is :changed(_), can_take(cache, edited.link, branch.level - 1)
-  require entries <= cache.storage.node(branch.links[index]).entries(cache.layout) <= entries + 1
-  require is_called_for(cache, branch, index, entries, repair)
-
-  claim if repair is some(chosen) {
-    can_repair(cache, branch.level, branch.children().with_item_at(index, edited), index, chosen)
-  } else {
-    edited.node().is_balanced(cache.layout)
-  }
-
-  child_is_in_place(cache.storage, branch, index)
-  if index > 0 {
-    prove cache.storage.is_sound_child(branch.level, branch.children()[index - 1])
-  }
-
-  if index + 1 < branch.links.size {
-    prove cache.storage.is_sound_child(branch.level, branch.children()[index + 1])
-  }
-}

@@ -10,7 +10,7 @@ import ./layout { Level }
 import ./node { Branch, Link, Node, PageNumber }
 import ./problem { Missing, Problem }
 import ./root { Root }
-import ./storage { Storage, child_is_in_place, is_range, is_spliced, single, size_is_right }
+import ./storage { Storage, child_is_in_place, is_range, is_spliced, one_child, size_is_right }
 
 pub type Tree {
   pub readonly size: Size,
@@ -244,7 +244,7 @@ pub fn Tree.remove(edit self, cache: Cache, position: Size) -> List<u8> fails Mi
   record = @changes.remove(cache, edit @top, position, repairs)
   proof if is_ready and storage.node(@top) is :branch(branch) and branch.links.size == 1 {
     prove identical(branch.children(), [branch.children()[0]])
-    single(storage, @level, branch.children()[0])
+    one_child(storage, @level, branch.children()[0])
   }
 
   // A merge can leave the top page with one child, which then takes its place.
