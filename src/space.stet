@@ -4,11 +4,13 @@
 // a crash can't lose a free page, and like the tree it's never overwritten. A commit takes pages
 // off the front of the chain, and puts new ones there.
 
+import ./free_list { ListPage, are_stored, is_chain, listed_in, numbers_between, own_numbers }
 import ./layout { Layout }
 import ./node { Address, PageNumber }
-import ./page { FreePage }
+import ./page
 import ./problem { Missing, Problem }
 import ./root { Root }
+import ./storage { Storage }
 
 // The pages that the last commit left unused.
 //
@@ -18,7 +20,7 @@ import ./root { Root }
 pub type Space {
   page_count: Size = 0,
   first: Address? = none,
-  loaded: List<Loaded> = [],
+  loaded: List<ListPage> = [],
   loaded_numbers: Size = 0,
 }
   // The loaded pages are the front of the chain, in order.
@@ -26,8 +28,10 @@ pub type Space {
     each_page.address == if index == 0 { @first } else { @loaded[index - 1].contents.next }
   }
   claim @loaded_numbers == @loaded.sum(each_page => each_page.contents.numbers.size)
-
-type Loaded { address: Address, contents: FreePage }
+  // No free number can be handed out a second time as the storage grows.
+  claim every each_page in @loaded {
+    each_page.contents.numbers.all(number => number < @page_count)
+  }
 
 pub data Allocation {
   numbers: List<PageNumber>,  // For the tree's changed pages, and then for the free list's.
@@ -50,6 +54,16 @@ pub fn Space.is_next(self, number: PageNumber) -> Bool { @after(@loaded.size)?.n
 pub fn Space.supply_next(edit self, layout: Layout, bytes: [u8]) fails Problem {
   claim if fails { identical(self, old self) }
   claim @page_count == old @page_count and @first == old @first
+  claim if succeeds { @loaded_pages() == (old self).loaded_pages() + 1 }
+  claim every storage: Storage {
+    if storage.layout == layout
+        and (old self).is_from(storage)
+        and (old self).next() is some(next)
+        and storage.at(next) is not none
+        and not storage.is_forgery(next.number, bytes) {
+      @is_from(storage)
+    }
+  }
 
   address = @after(@loaded.size) else panic("the caller has asked is_next")
   some(:free(contents)) =
@@ -60,7 +74,7 @@ pub fn Space.supply_next(edit self, layout: Layout, bytes: [u8]) fails Problem {
   }
 
   @loaded_numbers += contents.numbers.size
-  @loaded.push(Loaded { address, contents })
+  @loaded.push(ListPage { address, contents })
 }
 
 // Finds numbers for the tree's changed pages, which take the place of those in `replaced`.
@@ -68,6 +82,10 @@ pub fn Space.allocate(self, layout: Layout, tree_pages: Size, replaced: [PageNum
     fails Missing | Problem {
   claim if succeeds {
     every number in result.numbers { @is_unused(number) }
+  }
+
+  claim if succeeds {
+    @is_source_of(result, replaced) and result.numbers.size == tree_pages + result.list_pages
   }
 
   // The storage only grows once the free list is used up.
@@ -85,6 +103,8 @@ pub fn Space.allocate(self, layout: Layout, tree_pages: Size, replaced: [PageNum
       and spare.size < pages_to_write(layout, tree_pages, spare.size, freed.size) {
     invariant spare.size == @loaded[..used].sum(each_page => each_page.contents.numbers.size)
     invariant every number in spare { @is_unused(number) }
+    invariant spare == listed_in(@loaded[..used])
+      and freed == replaced + own_numbers(@loaded[..used])
 
     spare.extend(@loaded[used].contents.numbers)
     freed.push(@loaded[used].address.number)
@@ -96,7 +116,14 @@ pub fn Space.allocate(self, layout: Layout, tree_pages: Size, replaced: [PageNum
   freed.sort()
   left_over = spare.split_off(min(wanted, spare.size))
   page_count = Size.of(@page_count + wanted - spare.size) else fail Problem.too_large
-  for number in @page_count..page_count { spare.push(number) }
+  spec reused = spare
+  prove is_permutation(reused + left_over, listed_in(@loaded[..used]))
+  for number in @page_count..page_count {
+    invariant spare == reused + numbers_between(@page_count, number)
+
+    spare.push(number)
+  }
+
   Allocation {
     numbers: spare,
     list_pages: wanted - tree_pages,
@@ -125,4 +152,35 @@ pub spec fn Space.is_unused(self, number: PageNumber) -> Bool {
 // Whether this is the space that a root describes. There's no root before the first commit.
 pub spec fn Space.is_of(self, root: Root?) -> Bool {
   @page_count == (root?.page_count else 0) and @first == root?.free_list
+}
+
+pub spec fn Space.loaded_pages(self) -> Int { @loaded.size }
+
+// The first page of the free list that isn't loaded.
+pub spec fn Space.next(self) -> Address? { @after(@loaded.size) }
+
+// Whether each loaded page is the one that's stored.
+pub spec fn Space.is_from(self, storage: Storage) -> Bool { are_stored(@loaded, storage) }
+
+// The pages that an allocation takes off the front of the free list.
+pub spec fn Space.taken_by(self, allocation: Allocation, replaced: [PageNumber]) -> [ListPage] {
+  @loaded[..(allocation.freed.size - replaced.size).clamp(0, @loaded.size)]
+}
+
+// Each number that an allocation takes from the free list, or adds to the storage, is either
+// written to or listed again, and just once. What it frees is listed too.
+pub spec fn Space.is_source_of(self, allocation: Allocation, replaced: [PageNumber]) -> Bool {
+  taken = @taken_by(allocation, replaced)
+  spare = listed_in(taken) + numbers_between(@page_count, allocation.page_count)
+  is_chain(@first, taken, allocation.rest_of_list)
+    and allocation.page_count >= @page_count
+    and is_permutation(allocation.freed, replaced + own_numbers(taken))
+    and allocation.to_list == allocation.left_over() + allocation.freed
+    and is_permutation(allocation.numbers + allocation.left_over(), spare)
+    and min(allocation.to_list.size, 1) <= allocation.list_pages <= allocation.to_list.size
+}
+
+// The numbers that were free already, and stay so.
+pub spec fn Allocation.left_over(self) -> [PageNumber] {
+  @to_list[..max(@to_list.size - @freed.size, 0)]
 }
