@@ -263,7 +263,9 @@ pub fn Vector.commit(edit self) -> Outcome<Commit> fails Problem {
     @pending is some(pending) and pending.root == next.root
   }
 
-  prepared = commit.prepare(@tree, @space, @cache.layout, @committed) catch Missing(missing) {
+  prepared = commit.prepare(
+    @tree, @space, @cache.layout, @committed, @cache.storage,
+  ) catch Missing(missing) {
     return :needs(missing.pages)
   }
 

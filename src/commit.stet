@@ -2,11 +2,16 @@
 
 import ./balance { even_shares }
 import ./layout { Layout }
-import ./node { Address, Link, PageNumber }
+import ./node { Address, Branch, Link, PageNumber, starts_are_sums, total_size }
 import ./page { Page, StoredChild, encode_branch, encode_free, encode_leaf }
 import ./problem { Missing, Problem }
 import ./root { Root }
+import ./saved {
+  are_saved, branch_is_saved, child_is_saved, has_a_record, is_saved, leaf_is_saved, numbers_of,
+  stored_is_saved,
+}
 import ./space { Space }
+import ./storage { Storage }
 import ./tree { Tree }
 
 // What the caller has to do to make a commit last, in order.
@@ -22,8 +27,13 @@ pub data Commit {
 }
 
 // Works out the commit that follows `last`, which is none for a new vector.
-pub fn prepare(tree: Tree, space: Space, layout: Layout, last: Root?) -> Commit
-    fails Missing | Problem {
+pub fn prepare(
+  tree: Tree,
+  space: Space,
+  layout: Layout,
+  last: Root?,
+  storage: ProofOnly<Storage>,
+) -> Commit fails Missing | Problem {
   claim if succeeds {
     every page in result.pages { space.is_unused(page.number) }
   }
@@ -32,7 +42,7 @@ pub fn prepare(tree: Tree, space: Space, layout: Layout, last: Root?) -> Commit
   allocation = space.allocate(layout, tree.changes.page_count, tree.changes.replaced)
 
   var writer = Writer { layout, numbers: allocation.numbers }
-  top = writer.write(tree.top)
+  top = writer.write(tree.top, storage)
   free_list =
     writer.write_free_list(allocation.to_list, allocation.list_pages, allocation.rest_of_list)
   Commit {
@@ -44,27 +54,92 @@ pub fn prepare(tree: Tree, space: Space, layout: Layout, last: Root?) -> Commit
 
 // Each page takes the next of the numbers that were set aside.
 type Writer { layout: Layout, numbers: List<PageNumber>, pages: List<Page> = [] }
-  claim every page in @pages { @numbers.has(page.number) }
+  claim @pages.size <= @numbers.size and numbers_of(@pages) == @numbers[..@pages.size]
 
 // Writes the changed pages at and below a link. Children come first, since a branch holds their
 // checksums.
-fn Writer.write(edit self, link: Link) -> Address {
-  claim @numbers == old @numbers
+fn Writer.write(edit self, link: Link, storage: ProofOnly<Storage>) -> Address {
+  claim @adds_to(old self)
+  claim if can_write(storage, @layout, link) { is_saved(storage, link, result, @since(old self)) }
 
+  spec is_ready = can_write(storage, @layout, link)
   match link {
-    :stored(address) => address
+    :stored(address) => {
+      proof if is_ready { stored_is_saved(storage, address) }
+      address
+    }
     :changed(node) => match node.value {
-      :leaf(records) => @add(encode_leaf(@layout, @next_number(), records))
+      :leaf(records) => {
+        page = encode_leaf(@layout, @next_number(), records)
+        proof if is_ready { leaf_is_saved(storage, link, page) }
+        @add(page)
+      }
       :branch(branch) => {
-        var children = List<StoredChild>()
-        for index, child in branch.links {
-          children.push(StoredChild { size: branch.child_size(index), address: @write(child) })
+        children = @write_children(branch, storage)
+        page = encode_branch(@layout, @next_number(), branch.level, children)
+        proof if is_ready {
+          starts_are_sums(branch, branch.links.size)
+          prove children.size >= 2
+          branch_is_saved(storage, link, branch, children, @since(old self), page)
         }
 
-        @add(encode_branch(@layout, @next_number(), branch.level, children))
+        @add(page)
       }
     }
   }
+}
+
+fn Writer.write_children(
+  edit self,
+  branch: Branch,
+  storage: ProofOnly<Storage>,
+) -> List<StoredChild> {
+  spec is_ready = storage.layout == old @layout and storage.is_sound(:branch(branch))
+  claim @adds_to(old self) and result.size == branch.links.size
+  claim if is_ready {
+    are_saved(storage, branch.level, branch.children(), result, @since(old self))
+  }
+
+  claim if is_ready {
+    result.all(child => child.size > 0)
+      and result.sum(child => child.size) == total_size(branch.children())
+  }
+
+  spec children = branch.children()
+  var saved = List<StoredChild>()
+  for index, link in branch.links {
+    invariant @adds_to(old self) and saved.size == index
+    invariant if is_ready {
+      are_saved(storage, branch.level, children[..index], saved, @since(old self))
+    }
+
+    invariant if is_ready {
+      saved.all(child => child.size > 0)
+        and saved.sum(child => child.size) == total_size(children[..index])
+    }
+
+    spec before = self
+    address = @write(link, storage)
+    proof if is_ready {
+      has_a_record(storage, branch.level, children[index])
+      child_is_saved(
+        storage,
+        branch.level,
+        children[..index],
+        saved,
+        before.since(old self),
+        children[index],
+        address,
+        @since(before),
+      )
+      prove @since(old self) == before.since(old self) + @since(before)
+      prove identical(children[..index + 1], children[..index] + [children[index]])
+    }
+
+    saved.push(StoredChild { size: branch.child_size(index), address })
+  }
+
+  saved
 }
 
 // Spreads numbers over new pages at the front of the free list, and returns its first page.
@@ -89,7 +164,7 @@ fn Writer.write_free_list(
 fn Writer.next_number(self) -> PageNumber { @numbers[@pages.size] }
 
 fn Writer.add(edit self, take page: Page) -> Address {
-  proved require @numbers.has(page.number)
+  proved require @numbers.get(@pages.size) == page.number
 
   address = page.address()
   @pages.push(page)
@@ -99,4 +174,23 @@ fn Writer.add(edit self, take page: Page) -> Address {
 fn Writer.finish(take self) -> List<Page> {
   if @pages.size != @numbers.size { panic("the tree miscounted its changed pages") }
   take @pages
+}
+
+spec fn Writer.adds_to(self, before: Writer) -> Bool {
+  @layout == before.layout
+    and @numbers == before.numbers
+    and @pages == before.pages + @since(before)
+}
+
+// The pages that have been written since then.
+spec fn Writer.since(self, before: Writer) -> [Page] {
+  @pages[min(before.pages.size, @pages.size)..]
+}
+
+// A branch with just one child wouldn't read back.
+spec fn can_write(storage: Storage, layout: Layout, link: Link) -> Bool {
+  node = storage.node(link)
+  storage.layout == layout
+    and storage.is_sound_at(link)
+    and (node.level() == 0 or node.entries(layout) >= 2)
 }

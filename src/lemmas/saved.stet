@@ -1,0 +1,148 @@
+// Why writing a branch's children, and then the branch, saves it.
+
+part of saved
+
+// A tree depends only on the pages that it reaches.
+pub proof fn tree_is_kept(after: Storage, before: Storage, link: Link) {
+  require before.is_sound_at(link), follows(after, before, before.numbers_at(link), [])
+  decreases (before.node(link).level(), 1, 0)
+  claim identical(after.node(link), before.node(link)) and after.is_sound_at(link)
+  claim after.records_at(link) == before.records_at(link)
+  claim after.numbers_at(link) == before.numbers_at(link)
+
+  if link is :stored(address) {
+    prove before.numbers_at(link).has(address.number)
+    prove identical(after.at(address), before.at(address))
+  }
+
+  if before.node(link) is :branch(branch) {
+    children_are_kept(after, before, branch.level, branch.children())
+  }
+}
+
+proof fn children_are_kept(after: Storage, before: Storage, level: Level, children: [Child]) {
+  require every child in children { before.is_sound_child(level, child) }
+  require follows(after, before, before.numbers_below(level, children), [])
+  decreases (level, 0, children.size)
+  claim every child in children { after.is_sound_child(level, child) }
+  claim after.records_below(level, children) == before.records_below(level, children)
+  claim after.numbers_below(level, children) == before.numbers_below(level, children)
+
+  if children.last() is some(last) {
+    rest = children[..children.size - 1]
+    prove identical(children, rest + [last])
+    children_join(before, level, rest, [last])
+    children_join(after, level, rest, [last])
+    one_child(before, level, last)
+    children_are_kept(after, before, level, rest)
+    tree_is_kept(after, before, last.link)
+    one_child(after, level, last)
+  }
+}
+
+pub proof fn stored_is_saved(storage: Storage, address: Address) {
+  require storage.is_sound_at(:stored(address))
+  claim is_saved(storage, :stored(address), address, [])
+
+  link = Link.stored(address)
+  prove every after: Storage {
+    if follows(after, storage, storage.numbers_at(link), []) {
+      is_copy(after, address, storage, link, [])
+    }
+  } by {
+    tree_is_kept(after, storage, link)
+  }
+}
+
+pub proof fn leaf_is_saved(storage: Storage, link: Link, page: Page) {
+  require link is :changed(_), storage.is_sound_at(link), storage.node(link) is :leaf(_)
+  require contents_of(page, storage.layout) is some(:node(:leaf(found)))
+    and found == storage.node(link).bytes()
+  claim is_saved(storage, link, page.address(), [page])
+}
+
+pub proof fn child_is_saved(
+  storage: Storage,
+  level: Level,
+  children: [Child],
+  saved: [StoredChild],
+  pages: [Page],
+  child: Child,
+  address: Address,
+  more: [Page],
+) {
+  spec all_saved = saved + [StoredChild { size: child.size, address }]
+
+  require are_saved(storage, level, children, saved, pages)
+  require storage.is_sound_child(level, child), is_saved(storage, child.link, address, more)
+
+  claim are_saved(storage, level, children + [child], all_saved, pages + more)
+
+  copied = Child { size: child.size, link: :stored(address) }
+  prove identical(as_children(all_saved), as_children(saved) + [copied])
+  prove numbers_of(pages + more) == numbers_of(pages) + numbers_of(more)
+  children_join(storage, level, children, [child])
+  one_child(storage, level, child)
+  prove every after: Storage {
+    if follows(after, storage, storage.numbers_below(level, children + [child]), pages + more) {
+      are_copies(after, as_children(all_saved), storage, level, children + [child], pages + more)
+    }
+  } by {
+    prove follows(after, storage, storage.numbers_below(level, children), pages)
+    prove follows(after, storage, storage.numbers_at(child.link), more)
+    prove are_copies(after, as_children(saved), storage, level, children, pages)
+    prove is_copy(after, address, storage, child.link, more)
+    prove after.is_sound_child(level, copied)
+    children_join(after, level, as_children(saved), [copied])
+    one_child(after, level, copied)
+  }
+}
+
+pub proof fn branch_is_saved(
+  storage: Storage,
+  link: Link,
+  branch: Branch,
+  saved: [StoredChild],
+  pages: [Page],
+  page: Page,
+) {
+  require link is :changed(_),
+    storage.is_sound_at(link),
+    identical(storage.node(link), :branch(branch))
+  require saved.size == branch.links.size,
+    are_saved(storage, branch.level, branch.children(), saved, pages)
+  require contents_of(page, storage.layout) is some(:node(:branch(found)))
+    and found.level == branch.level
+    and has_children(found, saved)
+  claim is_saved(storage, link, page.address(), pages + [page])
+
+  if contents_of(page, storage.layout) is some(:node(:branch(found))) {
+    prove found.is_counted()
+    prove identical(found.children(), as_children(saved))
+    prove numbers_of(pages + [page]) == numbers_of(pages) + [page.number]
+    prove every after: Storage {
+      if follows(after, storage, storage.numbers_at(link), pages + [page]) {
+        is_copy(after, page.address(), storage, link, pages + [page])
+      }
+    } by {
+      prove after.holds(page.number, page.bytes)
+      prove after.has(:stored(page.address()))
+        and identical(after.node(:stored(page.address())), :branch(found))
+      prove follows(after, storage, storage.numbers_below(branch.level, branch.children()), pages)
+      prove are_copies(after, as_children(saved), storage, branch.level, branch.children(), pages)
+      size_is_right(after, :branch(found))
+      size_is_right(storage, :branch(branch))
+    }
+  }
+}
+
+// So a branch that's written isn't one that `decode` refuses.
+pub proof fn has_a_record(storage: Storage, level: Level, child: Child) {
+  require storage.is_sound_child(level, child)
+  decreases level
+  claim child.size > 0
+
+  if storage.node(child.link) is :branch(branch) {
+    has_a_record(storage, branch.level, branch.children()[branch.links.size - 1])
+  }
+}
