@@ -1,9 +1,10 @@
 // Gives the changed pages their numbers, and writes them out as bytes.
 
 import ./balance { even_shares }
+import ./free_list { ListPage, is_chain, listed_in, own_numbers }
 import ./layout { Layout }
 import ./node { Address, Branch, Link, PageNumber, starts_are_sums, total_size }
-import ./page { Page, StoredChild, encode_branch, encode_free, encode_leaf }
+import ./page { FreePage, Page, StoredChild, encode_branch, encode_free, encode_leaf }
 import ./problem { Missing, Problem }
 import ./root { Root }
 import ./saved {
@@ -13,6 +14,7 @@ import ./saved {
 import ./space { Space }
 import ./storage { Storage }
 import ./tree { Tree }
+import ./version { Version, hold_list, makes_a_version, overwrites_nothing }
 
 // What the caller has to do to make a commit last, in order.
 pub data Commit {
@@ -34,22 +36,41 @@ pub fn prepare(
   last: Root?,
   storage: ProofOnly<Storage>,
 ) -> Commit fails Missing | Problem {
+  spec base = Version { storage, root: last }
+  spec is_ready = storage.layout == layout and base.is_base_of(tree, space)
+
   claim if succeeds {
     every page in result.pages { space.is_unused(page.number) }
   }
 
+  claim if succeeds and is_ready { base.has_room_for(result.pages) }
+  claim if succeeds and is_ready {
+    base.leads_to(result.root, result.pages, result.freed, tree.records(storage))
+  }
+
+  // A caller that keeps two roots tells the newer by this.
+  claim if succeeds { result.root.generation == (last?.generation else 0) + 1 }
+
   generation = Size.of((last?.generation else 0) + 1) else fail Problem.too_large
   allocation = space.allocate(layout, tree.changes.page_count, tree.changes.replaced)
+  spec allocated = allocation
 
   var writer = Writer { layout, numbers: allocation.numbers }
   top = writer.write(tree.top, storage)
-  free_list =
+  spec with_tree = writer
+  (free_list, list) =
     writer.write_free_list(allocation.to_list, allocation.list_pages, allocation.rest_of_list)
-  Commit {
-    pages: writer.finish(),
-    root: Root(generation, tree.size, allocation.page_count, layout, tree.level, top, free_list),
-    freed: allocation.freed,
+  next = Root(generation, tree.size, allocation.page_count, layout, tree.level, top, free_list)
+  spec list_pages = writer.since(with_tree)
+  pages = writer.finish()
+  prove numbers_of(pages) == allocated.numbers
+  prove every index, page in pages { page.number == allocated.numbers[index] }
+  proof if is_ready {
+    overwrites_nothing(base, tree, space, allocated, pages)
+    makes_a_version(base, tree, space, allocated, next, with_tree.pages, list_pages, list)
   }
+
+  Commit { pages, root: next, freed: allocation.freed }
 }
 
 // Each page takes the next of the numbers that were set aside.
@@ -148,17 +169,47 @@ fn Writer.write_free_list(
   numbers: [PageNumber],
   page_count: Size,
   rest: Address?,
-) -> Address? {
-  if page_count == 0 { return rest }
+) -> (Address?, ProofOnly<List<ListPage>>) {
+  spec is_ready = min(numbers.size, 1) <= page_count <= numbers.size
+  claim @adds_to(old self)
+  claim if is_ready {
+    is_chain(result.0, result.1, rest)
+      and hold_list(@since(old self), result.1, @layout)
+      and is_permutation(listed_in(result.1), numbers)
+  }
+
+  if page_count == 0 { return (rest, proof_only([])) }
 
   // The chain is built from its far end, so that the lowest numbers are the first to be reused.
   var first = rest, end = numbers.size
-  for share in even_shares(numbers.size, page_count) {
-    first = @add(encode_free(@layout, @next_number(), first, numbers[end - share..end]))
+  spec var list: List<ListPage> = []
+  shares = even_shares(numbers.size, page_count)
+  for done, share in shares {
+    invariant @adds_to(old self)
+      and end == numbers.size - shares[..done].sum()
+      and 0 <= end <= numbers.size
+    invariant is_chain(first, list, rest) and is_permutation(listed_in(list), numbers[end..])
+    invariant if is_ready { hold_list(@since(old self), list, @layout) }
+
+    spec written = @since(old self)
+    listed = numbers[end - share..end]
+    page = encode_free(@layout, @next_number(), first, listed)
+    spec entry = ListPage {
+      address: page.address(),
+      contents: FreePage { next: first, numbers: listed },
+    }
+
+    prove listed_in([entry] + list) == listed + listed_in(list)
+    prove own_numbers([entry] + list) == [page.number] + own_numbers(list)
+    prove numbers_of(written + [page]) == numbers_of(written) + [page.number]
+    prove numbers[end - share..] == listed + numbers[end..]
+    prove if is_ready { hold_list(written + [page], [entry] + list, @layout) }
+    spec list = [entry] + list
+    first = @add(page)
     end -= share
   }
 
-  first
+  (first, proof_only(list))
 }
 
 fn Writer.next_number(self) -> PageNumber { @numbers[@pages.size] }

@@ -1,0 +1,211 @@
+// Why a commit keeps the last version intact, and makes another.
+
+part of version
+
+// A version depends only on the pages that its root leads to. So it outlasts a commit that's cut
+// short, whichever of that commit's pages were stored, torn or lost.
+pub proof fn version_is_kept(last: Version, storage: Storage) {
+  require last.is_intact(), follows(storage, last.storage, last.reachable(), [])
+
+  spec now = Version { storage, root: last.root }
+  claim now.is_intact() and now.records() == last.records() and now.reachable() == last.reachable()
+
+  if last.root is some(root) {
+    tree_is_kept(storage, last.storage, :stored(root.top))
+    list_is_kept(storage, last.storage, last.free_list())
+    permutation_size(
+      last.reachable() + listed_in(last.free_list()),
+      numbers_between(0, root.page_count),
+    )
+    chain_is_found(storage, root.free_list, last.free_list(), root.page_count)
+  }
+}
+
+proof fn list_is_kept(after: Storage, before: Storage, list: [ListPage]) {
+  require are_stored(list, before), follows(after, before, own_numbers(list), [])
+  claim are_stored(list, after)
+
+  prove every index, entry in list {
+    own_numbers(list)[index] == entry.address.number
+      and identical(after.at(entry.address), before.at(entry.address))
+  }
+}
+
+// The part of the last free list that a commit leaves as it is.
+spec fn untouched(last: Version, taken: [ListPage]) -> [ListPage] {
+  last.free_list()[min(taken.size, last.free_list().size)..]
+}
+
+// Each number has one place in the next version.
+pub proof fn numbers_add_up(last: Version, tree: Tree, space: Space, allocation: Allocation) {
+  require last.is_base_of(tree, space), space.is_source_of(allocation, tree.changes.replaced)
+
+  spec taken = space.taken_by(allocation, tree.changes.replaced)
+  spec rest = untouched(last, taken)
+  spec kept = last.storage.numbers_at(tree.top) + own_numbers(rest)
+  claim is_chain(allocation.rest_of_list, rest, none) and are_stored(rest, last.storage)
+  claim is_permutation(kept + allocation.freed, last.reachable())
+  claim is_permutation(
+    last.reachable() + allocation.numbers + allocation.left_over() + listed_in(rest),
+    numbers_between(0, allocation.page_count),
+  )
+
+  chain_splits(last.storage, last.root?.free_list, last.free_list(), taken, allocation.rest_of_list)
+  prove listed_in(last.free_list()) == listed_in(taken) + listed_in(rest)
+  prove own_numbers(last.free_list()) == own_numbers(taken) + own_numbers(rest)
+  prove is_permutation(
+    last.reachable() + listed_in(last.free_list()),
+    numbers_between(0, last.page_count()),
+  )
+  prove is_permutation(
+    numbers_between(0, allocation.page_count),
+    numbers_between(0, last.page_count())
+      + numbers_between(last.page_count(), allocation.page_count),
+  )
+}
+
+pub proof fn overwrites_nothing(
+  last: Version,
+  tree: Tree,
+  space: Space,
+  allocation: Allocation,
+  pages: [Page],
+) {
+  require last.is_base_of(tree, space), space.is_source_of(allocation, tree.changes.replaced)
+  require numbers_of(pages) == allocation.numbers
+  claim last.has_room_for(pages)
+
+  numbers_add_up(last, tree, space, allocation)
+  prove every number: PageNumber {
+    last.reachable().count_of(number) + allocation.numbers.count_of(number) <= 1
+  }
+}
+
+pub proof fn makes_a_version(
+  last: Version,
+  tree: Tree,
+  space: Space,
+  allocation: Allocation,
+  next: Root,
+  tree_pages: [Page],
+  list_pages: [Page],
+  list: [ListPage],
+) {
+  spec pages = tree_pages + list_pages
+
+  require last.is_base_of(tree, space), space.is_source_of(allocation, tree.changes.replaced)
+  require numbers_of(pages) == allocation.numbers
+  require next.layout == last.storage.layout,
+    next.size == tree.size,
+    next.level == tree.level,
+    next.page_count == allocation.page_count
+  require is_saved(last.storage, tree.top, next.top, tree_pages)
+  require hold_list(list_pages, list, next.layout),
+    is_chain(next.free_list, list, allocation.rest_of_list)
+  require is_permutation(listed_in(list), allocation.to_list)
+
+  claim last.leads_to(next, pages, allocation.freed, tree.records(last.storage))
+
+  rest = untouched(last, space.taken_by(allocation, tree.changes.replaced))
+  kept = last.storage.numbers_at(tree.top) + own_numbers(rest)
+  numbers_add_up(last, tree, space, allocation)
+  chains_join(next.free_list, list, allocation.rest_of_list, rest)
+  prove every number: PageNumber { last.reachable().count_of(number) <= 1 }
+  is_not_freed(last, kept, allocation.freed)
+  prove numbers_of(pages) == numbers_of(tree_pages) + numbers_of(list_pages)
+  regroups(
+    kept,
+    allocation.freed,
+    last.reachable(),
+    numbers_of(pages),
+    allocation.left_over(),
+    listed_in(list),
+    listed_in(rest),
+    numbers_between(0, next.page_count),
+  )
+  prove is_permutation(
+    kept + numbers_of(pages) + listed_in(list) + listed_in(rest),
+    numbers_between(0, next.page_count),
+  )
+  prove every storage: Storage {
+    if follows(storage, last.storage, last.reachable_but(allocation.freed), pages) {
+      Version { storage, root: next }.is_next_after(
+        last,
+        pages,
+        allocation.freed,
+        tree.records(last.storage),
+      )
+    }
+  } by {
+    version_is_stored(storage, last.storage, tree, next, tree_pages, list_pages, list, rest)
+  }
+}
+
+// The freed pages move from those that are in use to those that are listed.
+proof fn regroups(
+  kept: [PageNumber],
+  freed: [PageNumber],
+  in_use: [PageNumber],
+  written: [PageNumber],
+  left_over: [PageNumber],
+  listed: [PageNumber],
+  rest: [PageNumber],
+  all: [PageNumber],
+) {
+  require is_permutation(kept + freed, in_use), is_permutation(listed, left_over + freed)
+  require is_permutation(in_use + written + left_over + rest, all)
+  claim is_permutation(kept + written + listed + rest, all)
+}
+
+proof fn is_not_freed(last: Version, kept: [PageNumber], freed: [PageNumber]) {
+  require is_permutation(kept + freed, last.reachable())
+  require every number: PageNumber { last.reachable().count_of(number) <= 1 }
+  claim every number in kept { last.reachable_but(freed).has(number) }
+
+  prove every number in kept {
+    last.reachable().count_of(number) == 1 and freed.count_of(number) == 0
+  }
+}
+
+proof fn version_is_stored(
+  storage: Storage,
+  before: Storage,
+  tree: Tree,
+  next: Root,
+  tree_pages: [Page],
+  list_pages: [Page],
+  list: [ListPage],
+  rest: [ListPage],
+) {
+  spec kept = before.numbers_at(tree.top) + own_numbers(rest)
+  spec in_use = kept + numbers_of(tree_pages + list_pages)
+  spec version = Version { storage, root: next }
+
+  require tree.is_sound(before), follows(storage, before, kept, tree_pages + list_pages)
+  require next.layout == before.layout, next.size == tree.size, next.level == tree.level
+  require is_saved(before, tree.top, next.top, tree_pages)
+  require hold_list(list_pages, list, next.layout),
+    are_stored(rest, before),
+    is_chain(next.free_list, list + rest, none)
+  require is_permutation(
+    in_use + listed_in(list) + listed_in(rest),
+    numbers_between(0, next.page_count),
+  )
+
+  claim version.is_intact() and version.records() == tree.records(before)
+  claim is_permutation(version.reachable(), in_use)
+
+  prove follows(storage, before, before.numbers_at(tree.top), tree_pages)
+  prove is_copy(storage, next.top, before, tree.top, tree_pages)
+  prove Tree.of(next).is_sound(storage)
+  list_is_kept(storage, before, rest)
+  prove every page in list_pages { storage.holds(page.number, page.bytes) }
+  prove are_stored(list, storage)
+  prove numbers_of(tree_pages + list_pages) == numbers_of(tree_pages) + numbers_of(list_pages)
+  permutation_size(own_numbers(list), numbers_of(list_pages))
+  permutation_size(in_use + listed_in(list) + listed_in(rest), numbers_between(0, next.page_count))
+  chain_is_found(storage, next.free_list, list + rest, next.page_count)
+  prove listed_in(version.free_list()) == listed_in(list) + listed_in(rest)
+  prove own_numbers(version.free_list()) == own_numbers(list) + own_numbers(rest)
+  prove is_permutation(version.reachable(), in_use)
+}
