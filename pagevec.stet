@@ -13,8 +13,9 @@ import ./src/page
 import ./src/problem { Missing }
 import ./src/root
 import ./src/space { Space }
-import ./src/storage { is_range, is_spliced, no_pages }
+import ./src/storage { Storage, is_range, is_spliced, no_pages }
 import ./src/tree { Tree }
+import ./src/version { Version, next_is_stored, outlasts_a_crash, storing_is_enough }
 
 pub type Commit = commit.Commit
 pub type Page = page.Page
@@ -43,11 +44,16 @@ pub unique type Vector {
   claim @space.is_of(@committed)
   // Only `commit` and `confirm` touch these. `run` does whatever its operation does.
   claim every pub method except [commit, confirm, run] {
-    @committed == old @committed and @pending == old @pending
+    @committed == old @committed
+      and identical(@pending, old @pending)
+      and identical(@cache.storage, old @cache.storage)
   }
+  // Nothing but a bad page from the caller can put it out of order.
+  claim every pub method except [supply, run] { @is_as_good_as(old self) }
 
-// A commit that the caller has been given, and the pages that it writes or frees.
-type Pending { root: Root, outdated: List<PageNumber> }
+// A commit that the caller has been given, the pages that it writes or frees, and what the storage
+// holds once it's stored.
+type Pending { root: Root, outdated: List<PageNumber>, stored: ProofOnly<StoredPages> }
 
 // Makes an empty vector. All three sizes are in bytes.
 pub fn Vector.new(
@@ -55,6 +61,8 @@ pub fn Vector.new(
   page_size: Int = 4096,
   cache_bytes: Size = default_cache_bytes,
 ) -> Vector fails Problem {
+  claim if succeeds { result.is_current() and result.records().is_empty() }
+
   layout = Layout.of(page_size, record_size) else fail :bad_layout
   Vector {
     tree: Tree.empty(),
@@ -73,6 +81,11 @@ pub fn Vector.open(
   cache_bytes: Size = default_cache_bytes,
   stored: ProofOnly<StoredPages> = no_pages(),
 ) -> Vector {
+  claim identical(result.base().storage.pages, stored) and result.base().root == committed
+  claim if result.base().is_intact() {
+    result.is_current() and result.records() == result.base().records()
+  }
+
   Vector {
     tree: Tree.of(committed),
     cache: Cache.of(committed, cache_bytes, stored),
@@ -99,7 +112,10 @@ pub fn Vector.cached_pages(self) -> Size { @cache.size() }
 pub fn Vector.supply(edit self, number: PageNumber, bytes: [u8]) fails Problem {
   claim identical(@tree, old @tree)
   claim if fails { identical(self, old self) }
+  claim if (old self).is_sound() and not @cache.storage.is_forgery(number, bytes) { @is_sound() }
+  claim if (old self).is_current() and @cache.storage.holds(number, bytes) { @is_current() }
 
+  proof if @is_sound() { next_is_stored(@base(), @space) }
   if @space.is_next(number) {
     @space.supply_next(@cache.layout, bytes)
   } else {
@@ -166,8 +182,6 @@ pub fn Vector.set(edit self, position: Int, record: [u8]) -> Outcome<()> fails P
     succeeds == (0 <= position < @size() and record.size == @record_size())
   }
 
-  claim @is_as_good_as(old self)
-
   if @pending is not none { fail :commit_pending }
   if not 0 <= position < @size() { fail :out_of_range }
   if record.size != @record_size() { fail :wrong_record_size }
@@ -192,8 +206,6 @@ pub fn Vector.insert(edit self, position: Int, records: [u8]) -> Outcome<()> fai
     succeeds == (0 <= position <= (old self).size() and (old self).can_take(records))
   }
 
-  claim @is_as_good_as(old self)
-
   if @pending is not none { fail :commit_pending }
   if not 0 <= position <= @size() { fail :out_of_range }
   if records.size % @record_size() != 0 { fail :wrong_record_size }
@@ -214,8 +226,6 @@ pub fn Vector.append(edit self, records: [u8]) -> Outcome<()> fails Problem {
     succeeds == (old self).can_take(records)
   }
 
-  claim @is_as_good_as(old self)
-
   @insert(@size(), records)
 }
 
@@ -235,8 +245,6 @@ pub fn Vector.remove(edit self, position: Int) -> Outcome<List<u8>> fails Proble
   claim if (old self).is_current() and old @pending is none {
     succeeds == (0 <= position < (old self).size())
   }
-
-  claim @is_as_good_as(old self)
 
   if @pending is not none { fail :commit_pending }
   if not 0 <= position < @size() { fail :out_of_range }
@@ -263,15 +271,37 @@ pub fn Vector.commit(edit self) -> Outcome<Commit> fails Problem {
     @pending is some(pending) and pending.root == next.root
   }
 
+  // It overwrites nothing that the last root leads to. Wherever it's cut short, that root still
+  // names an intact vector, and once its pages are stored, the new root names one with today's
+  // records.
+  claim if (old self).is_sound() and succeeds and result is :done(next) {
+    @base().has_room_for(next.pages)
+      and @base().outlasts(next.pages)
+      and @base().leads_to(next.root, next.pages, next.freed, @records())
+  }
+
+  claim if succeeds and result is :done(next) {
+    @pending is some(pending)
+      and identical(pending.stored, @cache.storage.with_pages(next.pages).pages)
+  }
+
+  claim identical(@cache.storage, old @cache.storage)
+
   prepared = commit.prepare(
     @tree, @space, @cache.layout, @committed, @cache.storage,
   ) catch Missing(missing) {
     return :needs(missing.pages)
   }
 
+  proof if @is_sound() {
+    outlasts_a_crash(@base(), prepared.pages)
+    storing_is_enough(@base(), prepared.root, prepared.pages, prepared.freed, @records())
+  }
+
   @pending = Pending {
     root: prepared.root,
     outdated: prepared.pages.map(each_page => each_page.number) + prepared.freed,
+    stored: proof_only(@cache.storage.with_pages(prepared.pages).pages),
   }
 
   @cache.trim()
@@ -282,10 +312,14 @@ pub fn Vector.commit(edit self) -> Outcome<Commit> fails Problem {
 pub fn Vector.confirm(edit self, recorded: Root) fails Problem {
   claim succeeds == (old @pending is some(pending) and pending.root == recorded)
   claim if fails { identical(self, old self) } else { @committed == recorded and @pending is none }
+  claim if (old self).is_sound() { @records() == (old self).records() }
+  claim if succeeds and old @pending is some(pending) {
+    identical(@cache.storage.pages, pending.stored)
+  }
 
   pending = @pending else fail :wrong_root
   if pending.root != recorded { fail :wrong_root }
-  @cache.forget(pending.outdated)
+  @cache.forget(pending.outdated, pending.stored)
   @tree = Tree.of(recorded)
   @space = Space.of(recorded)
   @committed = recorded
@@ -300,9 +334,19 @@ pub spec fn Vector.has_at(self, position: Int, count: Int, records: [u8]) -> Boo
   is_range(records, @records(), position * @record_size(), (position + count) * @record_size())
 }
 
-// The tree is in order, and no page that was supplied is a forgery.
+// The tree and the last version are in order, and no page that was supplied is a forgery.
 pub spec fn Vector.is_sound(self) -> Bool {
-  @tree.is_sound(@cache.storage) and @cache.is_unforged()
+  @base().is_base_of(@tree, @space)
+    and @cache.is_unforged()
+    and if @pending is some(pending) { pending.is_sound(@cache.storage, @records()) } else { true }
+}
+
+// The version that was last confirmed, or opened.
+spec fn Vector.base(self) -> Version { Version { storage: @cache.storage, root: @committed } }
+
+spec fn Pending.is_sound(self, before: Storage, records: [u8]) -> Bool {
+  next = Version { storage: Storage { layout: before.layout, pages: @stored }, root: @root }
+  next.is_intact() and next.records() == records and next.storage.differs_only_at(before, @outdated)
 }
 
 // It's sound, and each page that was supplied is the one that's stored.

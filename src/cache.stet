@@ -58,8 +58,22 @@ pub fn Cache.supply(edit self, number: PageNumber, bytes: [u8]) fails Problem {
   _ = @pages.put(number, Supplied { checksum: bytes.load_le32(0), contents }, 0)
 }
 
-pub fn Cache.forget(edit self, numbers: [PageNumber]) {
-  for number in numbers { @pages.remove(number) }
+// Drops the pages that a commit wrote or freed. `stored` is what the storage holds after it.
+pub fn Cache.forget(edit self, numbers: [PageNumber], stored: ProofOnly<StoredPages>) {
+  claim @layout == old @layout and identical(@storage, Storage { layout: @layout, pages: stored })
+  claim if @storage.differs_only_at(old @storage, numbers) {
+    (@is_unforged() or not (old self).is_unforged())
+      and (@is_current() or not (old self).is_current())
+  }
+
+  for done, number in numbers {
+    invariant lru.are_among(@pages.entries, old @pages.entries)
+    invariant every entry in @pages.entries { not numbers[..done].has(entry.key) }
+
+    @pages.remove(number)
+  }
+
+  @storage = proof_only(Storage { layout: @layout, pages: stored })
 }
 
 // Returns the page that a link leads to, if it has the level and the size that its parent gives it.

@@ -54,7 +54,7 @@ pub fn Space.is_next(self, number: PageNumber) -> Bool { @after(@loaded.size)?.n
 pub fn Space.supply_next(edit self, layout: Layout, bytes: [u8]) fails Problem {
   claim if fails { identical(self, old self) }
   claim @page_count == old @page_count and @first == old @first
-  claim if succeeds { @loaded_pages() == (old self).loaded_pages() + 1 }
+  claim if succeeds { @loaded.size == old @loaded.size + 1 }
   claim every storage: Storage {
     if storage.layout == layout
         and (old self).is_from(storage)
@@ -154,7 +154,7 @@ pub spec fn Space.is_of(self, root: Root?) -> Bool {
   @page_count == (root?.page_count else 0) and @first == root?.free_list
 }
 
-pub spec fn Space.loaded_pages(self) -> Int { @loaded.size }
+pub spec fn Space.loaded_pages(self) -> [ListPage] { @loaded }
 
 // The first page of the free list that isn't loaded.
 pub spec fn Space.next(self) -> Address? { @after(@loaded.size) }

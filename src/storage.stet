@@ -7,7 +7,7 @@ import ./layout { Layout, Level }
 import ./node {
   Address, Branch, Child, Link, Node, PageNumber, are_pieces, starts_are_sums, total_size,
 }
-import ./page { Contents }
+import ./page { Contents, Page }
 
 // The bytes that are stored under each number.
 pub type StoredPages = SpecMap<PageNumber, List<u8>>
@@ -26,6 +26,24 @@ pub spec fn Storage.at(self, address: Address) -> Contents? {
 
 pub spec fn Storage.holds(self, number: PageNumber, bytes: [u8]) -> Bool {
   @pages.get(number) is some(stored) and stored == bytes
+}
+
+// The storage once these pages have been written to it.
+pub spec fn Storage.with_pages(self, written: [Page]) -> Storage {
+  decreases written.size
+  claim result.layout == @layout
+
+  last = written.last() else return self
+  Storage {
+    layout: @layout,
+    pages: @with_pages(written[..written.size - 1]).pages.with_entry(last.number, last.bytes),
+  }
+}
+
+pub spec fn Storage.differs_only_at(self, other: Storage, numbers: [PageNumber]) -> Bool {
+  @layout == other.layout and every number: PageNumber {
+    numbers.has(number) or @pages.get(number) == other.pages.get(number)
+  }
 }
 
 // Whether these bytes would pass for the stored page, though they're another one.

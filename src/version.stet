@@ -61,6 +61,18 @@ pub spec fn Version.has_room_for(self, pages: [Page]) -> Bool {
   }
 }
 
+// It's still intact, with the same records, whatever ends up under the numbers of these pages.
+pub spec fn Version.outlasts(self, pages: [Page]) -> Bool {
+  opaque
+
+  every storage: Storage {
+    now = Version { storage, root: @root }
+    if storage.differs_only_at(@storage, numbers_of(pages)) {
+      now.is_intact() and now.records() == @records()
+    }
+  }
+}
+
 // Once `pages` are stored, `next` names an intact version that has these records, whatever has
 // become of the pages in `freed`. Those are just the ones that it no longer leads to.
 pub spec fn Version.leads_to(

@@ -2,8 +2,7 @@
 
 part of version
 
-// A version depends only on the pages that its root leads to. So it outlasts a commit that's cut
-// short, whichever of that commit's pages were stored, torn or lost.
+// A version depends only on the pages that its root leads to.
 pub proof fn version_is_kept(last: Version, storage: Storage) {
   require last.is_intact(), follows(storage, last.storage, last.reachable(), [])
 
@@ -208,4 +207,74 @@ proof fn version_is_stored(
   prove listed_in(version.free_list()) == listed_in(list) + listed_in(rest)
   prove own_numbers(version.free_list()) == own_numbers(list) + own_numbers(rest)
   prove is_permutation(version.reachable(), in_use)
+}
+
+// The last version outlasts a commit that's cut short, whichever of that commit's pages were
+// stored, torn or lost.
+pub proof fn outlasts_a_crash(last: Version, pages: [Page]) {
+  require last.is_intact(), last.has_room_for(pages)
+  claim last.outlasts(pages)
+
+  prove every storage: Storage {
+    now = Version { storage, root: last.root }
+    if storage.differs_only_at(last.storage, numbers_of(pages)) {
+      now.is_intact() and now.records() == last.records()
+    }
+  } by {
+    version_is_kept(last, storage)
+  }
+}
+
+pub proof fn storing_is_enough(
+  last: Version,
+  next: Root,
+  pages: [Page],
+  freed: [PageNumber],
+  records: [u8],
+) {
+  spec now = Version { storage: last.storage.with_pages(pages), root: next }
+
+  require last.has_room_for(pages), last.leads_to(next, pages, freed, records)
+
+  claim now.is_intact() and now.records() == records
+  claim now.storage.differs_only_at(last.storage, numbers_of(pages))
+
+  pages_are_stored(last.storage, pages)
+  prove follows(now.storage, last.storage, last.reachable_but(freed), pages)
+}
+
+proof fn pages_are_stored(storage: Storage, pages: [Page]) {
+  require every number in numbers_of(pages) { numbers_of(pages).count_of(number) == 1 }
+  decreases pages.size
+  claim storage.with_pages(pages).differs_only_at(storage, numbers_of(pages))
+  claim every page in pages { storage.with_pages(pages).holds(page.number, page.bytes) }
+
+  if pages.last() is some(last) {
+    rest = pages[..pages.size - 1]
+    prove numbers_of(pages) == numbers_of(rest) + [last.number]
+    prove every index, page in rest {
+      numbers_of(rest)[index] == page.number and page.number != last.number
+    }
+
+    pages_are_stored(storage, rest)
+  }
+}
+
+// The page of the free list that a commit would ask for is there.
+pub proof fn next_is_stored(last: Version, space: Space) {
+  require last.is_intact(), space.is_of(last.root), space.is_from(last.storage)
+  claim if space.next() is some(next) {
+    last.storage.at(next) is not none
+      and last.free_list().get(space.loaded_pages().size)?.address == next
+  }
+
+  claim space.loaded_pages().size <= last.free_list().size
+
+  chain_splits(
+    last.storage,
+    last.root?.free_list,
+    last.free_list(),
+    space.loaded_pages(),
+    space.next(),
+  )
 }
