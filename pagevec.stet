@@ -13,9 +13,11 @@ import ./src/page
 import ./src/problem { Missing }
 import ./src/root
 import ./src/space { Space }
-import ./src/storage { Storage, is_range, is_spliced, no_pages }
+import ./src/storage { Storage, is_range, is_spliced, no_pages, page_is_intact }
 import ./src/tree { Tree }
-import ./src/version { Version, next_is_stored, outlasts_a_crash, storing_is_enough }
+import ./src/version {
+  Version, list_page_is_apart, next_is_stored, outlasts_a_crash, storing_is_enough,
+}
 
 pub type Commit = commit.Commit
 pub type Page = page.Page
@@ -115,7 +117,24 @@ pub fn Vector.supply(edit self, number: PageNumber, bytes: [u8]) fails Problem {
   claim if (old self).is_sound() and not @cache.storage.is_forgery(number, bytes) { @is_sound() }
   claim if (old self).is_current() and @cache.storage.holds(number, bytes) { @is_current() }
 
-  proof if @is_sound() { next_is_stored(@base(), @space) }
+  // A page that was asked for is accepted, and leaves fewer that could be. So retries come to an
+  // end.
+  claim if (old self).is_sound()
+      and (old self).lacks(number)
+      and @cache.storage.holds(number, bytes) {
+    succeeds and @unloaded_pages() < (old self).unloaded_pages()
+  }
+
+  claim @unloaded_pages() <= (old self).unloaded_pages()
+
+  proof if @is_sound() {
+    next_is_stored(@base(), @space)
+    if @space.next() is not none { list_page_is_apart(@base(), @space.loaded_pages().size) }
+    if @committed is some(last) and @base().tree_pages().has(number) {
+      page_is_intact(@cache.storage, Tree.of(last).top, number)
+    }
+  }
+
   if @space.is_next(number) {
     @space.supply_next(@cache.layout, bytes)
   } else {
@@ -139,6 +158,7 @@ pub fn Vector.run<T: Owned, E>(
 
 // Returns the record at a position. Like every operation, it trims the cache when it finishes.
 pub fn Vector.get(edit self, position: Int) -> Outcome<List<u8>> fails Problem {
+  claim if succeeds and result is :needs(numbers) { @may_ask_for(numbers) }
   claim if fails or result is :needs(_) { identical(self, old self) }
   claim identical(@tree, old @tree)
   claim if (old self).is_sound() and succeeds and result is :done(record) {
@@ -152,6 +172,7 @@ pub fn Vector.get(edit self, position: Int) -> Outcome<List<u8>> fails Problem {
 
 // Returns `count` records from a position on, end to end.
 pub fn Vector.read(edit self, position: Int, count: Int) -> Outcome<List<u8>> fails Problem {
+  claim if succeeds and result is :needs(numbers) { @may_ask_for(numbers) }
   claim if fails or result is :needs(_) { identical(self, old self) }
   claim identical(@tree, old @tree)
   claim if (old self).is_sound() and succeeds and result is :done(records) {
@@ -172,6 +193,7 @@ pub fn Vector.read(edit self, position: Int, count: Int) -> Outcome<List<u8>> fa
 // Replaces the record at a position.
 pub fn Vector.set(edit self, position: Int, record: [u8]) -> Outcome<()> fails Problem {
   claim if old @pending is not none { fails :commit_pending }
+  claim if succeeds and result is :needs(numbers) { @may_ask_for(numbers) }
   claim if fails or result is :needs(_) { identical(self, old self) }
   claim @size() == (old self).size()
   claim if (old self).is_sound() and succeeds and result is :done(_) {
@@ -193,6 +215,7 @@ pub fn Vector.set(edit self, position: Int, record: [u8]) -> Outcome<()> fails P
 // Inserts any number of records, given end to end, so that the first is at `position`.
 pub fn Vector.insert(edit self, position: Int, records: [u8]) -> Outcome<()> fails Problem {
   claim if old @pending is not none { fails :commit_pending }
+  claim if succeeds and result is :needs(numbers) { @may_ask_for(numbers) }
   claim if fails or result is :needs(_) { identical(self, old self) }
   claim if succeeds and result is :done(_) {
     (@size() - (old self).size()) * @record_size() == records.size
@@ -217,6 +240,7 @@ pub fn Vector.insert(edit self, position: Int, records: [u8]) -> Outcome<()> fai
 // Adds any number of records at the end. Large batches leave the pages nearly full.
 pub fn Vector.append(edit self, records: [u8]) -> Outcome<()> fails Problem {
   claim if old @pending is not none { fails :commit_pending }
+  claim if succeeds and result is :needs(numbers) { @may_ask_for(numbers) }
   claim if fails or result is :needs(_) { identical(self, old self) }
   claim if (old self).is_sound() and succeeds and result is :done(_) {
     @is_edit_of(old self, (old self).size(), 0, records)
@@ -232,6 +256,7 @@ pub fn Vector.append(edit self, records: [u8]) -> Outcome<()> fails Problem {
 // Removes the record at a position, and returns it.
 pub fn Vector.remove(edit self, position: Int) -> Outcome<List<u8>> fails Problem {
   claim if old @pending is not none { fails :commit_pending }
+  claim if succeeds and result is :needs(numbers) { @may_ask_for(numbers) }
   claim if fails or result is :needs(_) {
     identical(self, old self)
   } else {
@@ -259,8 +284,12 @@ pub fn Vector.remove(edit self, position: Int) -> Outcome<List<u8>> fails Proble
 // Until `confirm` is called, the storage may hold either root, so edits are refused. Reads still
 // work, and calling this again returns the same commit, for another try at storing it.
 pub fn Vector.commit(edit self) -> Outcome<Commit> fails Problem {
+  claim if succeeds and result is :needs(numbers) { @may_ask_for(numbers) }
   claim if fails or result is :needs(_) { identical(self, old self) }
   claim identical(@tree, old @tree) and @committed == old @committed
+  claim if fails {
+    fails :too_large and commit.is_near_limit(@tree, @space, @committed)
+  }
 
   // It writes only where the last confirmed root says that nothing is in use.
   claim if succeeds and result is :done(next) {
@@ -377,4 +406,21 @@ pub spec fn Vector.is_as_good_as(self, before: Vector) -> Bool {
 // Whether these are whole records, and would leave it with no more than 2^56.
 pub spec fn Vector.can_take(self, records: [u8]) -> Bool {
   records.size % @record_size() == 0 and @size() + records.size / @record_size() <= 1 << 56
+}
+
+// A sound vector asks for at least one page, and only for those that it lacks.
+pub spec fn Vector.may_ask_for(self, numbers: [PageNumber]) -> Bool {
+  not @is_sound() or (numbers.size > 0 and every number in numbers { @lacks(number) })
+}
+
+// Whether this is a page of the last version's tree that isn't loaded, or the next of its free
+// list.
+pub spec fn Vector.lacks(self, number: PageNumber) -> Bool {
+  (@base().tree_pages().has(number) and not @cache.has(number)) or @space.is_next(number)
+}
+
+// How many of the last version's pages aren't loaded.
+pub spec fn Vector.unloaded_pages(self) -> Int {
+  @base().tree_pages().count(number => not @cache.has(number))
+    + max(@base().free_list().size - @space.loaded_pages().size, 0)
 }

@@ -14,7 +14,12 @@ pub type Cache {
   pages: Lru<PageNumber, Supplied>,
   pub readonly storage: ProofOnly<Storage>,  // What it's a cache of.
 }
-  claim lru.is_well_formed(@pages) and @storage.layout == @layout
+  claim @storage.layout == @layout
+  // The Lru never drops a page by itself.
+  claim lru.is_well_formed(@pages)
+    and lru.is_within_limits(@pages)
+    and @pages.max_entries == Int.max_value()
+    and @pages.max_weight == 0
 
 type Supplied { checksum: u32, contents: Contents }
 
@@ -53,6 +58,9 @@ pub fn Cache.supply(edit self, number: PageNumber, bytes: [u8]) fails Problem {
   claim identical(@storage, old @storage)
   claim if (old self).is_unforged() and not @storage.is_forgery(number, bytes) { @is_unforged() }
   claim if (old self).is_current() and @storage.holds(number, bytes) { @is_current() }
+  claim succeeds == (page.decode(@layout, number, bytes) is not none)
+  claim if succeeds { @has(number) }
+  claim every other: PageNumber { @has(other) or not (old self).has(other) }
 
   contents = page.decode(@layout, number, bytes) else fail :damaged(number)
   _ = @pages.put(number, Supplied { checksum: bytes.load_le32(0), contents }, 0)
@@ -84,6 +92,7 @@ pub fn Cache.follow(self, link: Link, level: Level, size: Size) -> read Node
   }
 
   claim if succeeds { @is_at_hand(link) }
+  claim if fails Missing(missing) { @lacks(missing.pages, @storage.numbers_at(link)) }
   claim if @is_current() and @storage.leads_to(link, level, size) { never fails Problem }
 
   match link {
@@ -107,6 +116,12 @@ fn Cache.find(self, address: Address) -> read Contents fails Missing | Problem {
 
 // Fails with all of these links' pages that are missing, so that they can be loaded together.
 pub fn Cache.need_all(self, links: [Link]) fails Missing {
+  claim if fails Missing(missing) {
+    missing.pages.size > 0 and every number in missing.pages {
+      not @has(number) and links.any(link => link is :stored(address) and address.number == number)
+    }
+  }
+
   var pages = List<PageNumber>()
   for link in links {
     if link is :stored(address) and @get(address.number) is none { pages.push(address.number) }
@@ -144,6 +159,13 @@ pub spec fn Cache.is_unforged(self) -> Bool {
       identical(stored, entry.value.contents)
     }
   }
+}
+
+pub spec fn Cache.has(self, number: PageNumber) -> Bool { @get(number) is not none }
+
+// Whether these are one or more of the numbers in `all`, and the cache has none of them.
+pub spec fn Cache.lacks(self, numbers: [PageNumber], all: [PageNumber]) -> Bool {
+  numbers.size > 0 and every number in numbers { all.has(number) and not @has(number) }
 }
 
 // Whether a link's page is in memory.

@@ -48,6 +48,12 @@ pub fn prepare(
     base.leads_to(result.root, result.pages, result.freed, tree.records(storage))
   }
 
+  claim if fails Missing(missing) {
+    space.next() is some(next) and missing.pages == [next.number]
+  }
+
+  claim if fails Problem(problem) { problem is :too_large and is_near_limit(tree, space, last) }
+
   // A caller that keeps two roots tells the newer by this.
   claim if succeeds { result.root.generation == (last?.generation else 0) + 1 }
 
@@ -71,6 +77,12 @@ pub fn prepare(
   }
 
   Commit { pages, root: next, freed: allocation.freed }
+}
+
+// Whether a commit could take the count of commits, or of pages, past 2^56.
+pub spec fn is_near_limit(tree: Tree, space: Space, last: Root?) -> Bool {
+  last?.generation == 1 << 56
+    or space.may_overflow(tree.changes.page_count + tree.changes.replaced.size)
 }
 
 // Each page takes the next of the numbers that were set aside.

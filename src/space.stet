@@ -55,6 +55,11 @@ pub fn Space.supply_next(edit self, layout: Layout, bytes: [u8]) fails Problem {
   claim if fails { identical(self, old self) }
   claim @page_count == old @page_count and @first == old @first
   claim if succeeds { @loaded.size == old @loaded.size + 1 }
+  claim succeeds
+    == ((old self).next() is some(next)
+      and bytes.le32(0) == next.checksum
+      and page.decode(layout, next.number, bytes) is some(:free(found))
+      and found.numbers.all(number => number < @page_count))
   claim every storage: Storage {
     if storage.layout == layout
         and (old self).is_from(storage)
@@ -86,6 +91,11 @@ pub fn Space.allocate(self, layout: Layout, tree_pages: Size, replaced: [PageNum
 
   claim if succeeds {
     @is_source_of(result, replaced) and result.numbers.size == tree_pages + result.list_pages
+  }
+
+  claim if fails Missing(missing) { @next() is some(next) and missing.pages == [next.number] }
+  claim if fails Problem(problem) {
+    problem is :too_large and @may_overflow(tree_pages + replaced.size)
   }
 
   // The storage only grows once the free list is used up.
@@ -158,6 +168,11 @@ pub spec fn Space.loaded_pages(self) -> [ListPage] { @loaded }
 
 // The first page of the free list that isn't loaded.
 pub spec fn Space.next(self) -> Address? { @after(@loaded.size) }
+
+// Whether a commit that has this many changed and replaced pages could take the storage past 2^56.
+pub spec fn Space.may_overflow(self, pages: Int) -> Bool {
+  @page_count + pages + @loaded.size > 1 << 56
+}
 
 // Whether each loaded page is the one that's stored.
 pub spec fn Space.is_from(self, storage: Storage) -> Bool { are_stored(@loaded, storage) }

@@ -45,6 +45,10 @@ pub fn Tree.read(self, cache: Cache, start: Size, end: Size) -> List<u8> fails M
     )
   }
 
+  claim if cache.is_unforged() and @is_sound(cache.storage) and fails Missing(missing) {
+    cache.lacks(missing.pages, @numbers(cache.storage))
+  }
+
   claim if cache.is_current() and @is_sound(cache.storage) { never fails Problem }
 
   proof if @is_sound(cache.storage) { size_is_right(cache.storage, cache.storage.node(@top)) }
@@ -80,6 +84,7 @@ fn Reading.add(
         == old @records + storage.records_at(link)[start * record_size..end * record_size]
   }
 
+  claim if is_sound { @only_adds_missing(old self, cache, link) }
   claim if is_sound and cache.is_current() { succeeds }
 
   proof if is_sound { size_is_right(storage, storage.node(link)) }
@@ -95,6 +100,7 @@ fn Reading.add(
     :branch(branch) => {
       var (index, offset) = branch.locate(start), left = end - start
       while left > 0 {
+        invariant if is_sound { @only_adds_missing(old self, cache, link) }
         invariant (old @missing).is_empty() or not @missing.is_empty()
         invariant if is_sound {
           0 <= left <= end - start
@@ -120,6 +126,14 @@ fn Reading.add(
   }
 }
 
+// Each page that it has found missing since then is one that the link reaches, and the cache lacks.
+spec fn Reading.only_adds_missing(self, before: Reading, cache: Cache, link: Link) -> Bool {
+  every number in @missing {
+    before.missing.has(number)
+      or (cache.storage.numbers_at(link).has(number) and not cache.has(number))
+  }
+}
+
 pub fn Tree.set(edit self, cache: Cache, position: Size, record: [u8]) fails Missing | Problem {
   require position < @size, record.size == cache.layout.record_size
   claim if fails { identical(self, old self) }
@@ -136,6 +150,10 @@ pub fn Tree.set(edit self, cache: Cache, position: Size, record: [u8]) fails Mis
     )
       and @is_sound(storage)
       and is_permutation(@numbers(storage), (old self).numbers(storage))
+  }
+
+  claim if cache.is_unforged() and (old self).is_sound(storage) and fails Missing(missing) {
+    cache.lacks(missing.pages, @numbers(storage))
   }
 
   claim if cache.is_current() and (old self).is_sound(storage) { never fails Problem }
@@ -160,6 +178,7 @@ pub fn Tree.insert(edit self, cache: Cache, position: Size, records: [u8]) fails
       and is_permutation(@numbers(storage), (old self).numbers(storage))
   }
 
+  claim if is_ready and fails Missing(missing) { cache.lacks(missing.pages, @numbers(storage)) }
   claim if cache.is_current()
       and is_ready
       and old @size + records.size / cache.layout.record_size <= 1 << 56 {
@@ -210,6 +229,10 @@ fn check_path(cache: Cache, link: Link, level: Level, size: Size, position: Size
   decreases level
   spec is_sound = cache.storage.leads_to(link, level, size) and cache.storage.is_sound_at(link)
   claim if succeeds and is_sound and cache.is_unforged() { has_path(cache, link, position) }
+  claim if is_sound and cache.is_unforged() and fails Missing(missing) {
+    cache.lacks(missing.pages, cache.storage.numbers_at(link))
+  }
+
   claim if is_sound and cache.is_current() { never fails Problem }
 
   if cache.follow(link, level, size) is :branch(branch) {
@@ -235,6 +258,7 @@ pub fn Tree.remove(edit self, cache: Cache, position: Size) -> List<u8> fails Mi
       and is_permutation(@numbers(storage), (old self).numbers(storage))
   }
 
+  claim if is_ready and fails Missing(missing) { cache.lacks(missing.pages, @numbers(storage)) }
   claim if cache.is_current() and is_ready { never fails Problem }
 
   var repairs = List<Repair>()
@@ -281,6 +305,10 @@ fn plan_removal(
       and (result is none or repairs.size == level)
   }
 
+  claim if is_ready and fails Missing(missing) {
+    cache.lacks(missing.pages, cache.storage.numbers_at(link))
+  }
+
   claim if cache.is_current() and is_ready { never fails Problem }
 
   :branch(branch) = cache.follow(link, level, size) else return size - 1
@@ -296,6 +324,11 @@ fn plan_removal(
   )
   capacity = cache.layout.capacity(level - 1)
   if not is_underfull(entries, capacity) { return none }
+
+  proof if is_ready {
+    if index > 0 { child_is_in_place(cache.storage, branch, index - 1) }
+    if index + 1 < branch.links.size { child_is_in_place(cache.storage, branch, index + 1) }
+  }
 
   cache.need_all(branch.links[max(index - 1, 0)..min(index + 2, branch.links.size)])
   (left, right) = (child_entries(cache, branch, index - 1), child_entries(cache, branch, index + 1))
@@ -313,6 +346,10 @@ fn child_entries(cache: Cache, branch: Branch, index: Int) -> Size? fails Missin
   spec is_ready = cache.is_unforged() and cache.storage.is_sound(:branch(branch))
   claim if succeeds and is_ready {
     result == entries_of(cache, branch, index) and has_child(cache, branch, index)
+  }
+
+  claim if is_ready and fails Missing(missing) {
+    cache.lacks(missing.pages, cache.storage.numbers(:branch(branch)))
   }
 
   claim if cache.is_current() and is_ready { never fails Problem }

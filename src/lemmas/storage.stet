@@ -33,6 +33,10 @@ pub proof fn child_is_in_place(storage: Storage, branch: Branch, index: Size) {
   spec width = storage.layout.record_size
   spec all = storage.records(:branch(branch))
   claim storage.is_sound_child(branch.level, branch.children()[index])
+  claim every number in storage.numbers_at(branch.links[index]) {
+    storage.numbers(:branch(branch)).has(number)
+  }
+
   claim branch.start(index) * width <= branch.ends[index] * width <= all.size
     and storage.records_at(branch.links[index])
       == all[branch.start(index) * width..branch.ends[index] * width]
@@ -241,4 +245,19 @@ pub proof fn edits_pair(
   child_is_in_place(storage, before, first)
   size_is_right(storage, :branch(before))
   size_is_right(storage, :branch(after))
+}
+
+// Each number that a sound tree reaches has an intact page.
+pub proof fn page_is_intact(storage: Storage, link: Link, number: PageNumber) {
+  require storage.is_sound_at(link), storage.numbers_at(link).has(number)
+  decreases storage.node(link).level()
+  claim storage.pages.get(number) is some(bytes)
+    and page.decode(storage.layout, number, bytes) is not none
+
+  if storage.node(link) is :branch(branch)
+      and branch.children()
+          .first_where(child => storage.child_numbers(branch.level, child).has(number))
+        is some(child) {
+    page_is_intact(storage, child.link, number)
+  }
 }

@@ -278,3 +278,20 @@ pub proof fn next_is_stored(last: Version, space: Space) {
     space.next(),
   )
 }
+
+// A page of the free list is nowhere else in a version, and lists only numbers before its end.
+pub proof fn list_page_is_apart(last: Version, index: Int) {
+  spec own = own_numbers(last.free_list())
+
+  require last.is_intact(), 0 <= index < last.free_list().size
+
+  claim not last.tree_pages().has(own[index]) and not own[index + 1..].has(own[index])
+  claim last.free_list()[index].contents.numbers.all(number => number < last.page_count())
+
+  prove own == own[..index] + [own[index]] + own[index + 1..]
+  prove last.tree_pages().count_of(own[index]) + own.count_of(own[index]) <= 1
+  prove every number in last.free_list()[index].contents.numbers {
+    listed_in(last.free_list()).has(number)
+      and numbers_between(0, last.page_count()).count_of(number) > 0
+  }
+}
