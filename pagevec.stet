@@ -2,6 +2,8 @@
 //
 // It's kept in fixed-size pages, which the caller loads and stores. An operation either finishes or
 // names the pages that it needs, and the caller supplies those and tries again.
+//
+// The words that the claims use, such as `records` and `is_sound`, are defined at the end.
 
 pub module
 
@@ -13,7 +15,7 @@ import ./src/page
 import ./src/problem { Missing }
 import ./src/root
 import ./src/space { Space }
-import ./src/storage { Storage, is_range, is_spliced, no_pages, page_is_intact }
+import ./src/storage { Storage, is_range, is_spliced, no_pages, page_is_intact, size_is_right }
 import ./src/tree { Tree }
 import ./src/version {
   Version, list_page_is_apart, next_is_stored, outlasts_a_crash, storing_is_enough,
@@ -63,6 +65,11 @@ pub fn Vector.new(
   page_size: Int = 4096,
   cache_bytes: Size = default_cache_bytes,
 ) -> Vector fails Problem {
+  claim succeeds == (72 <= page_size < 1 << 32 and 1 <= record_size <= page_size - 12)
+  claim if succeeds {
+    result.record_size() == record_size and result.page_size() == page_size
+  }
+
   claim if succeeds { result.is_current() and result.records().is_empty() }
 
   layout = Layout.of(page_size, record_size) else fail :bad_layout
@@ -83,7 +90,7 @@ pub fn Vector.open(
   cache_bytes: Size = default_cache_bytes,
   stored: ProofOnly<StoredPages> = no_pages(),
 ) -> Vector {
-  claim identical(result.base().storage.pages, stored) and result.base().root == committed
+  claim identical(result.base(), Version.of(committed, stored))
   claim if result.base().is_intact() {
     result.is_current() and result.records() == result.base().records()
   }
@@ -97,7 +104,15 @@ pub fn Vector.open(
 }
 
 // The number of records.
-pub fn Vector.size(self) -> Size { @tree.size }
+pub fn Vector.size(self) -> Size {
+  claim if @is_sound() { result * @record_size() == @records().size }
+
+  proof if @is_sound() {
+    size_is_right(@cache.storage, @cache.storage.node(@tree.top))
+  }
+
+  @tree.size
+}
 
 pub fn Vector.page_size(self) -> Size { @cache.layout.page_size }
 
@@ -158,6 +173,7 @@ pub fn Vector.run<T: Owned, E>(
 
 // Returns the record at a position. Like every operation, it trims the cache when it finishes.
 pub fn Vector.get(edit self, position: Int) -> Outcome<List<u8>> fails Problem {
+  claim terminates
   claim if succeeds and result is :needs(numbers) { @may_ask_for(numbers) }
   claim if fails or result is :needs(_) { identical(self, old self) }
   claim identical(@tree, old @tree)
@@ -172,6 +188,7 @@ pub fn Vector.get(edit self, position: Int) -> Outcome<List<u8>> fails Problem {
 
 // Returns `count` records from a position on, end to end.
 pub fn Vector.read(edit self, position: Int, count: Int) -> Outcome<List<u8>> fails Problem {
+  claim terminates
   claim if succeeds and result is :needs(numbers) { @may_ask_for(numbers) }
   claim if fails or result is :needs(_) { identical(self, old self) }
   claim identical(@tree, old @tree)
@@ -284,6 +301,7 @@ pub fn Vector.remove(edit self, position: Int) -> Outcome<List<u8>> fails Proble
 // Until `confirm` is called, the storage may hold either root, so edits are refused. Reads still
 // work, and calling this again returns the same commit, for another try at storing it.
 pub fn Vector.commit(edit self) -> Outcome<Commit> fails Problem {
+  claim terminates
   claim if succeeds and result is :needs(numbers) { @may_ask_for(numbers) }
   claim if fails or result is :needs(_) { identical(self, old self) }
   claim identical(@tree, old @tree) and @committed == old @committed

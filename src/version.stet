@@ -12,11 +12,15 @@ import ./page { Page, contents_of }
 import ./root { Root }
 import ./saved { follows, is_copy, is_saved, numbers_of, tree_is_kept }
 import ./space { Allocation, Space }
-import ./storage { Storage }
+import ./storage { Storage, StoredPages }
 import ./tree { Tree }
 
 // There's no root before the first commit.
 pub spec data Version { storage: Storage, root: Root? }
+
+pub spec fn Version.of(root: Root, pages: StoredPages) -> Version {
+  Version { storage: Storage { layout: root.layout, pages }, root }
+}
 
 // The tree is sound, the free list is complete, and each number below the root's `page_count` is
 // just one of these, once: a page of the tree, a page of the free list, or listed as free.
