@@ -13,6 +13,7 @@ type Step =
   | read(position: u16, count: u8)
   | read_ahead
   | commit
+  | commit_at_second_try(seed: u8)
   | crash_while_storing(seed: u8)
   | crash_before_confirming
   | crash
@@ -54,6 +55,13 @@ fn World.take_step(edit self, step: Step) {
     }
     :read_ahead => @read_ahead()
     :commit => @vector.confirm(@store_commit().root)
+    :commit_at_second_try(seed) => {
+      first = @prepare_commit()
+      @store_in_part(first, seed)
+      @read_ahead()
+      expect @store_commit() == first
+      @vector.confirm(first.root)
+    }
     :crash_while_storing(seed) => {
       @store_in_part(@prepare_commit(), seed)
       @restart()
@@ -215,7 +223,7 @@ test "a vector that grows deep and then empties agrees with a plain list" {
 // An edit has up to `inserts` or `removals` records, and is often at the front.
 fn random_step(edit rng: random.Rng, inserts: u8, removals: u8) -> Step {
   position = if rng.below(4) == 0 { u16(0) } else { u16.wrap(rng.next()) }
-  match rng.below(42) {
+  match rng.below(43) {
     0..=14 => :insert(position, u8(rng.below(inserts) + 1))
     15..=29 => :remove(position, u8(rng.below(removals) + 1))
     30..=31 => :set(position)
@@ -224,6 +232,7 @@ fn random_step(edit rng: random.Rng, inserts: u8, removals: u8) -> Step {
     37 => :crash_while_storing(u8.wrap(position))
     38 => :crash_before_confirming
     39..=40 => :read_ahead
+    41 => :commit_at_second_try(u8.wrap(position))
     else => :crash
   }
 }
