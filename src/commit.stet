@@ -69,8 +69,6 @@ pub fn prepare(
   next = Root(generation, tree.size, allocation.page_count, layout, tree.level, top, free_list)
   spec list_pages = writer.since(with_tree)
   pages = writer.finish()
-  prove numbers_of(pages) == allocated.numbers
-  prove every index, page in pages { page.number == allocated.numbers[index] }
   proof if is_ready {
     overwrites_nothing(base, tree, space, allocated, pages)
     makes_a_version(base, tree, space, allocated, next, with_tree.pages, list_pages, list)
@@ -142,6 +140,8 @@ fn Writer.write_children(
   var saved = List<StoredChild>()
   for index, link in branch.links {
     invariant @adds_to(old self) and saved.size == index
+
+    // The pages that have been written so far hold the children that are done.
     invariant if is_ready {
       are_saved(storage, branch.level, children[..index], saved, @since(old self))
     }
@@ -165,8 +165,6 @@ fn Writer.write_children(
         address,
         @since(before),
       )
-      prove @since(old self) == before.since(old self) + @since(before)
-      prove identical(children[..index + 1], children[..index] + [children[index]])
     }
 
     saved.push(StoredChild { size: branch.child_size(index), address })
@@ -214,8 +212,6 @@ fn Writer.write_free_list(
     prove listed_in([entry] + list) == listed + listed_in(list)
     prove own_numbers([entry] + list) == [page.number] + own_numbers(list)
     prove numbers_of(written + [page]) == numbers_of(written) + [page.number]
-    prove numbers[end - share..] == listed + numbers[end..]
-    prove if is_ready { hold_list(written + [page], [entry] + list, @layout) }
     spec list = [entry] + list
     first = @add(page)
     end -= share

@@ -154,10 +154,6 @@ pub fn Branch.of(level: Level, take children: List<Child>) -> Branch {
       and branch.ends.size == done
       and branch.links.size == done
       and end == branch.start(done)
-    invariant every index in 0..done {
-      branch.ends[index] == branch.start(index) + (old children)[index].size
-        and identical(branch.links[index], (old children)[index].link)
-    }
 
     end += child.size
     branch.ends.push(end)

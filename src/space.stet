@@ -112,7 +112,6 @@ pub fn Space.allocate(self, layout: Layout, tree_pages: Size, replaced: [PageNum
   while used < @loaded.size
       and spare.size < pages_to_write(layout, tree_pages, spare.size, freed.size) {
     invariant spare.size == @loaded[..used].sum(each_page => each_page.contents.numbers.size)
-    invariant every number in spare { @is_unused(number) }
     invariant spare == listed_in(@loaded[..used])
       and freed == replaced + own_numbers(@loaded[..used])
 

@@ -355,7 +355,6 @@ fn child_entries(cache: Cache, branch: Branch, index: Int) -> Size? fails Missin
   claim if cache.is_current() and is_ready { never fails Problem }
 
   link = try branch.links.get(index)
-  proof if is_ready { child_is_in_place(cache.storage, branch, index) }
   cache.follow(link, branch.level - 1, branch.child_size(index)).entries(cache.layout)
 }
 

@@ -10,11 +10,6 @@ pub proof fn tree_is_kept(after: Storage, before: Storage, link: Link) {
   claim after.records_at(link) == before.records_at(link)
   claim after.numbers_at(link) == before.numbers_at(link)
 
-  if link is :stored(address) {
-    prove before.numbers_at(link).has(address.number)
-    prove identical(after.at(address), before.at(address))
-  }
-
   if before.node(link) is :branch(branch) {
     children_are_kept(after, before, branch.level, branch.children())
   }
@@ -30,13 +25,9 @@ proof fn children_are_kept(after: Storage, before: Storage, level: Level, childr
 
   if children.last() is some(last) {
     rest = children[..children.size - 1]
-    prove identical(children, rest + [last])
-    children_join(before, level, rest, [last])
-    children_join(after, level, rest, [last])
     one_child(before, level, last)
     children_are_kept(after, before, level, rest)
     tree_is_kept(after, before, last.link)
-    one_child(after, level, last)
   }
 }
 
@@ -88,10 +79,6 @@ pub proof fn child_is_saved(
       are_copies(after, as_children(all_saved), storage, level, children + [child], pages + more)
     }
   } by {
-    prove follows(after, storage, storage.numbers_below(level, children), pages)
-    prove follows(after, storage, storage.numbers_at(child.link), more)
-    prove are_copies(after, as_children(saved), storage, level, children, pages)
-    prove is_copy(after, address, storage, child.link, more)
     prove after.is_sound_child(level, copied)
     children_join(after, level, as_children(saved), [copied])
     one_child(after, level, copied)

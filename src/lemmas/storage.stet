@@ -133,10 +133,8 @@ pub proof fn edits_child(
   )
 
   replaces_children(storage, before, after, index, index + 1, pieces)
-  prove identical(children[index..index + 1], [children[index]])
   one_child(storage, before.level, children[index])
   size_is_right(storage, :branch(before))
-  size_is_right(storage, :branch(after))
 }
 
 pub proof fn one_child(storage: Storage, level: Level, child: Child) {
@@ -162,9 +160,7 @@ pub proof fn pieces_join(storage: Storage, level: Level, pieces: [Child]) {
     rest = pieces[..pieces.size - 1]
     earlier = rest.flat_map(piece => piece.node().children())
     prove identical(pieces, rest + [last])
-    prove identical(children, earlier + last.node().children())
     pieces_join(storage, level, rest)
-    children_join(storage, level, rest, [last])
     children_join(storage, level - 1, earlier, last.node().children())
     one_child(storage, level, last)
   }
@@ -182,8 +178,6 @@ pub proof fn pair_joins(storage: Storage, left: Node, right: Node) {
     == left.bytes() + right.bytes() + storage.records_below(left.level(), children)
   claim storage.numbers(left) + storage.numbers(right)
     == storage.numbers_below(left.level(), children)
-
-  children_join(storage, left.level(), left.children(), right.children())
 }
 
 pub proof fn two_children(storage: Storage, level: Level, children: [Child]) {
@@ -194,10 +188,6 @@ pub proof fn two_children(storage: Storage, level: Level, children: [Child]) {
     == storage.numbers_at(children[0].link) + storage.numbers_at(children[1].link)
 
   prove identical(children, [children[0]] + [children[1]])
-
-  children_join(storage, level, [children[0]], [children[1]])
-  one_child(storage, level, children[0])
-  one_child(storage, level, children[1])
 }
 
 // A removal from a child is a removal from its parent, even if that child then shares its entries
@@ -244,7 +234,6 @@ pub proof fn edits_pair(
   two_children(storage, level, both)
   child_is_in_place(storage, before, first)
   size_is_right(storage, :branch(before))
-  size_is_right(storage, :branch(after))
 }
 
 // Each number that a sound tree reaches has an intact page.

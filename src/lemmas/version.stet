@@ -12,10 +12,6 @@ pub proof fn version_is_kept(last: Version, storage: Storage) {
   if last.root is some(root) {
     tree_is_kept(storage, last.storage, :stored(root.top))
     list_is_kept(storage, last.storage, last.free_list())
-    permutation_size(
-      last.reachable() + listed_in(last.free_list()),
-      numbers_between(0, root.page_count),
-    )
     chain_is_found(storage, root.free_list, last.free_list(), root.page_count)
   }
 }
@@ -23,11 +19,6 @@ pub proof fn version_is_kept(last: Version, storage: Storage) {
 proof fn list_is_kept(after: Storage, before: Storage, list: [ListPage]) {
   require are_stored(list, before), follows(after, before, own_numbers(list), [])
   claim are_stored(list, after)
-
-  prove every index, entry in list {
-    own_numbers(list)[index] == entry.address.number
-      and identical(after.at(entry.address), before.at(entry.address))
-  }
 }
 
 // The part of the last free list that a commit leaves as it is.
@@ -109,9 +100,7 @@ pub proof fn makes_a_version(
   kept = last.storage.numbers_at(tree.top) + own_numbers(rest)
   numbers_add_up(last, tree, space, allocation)
   chains_join(next.free_list, list, allocation.rest_of_list, rest)
-  prove every number: PageNumber { last.reachable().count_of(number) <= 1 }
   is_not_freed(last, kept, allocation.freed)
-  prove numbers_of(pages) == numbers_of(tree_pages) + numbers_of(list_pages)
   regroups(
     kept,
     allocation.freed,
@@ -160,10 +149,6 @@ proof fn is_not_freed(last: Version, kept: [PageNumber], freed: [PageNumber]) {
   require is_permutation(kept + freed, last.reachable())
   require every number: PageNumber { last.reachable().count_of(number) <= 1 }
   claim every number in kept { last.reachable_but(freed).has(number) }
-
-  prove every number in kept {
-    last.reachable().count_of(number) == 1 and freed.count_of(number) == 0
-  }
 }
 
 proof fn version_is_stored(
@@ -251,11 +236,6 @@ proof fn pages_are_stored(storage: Storage, pages: [Page]) {
 
   if pages.last() is some(last) {
     rest = pages[..pages.size - 1]
-    prove numbers_of(pages) == numbers_of(rest) + [last.number]
-    prove every index, page in rest {
-      numbers_of(rest)[index] == page.number and page.number != last.number
-    }
-
     pages_are_stored(storage, rest)
   }
 }
