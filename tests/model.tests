@@ -134,6 +134,8 @@ fn World.store_commit(edit self) -> Commit {
   expect @stored.records == @records(@list)
   expect commit.freed == before.reachable.difference(@stored.reachable).keys().sorted()
   expect commit.pages.all(page => @stored.reachable.has(page.number))
+  expect @stored.reachable.difference(before.reachable).keys().sorted()
+    == commit.pages.map(page => page.number)
 
   // The storage grows only when every page that was free has been used.
   if commit.root.page_count > before.reachable.size + before.free.size {
