@@ -36,3 +36,5 @@
 - `:damaged` doesn't end a vector. Supply the right bytes for that page, and try again.
 - An older root can be read until a later commit reuses its pages. After that it gives `:damaged`.
 - The storage never shrinks: `page_count` stays at its highest, and free pages are reused first.
+- In the demo, a commit that fails with an I/O error may still be found whole after a power cut. Open
+  the file again before going on. A commit first cuts off whatever is past the last root's end.

@@ -37,7 +37,7 @@ fn main() {
 | Call | What it does |
 |-|-|
 | `Vector.new(record_size, page_size, cache_bytes)` | Makes an empty vector. Pages are 4,096 bytes and the cache is 64 MiB, unless you say otherwise. |
-| `Vector.open(root, cache_bytes)` | Opens a committed one. |
+| `Vector.open(root, cache_bytes)` | Opens a committed one. A third argument, `stored`, is only for proofs. |
 | `get(position)`, `read(position, count)` | Return one record, or several end to end. |
 | `set(position, record)` | Replaces a record. |
 | `insert(position, records)`, `append(records)` | Add any number of records. Large batches leave the pages nearly full. |
@@ -71,26 +71,69 @@ to edit a list of words:
     tmp/words show tmp/colors
 
 ## What's proved
+The claims in pagevec.stet compare a vector with a model of your storage, which has the bytes of
+every page, loaded or not. They suppose that:
+- the vector is new, or was opened at a root whose pages are intact, as each commit's are;
+- you store a commit's pages before you confirm it, and nothing else changes a page that's in use;
+- you supply no forgery, which is a page that differs from the stored one but has the same checksum.
+
+Then:
+- **It's a plain list.** `get`, `read` and `remove` return the records at their positions. `set`,
+  `insert`, `append` and `remove` change just what they name, and a commit changes no record. A damaged
+  or outdated page can make a call fail, but can't make it return or commit the wrong records.
+- **No page that the last root reaches is overwritten,** and a commit's pages all have different
+  numbers. Whichever of them are stored, torn or lost, the last root still opens with its own records.
+- **Once a commit's pages are stored, its root opens with the vector's records,** even if the `freed`
+  pages are discarded. Those are exactly the pages that are no longer reached. Every number below
+  `page_count` is in use once or free once, so no page is lost.
+- **Every page of the tree but the top one is at least half full,** and none is overfull. An underfull
+  leaf or branch borrows if either neighbor can spare an entry, and merges otherwise.
+- **A valid call isn't refused,** if each page that you've supplied is the stored one. A commit fails
+  only when a count is about to pass 2^56.
+- **No operation asks for pages forever.** It asks only for pages of the last root that aren't loaded,
+  and supplying one of those leaves fewer.
+
+These hold whatever the storage has in it:
 - An operation that asks for a page or fails leaves the vector exactly as it was.
-- A commit writes only to numbers that are past the last confirmed root's end, or on its free list.
-  That the free list has no page that's in use is only tested.
-- From `commit` until `confirm` is given that commit's root, every edit is refused.
-- The rule for an underfull page borrows if a neighbor can spare an entry, and merges otherwise. Its
-  counts leave the lender at least half full, and never overfill a page. The counts for a split are
-  all between half full and full. Applying these rules to the tree is only tested.
-- The helpers that split a page and move entries between two lose no entry, and keep their order.
-- No bytes can make the decoding of a page or a root panic, and a page with a wrong checksum isn't
-  decoded.
+- From `commit` until `confirm` is given that commit's root, `set`, `insert`, `append` and `remove` are
+  refused.
+- Each call of `get`, `read` or `commit` ends.
+- A root reads back as it was written. No bytes can make the decoding of a page or a root panic, and
+  a page with a wrong checksum isn't decoded.
+
+In the demo, `open` reads the roots only after it has locked the file and then synced it. `commit`
+writes a root only after its pages are synced, and confirms it only after that is synced too.
+
+### Where the proofs stop
+- They're about calls that return. Outside the decoders, indexes, sums and a commit's count of its
+  changed pages are checked at run time, and a check that failed would panic.
+- That one call of an edit ends is only tested, and so is the loop in `run`.
+- The model of the storage changes at `confirm`. Supplying a commit's new pages before then is only
+  tested.
+- So are the exact bytes of the format, which neighbor lends and how much, the order of a commit's
+  pages, that a second `commit` repeats the first, that an operation asks for no more pages than it
+  needs, and all use of time and memory.
+
+| To follow the proofs | Read |
+|-|-|
+| The records and pages that a tree has, and when it's sound | src/storage.stet |
+| The free list as it's stored | src/free_list.stet |
+| When new pages hold a tree | src/saved.stet |
+| When a root is intact, and what a commit promises | src/version.stet |
+| Most of the lemmas | src/lemmas/ |
 
 ## What's tested
-- The vector agrees with a plain list through edits, commits and crashes, with tiny pages and with
-  caches as small as none. That's also what shows that operations do finish.
+- The vector agrees with a plain list through edits, commits, repeated commits and crashes, with tiny
+  pages, with caches as small as none, and with a caller that reads ahead.
 - After each of those commits and crashes, a separate reader audits the stored bytes: no page of the
   last root was overwritten, `freed` is exact, every page is either in use or free, and every page of
   the tree but the top one is at least half full.
-- A flipped bit, a misplaced page and a lost write are reported. The checksums are CRC-32C, which
-  catches accidents, but not someone who forges pages.
-- The demo's file survives a power cut at each of its writes and syncs.
+- A flipped bit, a misplaced page, a lost write and a free number past the storage's end are reported.
+  The checksums are CRC-32C, which catches accidents, but not someone who forges pages.
+- The demo's file survives a power cut at each of its writes and syncs, even after a run that was killed
+  or whose sync failed, and writers that start together take turns. It doesn't cover one case: a root's
+  sync fails, the run that wrote it is killed or can't erase it, and the power is then cut during the
+  next commit. That can leave the list `:damaged`.
 - slow/billion.stet runs a billion 8-byte records through the demo's file, in about 250 MB of memory.
   In two runs on one machine, with the 8.1 GB file in the system's cache, appending them took 26 to
   28 s and reading them 9 to 13 s. A random lookup took 10 to 13 µs, and a random edit 43 to 55 µs
