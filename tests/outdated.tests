@@ -1,0 +1,44 @@
+// A write that the storage loses leaves an earlier page under the same number. Only its checksum
+// tells it from the right one, so that has to work whatever the records are.
+
+import crc
+import pagevec { Page, Problem, Root, Vector }
+
+// A vector of one leaf, and the page that had the leaf's number two commits before.
+data Rewrite { root: Root, leaf: Page, outdated: Page }
+
+fn rewrite(before: [List<u8>], after: [List<u8>]) -> Rewrite {
+  var vector = Vector.new(record_size: before[0].size, page_size: 256)
+  var storage = Map<Int, List<u8>>(), commits = List<pagevec.Commit>()
+  expect vector.append(before.flat_map(record => record)) == :done(())
+  for records in [before, before, after] {
+    for position, record in records {
+      vector.run(number => storage[number], (edit v) => v.set(position, record))
+    }
+
+    commit = vector.run(number => storage[number], (edit v) => v.commit())
+    for page in commit.pages { storage[page.number] = page.bytes }
+    vector.confirm(commit.root)
+    commits.push(commit)
+  }
+
+  (outdated, leaf) = (commits[0].pages[0], commits[2].pages[0])
+  expect leaf.number == outdated.number
+  Rewrite { root: commits[2].root, leaf, outdated }
+}
+
+// Reads the vector from a storage that has these bytes for its leaf.
+fn Rewrite.read_from(self, bytes: [u8]) -> List<u8> fails Problem {
+  var vector = Vector.open(@root)
+  vector.run(_ => copy bytes, (edit v) => v.read(0, v.size()))
+}
+
+fn with_crc32c(value: u64) -> List<u8> {
+  concat([value.le_bytes(), crc.crc32c(0, value.le_bytes()).le_bytes()])
+}
+
+test "a lost write is reported when each record ends with its own CRC-32C" {
+  balance = rewrite([with_crc32c(100)], [with_crc32c(300)])
+  expect balance.read_from(balance.leaf.bytes) == with_crc32c(300)
+  expect balance.read_from(balance.outdated.bytes) fails :damaged(0)
+}
