@@ -3,6 +3,7 @@
 
 import crc
 import pagevec { Page, Problem, Root, Vector }
+import xxh
 
 // A vector of one leaf, and the page that had the leaf's number two commits before.
 data Rewrite { root: Root, leaf: Page, outdated: Page }
@@ -41,4 +42,41 @@ test "a lost write is reported when each record ends with its own CRC-32C" {
   balance = rewrite([with_crc32c(100)], [with_crc32c(300)])
   expect balance.read_from(balance.leaf.bytes) == with_crc32c(300)
   expect balance.read_from(balance.outdated.bytes) fails :damaged(0)
+}
+
+// Ways in which a user's record may check itself. Each cancels out in some kind of checksum, or
+// comes from the same family as one.
+type Trailer = absent | repeated | inverted | negated | crc32 | crc32c | crc64 | xxh32 | xxh64
+
+fn Trailer.record(self, value: u64) -> List<u8> {
+  bytes = value.le_bytes()
+  match self {
+    :absent => concat([bytes])
+    :repeated => concat([bytes, bytes])
+    :inverted => concat([bytes, (~value).le_bytes()])
+    :negated => concat([bytes, (0 -% value).le_bytes()])
+    :crc32 => concat([bytes, crc.crc32(0, bytes).le_bytes()])
+    :crc32c => with_crc32c(value)
+    :crc64 => concat([bytes, crc.crc64(0, bytes).le_bytes()])
+    :xxh32 => concat([bytes, xxh.xxh32(bytes).le_bytes()])
+    :xxh64 => concat([bytes, xxh.xxh64(bytes).le_bytes()])
+  }
+}
+
+data Change { before: u64, after: u64 }
+
+type Changes = List<Change> where 1 <= it.size <= 8
+
+test "a write that's lost, wholly or after any record, is reported" (changes: Changes) {
+  for trailer in Trailer.all {
+    records = changes.map(change => trailer.record(change.after))
+    stored = rewrite(changes.map(change => trailer.record(change.before)), records)
+    expect stored.read_from(stored.leaf.bytes) == records.flat_map(record => record)
+
+    // A page's header has 12 bytes.
+    for written in [0] + List.filled_by(records.size, count => 12 + count * records[0].size) {
+      bytes = concat([stored.leaf.bytes[..written], stored.outdated.bytes[written..]])
+      if bytes != stored.leaf.bytes { expect stored.read_from(bytes) fails :damaged(0) }
+    }
+  }
 }
