@@ -35,6 +35,8 @@
 - A commit with no changes writes no pages, but still has a new root. An empty vector has one page.
 - `:damaged` doesn't end a vector. Supply the right bytes for that page, and try again.
 - An older root can be read until a later commit reuses its pages. After that it gives `:damaged`.
+- Pages whose checksum is a CRC-32C are still read, and get the XXH64 one when they're next changed. A
+  build that knows only the CRC-32C reports those newer pages as `:damaged`.
 - The storage never shrinks: `page_count` stays at its highest, and free pages are reused first.
 - In the demo, a commit that fails with an I/O error may still be found whole after a power cut. Open
   the file again before going on. A commit first cuts off whatever is past the last root's end.

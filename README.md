@@ -129,7 +129,9 @@ writes a root only after its pages are synced, and confirms it only after that i
   last root was overwritten, `freed` is exact, every page is either in use or free, and every page of
   the tree but the top one is at least half full.
 - A flipped bit, a misplaced page, a lost write and a free number past the storage's end are reported.
-  The checksums are CRC-32C, which catches accidents, but not someone who forges pages.
+  So is a lost or torn write of records that end with checksums of their own. A page's checksum is 32
+  bits of XXH64, which misses about one accident in four billion, and doesn't stop someone who forges
+  pages.
 - The demo's file survives a power cut at each of its writes and syncs, even after a run that was killed
   or whose sync failed, and writers that start together take turns. It doesn't cover one case: a root's
   sync fails, the run that wrote it is killed or can't erase it, and the power is then cut during the

@@ -1,6 +1,6 @@
 // The format of a stored page. Numbers are little-endian.
 //
-//   4 bytes   the CRC-32C of the page's number, as 8 bytes, and then of the rest of the page
+//   4 bytes   the low half of the XXH64 of the rest of the page, with the page's number as the seed
 //   4 bytes   its kind, which is its level in the tree, or all ones for a page of the free list
 //   4 bytes   how many entries follow
 //   the rest  the entries, and then zeros
@@ -12,6 +12,7 @@
 // the last. Its entries are page numbers (8 bytes).
 
 import crc
+import xxh
 import ./layout { Layout, Level, address_size, child_size, header_size }
 import ./node { Address, Branch, Link, Node, PageNumber }
 
@@ -122,7 +123,13 @@ fn finish(layout: Layout, number: PageNumber, take bytes: List<u8>) -> Page {
 }
 
 // The page's number is included, so that a page that's read from the wrong place is noticed.
-fn checksum(number: PageNumber, body: [u8]) -> u32 {
+//
+// A CRC won't do. A record that ends with its own CRC adds the same to its page's whatever it
+// holds, so an outdated page of such records would pass for the right one.
+fn checksum(number: PageNumber, body: [u8]) -> u32 { u32.wrap(xxh.xxh64(body, u64(number))) }
+
+// Pages that were stored with this checksum are still read, but none is written with it.
+fn legacy_checksum(number: PageNumber, body: [u8]) -> u32 {
   crc.crc32c(crc.crc32c(0, u64(number).le_bytes()), body)
 }
 
@@ -130,11 +137,14 @@ fn checksum(number: PageNumber, body: [u8]) -> u32 {
 pub fn decode(layout: Layout, number: PageNumber, bytes: [u8]) -> Contents? {
   claim never panics
   claim if result is not none {
-    bytes.size == layout.page_size and bytes.le32(0) == checksum(number, bytes[4..])
+    bytes.size == layout.page_size
+      and (bytes.le32(0) == checksum(number, bytes[4..])
+        or bytes.le32(0) == legacy_checksum(number, bytes[4..]))
   }
 
   if bytes.size != layout.page_size { return none }
-  if bytes.load_le32(0) != checksum(number, bytes[4..]) { return none }
+  (stated, rest) = (bytes.load_le32(0), bytes[4..])
+  if stated != checksum(number, rest) and stated != legacy_checksum(number, rest) { return none }
 
   (kind, entries, body) = (bytes.load_le32(4), Int(bytes.load_le32(8)), bytes[header_size..])
   if kind == free_kind { return :free(try decode_free(entries, body)) }

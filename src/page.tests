@@ -8,8 +8,7 @@ test "a leaf's bytes, worked by hand" {
   page = encode_leaf(small, 7, "0123456789abcdefghij")
   expect page.bytes[4..12] == [0, 0, 0, 0, 2, 0, 0, 0]
   expect page.bytes[12..] == concat(["0123456789abcdefghij", List.filled(40, u8(0))])
-  expect page.address().checksum
-    == crc.crc32c(0, concat([[7, 0, 0, 0, 0, 0, 0, 0], page.bytes[4..]]))
+  expect page.address().checksum == u32.wrap(xxh.xxh64(page.bytes[4..], 7))
   expect decode(small, 7, page.bytes) == Contents.node(:leaf(copy "0123456789abcdefghij".bytes))
 }
 
