@@ -112,3 +112,44 @@ test "a file that isn't a vector is refused, and isn't replaced" {
   expect create("notes", 8) fails io.Error { .. }
   expect io.read_text("notes") == "my notes"
 }
+
+test "a root that a killed run left, and whose sync then failed, isn't built on as it is" {
+  create("list", 1000)
+  append("abcde")
+  append_without_the_last_sync("f")
+  Disk.failing_syncs = 1
+  expect open("list") fails io.Error { .. }
+  expect ["abcde", "abcdef", "abcdefg"].has(letters_after_a_power_cut())
+}
+
+test "a commit that failed can be tried again, and the power cut during that" {
+  create("list", 1000)
+  append("abcde")
+  var list = open("list"), is_confirmed = true
+  list.run((edit vector) => vector.append(records("fghijklmnopq")))
+  Disk.failing_changes = [each(0..14)]
+  list.commit() catch io.Error(_) {
+    changes = each(0..=14)
+    Disk.power_loss_after = changes
+    list.commit() catch io.Error(_) { is_confirmed = false }
+
+    // Once a sync has failed, the file has to be opened again.
+    expect changes < 14
+      or is_confirmed
+      or Disk.sync_yielding.calls.any(call => call.result is :failed(_))
+  }
+
+  Disk.failing_changes = []
+  Disk.restart(each(0..6))
+  letters = letters_in("list")
+  expect letters == "abcdefghijklmnopq" or (letters == "abcde" and not is_confirmed)
+}
+
+test "damage to one slot doesn't undo a commit" {
+  create("list", 1000)
+  append("abcde")
+  append("f")
+  slot = each(0, slot_size)
+  Fs.files["list"][slot + 20] ^= 1
+  expect letters_in("list") == "abcdef"
+}
