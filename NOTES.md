@@ -38,5 +38,6 @@
 - Pages whose checksum is a CRC-32C are still read, and get the XXH64 one when they're next changed. A
   build that knows only the CRC-32C reports those newer pages as `:damaged`.
 - The storage never shrinks: `page_count` stays at its highest, and free pages are reused first.
-- In the demo, a commit that fails with an I/O error may still be found whole after a power cut. Open
-  the file again before going on. A commit first cuts off whatever is past the last root's end.
+- In the demo, a commit that fails with an I/O error may still be found whole. It can be tried
+  again, but after a failed sync the file has to be opened again. A commit first cuts off whatever is
+  past the last root's end.

@@ -58,8 +58,11 @@ commit when `changed_pages()` grows large.
 3. Call `confirm(root)`. You may then discard what the `freed` pages hold. The vector keeps its own
    free list, and later commits reuse their numbers.
 
-After a crash, open the last root that was recorded, once you're sure that it has reached the storage.
-There's nothing to repair. Only one vector at a time may commit to a storage.
+If step 2 fails, try it again without step 1, since the new root may already lead to those pages.
+
+After a crash, open the last root that was recorded. There's nothing to repair, but be sure that the
+root has reached the storage before you store more pages. In a file, one whose sync failed still reads
+back, and only writing it again saves it. Only one vector at a time may commit to a storage.
 
 demo/vector_file.stet does all this with one file, and is the place to start. demo/main.stet uses it
 to edit a list of words:
@@ -102,7 +105,8 @@ These hold whatever the storage has in it:
   a page with a wrong checksum isn't decoded.
 
 In the demo, `open` reads the roots only after it has locked the file and then synced it. `commit`
-writes a root only after its pages are synced, and confirms it only after that is synced too.
+writes a root only after its pages are synced, and confirms it only after that is synced too. Which
+slot is safe to write, after what earlier runs left, is only tested.
 
 ### Where the proofs stop
 - They're about calls that return. Outside the decoders, indexes, sums and a commit's count of its
@@ -132,10 +136,9 @@ writes a root only after its pages are synced, and confirms it only after that i
   So is a lost or torn write of records that end with checksums of their own. A page's checksum is 32
   bits of XXH64, which misses about one accident in four billion, and doesn't stop someone who forges
   pages.
-- The demo's file survives a power cut at each of its writes and syncs, even after a run that was killed
-  or whose sync failed, and writers that start together take turns. It doesn't cover one case: a root's
-  sync fails, the run that wrote it is killed or can't erase it, and the power is then cut during the
-  next commit. That can leave the list `:damaged`.
+- The demo's file keeps every confirmed commit through a power cut at each of its writes and syncs,
+  through drawn runs of kills, failed writes, failed syncs and power cuts, and when one of its root
+  slots is damaged. Writers that start together take turns.
 - slow/billion.stet runs a billion 8-byte records through the demo's file, in about 250 MB of memory.
   In two runs on one machine, with the 8.1 GB file in the system's cache, appending them took 26 to
   28 s and reading them 9 to 13 s. A random lookup took 10 to 13 µs, and a random edit 43 to 55 µs

@@ -1,7 +1,8 @@
 // Keeps a vector in one file, in a way that survives a crash or a power cut.
 //
-// The file begins with two slots for roots, and the pages follow. Commits take turns with the
-// slots, so a root that's only partly written leaves the one before it whole.
+// The file begins with two slots for roots, and the pages follow. A root is synced in its own slot,
+// and then copied to the other. The next root's own slot is the one that has that copy, so a root
+// that's only partly written leaves the one before it whole.
 
 import io
 import pagevec { Commit, Outcome, PageNumber, Problem, Root, Vector }
@@ -10,9 +11,9 @@ import pagevec { Commit, Outcome, PageNumber, Problem, Root, Vector }
 const slot_size = 4096
 
 pub type VectorFile {
-  path: Path,
   file: io.File,
-  page_count: Size,  // As the last root gives it.
+  root: Root,                   // The newest that a slot may hold. Its pages are on the disk.
+  has_committed: Bool = false,  // Whether a commit has succeeded since the file was opened.
   pub readonly vector: Vector,
 }
 
@@ -31,7 +32,7 @@ pub fn create(path: Path, record_size: Int) {
     place(edit bytes, page_offset(page.number, page.bytes.size), page.bytes)
   }
 
-  place(edit bytes, slot_offset(first.root), first.root.to_bytes())
+  for slot in [0, slot_size] { place(edit bytes, slot, first.root.to_bytes()) }
   io.save_new(path, bytes)
 }
 
@@ -46,14 +47,12 @@ pub fn open(path: Path) -> VectorFile {
   file = io.open_to_write(path, create: false)
   file.lock()
 
-  // A run that was killed may have left a root that can be read but isn't on the disk yet. It has
-  // to be there before the pages of the root before it are reused.
+  // A run that was killed may have left a root that can be read but isn't on the disk yet.
   file.sync()
 
-  roots =
-    [0, slot_size].filter_map(at => Root.from_bytes(try file.read_exact(at, pagevec.root_size)))
+  roots = [0, slot_size].filter_map(slot => read_slot(file, slot))
   newest = roots.max_by(root => root.generation) else fail NoRoot {}
-  VectorFile { path, file, page_count: newest.page_count, vector: Vector.open(newest) }
+  VectorFile { file, root: newest, vector: Vector.open(newest) }
 }
 
 // Runs one operation, and loads the pages that it needs.
@@ -69,48 +68,98 @@ fn load(file: io.File, number: PageNumber, page_size: Int) -> List<u8> {
   file.read_exact(page_offset(number, page_size), page_size) else fail Problem.damaged(number)
 }
 
+// A commit that fails may still have been saved, whole. It can be tried again, but once a sync has
+// failed, the file has to be opened again.
 pub fn VectorFile.commit(edit self) {
-  // The root is written only once the pages are synced, and confirmed only once it's synced too.
-  claim before write_root { is_synced() }
-  claim before Vector.confirm { write_root returned _ and is_synced() }
+  // No page is touched until this run has recorded a root, since an older one may still need it.
+  claim before store_pages {
+    old @has_committed or record_root(root: old @root) returned _
+  }
+
+  // A new root is recorded only once its pages are synced, and confirmed only once it's recorded.
+  claim before record_root(_, root) {
+    root == old @root or any store_pages(_, stored, _) returned _ { stored.root == root }
+  }
+
+  claim before Vector.confirm(_, confirmed) {
+    record_root(root: confirmed) returned _ and is_synced()
+  }
+
+  claim before record_root { is_synced() }
+  claim never uses io.File.write_at except [store_pages, record_root]
+  claim never uses io.File.resize except [store_pages]
 
   commit = @run((edit vector) => vector.commit())
 
+  // If an earlier try got as far as the root, its pages are in use, and can't be written again.
+  if commit.root != @root {
+    // An earlier run may have failed to sync the root that was opened, which still reads back.
+    if not @has_committed { record_root(@file, @root) }
+    store_pages(@file, commit, page_offset(@root.page_count, @vector.page_size()))
+    @root = commit.root
+  }
+
+  record_root(@file, @root)
+  @has_committed = true
+  @vector.confirm(@root)
+}
+
+// `end` is where the last root's pages end.
+fn store_pages(file: io.File, commit: Commit, end: Int) {
+  claim if succeeds { is_synced() }
+
   // If a commit added pages and failed to sync them, they may not be saved even when they're
   // written again, until they've been cut off.
-  end = page_offset(@page_count, @vector.page_size())
-  if @file.size() > end { @file.resize(end) }
+  if file.size() > end { file.resize(end) }
 
   for page in commit.pages {
-    @file.write_at(page_offset(page.number, page.bytes.size), page.bytes)
+    file.write_at(page_offset(page.number, page.bytes.size), page.bytes)
   }
 
-  @file.sync()
-  write_root(@file, commit.root) catch error {
-    erase_root(@path, commit.root)
-    fail error
+  file.sync()
+}
+
+// Gets a root onto the disk in both slots, however far an earlier try got. What a sync failed to
+// save is only saved by writing it again, and a slot can be written only while the other is safe.
+fn record_root(file: io.File, root: Root) {
+  claim before write_slot(_, slot, _) {
+    slot == own_slot(root)
+      or write_slot(slot: own_slot(root), root: root) returned _
+      or has_begun_copy(root: root) returned true
   }
 
-  @page_count = commit.root.page_count
-  @vector.confirm(commit.root)
+  claim if succeeds {
+    write_slot(slot: other_slot(root), root: root) returned _ and is_synced()
+  }
+
+  if not has_begun_copy(file, root) { write_slot(file, own_slot(root), root) }
+  write_slot(file, other_slot(root), root)
+}
+
+// The root before is overwritten only once this one is synced in its own slot. So if it's gone,
+// that slot is safe. If it's still there, it's safe itself, and this one was never confirmed.
+fn has_begun_copy(file: io.File, root: Root) -> Bool {
+  other = read_slot(file, other_slot(root))
+  read_slot(file, own_slot(root)) == root and (other is none or other == root)
+}
+
+fn read_slot(file: io.File, slot: Int) -> Root? {
+  Root.from_bytes(try file.read_exact(slot, pagevec.root_size))
+}
+
+fn write_slot(file: io.File, slot: Int, root: Root) {
+  claim if succeeds { io.File.write_at(at: slot) returned _ and is_synced() }
+
+  file.write_at(slot, root.to_bytes())
+  file.sync()
 }
 
 spec fn is_synced() -> Bool {
   after io.File.write_at returned _ { io.File.sync returned _ }
 }
 
-fn write_root(file: io.File, root: Root) {
-  file.write_at(slot_offset(root), root.to_bytes())
-  file.sync()
-}
+fn own_slot(root: Root) -> Int { root.generation % 2 * slot_size }
 
-// A root whose sync failed can still be read, but no later sync saves it. The next run would build
-// on it, and overwrite the pages of the root that's really on the disk. The handle that failed
-// takes no more writes, so this opens another.
-fn erase_root(path: Path, root: Root) {
-  io.open_to_write(path, create: false).write_at(slot_offset(root), [u8(0); pagevec.root_size])
-}
-
-fn slot_offset(root: Root) -> Int { root.generation % 2 * slot_size }
+fn other_slot(root: Root) -> Int { slot_size - own_slot(root) }
 
 fn page_offset(number: PageNumber, page_size: Int) -> Int { 2 * slot_size + number * page_size }

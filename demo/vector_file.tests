@@ -32,11 +32,11 @@ fn commit_versions(edit confirmed: Int) {
 test "a power cut at any point leaves the last commit, or the one that was under way" {
   create("list", 1000)
   Disk.garbles_torn_writes = true
-  changes = each(0..=32)
+  changes = each(0..=40)
   Disk.power_loss_after = changes
   var confirmed = 0
   commit_versions(edit confirmed) catch io.Error(_) {}
-  expect changes < 32 or confirmed == versions.size - 1
+  expect changes < 40 or confirmed == versions.size - 1
 
   Disk.restart(each(0..6))
   expect versions[confirmed..].first_items(2).has(letters_in("list"))
@@ -50,11 +50,11 @@ fn append(letters: Str) {
 
 // Cuts the power at each point of one more commit, or after it, and returns what's left.
 fn letters_after_a_power_cut() -> Text {
-  changes = each(0..=12)
+  changes = each(0..=16)
   Disk.power_loss_after = changes
   var is_confirmed = true
   append("g") catch io.Error(_) { is_confirmed = false }
-  expect changes < 12 or is_confirmed
+  expect changes < 16 or is_confirmed
 
   Disk.restart(each(0..6))
   letters = letters_in("list")
@@ -78,18 +78,25 @@ fn append_without_the_last_sync(letters: Str) {
   }
 
   list.file.sync()
-  list.file.write_at(slot_offset(commit.root), commit.root.to_bytes())
+  list.file.write_at(own_slot(commit.root), commit.root.to_bytes())
 }
 
 test "a commit whose pages or root failed to sync does no harm to the next" {
   create("list", 1000)
   append("abcde")
-  Disk.syncs_before_failure = each(1, 2)
+
+  // After the sync in `open` come those of the last root, the pages, the new root and its copy.
+  syncs = each(1..=4)
+  Disk.syncs_before_failure = syncs
   expect append("f") fails io.Error { .. }
   Disk.syncs_before_failure = none
 
-  // A root may have reached the disk although its sync failed, and then its whole commit is there.
-  expect ["abcde", "abcdef", "abcdeg"].has(letters_after_a_power_cut())
+  letters = letters_after_a_power_cut()
+  expect match syncs {
+    1 | 2 => letters is "abcde" | "abcdeg"
+    3 => letters is "abcde" | "abcdef" | "abcdefg"
+    else => letters is "abcdef" | "abcdefg"
+  }
 }
 
 test "writers take turns, so none of their records is lost" {
@@ -152,4 +159,7 @@ test "damage to one slot doesn't undo a commit" {
   slot = each(0, slot_size)
   Fs.files["list"][slot + 20] ^= 1
   expect letters_in("list") == "abcdef"
+
+  Disk.garbles_torn_writes = true
+  expect letters_after_a_power_cut() is "abcdef" | "abcdefg"
 }
