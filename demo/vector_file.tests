@@ -12,6 +12,29 @@ fn letters_in(path: Path) -> Text {
   all.chunks(1000).map(record => record[0]).utf8_lossy()
 }
 
+// How many ways of losing unsynced writes the tests try.
+const power_cuts = 16
+
+fn restart(seed: Int) {
+  Disk.garbles_torn_writes = true
+  Disk.restart(seed)
+}
+
+// The fake disk seldom tears so short a write.
+test "one of the power cuts that are tried tears a root" {
+  var is_torn = false
+  for seed in 0..power_cuts {
+    path: Path = "list{seed}"
+    create(path, 1000)
+    list = open(path)
+    list.file.write_at(0, list.root.to_bytes())
+    restart(seed)
+    if read_slot(io.open(path), 0) is none { is_torn = true }
+  }
+
+  expect is_torn
+}
+
 const versions: List<Text> = ["", "abcdefghij", "abcdXYefghij", "bcdXYefghij", "cdXYefghij"]
 
 // Commits each version in turn, and counts those that were confirmed.
@@ -31,14 +54,13 @@ fn commit_versions(edit confirmed: Int) {
 
 test "a power cut at any point leaves the last commit, or the one that was under way" {
   create("list", 1000)
-  Disk.garbles_torn_writes = true
   changes = each(0..=40)
   Disk.power_loss_after = changes
   var confirmed = 0
   commit_versions(edit confirmed) catch io.Error(_) {}
   expect changes < 40 or confirmed == versions.size - 1
 
-  Disk.restart(each(0..6))
+  restart(each(0..power_cuts))
   expect versions[confirmed..].first_items(2).has(letters_in("list"))
 }
 
@@ -56,7 +78,7 @@ fn letters_after_a_power_cut() -> Text {
   append("g") catch io.Error(_) { is_confirmed = false }
   expect changes < 16 or is_confirmed
 
-  Disk.restart(each(0..6))
+  restart(each(0..power_cuts))
   letters = letters_in("list")
   expect letters.ends_with("g") or not is_confirmed
   letters
@@ -147,7 +169,7 @@ test "a commit that failed can be tried again, and the power cut during that" {
   }
 
   Disk.failing_changes = []
-  Disk.restart(each(0..6))
+  restart(each(0..power_cuts))
   letters = letters_in("list")
   expect letters == "abcdefghijklmnopq" or (letters == "abcde" and not is_confirmed)
 }
@@ -159,7 +181,5 @@ test "damage to one slot doesn't undo a commit" {
   slot = each(0, slot_size)
   Fs.files["list"][slot + 20] ^= 1
   expect letters_in("list") == "abcdef"
-
-  Disk.garbles_torn_writes = true
   expect letters_after_a_power_cut() is "abcdef" | "abcdefg"
 }
