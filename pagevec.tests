@@ -216,6 +216,39 @@ test "an operation may need more pages than the cache holds, which is trimmed wh
   expect loads == 7 and vector.cached_pages() == limit
 }
 
+test "the cache keeps as many pages as its limit allows, whichever operation finishes" {
+  var vector = Vector.new(record_size: 1, page_size: 8192)
+  expect vector.append(List.filled(10 * 8180, u8(1))) == :done(())
+  :done(saved) = vector.commit() else panic("nothing is missing")
+  expect saved.pages.size == 10 + 1
+
+  vector = Vector.open(saved.root, cache_bytes: 5 * 8192)
+  for stored in saved.pages { vector.supply(stored.number, stored.bytes) }
+  match each("get", "set", "insert", "remove", "commit") {
+    "get" => expect vector.get(0) is :done(_)
+    "set" => expect vector.set(0, "x") is :done(_)
+    "insert" => expect vector.insert(0, "x") is :done(_)
+    "remove" => expect vector.remove(0) is :done(_)
+    else => expect vector.commit() is :done(_)
+  }
+
+  expect vector.cached_pages() == 5
+}
+
+test "run gives up at a torn page, and loads it again the next time" {
+  sample = a_to_k()
+  var vector = Vector.open(sample.root), loads = List<PageNumber>()
+  expect vector.run(
+    number => {
+      expect not loads.has(number)
+      loads.push(number)
+      if number == 4 { List.filled(72, u8(0)) } else { sample.pages[number].bytes }
+    },
+    (edit v) => v.get(0),
+  ) fails :damaged(4)
+  expect vector.run(number => sample.pages[number].bytes, (edit v) => v.get(0)) == records("a")
+}
+
 test "a free-list page from another commit is reported, and never trusted" {
   sample = a_to_k()
   var stored = sample.pages.map(each_page => each_page.bytes), vector = Vector.open(sample.root)

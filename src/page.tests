@@ -67,3 +67,14 @@ test "an impossible page is refused, even with the right checksum" {
 
   expect decode(small, 0, page.bytes) is none
 }
+
+test "the checksum covers every byte of a page of the usual size" {
+  usual = Layout { page_size: 4096, record_size: 4 }
+  page = encode_leaf(usual, 5, List.filled(4084, u8(7)))
+  expect decode(usual, 5, page.bytes) is not none
+  for at in 0..page.bytes.size {
+    var bytes = copy page.bytes
+    bytes[at] ^= 1
+    expect decode(usual, 5, bytes) is none
+  }
+}
