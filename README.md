@@ -124,6 +124,7 @@ slot is safe to write, after what earlier runs left, is only tested.
 | The free list as it's stored | src/free_list.stet |
 | When new pages hold a tree | src/saved.stet |
 | When a root is intact, and what a commit promises | src/version.stet |
+| One record, from a new vector through a commit | proved.stet |
 | Most of the lemmas | src/lemmas/ |
 
 ## What's tested
