@@ -43,6 +43,7 @@ pub fn open(path: Path) -> VectorFile {
   claim before io.File.sync { io.File.lock(shared: false) returned _ }
   claim before io.File.read_exact { io.File.sync returned _ }
   claim never uses io.File.unlock
+  claim if succeeds { not result.has_committed }
 
   file = io.open_to_write(path, create: false)
   file.lock()
@@ -77,10 +78,7 @@ pub fn VectorFile.commit(edit self) {
   }
 
   // A new root is recorded only once its pages are synced, and confirmed only once it's recorded.
-  claim before record_root(_, root) {
-    root == old @root or any store_pages(_, stored, _) returned _ { stored.root == root }
-  }
-
+  claim before record_root(_, root) { root == old @root or has_stored_pages_of(root) }
   claim before Vector.confirm(_, confirmed) {
     record_root(root: confirmed) returned _ and is_synced()
   }
@@ -88,6 +86,10 @@ pub fn VectorFile.commit(edit self) {
   claim before record_root { is_synced() }
   claim never uses io.File.write_at except [store_pages, record_root]
   claim never uses io.File.resize except [store_pages]
+
+  // The next call relies on these, even if this one fails.
+  claim @root == old @root or has_stored_pages_of(@root)
+  claim @has_committed == old @has_committed or record_root(root: @root) returned _
 
   commit = @run((edit vector) => vector.commit())
 
@@ -152,6 +154,10 @@ fn write_slot(file: io.File, slot: Int, root: Root) {
 
   file.write_at(slot, root.to_bytes())
   file.sync()
+}
+
+spec fn has_stored_pages_of(root: Root) -> Bool {
+  any store_pages(_, stored, _) returned _ { stored.root == root }
 }
 
 spec fn is_synced() -> Bool {
