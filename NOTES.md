@@ -9,6 +9,12 @@
   holds, but may not put its own data there.
 - **Which neighbor?** A page may have two under the same parent. It merges only if neither can spare
   anything.
+- **Can the storage be hostile?** Here it's only unreliable. Pages that are forged with right checksums
+  can give wrong records or a panic, as an insertion into a full path of 57 levels does. Ruling that
+  out would take a cryptographic hash in every link, and a root that's kept somewhere trusted.
+- **Should `run` load an outdated page again?** A torn page is refused when it's supplied, so the next
+  `run` asks for it. An outdated one is only noticed once it's cached, and a refusal changes nothing, so
+  `run` keeps failing until the right one is supplied or the cache drops it. It could load it once more.
 
 ## Rules that must always hold
 1. I get back the records that I put in, in the order that I put them, as from a plain list.
@@ -26,8 +32,8 @@
 - A page has from 72 to 2^32 - 1 bytes, of which 12 are a header. Counts of records, pages and commits
   stop at 2^56, with `:too_large`.
 - An operation may need more pages than the cache holds. They're all kept until one finishes, and then
-  those that were supplied first are dropped. The free-list pages that a commit needs are kept apart
-  from the cache until it's confirmed.
+  those that were supplied first are dropped. One that fails drops none. The free-list pages that a
+  commit needs are kept apart from the cache until it's confirmed.
 - If both neighbors can spare items, the fuller lends, and the two pages end up level. A tie, or a
   merge, goes to the left.
 - Between `commit` and `confirm`, reads still work, and `commit` returns the same commit again. To

@@ -78,7 +78,8 @@ The claims in pagevec.stet compare a vector with a model of your storage, which 
 every page, loaded or not. They suppose that:
 - the vector is new, or was opened at a root whose pages are intact, as each commit's are;
 - you store a commit's pages before you confirm it, and nothing else changes a page that's in use;
-- you supply no forgery, which is a page that differs from the stored one but has the same checksum.
+- you supply no forgery, which is a page that differs from the stored one but has the same checksum,
+  whether by design or by chance.
 
 Then:
 - **It's a plain list.** `get`, `read` and `remove` return the records at their positions. `set`,
@@ -105,18 +106,20 @@ These hold whatever the storage has in it:
   a page with a wrong checksum isn't decoded.
 
 In the demo, `open` reads the roots only after it has locked the file and then synced it. `commit`
-writes a root only after its pages are synced, and confirms it only after that is synced too. Which
-slot is safe to write, after what earlier runs left, is only tested.
+writes a root only after its pages are synced, and confirms it only after that is synced too. Where each
+page goes, and which slot is safe to write after what earlier runs left, are only tested.
 
 ### Where the proofs stop
 - They're about calls that return. Outside the decoders, indexes, sums and a commit's count of its
-  changed pages are checked at run time, and a check that failed would panic.
+  changed pages are checked at run time, and a check that failed would panic. A forged root and pages
+  can make one fail.
+- No claim says that the checksum tells two pages apart. That's only tested.
 - That one call of an edit ends is only tested, and so is the loop in `run`.
 - The model of the storage changes at `confirm`. Supplying a commit's new pages before then is only
   tested.
 - So are the exact bytes of the format, which neighbor lends and how much, the order of a commit's
   pages, that a second `commit` repeats the first, that an operation asks for no more pages than it
-  needs, and all use of time and memory.
+  needs, which `Problem` a bad argument or page gives, and all use of time and memory.
 
 | To follow the proofs | Read |
 |-|-|
