@@ -12,9 +12,6 @@
 - **Can the storage be hostile?** Here it's only unreliable. Pages that are forged with right checksums
   can give wrong records or a panic, as an insertion into a full path of 57 levels does. Ruling that
   out would take a cryptographic hash in every link, and a root that's kept somewhere trusted.
-- **Should `run` load an outdated page again?** A torn page is refused when it's supplied, so the next
-  `run` asks for it. An outdated one is only noticed once it's cached, and a refusal changes nothing, so
-  `run` keeps failing until the right one is supplied or the cache drops it. It could load it once more.
 
 ## Rules that must always hold
 1. I get back the records that I put in, in the order that I put them, as from a plain list.
@@ -27,6 +24,9 @@
    neighbor that can spare items, and merges with it otherwise.
 6. A damaged, misplaced or outdated page is reported, and never read as my records.
 7. Memory depends on my cache limit and my uncommitted changes, and not on the length of the list.
+8. If my storage now gives the right pages, `run` finishes a valid call, whatever outdated pages it
+   was given before, and makes its edit exactly once.
+9. If my storage keeps giving a wrong page, `run` reports it and ends.
 
 ## Other rules that a user would notice
 - A page has from 72 to 2^32 - 1 bytes, of which 12 are a header. Counts of records, pages and commits
@@ -39,7 +39,9 @@
 - Between `commit` and `confirm`, reads still work, and `commit` returns the same commit again. To
   give up on uncommitted changes, or on a commit, open the recorded root again.
 - A commit with no changes writes no pages, but still has a new root. An empty vector has one page.
-- `:damaged` doesn't end a vector. Supply the right bytes for that page, and try again.
+- `:damaged` doesn't end a vector. Use `run`, or supply the right bytes for that page, and try again.
+- Inside `run`, an operation answers `:needs` for a wrong page that was cached before the run. A page
+  that the operation supplies itself counts as one that the run loaded.
 - An older root can be read until a later commit reuses its pages. After that it gives `:damaged`.
 - Pages whose checksum is a CRC-32C are still read, and get the XXH64 one when they're next changed. A
   build that knows only the CRC-32C reports those newer pages as `:damaged`.

@@ -23,7 +23,7 @@ fn main() {
   vector.confirm(commit.root)
   for number in commit.freed { storage.swap_remove(number) }
 
-  // A later run starts from the root. This is the loop that `run` has.
+  // A later run starts from the root. Without `run`, the loop is your own.
   var reopened = Vector.open(Root.from_bytes(saved_root) else panic("the root is damaged"))
   loop {
     match reopened.get(2) {
@@ -49,6 +49,10 @@ fn main() {
 From `get` to `commit`, each returns `:done(value)` or `:needs(numbers)`. A bad position or a damaged
 page fails with a `Problem`. Changed pages stay in memory until they're committed, so in a long job,
 commit when `changed_pages()` grows large.
+
+An outdated page is only noticed once it's in the cache, and a plain call keeps failing with `:damaged`
+until you supply the right one. `run` loads such a page again, once, and goes on. So it reports a page
+as damaged only if that same run loaded it. If your loader fails, the run ends with that failure.
 
 ## Committing
 1. Call `commit()`, store its `pages` in any order, and make sure that they've reached the storage.
@@ -95,7 +99,8 @@ Then:
 - **A valid call isn't refused,** if each page that you've supplied is the stored one. A commit fails
   only when a count is about to pass 2^56.
 - **No operation asks for pages forever.** It asks only for pages of the last root that aren't loaded,
-  and supplying one of those leaves fewer.
+  and supplying one of those leaves fewer. Inside `run`, a page from before that run counts as not
+  loaded.
 
 These hold whatever the storage has in it:
 - An operation that asks for a page or fails leaves the vector exactly as it was.
@@ -114,7 +119,8 @@ page goes, and which slot is safe to write after what earlier runs left, are onl
   changed pages are checked at run time, and a check that failed would panic. A forged root and pages
   can make one fail.
 - No claim says that the checksum tells two pages apart. That's only tested.
-- That one call of an edit ends is only tested, and so is the loop in `run`.
+- That one call of an edit ends is only tested. So is the loop in `run`, and that it gets past an
+  outdated page.
 - The model of the storage changes at `confirm`. Supplying a commit's new pages before then is only
   tested.
 - So are the exact bytes of the format, which neighbor lends and how much, the order of a commit's
@@ -140,6 +146,9 @@ page goes, and which slot is safe to write after what earlier runs left, are onl
   So is a lost or torn write of records that end with checksums of their own. A page's checksum is 32
   bits of XXH64, which misses about one accident in four billion, and doesn't stop someone who forges
   pages.
+- Over storage that's outdated, torn or offline by turns, each `run` agrees with a plain list, or fails
+  for something that it loaded itself. It loads no page twice, and a read gets past 16,000 outdated
+  pages in time that's in proportion to them.
 - The demo's file keeps every confirmed commit through a power cut at each of its writes and syncs,
   through drawn runs of kills, failed writes, failed syncs and power cuts, and when one of its root
   slots is damaged. Writers that start together take turns.

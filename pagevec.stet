@@ -52,6 +52,8 @@ pub unique type Vector {
       and identical(@pending, old @pending)
       and identical(@cache.storage, old @cache.storage)
   }
+  // A call that's made outside `run` never asks for a page that's in the cache.
+  claim every pub method { @cache.run == old @cache.run }
   // Nothing but a bad page from the caller can put it out of order.
   claim every pub method except [supply, run] { @is_as_good_as(old self) }
 
@@ -71,6 +73,7 @@ pub fn Vector.new(
   }
 
   claim if succeeds { result.is_current() and result.records().is_empty() }
+  claim if succeeds { result.cache.run is none }
 
   layout = Layout.of(page_size, record_size) else fail :bad_layout
   Vector {
@@ -90,7 +93,7 @@ pub fn Vector.open(
   cache_bytes: Size = default_cache_bytes,
   stored: ProofOnly<StoredPages> = no_pages(),
 ) -> Vector {
-  claim identical(result.base(), Version.of(committed, stored))
+  claim identical(result.base(), Version.of(committed, stored)) and result.cache.run is none
   claim if result.base().is_intact() {
     result.is_current() and result.records() == result.base().records()
   }
@@ -157,8 +160,24 @@ pub fn Vector.supply(edit self, number: PageNumber, bytes: [u8]) fails Problem {
   }
 }
 
-// Tries one operation until it finishes, and calls `load` for each page that it needs.
+// Tries one operation until it finishes, and calls `load` for each page that it needs. If a page
+// that was cached before the run turns out to be wrong, that's loaded too, but only once.
 pub fn Vector.run<T: Owned, E>(
+  edit self,
+  load: fn(PageNumber) -> List<u8> fails E | Problem,
+  operation: fn(edit Vector) -> Outcome<T> fails E | Problem,
+) -> T fails E | Problem {
+  outer = @cache.begin_run()
+  value = @retry(load, operation) catch failure {
+    @cache.end_run(outer)
+    fail failure
+  }
+
+  @cache.end_run(outer)
+  value
+}
+
+fn Vector.retry<T: Owned, E>(
   edit self,
   load: fn(PageNumber) -> List<u8> fails E | Problem,
   operation: fn(edit Vector) -> Outcome<T> fails E | Problem,

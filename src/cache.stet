@@ -13,6 +13,8 @@ pub type Cache {
   max_pages: Size,
   pages: Lru<PageNumber, Supplied>,
   pub readonly storage: ProofOnly<Storage>,  // What it's a cache of.
+  runs_begun: Int = 0,
+  pub readonly run: Int? = none,  // Which call of `Vector.run` is under way, if any.
 }
   claim @storage.layout == @layout
   // The Lru never drops a page by itself.
@@ -21,7 +23,7 @@ pub type Cache {
     and @pages.max_entries == Int.max_value()
     and @pages.max_weight == 0
 
-type Supplied { checksum: u32, contents: Contents }
+type Supplied { checksum: u32, contents: Contents, run: Int? }
 
 // The Lru itself has no limit. If supplying one page could drop another, an operation that needs
 // more than the cache holds would ask for them forever.
@@ -52,6 +54,14 @@ pub fn Cache.trim(edit self) {
   for _ in @max_pages..@size() { _ = @pages.pop_oldest() }
 }
 
+// Returns what to give `end_run`, since one run's operation may start another.
+pub fn Cache.begin_run(edit self) -> Int? {
+  @runs_begun += 1
+  replace(edit @run, @runs_begun)
+}
+
+pub fn Cache.end_run(edit self, outer: Int?) { @run = outer }
+
 // Replaces any page that has the same number, so that a bad read can be tried again.
 pub fn Cache.supply(edit self, number: PageNumber, bytes: [u8]) fails Problem {
   claim if fails { identical(self, old self) }
@@ -63,7 +73,7 @@ pub fn Cache.supply(edit self, number: PageNumber, bytes: [u8]) fails Problem {
   claim every other: PageNumber { @has(other) or not (old self).has(other) }
 
   contents = page.decode(@layout, number, bytes) else fail :damaged(number)
-  _ = @pages.put(number, Supplied { checksum: bytes.load_le32(0), contents }, 0)
+  _ = @pages.put(number, Supplied { checksum: bytes.load_le32(0), contents, run: @run }, 0)
 }
 
 // Drops the pages that a commit wrote or freed. `stored` is what the storage holds after it.
@@ -98,20 +108,26 @@ pub fn Cache.follow(self, link: Link, level: Level, size: Size) -> read Node
   match link {
     :changed(node) => node.value
     :stored(address) => {
-      if @find(address) is :node(node) and node.level() == level and node.size(@layout) == size {
+      supplied = @get(address.number) else fail Missing { pages: [address.number] }
+
+      // An intact page can still be left over from another commit, which its checksum shows.
+      if supplied.checksum == address.checksum
+          and supplied.contents is :node(node)
+          and node.level() == level
+          and node.size(@layout) == size {
         return node
       }
 
+      // The storage may have the right one by now. Asking for it as a missing page lets a read
+      // name all such pages in one try.
+      if @predates_run(supplied) { fail Missing { pages: [address.number] } }
       fail Problem.damaged(address.number)
     }
   }
 }
 
-// An intact page can still be left over from another commit, which its checksum shows.
-fn Cache.find(self, address: Address) -> read Contents fails Missing | Problem {
-  supplied = @get(address.number) else fail Missing { pages: [address.number] }
-  if supplied.checksum != address.checksum { fail Problem.damaged(address.number) }
-  supplied.contents
+fn Cache.predates_run(self, supplied: Supplied) -> Bool {
+  @run is not none and supplied.run != @run
 }
 
 // Fails with all of these links' pages that are missing, so that they can be loaded together.
@@ -161,7 +177,10 @@ pub spec fn Cache.is_unforged(self) -> Bool {
   }
 }
 
-pub spec fn Cache.has(self, number: PageNumber) -> Bool { @get(number) is not none }
+// Whether a page is loaded. During a run, one from before doesn't count, as it may be loaded again.
+pub spec fn Cache.has(self, number: PageNumber) -> Bool {
+  @get(number) is some(supplied) and not @predates_run(supplied)
+}
 
 // Whether these are one or more of the numbers in `all`, and the cache has none of them.
 pub spec fn Cache.lacks(self, numbers: [PageNumber], all: [PageNumber]) -> Bool {

@@ -101,3 +101,39 @@ test "one run gets past an outdated branch and both of its outdated leaves" {
   expect sample.run(sample.right, (edit v) => v.read(0, 20)) == "cccc".repeat(20).bytes
   expect sample.loads == [2, 0, 1]
 }
+
+test "a loader that reports a page as damaged isn't asked for it again" {
+  var sample = Sample(size: 1), loads = 0
+  if each(false, true) { sample.supply_outdated() }
+  expect sample.vector.run(
+    number => {
+      loads += 1
+      fail Problem.damaged(number)
+    },
+    (edit v) => v.get(0),
+  ) fails :damaged(0)
+  expect loads == 1
+}
+
+test "a run loads no page that's right, and no outdated one that it doesn't need" {
+  var sample = Sample(size: 20, page_size: 72)
+  sample.supply_outdated()
+  sample.vector.supply(2, sample.right[2])
+  expect sample.run(sample.right, (edit v) => v.get(0)) == "cccc".bytes and sample.loads == [0]
+  expect sample.vector.get(19) fails :damaged(1)
+}
+
+test "a run ends when its operation starts a run of its own" {
+  var sample = Sample(size: 1), loads = 0
+  expect sample.vector.run(
+    number => {
+      loads += 1
+      sample.outdated[number]
+    },
+    (edit v) => {
+      _ = v.run(number => sample.right[number], (edit inner) => inner.read(0, 0))
+      v.get(0)
+    },
+  ) fails :damaged(0)
+  expect loads == 1
+}
