@@ -1,14 +1,20 @@
 import system { FakeDisk, FakeEnv, FakeLog, FakeStdout }
+import ./older
 
 with Fs, Disk, FileInfo, FileControl = FakeDisk.new()
 
 // Runs the demo, and returns what it printed.
 fn words(line: Str) -> Text {
+  (code, printed) = run_demo(line)
+  expect code == 0
+  printed
+}
+
+fn run_demo(line: Str) -> (u8, Text) {
   var stdout = FakeStdout.new(), env = FakeEnv.new()
   env.arguments = line.words().map(word => copy word)
   code = with Console = edit stdout, Env = edit env, Log = FakeLog.new() { main() }
-  expect code == 0
-  stdout.out.utf8_lossy()
+  (code, stdout.out.utf8_lossy())
 }
 
 test "each run finds what the last one committed" {
@@ -17,4 +23,20 @@ test "each run finds what the last one committed" {
   expect words("insert colors 1 green") == ""
   expect words("remove colors 0") == "red\n"
   expect words("show colors") == "green\nblue\n"
+}
+
+test "a power cut doesn't lose the last commit of an older file" {
+  older.create("colors", record_size)
+  older.append("colors", to_record("red"))
+  older.append("colors", to_record("blue"))
+
+  changes = each(0..=16)
+  Disk.power_loss_after = changes
+  is_confirmed = run_demo("insert colors 0 green").0 == 0
+  expect changes < 16 or is_confirmed
+
+  Disk.garbles_torn_writes = true
+  Disk.restart(each(0..64))
+  shown = words("show colors")
+  expect shown == "green\nred\nblue\n" or (shown == "red\nblue\n" and not is_confirmed)
 }
