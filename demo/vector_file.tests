@@ -1,5 +1,6 @@
 import system { FakeDisk }
 import tasks
+import ./older
 
 with Fs, Disk, FileInfo, FileControl = FakeDisk.new()
 
@@ -182,4 +183,21 @@ test "damage to one slot doesn't undo a commit" {
   Fs.files["list"][slot + 20] ^= 1
   expect letters_in("list") == "abcdef"
   expect letters_after_a_power_cut() is "abcdef" | "abcdefg"
+}
+
+// Once its sync has failed, a killed run's root looks just like a confirmed one. But then it's the
+// other slot that has the only safe root.
+test "an older file keeps its last commit through any one error, and then a power cut" {
+  older.create("list", 1000)
+  older.append("list", records("abcd"))
+  older.append("list", records("e"))
+  is_killed = each(false, true)
+  older.append("list", records("f"), is_killed)
+
+  // These are all the changes before the first page is written.
+  Disk.failing_changes = [each(0..7)]
+  expect append("x") fails io.Error { .. }
+
+  letters = letters_after_a_power_cut()
+  expect letters is "abcdef" | "abcdefg" or (is_killed and letters is "abcde" | "abcdeg")
 }

@@ -4,6 +4,7 @@
 import io
 import random
 import system { FakeDisk }
+import /demo/older
 import /demo/vector_file { VectorFile }
 
 // A change is a write, a resize or a sync.
@@ -15,9 +16,9 @@ test "no run of faults loses a commit that was confirmed" (seed: u64) {
 }
 
 fn try_one_file(edit rng: random.Rng) {
-  var disk = FakeDisk.new(), allowed: List<List<u8>> = [[]]
+  var disk = FakeDisk.new()
   disk.garbles_torn_writes = true
-  with Fs, Disk, FileInfo, FileControl = edit disk { vector_file.create("list", 1000) }
+  var allowed = with Fs, Disk, FileInfo, FileControl = edit disk { create_file(edit rng) }
   for letter in "abcdefghijklmnop".bytes {
     run_with_faults(edit disk, letter, edit allowed, edit rng)
   }
@@ -33,6 +34,21 @@ fn try_one_file(edit rng: random.Rng) {
     var reopened = vector_file.open("list")
     expect letters_in(edit reopened) == expected
   }
+}
+
+// Makes a new file, or one that the older demo left. Returns the lists that it may hold.
+fn create_file(edit rng: random.Rng) -> List<List<u8>> {
+  if rng.below(2) == 0 {
+    vector_file.create("list", 1000)
+    return [[]]
+  }
+
+  older.create("list", 1000)
+  letters = copy "ABC".bytes[..rng.below(4)]
+  for letter in letters { older.append("list", List.filled(1000, letter)) }
+  if rng.below(2) == 0 { return [letters] }
+  older.append("list", List.filled(1000, u8('D')), is_killed: true)
+  [letters, concat([letters, "D"])]
 }
 
 // One run of a program. `allowed` has the lists that the file may hold, with the newest last.
