@@ -27,6 +27,7 @@
 8. If my storage now gives the right pages, `run` finishes a valid call, whatever outdated pages it
    was given before, and makes its edit exactly once.
 9. If my storage keeps giving a wrong page, `run` reports it and ends.
+10. No interruption loses a commit that was confirmed.
 
 ## Other rules that a user would notice
 - A page has from 72 to 2^32 - 1 bytes, of which 12 are a header. Counts of records, pages and commits
@@ -49,3 +50,7 @@
 - In the demo, a commit that fails with an I/O error may still be found whole. It can be tried
   again, but after a failed sync the file has to be opened again. A commit first cuts off whatever is
   past the last root's end.
+- In the demo, if the newest root is in one slot and an earlier one is in the other, as in an older
+  file, a commit first syncs a spare copy past the file's end. That takes room for one more page until
+  the commit cuts it off. Older builds don't look for a spare, so after a power cut during such a commit,
+  make the next one with this build too.

@@ -112,7 +112,8 @@ These hold whatever the storage has in it:
 
 In the demo, `open` reads the roots only after it has locked the file and then synced it. `commit`
 writes a root only after its pages are synced, and confirms it only after that is synced too. Where each
-page goes, and which slot is safe to write after what earlier runs left, are only tested.
+page goes, which slot is safe to write after what earlier runs left, and when a root first needs a spare
+copy, are only tested.
 
 ### Where the proofs stop
 - They're about calls that return. Outside the decoders, indexes, sums and a commit's count of its
@@ -152,6 +153,8 @@ page goes, and which slot is safe to write after what earlier runs left, are onl
 - The demo's file keeps every confirmed commit through a power cut at each of its writes and syncs,
   through drawn runs of kills, failed writes, failed syncs and power cuts, and when one of its root
   slots is damaged. Writers that start together take turns.
+- A file from before the demo kept its root in both slots keeps its last commit through those power
+  cuts and faults too.
 - slow/billion.stet runs a billion 8-byte records through the demo's file, in about 250 MB of memory.
   In two runs on one machine, with the 8.1 GB file in the system's cache, appending them took 26 to
   28 s and reading them 9 to 13 s. A random lookup took 10 to 13 µs, and a random edit 43 to 55 µs

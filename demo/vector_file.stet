@@ -3,6 +3,9 @@
 // The file begins with two slots for roots, and the pages follow. A root is synced in its own slot,
 // and then copied to the other. The next root's own slot is the one that has that copy, so a root
 // that's only partly written leaves the one before it whole.
+//
+// An older file has each root in its own slot alone. Before a root that hasn't been copied is
+// written again, a spare copy goes after the last page, and stays until a commit cuts it off.
 
 import io
 import pagevec { Commit, Outcome, PageNumber, Problem, Root, Vector }
@@ -12,7 +15,7 @@ const slot_size = 4096
 
 pub type VectorFile {
   file: io.File,
-  root: Root,                   // The newest that a slot may hold. Its pages are on the disk.
+  root: Root,                   // The newest that the file may hold. Its pages are on the disk.
   has_committed: Bool = false,  // Whether a commit has succeeded since the file was opened.
   pub readonly vector: Vector,
 }
@@ -51,9 +54,23 @@ pub fn open(path: Path) -> VectorFile {
   // A run that was killed may have left a root that can be read but isn't on the disk yet.
   file.sync()
 
-  roots = [0, slot_size].filter_map(slot => read_slot(file, slot))
-  newest = roots.max_by(root => root.generation) else fail NoRoot {}
+  newest = newest_root(file) else fail NoRoot {}
   VectorFile { file, root: newest, vector: Vector.open(newest) }
+}
+
+fn newest_root(file: io.File) -> Root? {
+  roots = [0, slot_size].filter_map(slot => read_slot(file, slot))
+  var newest = try roots.max_by(root => root.generation)
+
+  // Pages that were never committed may lie among the spares, but no page begins as a root does.
+  page_size = page_size_of(newest)
+  for at in page_offset(newest.page_count, page_size)..file.size() by page_size {
+    if read_slot(file, at) is some(spare) and spare.generation > newest.generation {
+      newest = spare
+    }
+  }
+
+  newest
 }
 
 // Runs one operation, and loads the pages that it needs.
@@ -122,7 +139,7 @@ fn store_pages(file: io.File, commit: Commit, end: Int) {
 }
 
 // Gets a root onto the disk in both slots, however far an earlier try got. What a sync failed to
-// save is only saved by writing it again, and a slot can be written only while the other is safe.
+// save is only saved by writing it again, and a slot can be written only while another is safe.
 fn record_root(file: io.File, root: Root) {
   claim before write_slot(_, slot, _) {
     slot == own_slot(root)
@@ -130,19 +147,44 @@ fn record_root(file: io.File, root: Root) {
       or has_begun_copy(root: root) returned true
   }
 
+  // Its own slot is written only if it isn't there, or has a spare.
+  claim before write_slot(_, slot, _) {
+    slot != own_slot(root)
+      or is_in_own_slot(root: root) returned false
+      or add_spare(root: root) returned _
+  }
+
   claim if succeeds {
     write_slot(slot: other_slot(root), root: root) returned _ and is_synced()
   }
 
-  if not has_begun_copy(file, root) { write_slot(file, own_slot(root), root) }
+  if not has_begun_copy(file, root) {
+    if is_in_own_slot(file, root) { add_spare(file, root) }
+    write_slot(file, own_slot(root), root)
+  }
+
   write_slot(file, other_slot(root), root)
 }
 
 // The root before is overwritten only once this one is synced in its own slot. So if it's gone,
-// that slot is safe. If it's still there, it's safe itself, and this one was never confirmed.
+// that slot is safe. If it's still there, it's safe itself, but this one may be either a root that
+// failed to sync or the only copy of one that an older demo confirmed.
 fn has_begun_copy(file: io.File, root: Root) -> Bool {
   other = read_slot(file, other_slot(root))
-  read_slot(file, own_slot(root)) == root and (other is none or other == root)
+  is_in_own_slot(file, root) and (other is none or other == root)
+}
+
+fn is_in_own_slot(file: io.File, root: Root) -> Bool { read_slot(file, own_slot(root)) == root }
+
+// Each spare takes the place of a new page. An earlier one can't be trusted, since its sync may
+// have failed, and can't be overwritten, since it may be the only copy on the disk.
+fn add_spare(file: io.File, root: Root) {
+  claim if succeeds { io.File.write_at returned _ and is_synced() }
+
+  page_size = page_size_of(root)
+  number = (file.size() - page_offset(0, page_size)).ceil_div(page_size)
+  file.write_at(page_offset(number, page_size), root.to_bytes())
+  file.sync()
 }
 
 fn read_slot(file: io.File, slot: Int) -> Root? {
@@ -167,5 +209,7 @@ spec fn is_synced() -> Bool {
 fn own_slot(root: Root) -> Int { root.generation % 2 * slot_size }
 
 fn other_slot(root: Root) -> Int { slot_size - own_slot(root) }
+
+fn page_size_of(root: Root) -> Int { Vector.open(root).page_size() }
 
 fn page_offset(number: PageNumber, page_size: Int) -> Int { 2 * slot_size + number * page_size }

@@ -201,3 +201,32 @@ test "an older file keeps its last commit through any one error, and then a powe
   letters = letters_after_a_power_cut()
   expect letters is "abcdef" | "abcdefg" or (is_killed and letters is "abcde" | "abcdeg")
 }
+
+test "a root that only a spare has outlasts another error, and another power cut" {
+  older.create("list", 1000)
+  older.append("list", records("abcde"))
+  older.append("list", records("f"))
+  root = open("list").root
+
+  // The fourth change is the write of the root's own slot, which is left torn.
+  Disk.power_loss_after = 4
+  expect append("x") fails io.Error { .. }
+  restart(0)
+  Fs.files["list"][own_slot(root) + 20] ^= 1
+
+  Disk.failing_changes = [each(0..5)]
+  expect append("y") fails io.Error { .. }
+  expect letters_after_a_power_cut() is "abcdef" | "abcdefg"
+}
+
+test "after one commit, an older file is just like a new one" {
+  older.create("older", 1000)
+  older.append("older", records("abcde"))
+  var list = open("older")
+  list.commit()
+
+  create("list", 1000)
+  append("abcde")
+  append("")
+  expect Fs.files["older"] == Fs.files["list"]
+}
