@@ -20,3 +20,44 @@ fn first_record(record: [u8]) -> List<u8>? {
 }
 
 expect first_record("ant ") == copy "ant ".bytes
+
+// A record that's set is the one that's read back.
+fn set_and_get(edit vector: Vector, position: Int, record: [u8]) -> List<u8>? {
+  claim if (old vector).is_sound() and succeeds and result is some(found) { found == record }
+
+  :done(_) = vector.set(position, record) else return none
+  :done(found) = vector.get(position) else return none
+  found
+}
+
+// Removing a record undoes inserting it.
+fn insert_and_remove(edit vector: Vector, position: Int, record: [u8]) -> List<u8>? {
+  require record.size == vector.record_size()
+  claim if (old vector).is_sound() and succeeds and result is some(found) {
+    found == record and vector.records() == (old vector).records()
+  }
+
+  :done(_) = vector.insert(position, record) else return none
+  :done(found) = vector.remove(position) else return none
+  found
+}
+
+// Whatever edits a vector has, committing them changes none of what's read.
+fn read_after_commit(edit vector: Vector, position: Int, count: Int) -> List<u8>? {
+  claim if (old vector).is_sound() and succeeds and result is some(found) {
+    (old vector).has_at(position, count, found)
+  }
+
+  :done(commit) = vector.commit() else return none
+  vector.confirm(commit.root)
+  :done(found) = vector.read(position, count) else return none
+  found
+}
+
+test "those calls finish on a vector that has all of its pages" {
+  var vector = Vector.new(4)
+  expect vector.append("ant bee ") == :done(())
+  expect set_and_get(edit vector, 1, "cat ") == copy "cat ".bytes
+  expect insert_and_remove(edit vector, 1, "dog ") == copy "dog ".bytes
+  expect read_after_commit(edit vector, 1, 0) == List<u8>()
+}
