@@ -115,6 +115,9 @@ writes a root only after its pages are synced, and confirms it only after that i
 page goes, which slot is safe to write after what earlier runs left, and when a root first needs a spare
 copy, are only tested.
 
+A program that imports the package can prove its own claims from these, across a commit too.
+proved.stet has examples, and test/importer.sh proves them in a new program.
+
 ### Where the proofs stop
 - They're about calls that return. Outside the decoders, indexes, sums and a commit's count of its
   changed pages are checked at run time, and a check that failed would panic. A forged root and pages
@@ -134,7 +137,7 @@ copy, are only tested.
 | The free list as it's stored | src/free_list.stet |
 | When new pages hold a tree | src/saved.stet |
 | When a root is intact, and what a commit promises | src/version.stet |
-| One record, from a new vector through a commit | proved.stet |
+| Several calls in a row, such as from a new vector through a commit | proved.stet |
 | Most of the lemmas | src/lemmas/ |
 
 ## What's tested

@@ -73,7 +73,12 @@ pub fn Cache.supply(edit self, number: PageNumber, bytes: [u8]) fails Problem {
   claim every other: PageNumber { @has(other) or not (old self).has(other) }
 
   contents = page.decode(@layout, number, bytes) else fail :damaged(number)
+
+  // `put` would replace the old page, but only for a new key does it claim that it drops no other.
+  @pages.remove(number)
+  prove lru.has_room_for(@pages, number, 0)
   _ = @pages.put(number, Supplied { checksum: bytes.load_le32(0), contents, run: @run }, 0)
+  prove every other: PageNumber { other == number or lru.keeps(@pages, old @pages, other) }
 }
 
 // Drops the pages that a commit wrote or freed. `stored` is what the storage holds after it.

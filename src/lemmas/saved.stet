@@ -117,10 +117,19 @@ pub proof fn branch_is_saved(
         and identical(after.node(:stored(page.address())), :branch(found))
       prove follows(after, storage, storage.numbers_below(branch.level, branch.children()), pages)
       prove are_copies(after, as_children(saved), storage, branch.level, branch.children(), pages)
-      size_is_right(after, :branch(found))
-      size_is_right(storage, :branch(branch))
+      sizes_agree(after, :branch(found), storage, :branch(branch))
     }
   }
+}
+
+// Two sound pages that have the same records below them have the same size.
+proof fn sizes_agree(after: Storage, copied: Node, before: Storage, node: Node) {
+  require after.layout == before.layout, after.is_sound(copied), before.is_sound(node)
+  require after.records(copied) == before.records(node)
+  claim copied.size(after.layout) == node.size(before.layout)
+
+  size_is_right(after, copied)
+  size_is_right(before, node)
 }
 
 // So a branch that's written isn't one that `decode` refuses.

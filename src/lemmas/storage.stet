@@ -239,14 +239,37 @@ pub proof fn edits_pair(
 // Each number that a sound tree reaches has an intact page.
 pub proof fn page_is_intact(storage: Storage, link: Link, number: PageNumber) {
   require storage.is_sound_at(link), storage.numbers_at(link).has(number)
-  decreases storage.node(link).level()
+  decreases (storage.node(link).level(), 1, 0)
   claim storage.pages.get(number) is some(bytes)
     and page.decode(storage.layout, number, bytes) is not none
 
-  if storage.node(link) is :branch(branch)
-      and branch.children()
-          .first_where(child => storage.child_numbers(branch.level, child).has(number))
-        is some(child) {
-    page_is_intact(storage, child.link, number)
+  if link is :stored(address) and address.number == number {
+    prove storage.at(address) is not none
+    unfold storage.at(address)
+  } else if storage.node(link) is :branch(branch) {
+    prove storage.numbers_below(branch.level, branch.children()).has(number)
+    page_below_is_intact(storage, branch.level, branch.children(), number)
+  }
+}
+
+proof fn page_below_is_intact(
+  storage: Storage,
+  level: Level,
+  children: [Child],
+  number: PageNumber,
+) {
+  require every child in children { storage.is_sound_child(level, child) }
+  require storage.numbers_below(level, children).has(number)
+  decreases (level, 0, children.size)
+  claim storage.pages.get(number) is some(bytes)
+    and page.decode(storage.layout, number, bytes) is not none
+
+  if children.last() is some(last) {
+    rest = children[..children.size - 1]
+    if storage.numbers_below(level, rest).has(number) {
+      page_below_is_intact(storage, level, rest, number)
+    } else {
+      page_is_intact(storage, last.link, number)
+    }
   }
 }

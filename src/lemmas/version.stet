@@ -192,6 +192,33 @@ proof fn version_is_stored(
   prove listed_in(version.free_list()) == listed_in(list) + listed_in(rest)
   prove own_numbers(version.free_list()) == own_numbers(list) + own_numbers(rest)
   prove is_permutation(version.reachable(), in_use)
+  prove is_permutation(
+    version.reachable() + listed_in(version.free_list()),
+    numbers_between(0, next.page_count),
+  ) by {
+    reorders(
+      version.reachable(),
+      in_use,
+      listed_in(list),
+      listed_in(rest),
+      listed_in(version.free_list()),
+      numbers_between(0, next.page_count),
+    )
+  }
+}
+
+// The pages that are in use still add up with the listed ones, in whatever order they're reached.
+proof fn reorders(
+  reached: [PageNumber],
+  in_use: [PageNumber],
+  listed: [PageNumber],
+  rest: [PageNumber],
+  free: [PageNumber],
+  all: [PageNumber],
+) {
+  require is_permutation(reached, in_use), free == listed + rest
+  require is_permutation(in_use + listed + rest, all)
+  claim is_permutation(reached + free, all)
 }
 
 // The last version outlasts a commit that's cut short, whichever of that commit's pages were
