@@ -1,17 +1,7 @@
 # Notes
 
 ## Open questions about the spec
-- **What is a record?** The spec doesn't say. Here it's a run of bytes of one fixed size, chosen when
-  the vector is made, and it has to fit in a page.
-- **Who reuses the old pages?** The spec has a commit return them, but not who keeps the list. A list
-  that the caller kept would be lost in a crash, or could name a live page. So the vector picks every
-  page number, and keeps its free list in pages of its own. The caller may discard what a freed page
-  holds, but may not put its own data there.
-- **Which neighbor?** A page may have two under the same parent. It merges only if neither can spare
-  anything.
-- **Can the storage be hostile?** Here it's only unreliable. Pages that are forged with right checksums
-  can give wrong records or a panic, as an insertion into a full path of 57 levels does. Ruling that
-  out would take a cryptographic hash in every link, and a root that's kept somewhere trusted.
+None.
 
 ## Rules that must always hold
 1. I get back the records that I put in, in the order that I put them, as from a plain list.
@@ -23,24 +13,32 @@
 5. Every page of the tree but the top one is at least half full. An underfull page borrows from a
    neighbor that can spare items, and merges with it otherwise.
 6. A damaged, misplaced or outdated page is reported, and never read as my records.
-7. Memory depends on my cache limit and my uncommitted changes, and not on the length of the list.
+7. Memory depends on my cache limit and my uncommitted changes, and not on the length of the list. The
+   cache is back within its limit whenever an operation finishes.
 8. If my storage now gives the right pages, `run` finishes a valid call, whatever outdated pages it
    was given before, and makes its edit exactly once.
 9. If my storage keeps giving a wrong page, `run` reports it and ends.
 10. No interruption loses a commit that was confirmed.
 
 ## Other rules that a user would notice
+- A record is a run of bytes of one fixed size, which is chosen when the vector is made. It has to fit
+  in a page.
+- The vector picks every page number, and keeps the free list in pages of its own. The caller may
+  discard what a freed page holds, but may not put its own data there.
+- The storage may be unreliable, but isn't hostile. Pages and roots that are forged with right checksums
+  are out of scope, and can give wrong records or a panic.
 - A page has from 72 to 2^32 - 1 bytes, of which 12 are a header. Counts of records, pages and commits
   stop at 2^56, with `:too_large`.
 - An operation may need more pages than the cache holds. They're all kept until one finishes, and then
-  those that were supplied first are dropped. One that fails drops none. The free-list pages that a
-  commit needs are kept apart from the cache until it's confirmed.
-- If both neighbors can spare items, the fuller lends, and the two pages end up level. A tie, or a
-  merge, goes to the left.
+  those that were supplied first are dropped. The free-list pages that a commit needs are kept apart
+  from the cache until it's confirmed.
+- A page merges only if neither neighbor under the same parent can spare anything. If both can, the
+  fuller lends, and the two pages end up level. A tie, or a merge, goes to the left.
 - Between `commit` and `confirm`, reads still work, and `commit` returns the same commit again. To
   give up on uncommitted changes, or on a commit, open the recorded root again.
 - A commit with no changes writes no pages, but still has a new root. An empty vector has one page.
-- `:damaged` doesn't end a vector. Use `run`, or supply the right bytes for that page, and try again.
+- `:damaged` doesn't end a vector. `run` loads a wrong page again if it was cached before that run, and
+  reports only one that it loaded itself. Without `run`, supply the right bytes and try again.
 - Inside `run`, an operation answers `:needs` for a wrong page that was cached before the run. A page
   that the operation supplies itself counts as one that the run loaded.
 - An older root can be read until a later commit reuses its pages. After that it gives `:damaged`.

@@ -54,6 +54,11 @@ An outdated page is only noticed once it's in the cache, and a plain call keeps 
 until you supply the right one. `run` loads such a page again, once, and goes on. So it reports a page
 as damaged only if that same run loaded it. If your loader fails, the run ends with that failure.
 
+**The cache can grow past its limit while operations keep failing.** It's trimmed only when one
+finishes. One that fails drops no page, so that a large read over flaky storage gets there in the end,
+but 200 failing reads in a row have left 1,811 pages in a cache of 4. `read(0, 0)` needs no page, and
+brings the cache back to its limit.
+
 ## Committing
 1. Call `commit()`, store its `pages` in any order, and make sure that they've reached the storage.
 2. Record its `root`, and make sure of that too. An interrupted write mustn't destroy the last root,
@@ -122,6 +127,7 @@ proved.stet has examples, and test/importer.sh proves them in a new program.
 - They're about calls that return. Outside the decoders, indexes, sums and a commit's count of its
   changed pages are checked at run time, and a check that failed would panic. A forged root and pages
   can make one fail.
+- The storage may be unreliable, but not hostile. Forged pages and roots are out of scope.
 - No claim says that the checksum tells two pages apart. That's only tested.
 - That one call of an edit ends is only tested. So is the loop in `run`, and that it gets past an
   outdated page.

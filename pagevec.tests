@@ -235,6 +235,28 @@ test "the cache keeps as many pages as its limit allows, whichever operation fin
   expect vector.cached_pages() == 5
 }
 
+data Offline {}
+
+test "runs that fail keep their pages past the cache's limit, until an empty read drops them" {
+  sample = a_to_k()
+  var vector = Vector.open(sample.root, cache_bytes: 2 * 72)
+  for cached in 1..7 {
+    // The storage gives one page to each run, and then goes offline.
+    var loads = 0
+    expect vector.run(
+      number => {
+        loads += 1
+        if loads > 1 { fail Offline {} }
+        sample.pages[number].bytes
+      },
+      (edit v) => v.read(0, 11),
+    ) fails Offline(_)
+    expect vector.cached_pages() == cached
+  }
+
+  expect vector.read(0, 0) == :done([]) and vector.cached_pages() == 2
+}
+
 test "run gives up at a torn page, and loads it again the next time" {
   sample = a_to_k()
   var vector = Vector.open(sample.root), loads = List<PageNumber>()
