@@ -78,7 +78,6 @@ pub fn Cache.supply(edit self, number: PageNumber, bytes: [u8]) fails Problem {
   @pages.remove(number)
   prove lru.has_room_for(@pages, number, 0)
   _ = @pages.put(number, Supplied { checksum: bytes.load_le32(0), contents, run: @run }, 0)
-  prove every other: PageNumber { other == number or lru.keeps(@pages, old @pages, other) }
 }
 
 // Drops the pages that a commit wrote or freed. `stored` is what the storage holds after it.

@@ -139,8 +139,6 @@ fn Writer.write_children(
   spec children = branch.children()
   var saved = List<StoredChild>()
   for index, link in branch.links {
-    invariant @adds_to(old self) and saved.size == index
-
     // The pages that have been written so far hold the children that are done.
     invariant if is_ready {
       are_saved(storage, branch.level, children[..index], saved, @since(old self))

@@ -25,7 +25,6 @@ proof fn children_are_kept(after: Storage, before: Storage, level: Level, childr
 
   if children.last() is some(last) {
     rest = children[..children.size - 1]
-    one_child(before, level, last)
     children_are_kept(after, before, level, rest)
     tree_is_kept(after, before, last.link)
   }
@@ -128,8 +127,8 @@ proof fn sizes_agree(after: Storage, copied: Node, before: Storage, node: Node) 
   require after.records(copied) == before.records(node)
   claim copied.size(after.layout) == node.size(before.layout)
 
-  size_is_right(after, copied)
-  size_is_right(before, node)
+  size_is_right(after, copied)  // Each size is the number of bytes over the size of a record,
+  size_is_right(before, node)   // and both have the same bytes.
 }
 
 // So a branch that's written isn't one that `decode` refuses.

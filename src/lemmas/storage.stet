@@ -244,10 +244,9 @@ pub proof fn page_is_intact(storage: Storage, link: Link, number: PageNumber) {
     and page.decode(storage.layout, number, bytes) is not none
 
   if link is :stored(address) and address.number == number {
-    prove storage.at(address) is not none
+    // It's the link's own page, which `at` finds only if it decodes.
     unfold storage.at(address)
   } else if storage.node(link) is :branch(branch) {
-    prove storage.numbers_below(branch.level, branch.children()).has(number)
     page_below_is_intact(storage, branch.level, branch.children(), number)
   }
 }

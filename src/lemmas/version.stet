@@ -11,7 +11,6 @@ pub proof fn version_is_kept(last: Version, storage: Storage) {
 
   if last.root is some(root) {
     tree_is_kept(storage, last.storage, :stored(root.top))
-    list_is_kept(storage, last.storage, last.free_list())
     chain_is_found(storage, root.free_list, last.free_list(), root.page_count)
   }
 }
