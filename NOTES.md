@@ -4,14 +4,16 @@
 None.
 
 ## Rules that must always hold
-1. I get back the records that I put in, in the order that I put them, as from a plain list.
-2. An operation that asks me for a page, or refuses, has changed nothing yet.
+1. I get back the records that I put in, in the order that I put them, as from a plain list. A cut, a
+   replace or a move gives just what it would on one.
+2. An operation that asks me for a page, or refuses, has changed nothing yet, however large its range.
 3. No page that my last committed root can reach is ever overwritten. Wherever a commit is
    interrupted, I find all of it or none of it.
-4. The old pages that a commit gives back are exactly those that the new root no longer reaches, and
-   no page is lost, even across a crash.
+4. The old pages that a commit gives back are exactly those that the new root no longer reaches,
+   loaded or not, and no page is lost, even across a crash.
 5. Every page of the tree but the top one is at least half full. An underfull page borrows from a
-   neighbor that can spare items, and merges with it otherwise.
+   neighbor that can spare items, and merges with it otherwise. A neighbor can spare items if both
+   pages would end up at least half full.
 6. A damaged, misplaced or outdated page is reported, and never read as my records.
 7. Memory depends on my cache limit and my uncommitted changes, and not on the length of the list. The
    cache is back within its limit whenever an operation finishes.
@@ -19,6 +21,10 @@ None.
    was given before, and makes its edit exactly once.
 9. If my storage keeps giving a wrong page, `run` reports it and ends.
 10. No interruption loses a commit that was confirmed.
+11. A range edit's cost follows its ends. Its allowance is 20 for each level of the tree. Over good
+    storage, it takes no more tries than that, loads no more pages, and adds no more changed ones. A cut
+    or a replace may also load the branches that are wholly inside its range, and add the pages that
+    its new records need.
 
 ## Other rules that a user would notice
 - A record is a run of bytes of one fixed size, which is chosen when the vector is made. It has to fit
@@ -32,8 +38,14 @@ None.
 - An operation may need more pages than the cache holds. They're all kept until one finishes, and then
   those that were supplied first are dropped. The free-list pages that a commit needs are kept apart
   from the cache until it's confirmed.
-- A page merges only if neither neighbor under the same parent can spare anything. If both can, the
-  fuller lends, and the two pages end up level. A tie, or a merge, goes to the left.
+- After `remove`, a page merges only if neither neighbor under the same parent can spare anything. If
+  both can, the fuller lends, and the two pages end up level. A tie, or a merge, goes to the left.
+- After a range edit, what's left of the pages that meet at a seam is shared evenly. If it's less than
+  half a page, it turns to the page on its left, under any parent, or at the front to the one on its right.
+- A cut or a replace loads no leaf that's wholly inside its range, unless that's the top page. It keeps
+  all the branches inside the range in memory until it finishes, and the number of each page that it
+  frees until the commit. A damaged branch there makes it fail.
+- `replace` doesn't compare records, so putting back the same ones still changes their pages.
 - Between `commit` and `confirm`, reads still work, and `commit` returns the same commit again. To
   give up on uncommitted changes, or on a commit, open the recorded root again.
 - A commit with no changes writes no pages, but still has a new root. An empty vector has one page.
