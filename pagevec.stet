@@ -314,6 +314,19 @@ pub fn Vector.remove(edit self, position: Int) -> Outcome<List<u8>> fails Proble
   :done(record)
 }
 
+// Removes `count` records from a position on. It loads the pages around the range's ends and the
+// branches inside it, but not the leaves that it drops.
+pub fn Vector.cut(edit self, position: Int, count: Int) -> Outcome<()> fails Problem {
+  if @pending is not none { fail :commit_pending }
+  if position < 0 or count < 0 or count > @size() - position { fail :out_of_range }
+  @tree.cut(@cache, position, position + count) catch Missing(missing) {
+    return :needs(missing.pages)
+  }
+
+  @cache.trim()
+  :done(())
+}
+
 // Returns the pages to store, the root to record after them, and the pages that are then free. Like
 // any operation it may need pages, which are those of the free list.
 //

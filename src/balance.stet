@@ -15,6 +15,11 @@ pub fn is_underfull(entries: Int, capacity: Capacity) -> Bool {
   entries < capacity.ceil_div(2)
 }
 
+// Whether two pages that have this many entries between them can both be at least half full.
+pub fn can_share(entries: Size, capacity: Capacity) -> Bool {
+  not is_underfull(entries / 2, capacity)
+}
+
 // Divides entries among pages as evenly as it can, with the larger shares first.
 pub fn even_shares(entries: Size, pages: Size) -> List<Size> {
   require pages > 0

@@ -385,7 +385,7 @@ fn open(edit link: Link, cache: Cache, edit changes: Changes) -> edit Node {
 }
 
 // Returns a link's page as a changed one, which the caller has to put back in the tree.
-fn Changes.take_node(edit self, cache: Cache, take link: Link) -> Node {
+pub fn Changes.take_node(edit self, cache: Cache, take link: Link) -> Node {
   spec is_ready = cache.is_unforged() and cache.is_at_hand(old link) and cache.storage.has(old link)
   claim if is_ready { identical(result, cache.storage.node(link)) }
   claim if is_ready {

@@ -7,10 +7,12 @@ import ./balance { Repair, choose_repair, is_underfull }
 import ./cache { Cache }
 import ./changes { Changes, entries_left, entries_of, has_child, has_path, is_planned, plan_grows }
 import ./layout { Level }
-import ./node { Branch, Link, Node, PageNumber }
+import ./node { Branch, Child, Link, Node, PageNumber }
+import ./pieces { Rebuild }
 import ./problem { Missing, Problem }
 import ./root { Root }
 import ./storage { Storage, child_is_in_place, is_range, is_spliced, one_child, size_is_right }
+import ./survey { check_branches, check_seam }
 
 pub type Tree {
   pub readonly size: Size,
@@ -356,6 +358,38 @@ fn child_entries(cache: Cache, branch: Branch, index: Int) -> Size? fails Missin
 
   link = try branch.links.get(index)
   cache.follow(link, branch.level - 1, branch.child_size(index)).entries(cache.layout)
+}
+
+// Removes the records from `start` up to `end`.
+pub fn Tree.cut(edit self, cache: Cache, start: Size, end: Size) fails Missing | Problem {
+  require start <= end <= @size
+
+  if start == end { return }
+  _ = cache.follow(@top, @level, @size)
+  @check_ends(cache, start, end)
+  check_branches(cache, @top, @level, @size, start, end)
+
+  var (rebuild, pieces) = @take_apart(cache)
+  tail = rebuild.take_last(cache, edit pieces, @size - end)
+  dropped = rebuild.take_last(cache, edit pieces, end - start)
+  rebuild.discard(cache, dropped)
+  pieces.append(tail)
+  (top, level) = rebuild.assemble(cache, pieces)
+  self = Tree { size: @size - (end - start), level, top, changes: take rebuild.changes }
+}
+
+// Fails unless the pages just before `start`, and those just after `end`, are at hand.
+fn Tree.check_ends(self, cache: Cache, start: Size, end: Size) fails Missing | Problem {
+  if start > 0 { _ = check_seam(cache, @top, @level, @size, start - 1, :left) }
+  if end < @size { _ = check_seam(cache, @top, @level, @size, end, :right) }
+}
+
+// Hands over the tree's pages as one piece. The caller has to put a new tree in its place.
+fn Tree.take_apart(edit self, cache: Cache) -> (Rebuild, List<Node>) {
+  var rebuild = Rebuild { changes: replace(edit @changes, Changes {}) }
+  link = replace(edit @top, :changed(Box.of(Node.leaf([]))))
+  top = rebuild.open(cache, Child { size: @size, link }, @level)
+  (rebuild, [top])
 }
 
 // All the records, end to end.

@@ -1,4 +1,3 @@
-import ./node { Child }
 import ./samples { records, tiny }
 
 // Builds a tree from a picture in which a branch is in parentheses, such as "(ab cde)".
@@ -84,4 +83,39 @@ test without {
 test "a branch of branches borrows from its right neighbor, when only that one can lend" {
   expect without("(((ab cd) (ef gh)) ((ij kl) (mn op)) ((qr st) (uv wx) (yz YZ)))", 'i')
     == "(((ab cd) (ef gh)) ((jkl mn op) (qr st)) ((uv wx) (yz YZ)))"
+}
+
+// Returns the picture that's left when a run of letters is cut.
+fn after_cut(picture: Str, letters: Str) -> Text {
+  var tree = tree_of(picture)
+  start = Int(letters[0]) - 'a'
+  tree.cut(Cache.new(tiny, 0), start, start + letters.size)
+  after = picture_of(tree.top)
+  expect tree == tree_of(after)
+  after
+}
+
+test after_cut {
+  // Pages that are still half full stay as they are, and so do the full ones above them.
+  "(ab cdef gh)", "de"              => "(ab cf gh)"
+  "(abcd ef ghij)", "ef"            => "(abcd ghij)"
+  "abc", "ab"                       => "c"
+
+  // A page borrows if both can then be half full, even when one page would hold it all.
+  "(abcd efgh)", "abc"              => "(def gh)"
+  "(abcd efgh)", "bcde"             => "(af gh)"
+  "(abc defg hi)", "efg"            => "(ab cd hi)"
+
+  // It merges otherwise.
+  "(ab cdef gh)", "def"             => "(abc gh)"
+  "(abcd efgh)", "bcdef"            => "agh"
+
+  // Branches do the same, and a leaf's neighbor may be under another one.
+  "((ab cd ef) (gh ij kl))", "ijkl" => "((ab cd) (ef gh))"
+  "((ab cd) (ef gh ij))", "ghij"    => "(ab cd ef)"
+  "((ab cde) (fg hi))", "ghi"       => "(ab cd ef)"
+
+  // Any number of levels can go.
+  "((ab cd) (ef gh))", "bcdefg"     => "ah"
+  "((ab cd) (ef gh))", "abcdef"     => "gh"
 }

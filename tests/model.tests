@@ -5,11 +5,12 @@ import pagevec { Commit, Outcome, Problem, Root, Vector }
 import random
 import ./audit { Audit, Storage, audit }
 
-// A position is taken modulo the number that there are to choose from.
+// A position, or the length of a range, is taken modulo the number that there are to choose from.
 type Step =
   | insert(position: u16, count: u8)
   | set(position: u16)
   | remove(position: u16, count: u8)
+  | cut(position: u16, count: u16)
   | read(position: u16, count: u8)
   | read_ahead
   | commit
@@ -49,6 +50,10 @@ fn World.take_step(edit self, step: Step) {
     :insert(pick, count) => @insert(Int(pick) % (@list.size + 1), count)
     :set(pick) => if not @list.is_empty() { @set(Int(pick) % @list.size) }
     :remove(pick, count) => for _ in 0..min(count, @list.size) { @remove(Int(pick) % @list.size) }
+    :cut(pick, count) => {
+      position = Int(pick) % (@list.size + 1)
+      @cut(position, Int(count) % (@list.size - position + 1))
+    }
     :read(pick, count) => {
       position = Int(pick) % (@list.size + 1)
       @read(position, min(count, @list.size - position))
@@ -92,6 +97,11 @@ fn World.set(edit self, position: Int) {
 fn World.remove(edit self, position: Int) {
   removed = @list.remove(position)
   expect @run((edit v) => v.remove(position)) == @records([removed])
+}
+
+fn World.cut(edit self, position: Int, count: Int) {
+  @run((edit v) => v.cut(position, count))
+  @list.remove_range(position, position + count)
 }
 
 fn World.read(edit self, position: Int, count: Int) {

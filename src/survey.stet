@@ -1,0 +1,68 @@
+// The first half of a range edit, which fails unless every page that pieces.stet may open is at
+// hand.
+
+import ./balance { Side }
+import ./cache { Cache }
+import ./layout { Level }
+import ./node { Link, PageNumber }
+import ./problem { Missing, Problem }
+
+// Checks the pages on the way to a record that will be next to a seam, and the neighbor of each on
+// the side away from that seam. A neighbor may be under another parent, so this returns the lowest
+// level that still lacks one.
+pub fn check_seam(
+  cache: Cache,
+  link: Link,
+  level: Level,
+  size: Size,
+  position: Size,
+  side: Side,
+) -> Level fails Missing | Problem {
+  decreases level
+
+  :branch(branch) = cache.follow(link, level, size) else return 0
+  (index, offset) = branch.locate(position)
+  lowest = check_seam(cache, branch.links[index], level - 1, branch.child_size(index), offset, side)
+  next = if side is :left { index - 1 } else { index + 1 }
+  if not 0 <= next < branch.links.size { return lowest }
+  check_neighbors(cache, branch.links[next], level - 1, branch.child_size(next), side, lowest)
+  level
+}
+
+// Checks a page that's on one side of a seam, and the nearest below it at each level down to
+// `lowest`.
+fn check_neighbors(cache: Cache, link: Link, level: Level, size: Size, side: Side, lowest: Level)
+    fails Missing | Problem {
+  decreases level
+
+  if cache.follow(link, level, size) is :branch(branch) and level > lowest {
+    index = if side is :left { branch.links.size - 1 } else { 0 }
+    check_neighbors(cache, branch.links[index], level - 1, branch.child_size(index), side, lowest)
+  }
+}
+
+// Checks each branch that has any of the records from `start` up to `end`, and no leaf. It fails
+// with all the missing ones that it can name so far, so it takes one try for each level.
+pub fn check_branches(cache: Cache, link: Link, level: Level, size: Size, start: Int, end: Int)
+    fails Missing | Problem {
+  decreases level
+
+  if level == 0 or end <= 0 or size <= start { return }
+  :branch(branch) = cache.follow(link, level, size) else panic("a leaf is at level 0")
+  var pages = List<PageNumber>()
+  for index, child in branch.links {
+    before = branch.start(index)
+    check_branches(
+      cache,
+      child,
+      level - 1,
+      branch.child_size(index),
+      start - before,
+      end - before,
+    ) catch Missing(missing) {
+      pages.extend(missing.pages)
+    }
+  }
+
+  if not pages.is_empty() { fail Missing { pages } }
+}

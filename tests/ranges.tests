@@ -1,0 +1,82 @@
+// What each range edit gives, and when it's refused.
+
+import pagevec { Commit, Outcome, Problem, Vector }
+import ./stored { Stored }
+
+// Each letter stands for a record that's filled with it.
+fn records(letters: Str) -> List<u8> { letters.bytes.flat_map(letter => List.filled(20, letter)) }
+
+// It has seven pages on three levels.
+fn a_to_j() -> Stored {
+  Stored(records("abcdefghij"), record_size: 20, page_size: 72)
+}
+
+// Returns the letters, which have to be the same after a commit and a reopening.
+fn letters_of(edit stored: Stored) -> Text {
+  found = stored.read_all()
+  _ = stored.commit()
+  expect stored.read_all() == found
+  letters = found.chunks(20).map(record => record[0]).utf8_lossy()
+  expect records(letters) == found
+  letters
+}
+
+fn after_cut(position: Int, count: Int) -> Text {
+  var stored = a_to_j()
+  stored.run((edit v) => v.cut(position, count))
+  letters_of(edit stored)
+}
+
+test after_cut {
+  2, 5  => "abhij"
+  0, 10 => ""
+}
+
+test "cutting everything frees every page, and leaves an ordinary empty vector" {
+  var stored = a_to_j()
+  stored.run((edit v) => v.cut(0, 10))
+  expect stored.vector.size() == 0
+  expect stored.commit().freed == [0, 1, 2, 3, 4, 5, 6]
+  stored.run((edit v) => v.append(records("X")))
+  expect letters_of(edit stored) == "X"
+}
+
+test "changed pages that are cut no longer count, and aren't written" {
+  var vector = Vector.new(record_size: 20, page_size: 72)
+  expect vector.append(records("a".repeat(1000))) == :done(())
+  expect vector.cut(1, 998) == :done(()) and vector.changed_pages() == 1
+  expect vector.commit() is :done(next) and next.pages.size == 1
+}
+
+type Call = cut(Int, Int)
+
+fn Call.make(self, edit vector: Vector) -> Outcome<()> fails Problem {
+  match self {
+    :cut(position, count) => vector.cut(position, count)
+  }
+}
+
+// Returns none if the call is done. It mustn't need or change a page, or get past a pending commit.
+fn refusal(call: Call) -> Problem? {
+  var vector = Vector.open(a_to_j().root), found: Problem? = none
+  {
+    outcome = call.make(edit vector)
+    expect outcome == :done(())
+  } catch problem {
+    found = problem
+  }
+
+  expect vector.size() == 10 and vector.changed_pages() == 0
+  expect vector.commit() is :done(Commit { pages: [], freed: [], .. })
+  expect call.make(edit vector) fails :commit_pending
+  found
+}
+
+test refusal {
+  :cut(8, 3)               => :out_of_range
+  :cut(11, 0)              => :out_of_range
+  :cut(-1, 1)              => :out_of_range
+  :cut(0, -1)              => :out_of_range
+  :cut(1, Int.max_value()) => :out_of_range
+  :cut(10, 0)              => none
+}
