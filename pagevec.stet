@@ -317,9 +317,17 @@ pub fn Vector.remove(edit self, position: Int) -> Outcome<List<u8>> fails Proble
 // Removes `count` records from a position on. It loads the pages around the range's ends and the
 // branches inside it, but not the leaves that it drops.
 pub fn Vector.cut(edit self, position: Int, count: Int) -> Outcome<()> fails Problem {
+  @replace(position, count, [])
+}
+
+// Puts any number of records, given end to end, in place of `count` from a position on. It loads
+// what cutting those would.
+pub fn Vector.replace(edit self, position: Int, count: Int, records: [u8]) -> Outcome<()>
+    fails Problem {
   if @pending is not none { fail :commit_pending }
   if position < 0 or count < 0 or count > @size() - position { fail :out_of_range }
-  @tree.cut(@cache, position, position + count) catch Missing(missing) {
+  if records.size % @record_size() != 0 { fail :wrong_record_size }
+  @tree.replace(@cache, position, position + count, records) catch Missing(missing) {
     return :needs(missing.pages)
   }
 

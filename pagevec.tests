@@ -314,4 +314,11 @@ test "a count that can't grow is refused" {
   expect vector.commit() fails :too_large
 }
 
+test "a replacement is too large only if its result would be" {
+  var longest = Vector.open(forged_root(size: 1 << 56))
+  expect longest.replace(5, 1, records("abc")[1..]) fails :wrong_record_size
+  expect longest.replace(5, 1, records("ab")) fails :too_large
+  expect longest.replace(5, 2, records("ab")) == :needs([6])
+}
+
 expect "{Problem.damaged(7)}" == "page 7 is damaged, or belongs to another commit"

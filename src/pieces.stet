@@ -27,6 +27,12 @@ fn surveyed(cache: Cache, link: Link, level: Level, size: Size) -> read Node {
   cache.follow(link, level, size) catch _ { panic("an edit checks for its pages before it starts") }
 }
 
+// Makes a piece of any number of new records.
+pub fn Rebuild.new_leaf(edit self, records: [u8]) -> Node {
+  @changes.page_count += 1
+  :leaf(copy records)
+}
+
 // Takes the last `count` records off some pieces.
 pub fn Rebuild.take_last(
   edit self,
@@ -118,11 +124,7 @@ fn Rebuild.discard_below(edit self, cache: Cache, node: Node) {
 // Makes one tree of some pieces, from the leaves up. It returns the top page and its level.
 pub fn Rebuild.assemble(edit self, cache: Cache, take pieces: List<Node>) -> (Link, Level) {
   layout = cache.layout
-  if pieces.is_empty() {
-    pieces.push(:leaf([]))
-    @changes.page_count += 1
-  }
-
+  if pieces.is_empty() { pieces.push(@new_leaf([])) }
   while pieces.size > 1 or @makes_several_pages(pieces[0], layout) {
     at = pieces.find_min_by(piece => piece.level()) else panic("there's always a piece")
     level = pieces[at].level()

@@ -360,11 +360,14 @@ fn child_entries(cache: Cache, branch: Branch, index: Int) -> Size? fails Missin
   cache.follow(link, branch.level - 1, branch.child_size(index)).entries(cache.layout)
 }
 
-// Removes the records from `start` up to `end`.
-pub fn Tree.cut(edit self, cache: Cache, start: Size, end: Size) fails Missing | Problem {
+// Puts records in place of those from `start` up to `end`.
+pub fn Tree.replace(edit self, cache: Cache, start: Size, end: Size, records: [u8])
+    fails Missing | Problem {
   require start <= end <= @size
 
-  if start == end { return }
+  added = records.size / cache.layout.record_size
+  size = Size.of(@size - (end - start) + added) else fail Problem.too_large
+  if start == end and added == 0 { return }
   _ = cache.follow(@top, @level, @size)
   @check_ends(cache, start, end)
   check_branches(cache, @top, @level, @size, start, end)
@@ -373,9 +376,10 @@ pub fn Tree.cut(edit self, cache: Cache, start: Size, end: Size) fails Missing |
   tail = rebuild.take_last(cache, edit pieces, @size - end)
   dropped = rebuild.take_last(cache, edit pieces, end - start)
   rebuild.discard(cache, dropped)
+  if added > 0 { pieces.push(rebuild.new_leaf(records)) }
   pieces.append(tail)
   (top, level) = rebuild.assemble(cache, pieces)
-  self = Tree { size: @size - (end - start), level, top, changes: take rebuild.changes }
+  self = Tree { size, level, top, changes: take rebuild.changes }
 }
 
 // Fails unless the pages just before `start`, and those just after `end`, are at hand.

@@ -89,7 +89,7 @@ test "a branch of branches borrows from its right neighbor, when only that one c
 fn after_cut(picture: Str, letters: Str) -> Text {
   var tree = tree_of(picture)
   start = Int(letters[0]) - 'a'
-  tree.cut(Cache.new(tiny, 0), start, start + letters.size)
+  tree.replace(Cache.new(tiny, 0), start, start + letters.size, [])
   after = picture_of(tree.top)
   expect tree == tree_of(after)
   after

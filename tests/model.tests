@@ -11,6 +11,7 @@ type Step =
   | set(position: u16)
   | remove(position: u16, count: u8)
   | cut(position: u16, count: u16)
+  | replace(position: u16, count: u16, added: u8)
   | read(position: u16, count: u8)
   | read_ahead
   | commit
@@ -50,9 +51,13 @@ fn World.take_step(edit self, step: Step) {
     :insert(pick, count) => @insert(Int(pick) % (@list.size + 1), count)
     :set(pick) => if not @list.is_empty() { @set(Int(pick) % @list.size) }
     :remove(pick, count) => for _ in 0..min(count, @list.size) { @remove(Int(pick) % @list.size) }
-    :cut(pick, count) => {
-      position = Int(pick) % (@list.size + 1)
-      @cut(position, Int(count) % (@list.size - position + 1))
+    :cut(pick, length) => {
+      (position, count) = @range(pick, length)
+      @cut(position, count)
+    }
+    :replace(pick, length, added) => {
+      (position, count) = @range(pick, length)
+      @replace(position, count, added)
     }
     :read(pick, count) => {
       position = Int(pick) % (@list.size + 1)
@@ -81,6 +86,11 @@ fn World.take_step(edit self, step: Step) {
   expect @vector.size() == @list.size and @vector.cached_pages() <= @shape.cache_pages
 }
 
+fn World.range(self, pick: Int, length: Int) -> (Int, Int) {
+  position = pick % (@list.size + 1)
+  (position, length % (@list.size - position + 1))
+}
+
 fn World.insert(edit self, position: Int, count: Int) {
   items = List.filled_by(count, _ => @new_item())
   records = @records(items)
@@ -102,6 +112,13 @@ fn World.remove(edit self, position: Int) {
 fn World.cut(edit self, position: Int, count: Int) {
   @run((edit v) => v.cut(position, count))
   @list.remove_range(position, position + count)
+}
+
+fn World.replace(edit self, position: Int, count: Int, added: Int) {
+  items = List.filled_by(added, _ => @new_item())
+  records = @records(items)
+  @run((edit v) => v.replace(position, count, records))
+  @list.replace_range(position, position + count, items)
 }
 
 fn World.read(edit self, position: Int, count: Int) {

@@ -48,11 +48,25 @@ test "changed pages that are cut no longer count, and aren't written" {
   expect vector.commit() is :done(next) and next.pages.size == 1
 }
 
-type Call = cut(Int, Int)
+fn after_replace(position: Int, count: Int, letters: Str) -> Text {
+  var stored = a_to_j()
+  stored.run((edit v) => v.replace(position, count, records(letters)))
+  letters_of(edit stored)
+}
+
+test after_replace {
+  1, 3, "XY"  => "aXYefghij"
+  8, 2, "XYZ" => "abcdefghXYZ"
+  10, 0, "X"  => "abcdefghijX"
+  0, 10, "X"  => "X"
+}
+
+type Call = cut(position: Int, count: Int) | replace(position: Int, count: Int, bytes: Size)
 
 fn Call.make(self, edit vector: Vector) -> Outcome<()> fails Problem {
   match self {
     :cut(position, count) => vector.cut(position, count)
+    :replace(position, count, bytes) => vector.replace(position, count, "X".repeat(bytes))
   }
 }
 
@@ -79,4 +93,8 @@ test refusal {
   :cut(0, -1)              => :out_of_range
   :cut(1, Int.max_value()) => :out_of_range
   :cut(10, 0)              => none
+  :replace(8, 3, 21)       => :out_of_range
+  :replace(0, 5, 21)       => :wrong_record_size
+  :replace(4, 0, 1)        => :wrong_record_size
+  :replace(4, 0, 0)        => none
 }
