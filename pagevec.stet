@@ -217,7 +217,7 @@ pub fn Vector.read(edit self, position: Int, count: Int) -> Outcome<List<u8>> fa
 
   claim if (old self).is_current() { succeeds == (0 <= position <= position + count <= @size()) }
 
-  if position < 0 or count < 0 or count > @size() - position { fail :out_of_range }
+  if not @has_range(position, count) { fail :out_of_range }
   records = @tree.read(@cache, position, position + count) catch Missing(missing) {
     return :needs(missing.pages)
   }
@@ -325,7 +325,7 @@ pub fn Vector.cut(edit self, position: Int, count: Int) -> Outcome<()> fails Pro
 pub fn Vector.replace(edit self, position: Int, count: Int, records: [u8]) -> Outcome<()>
     fails Problem {
   if @pending is not none { fail :commit_pending }
-  if position < 0 or count < 0 or count > @size() - position { fail :out_of_range }
+  if not @has_range(position, count) { fail :out_of_range }
   if records.size % @record_size() != 0 { fail :wrong_record_size }
   @tree.replace(@cache, position, position + count, records) catch Missing(missing) {
     return :needs(missing.pages)
@@ -333,6 +333,28 @@ pub fn Vector.replace(edit self, position: Int, count: Int, records: [u8]) -> Ou
 
   @cache.trim()
   :done(())
+}
+
+// Takes out `count` records from a position on, and puts them back so that the first is at `to` in
+// the resulting list. It loads only the pages around the block's ends and its new place.
+pub fn Vector.move(edit self, position: Int, count: Int, to: Int) -> Outcome<()> fails Problem {
+  if @pending is not none { fail :commit_pending }
+  if not @has_range(position, count) or not @has_range(to, count) { fail :out_of_range }
+
+  // The block changes places with the records that it passes.
+  (start, middle, end) = if to < position {
+    (to, position, position + count)
+  } else {
+    (position, position + count, to + count)
+  }
+
+  @tree.rotate(@cache, start, middle, end) catch Missing(missing) { return :needs(missing.pages) }
+  @cache.trim()
+  :done(())
+}
+
+fn Vector.has_range(self, position: Int, count: Int) -> Bool {
+  position >= 0 and 0 <= count <= @size() - position
 }
 
 // Returns the pages to store, the root to record after them, and the pages that are then free. Like

@@ -224,11 +224,14 @@ test "the cache keeps as many pages as its limit allows, whichever operation fin
 
   vector = Vector.open(saved.root, cache_bytes: 5 * 8192)
   for stored in saved.pages { vector.supply(stored.number, stored.bytes) }
-  match each("get", "set", "insert", "remove", "commit") {
+  match each("get", "set", "insert", "remove", "cut", "replace", "move", "commit") {
     "get" => expect vector.get(0) is :done(_)
     "set" => expect vector.set(0, "x") is :done(_)
     "insert" => expect vector.insert(0, "x") is :done(_)
     "remove" => expect vector.remove(0) is :done(_)
+    "cut" => expect vector.cut(0, 2) is :done(_)
+    "replace" => expect vector.replace(0, 2, "x") is :done(_)
+    "move" => expect vector.move(0, 2, 1) is :done(_)
     else => expect vector.commit() is :done(_)
   }
 

@@ -382,6 +382,27 @@ pub fn Tree.replace(edit self, cache: Cache, start: Size, end: Size, records: [u
   self = Tree { size, level, top, changes: take rebuild.changes }
 }
 
+// Has the records from `start` up to `middle` change places with those from there up to `end`.
+pub fn Tree.rotate(edit self, cache: Cache, start: Size, middle: Size, end: Size)
+    fails Missing | Problem {
+  require start <= middle <= end <= @size
+
+  if start == middle or middle == end { return }
+  @check_ends(cache, start, start)
+  @check_ends(cache, middle, middle)
+  @check_ends(cache, end, end)
+
+  var (rebuild, pieces) = @take_apart(cache)
+  tail = rebuild.take_last(cache, edit pieces, @size - end)
+  second = rebuild.take_last(cache, edit pieces, end - middle)
+  first = rebuild.take_last(cache, edit pieces, middle - start)
+  pieces.append(second)
+  pieces.append(first)
+  pieces.append(tail)
+  (top, level) = rebuild.assemble(cache, pieces)
+  self = Tree { size: @size, level, top, changes: take rebuild.changes }
+}
+
 // Fails unless the pages just before `start`, and those just after `end`, are at hand.
 fn Tree.check_ends(self, cache: Cache, start: Size, end: Size) fails Missing | Problem {
   if start > 0 { _ = check_seam(cache, @top, @level, @size, start - 1, :left) }

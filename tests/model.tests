@@ -12,6 +12,7 @@ type Step =
   | remove(position: u16, count: u8)
   | cut(position: u16, count: u16)
   | replace(position: u16, count: u16, added: u8)
+  | move(position: u16, count: u16, to: u16)
   | read(position: u16, count: u8)
   | read_ahead
   | commit
@@ -58,6 +59,10 @@ fn World.take_step(edit self, step: Step) {
     :replace(pick, length, added) => {
       (position, count) = @range(pick, length)
       @replace(position, count, added)
+    }
+    :move(pick, length, to) => {
+      (position, count) = @range(pick, length)
+      @move(position, count, Int(to) % (@list.size - count + 1))
     }
     :read(pick, count) => {
       position = Int(pick) % (@list.size + 1)
@@ -119,6 +124,13 @@ fn World.replace(edit self, position: Int, count: Int, added: Int) {
   records = @records(items)
   @run((edit v) => v.replace(position, count, records))
   @list.replace_range(position, position + count, items)
+}
+
+fn World.move(edit self, position: Int, count: Int, to: Int) {
+  @run((edit v) => v.move(position, count, to))
+  block = copy @list[position..position + count]
+  @list.remove_range(position, position + count)
+  @list.replace_range(to, to, block)
 }
 
 fn World.read(edit self, position: Int, count: Int) {
@@ -263,6 +275,31 @@ fn random_step(edit rng: random.Rng, inserts: u8, removals: u8) -> Step {
     39..=40 => :read_ahead
     41 => :commit_at_second_try(u8.wrap(position))
     else => :crash
+  }
+}
+
+test "range edits of a deep tree agree with a plain list, among all the other steps" (
+  shape: Shape,
+  seed: u64,
+) {
+  var world = World.new(shape), rng = random.new(seed)
+  for _ in 0..60 {
+    if world.list.size < 100 { world.take_step(:insert(u16.wrap(rng.next()), 200)) }
+    world.take_step(random_range_edit(edit rng))
+    world.take_step(random_step(edit rng, inserts: 4, removals: 4))
+  }
+
+  world.take_step(:commit)
+}
+
+// Half of the ranges are short.
+fn random_range_edit(edit rng: random.Rng) -> Step {
+  position = u16.wrap(rng.next())
+  count = if rng.below(2) == 0 { u16(rng.below(12)) } else { u16.wrap(rng.next()) }
+  match rng.below(4) {
+    0 => :cut(position, count)
+    1 => :replace(position, count, u8(rng.below(30)))
+    else => :move(position, count, u16.wrap(rng.next()))
   }
 }
 

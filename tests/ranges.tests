@@ -61,12 +61,36 @@ test after_replace {
   0, 10, "X"  => "X"
 }
 
-type Call = cut(position: Int, count: Int) | replace(position: Int, count: Int, bytes: Size)
+fn after_move(position: Int, count: Int, to: Int) -> Text {
+  var stored = a_to_j()
+  stored.run((edit v) => v.move(position, count, to))
+  letters_of(edit stored)
+}
+
+test after_move {
+  1, 3, 5 => "aefghbcdij"
+  7, 3, 0 => "hijabcdefg"
+  0, 6, 1 => "gabcdefhij"
+}
+
+test "range edits follow other edits with no commit between them" {
+  var stored = a_to_j()
+  stored.run((edit v) => v.insert(5, records("XYZ")))
+  stored.run((edit v) => v.move(4, 5, 0))
+  stored.run((edit v) => v.cut(2, 6))
+  expect letters_of(edit stored) == "eXdghij"
+}
+
+type Call =
+  | cut(position: Int, count: Int)
+  | replace(position: Int, count: Int, bytes: Size)
+  | move(position: Int, count: Int, to: Int)
 
 fn Call.make(self, edit vector: Vector) -> Outcome<()> fails Problem {
   match self {
     :cut(position, count) => vector.cut(position, count)
     :replace(position, count, bytes) => vector.replace(position, count, "X".repeat(bytes))
+    :move(position, count, to) => vector.move(position, count, to)
   }
 }
 
@@ -87,14 +111,23 @@ fn refusal(call: Call) -> Problem? {
 }
 
 test refusal {
-  :cut(8, 3)               => :out_of_range
-  :cut(11, 0)              => :out_of_range
-  :cut(-1, 1)              => :out_of_range
-  :cut(0, -1)              => :out_of_range
-  :cut(1, Int.max_value()) => :out_of_range
-  :cut(10, 0)              => none
-  :replace(8, 3, 21)       => :out_of_range
-  :replace(0, 5, 21)       => :wrong_record_size
-  :replace(4, 0, 1)        => :wrong_record_size
-  :replace(4, 0, 0)        => none
+  :cut(8, 3)                   => :out_of_range
+  :cut(11, 0)                  => :out_of_range
+  :cut(-1, 1)                  => :out_of_range
+  :cut(0, -1)                  => :out_of_range
+  :cut(1, Int.max_value())     => :out_of_range
+  :cut(10, 0)                  => none
+  :replace(8, 3, 21)           => :out_of_range
+  :replace(0, 5, 21)           => :wrong_record_size
+  :replace(4, 0, 1)            => :wrong_record_size
+  :replace(4, 0, 0)            => none
+  :move(1, 3, 8)               => :out_of_range
+  :move(1, 3, -1)              => :out_of_range
+  :move(8, 3, 0)               => :out_of_range
+  :move(8, 3, 8)               => :out_of_range
+  :move(3, 0, 11)              => :out_of_range
+  :move(1, 3, Int.max_value()) => :out_of_range
+  :move(1, 3, Int.min_value()) => :out_of_range
+  :move(2, 4, 2)               => none
+  :move(3, 0, 10)              => none
 }
