@@ -8,7 +8,11 @@ pub data Audit {
   reachable: Set<Int> = Set(),  // Every page that the root leads to.
   free: Set<Int> = Set(),
   levels: Int = 0,
+  spans: Map<Int, Span> = Map(),  // Where each page of the tree is.
 }
+
+// The records from `start` up to `end` are in this page or below it.
+pub data Span { level: Int, start: Int, end: Int }
 
 // Fails the test unless the root leads to a sound tree, and every other page is on its free list.
 pub fn audit(storage: Storage, root: [u8]) -> Audit {
@@ -50,8 +54,10 @@ fn Audit.add_tree(edit self, storage: Storage, root: [u8], address: [u8], level:
   expect if is_top { level == 0 or entries >= 2 } else { 2 * entries >= capacity }
 
   body = page[12..12 + entries * entry_size]
+  (number, start) = (Int(address.load_le64(0)), @records.size / Int(root.load_le32(12)))
   if level == 0 {
     @records.extend(body)
+    @spans[number] = Span { level, start, end: start + entries }
     return entries
   }
 
@@ -62,6 +68,7 @@ fn Audit.add_tree(edit self, storage: Storage, root: [u8], address: [u8], level:
     total += size
   }
 
+  @spans[number] = Span { level, start, end: start + total }
   total
 }
 

@@ -29,7 +29,9 @@ fn World.take_step(edit self) {
   reading = Reading.all[@rng.below(Reading.all.size)]
   position = @rng.below(@vector.size() + 1)
   (start, has_record) = (position * record_size, position < @vector.size())
-  match @rng.below(7) {
+  count = @rng.below(min(@vector.size() - position, 12) + 1)
+  end = start + count * record_size
+  match @rng.below(10) {
     0 => @supply_from_history()
     1 => @commit(reading)
     2 => {
@@ -47,6 +49,23 @@ fn World.take_step(edit self) {
     4 if has_record => if @run(reading, (edit v) => v.remove(position)) is some(record) {
       expect record == @list[start..start + record_size]
       @list.remove_range(start, start + record_size)
+    }
+    5 => if @run(reading, (edit v) => v.cut(position, count)) is not none {
+      @list.remove_range(start, end)
+    }
+    6 => {
+      records = @rng.bytes(@rng.below(30) * record_size)
+      if @run(reading, (edit v) => v.replace(position, count, records)) is not none {
+        @list.replace_range(start, end, records)
+      }
+    }
+    7 => {
+      to = @rng.below(@vector.size() - count + 1)
+      if @run(reading, (edit v) => v.move(position, count, to)) is not none {
+        block = copy @list[start..end]
+        @list.remove_range(start, end)
+        @list.replace_range(to * record_size, to * record_size, block)
+      }
     }
     else => if @run(reading, (edit v) => v.read(position, v.size() - position)) is some(records) {
       expect records == @list[start..]
