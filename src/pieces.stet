@@ -106,11 +106,10 @@ pub fn Rebuild.discard(edit self, cache: Cache, pieces: [Node]) {
 }
 
 fn Rebuild.discard_below(edit self, cache: Cache, node: Node) {
-  decreases node.level()
-
   :branch(branch) = node else return
   for index, link in branch.links {
     if branch.level > 1 {
+      // allow(may-not-terminate): each call is one level further down the tree.
       @discard_below(cache, surveyed(cache, link, branch.level - 1, branch.child_size(index)))
     }
 
