@@ -1,16 +1,20 @@
 // A program that uses the package. It edits a list of words in a file.
 
 import cli
+import pagevec { Outcome, Problem, Vector }
 import ./vector_file { VectorFile }
 
 const record_size = 32
 
 // Edits a list of words that's kept in a file.
 type Command =
-  | create(file: cli.File)                               // make an empty list
+  | create(file: cli.File)  // make an empty list
   | insert(file: cli.File, position: Int, words: Words)  // insert words at a position
-  | remove(file: cli.File, position: Int)                // remove a word, and print it
-  | show(file: cli.File)                                 // print every word
+  | remove(file: cli.File, position: Int)  // remove a word, and print it
+  | cut(file: cli.File, position: Int, count: Int)  // remove a run of words
+  | replace(file: cli.File, position: Int, count: Int, words: List<Word>)  // replace a run
+  | move(file: cli.File, position: Int, count: Int, to: Int)  // move a run to begin at TO
+  | show(file: cli.File)  // print every word
 
 Command is cli.Cli
 
@@ -25,20 +29,31 @@ fn main() -> u8 {
     :create(file) => vector_file.create(file.path(), record_size)
     :insert(file, position, words) => {
       records = words.flat_map(word => to_record(word))
-      var list = vector_file.open(file.path())
-      list.run((edit vector) => vector.insert(position, records))
-      list.commit()
+      change(file, (edit vector) => vector.insert(position, records))
     }
     :remove(file, position) => {
-      var list = vector_file.open(file.path())
-      record = list.run((edit vector) => vector.remove(position))
-      list.commit()
+      record = change(file, (edit vector) => vector.remove(position))
       Console.print(to_word(record))
     }
+    :cut(file, position, count) => change(file, (edit vector) => vector.cut(position, count))
+    :replace(file, position, count, words) => {
+      records = words.flat_map(word => to_record(word))
+      change(file, (edit vector) => vector.replace(position, count, records))
+    }
+    :move(file, position, count, to) =>
+      change(file, (edit vector) => vector.move(position, count, to))
     :show(file) => show(vector_file.open(file.path()))
   }
 
   0
+}
+
+// Makes one edit, and commits it.
+fn change<T: Owned>(file: cli.File, operation: fn(edit Vector) -> Outcome<T> fails Problem) -> T {
+  var list = vector_file.open(file.path())
+  value = list.run(operation)
+  list.commit()
+  value
 }
 
 // The list may be larger than memory, so it's read a part at a time.

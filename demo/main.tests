@@ -25,6 +25,24 @@ test "each run finds what the last one committed" {
   expect words("show colors") == "green\nblue\n"
 }
 
+test "a run of words is moved, replaced and cut" {
+  expect words("create colors") == ""
+  expect words("insert colors 0 red green blue cyan pink") == ""
+  expect words("move colors 0 2 3") == ""
+  expect words("show colors") == "blue\ncyan\npink\nred\ngreen\n"
+  expect words("replace colors 1 2 gray") == ""
+  expect words("show colors") == "blue\ngray\nred\ngreen\n"
+  expect words("cut colors 0 3") == ""
+  expect words("show colors") == "green\n"
+
+  expect run_demo("remove colors 1") == (1, "")
+  expect run_demo("cut colors 0 2") == (1, "")
+  expect words("show colors") == "green\n"
+
+  expect words("replace colors 0 1") == ""
+  expect words("show colors") == ""
+}
+
 test "a power cut doesn't lose the last commit of an older file" {
   older.create("colors", record_size)
   older.append("colors", to_record("red"))
