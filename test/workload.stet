@@ -1,6 +1,7 @@
 // Fills a real file with records of 8 bytes, edits it at random, and checks all that it then holds.
 
 import io
+import pagevec { Outcome, Problem, Vector }
 import random
 import /demo/vector_file { VectorFile }
 
@@ -27,6 +28,11 @@ pub fn run(size: Size) {
     )
     timed("{edit_count.with_commas()} random lookups", () => look_up(path, edits))
     timed("read it all", () => check_all(path, size, total))
+
+    edit_half(path, "move", (edit vector) => vector.move(size / 10, size / 2, size * 4 / 10))
+    check_record(path, size * 4 / 10, expected_at(edits, size / 10))
+    edit_half(path, "cut", (edit vector) => vector.cut(size * 4 / 10, size / 2))
+    check_record(path, size * 4 / 10, expected_at(edits, size * 9 / 10))
   })
 }
 
@@ -101,6 +107,31 @@ fn check_all(path: Path, size: Size, expected_total: Int) {
   }
 
   if total != expected_total { panic("a record was lost or changed") }
+}
+
+// Opens the file, makes one range edit and commits it.
+fn edit_half(path: Path, verb: Str, operation: fn(edit Vector) -> Outcome<()> fails Problem) {
+  var tries = 0, loads = 0, changed = 0
+  timed("{verb} half of it and commit", () => {
+    var list = vector_file.open(path)
+    list.run((edit vector) => {
+      outcome = operation(edit vector)
+      tries += 1
+      if outcome is :needs(numbers) { loads += numbers.size }
+      outcome
+    })
+
+    changed = list.vector.changed_pages()
+    list.commit()
+  })
+
+  Console.print("the {verb} took {tries} tries, loaded {loads} pages and changed {changed}")
+}
+
+fn check_record(path: Path, position: Int, expected: Int) {
+  var list = vector_file.open(path)
+  record = list.run((edit vector) => vector.get(position))
+  if value_of(record) != expected { panic("record {position} is wrong") }
 }
 
 fn value_of(record: [u8]) -> Int { record.le_i64(0) else panic("a record has 8 bytes") }
