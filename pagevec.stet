@@ -15,7 +15,9 @@ import ./src/page
 import ./src/problem { Missing }
 import ./src/root
 import ./src/space { Space }
-import ./src/storage { Storage, is_range, is_spliced, no_pages, page_is_intact, size_is_right }
+import ./src/storage {
+  Storage, is_moved, is_range, is_spliced, no_pages, page_is_intact, size_is_right,
+}
 import ./src/tree { Tree }
 import ./src/version {
   Version, list_page_is_apart, next_is_stored, outlasts_a_crash, storing_is_enough,
@@ -317,6 +319,17 @@ pub fn Vector.remove(edit self, position: Int) -> Outcome<List<u8>> fails Proble
 // Removes `count` records from a position on. It loads the pages around the range's ends and the
 // branches inside it, but not the leaves that it drops.
 pub fn Vector.cut(edit self, position: Int, count: Int) -> Outcome<()> fails Problem {
+  claim if old @pending is not none { fails :commit_pending }
+  claim if succeeds and result is :needs(numbers) { @may_ask_for(numbers) }
+  claim if fails or result is :needs(_) { identical(self, old self) }
+  claim if (old self).is_sound() and succeeds and result is :done(_) {
+    @is_edit_of(old self, position, count, [])
+  }
+
+  claim if (old self).is_current() and old @pending is none {
+    succeeds == (0 <= position <= position + count <= (old self).size())
+  }
+
   @replace(position, count, [])
 }
 
@@ -324,6 +337,20 @@ pub fn Vector.cut(edit self, position: Int, count: Int) -> Outcome<()> fails Pro
 // what cutting those would.
 pub fn Vector.replace(edit self, position: Int, count: Int, records: [u8]) -> Outcome<()>
     fails Problem {
+  claim if old @pending is not none { fails :commit_pending }
+  claim if succeeds and result is :needs(numbers) { @may_ask_for(numbers) }
+  claim if fails or result is :needs(_) { identical(self, old self) }
+  claim if (old self).is_sound() and succeeds and result is :done(_) {
+    @is_edit_of(old self, position, count, records)
+  }
+
+  claim if (old self).is_current() and old @pending is none {
+    succeeds
+      == (0 <= position <= position + count <= (old self).size()
+        and records.size % @record_size() == 0
+        and (old self).size() - count + records.size / @record_size() <= 1 << 56)
+  }
+
   if @pending is not none { fail :commit_pending }
   if not @has_range(position, count) { fail :out_of_range }
   if records.size % @record_size() != 0 { fail :wrong_record_size }
@@ -338,6 +365,20 @@ pub fn Vector.replace(edit self, position: Int, count: Int, records: [u8]) -> Ou
 // Takes out `count` records from a position on, and puts them back so that the first is at `to` in
 // the resulting list. It loads only the pages around the block's ends and its new place.
 pub fn Vector.move(edit self, position: Int, count: Int, to: Int) -> Outcome<()> fails Problem {
+  claim if old @pending is not none { fails :commit_pending }
+  claim if succeeds and result is :needs(numbers) { @may_ask_for(numbers) }
+  claim if fails or result is :needs(_) { identical(self, old self) }
+  claim @size() == (old self).size()
+  claim if (old self).is_sound() and succeeds and result is :done(_) {
+    @is_move_of(old self, position, count, to)
+  }
+
+  claim if (old self).is_current() and old @pending is none {
+    succeeds
+      == (0 <= position <= position + count <= (old self).size()
+        and 0 <= to <= (old self).size() - count)
+  }
+
   if @pending is not none { fail :commit_pending }
   if not @has_range(position, count) or not @has_range(to, count) { fail :out_of_range }
 
@@ -476,6 +517,13 @@ pub spec fn Vector.is_edit_of(
     (position + count) * @record_size(),
     added,
   )
+}
+
+// Whether its records are those of `before`, with `count` of them from a position on taken out, and
+// put back at `to`.
+pub spec fn Vector.is_move_of(self, before: Vector, position: Int, count: Int, to: Int) -> Bool {
+  width = @record_size()
+  is_moved(@records(), before.records(), position * width, (position + count) * width, to * width)
 }
 
 // It's still sound if it was, and still current if it was.

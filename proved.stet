@@ -42,6 +42,25 @@ fn insert_and_remove(edit vector: Vector, position: Int, record: [u8]) -> List<u
   found
 }
 
+// The records that replace a range are the ones that are read back.
+fn replace_and_read(edit vector: Vector, position: Int, count: Int, records: [u8]) -> List<u8>? {
+  require records.size % vector.record_size() == 0
+  claim if (old vector).is_sound() and succeeds and result is some(found) { found == records }
+
+  :done(_) = vector.replace(position, count, records) else return none
+  :done(found) = vector.read(position, records.size / vector.record_size()) else return none
+  found
+}
+
+// Wherever a block is moved, cutting it there leaves all the other records, in their order.
+fn move_and_cut(edit vector: Vector, position: Int, count: Int, to: Int) -> Bool {
+  claim if (old vector).is_sound() and succeeds and result {
+    vector.is_edit_of(old vector, position, count, [])
+  }
+
+  vector.move(position, count, to) is :done(_) and vector.cut(to, count) is :done(_)
+}
+
 // Whatever edits a vector has, committing them changes none of what's read.
 fn read_after_commit(edit vector: Vector, position: Int, count: Int) -> List<u8>? {
   claim if (old vector).is_sound() and succeeds and result is some(found) {
@@ -59,5 +78,7 @@ test "those calls finish on a vector that has all of its pages" {
   expect vector.append("ant bee ") == :done(())
   expect set_and_get(edit vector, 1, "cat ") == copy "cat ".bytes
   expect insert_and_remove(edit vector, 1, "dog ") == copy "dog ".bytes
+  expect replace_and_read(edit vector, 0, 1, "eel fox ") == copy "eel fox ".bytes
+  expect move_and_cut(edit vector, 0, 2, 1)
   expect read_after_commit(edit vector, 1, 0) == List<u8>()
 }

@@ -17,6 +17,8 @@ pub fn is_underfull(entries: Int, capacity: Capacity) -> Bool {
 
 // Whether two pages that have this many entries between them can both be at least half full.
 pub fn can_share(entries: Size, capacity: Capacity) -> Bool {
+  claim result == (entries >= 2 * capacity.ceil_div(2))
+
   not is_underfull(entries / 2, capacity)
 }
 

@@ -5,11 +5,16 @@
 // A piece is a page that has no parent, and may have too few entries or too many. All that's below
 // it is still balanced, and goes along with it unread. Each piece counts as a changed page.
 
+part lemmas/pieces
+
 import ./balance { can_share, is_underfull }
 import ./cache { Cache }
 import ./changes { Changes }
 import ./layout { Layout, Level }
-import ./node { Branch, Child, Link, Node }
+import ./node { Branch, Child, Link, Node, PageNumber }
+import ./storage {
+  Storage, child_is_in_place, children_join, one_child, pair_joins, size_is_right, two_children,
+}
 
 pub data Rebuild {
   changes: Changes,
@@ -18,12 +23,25 @@ pub data Rebuild {
 
 // Makes a piece of a page.
 pub fn Rebuild.open(edit self, cache: Cache, take child: Child, level: Level) -> Node {
+  claim if cache.is_unforged() and cache.storage.has(old child.link) {
+    identical(result, cache.storage.node(old child.link))
+      and is_permutation(
+        cache.storage.numbers(result) + @changes.replaced,
+        cache.storage.numbers_at(old child.link) + old @changes.replaced,
+      )
+  }
+
   _ = surveyed(cache, child.link, level, child.size)
   @opened.push(level)
   @changes.take_node(cache, take child.link)
 }
 
 fn surveyed(cache: Cache, link: Link, level: Level, size: Size) -> read Node {
+  claim cache.is_at_hand(link)
+  claim if cache.is_unforged() and cache.storage.has(link) {
+    identical(result, cache.storage.node(link))
+  }
+
   cache.follow(link, level, size) catch _ { panic("an edit checks for its pages before it starts") }
 }
 
@@ -40,39 +58,94 @@ pub fn Rebuild.take_last(
   edit pieces: List<Node>,
   count: Size,
 ) -> List<Node> {
+  spec storage = cache.storage
+  spec is_ready = cache.is_unforged() and are_sound(storage, old pieces)
+  claim if is_ready {
+    are_sound(storage, pieces)
+      and are_sound(storage, result)
+      and records_in(storage, pieces) + records_in(storage, result)
+        == records_in(storage, old pieces)
+      and is_permutation(
+        @numbers(storage, pieces) + numbers_in(storage, result),
+        (old self).numbers(storage, old pieces),
+      )
+      and records_in(storage, result).size == count * cache.layout.record_size
+  }
+
   var taken = List<Node>(), wanted = count
   while wanted > 0 {
-    last = pieces.pop() else panic("the pieces have that many records")
-    size = last.size(cache.layout)
+    invariant if is_ready { @keeps(storage, pieces + taken, old self, old pieces) }
+    invariant if is_ready {
+      records_in(storage, taken).size == (count - wanted) * cache.layout.record_size
+    }
+
+    last = pieces.size - 1
+    size = pieces[last].size(cache.layout)
     if size <= wanted {
-      taken.insert(0, last)
+      proof if is_ready { size_is_right(storage, pieces[last]) }
+      spec all = pieces + taken
+      taken.insert(0, pieces.remove(last))
+      prove identical(pieces + taken, all)
       wanted -= size
     } else {
-      pieces.append(@break_up(cache, last, size - wanted))
+      proof runs_join(storage, pieces, taken)
+      @break_up(cache, edit pieces, last, size - wanted)
+      proof runs_join(storage, pieces, taken)
     }
   }
 
+  proof runs_join(storage, pieces, taken)
   taken
 }
 
 // Takes one step toward a position in a piece: divides it there, or opens its only child.
-fn Rebuild.break_up(edit self, cache: Cache, take piece: Node, position: Size) -> List<Node> {
+fn Rebuild.break_up(edit self, cache: Cache, edit pieces: List<Node>, at: Size, position: Size) {
+  spec storage = cache.storage
+  spec is_ready = cache.is_unforged() and are_sound(storage, old pieces)
+  claim if is_ready { @keeps(storage, pieces, old self, old pieces) }
+
+  piece = pieces.remove(at)
+  proof one_piece(storage, piece)
   level = piece.level()
   if has_one_child(piece) {
-    child = @only_child(piece)
-    return [@open(cache, child, level - 1)]
+    child = @only_child(piece, cache.storage)
+    page = @open(cache, child, level - 1)
+    proof one_piece(storage, page)
+    spec made: List<Node> = [page]
+    pieces.insert(at, page)
+    proof if is_ready {
+      replaces_pieces(storage, self, pieces, old self, old pieces, at, [(old pieces)[at]], made)
+    }
+  } else {
+    entries = if piece is :branch(branch) { max(branch.locate(position).0, 1) } else { position }
+    (left, right) = divide(cache, piece, entries)
+    proof two_pieces(storage, left, right)
+    spec made: List<Node> = [left, right]
+    pieces.replace_range(at, at, [left, right])
+    @changes.page_count += 1
+    proof if is_ready {
+      replaces_pieces(storage, self, pieces, old self, old pieces, at, [(old pieces)[at]], made)
+    }
   }
-
-  entries = if piece is :branch(branch) { max(branch.locate(position).0, 1) } else { position }
-  (left, right) = divide(cache, piece, entries)
-  @changes.page_count += 1
-  [left, right]
 }
 
 fn has_one_child(piece: Node) -> Bool { piece is :branch(branch) and branch.links.size == 1 }
 
-fn Rebuild.only_child(edit self, take piece: Node) -> Child {
+fn Rebuild.only_child(edit self, take piece: Node, storage: ProofOnly<Storage>) -> Child {
+  spec is_ready = storage.is_sound(old piece) and has_one_child(old piece)
+  claim @changes.replaced == old @changes.replaced
+  claim if is_ready {
+    storage.is_sound_child((old piece).level(), result)
+      and storage.records_at(result.link) == storage.records(old piece)
+      and storage.numbers_at(result.link) == storage.numbers(old piece)
+  }
+
   :branch(branch) = take piece else panic("a leaf has no child")
+  proof if is_ready {
+    prove identical(branch.children(), [branch.children()[0]])
+    one_child(storage, branch.level, branch.children()[0])
+  }
+
   var children = branch.into_children()
   @changes.page_count -= 1
   children.remove(0)
@@ -80,34 +153,99 @@ fn Rebuild.only_child(edit self, take piece: Node) -> Child {
 
 // The first of the two has this many entries.
 fn divide(cache: Cache, take piece: Node, entries: Size) -> (Node, Node) {
+  spec storage = cache.storage
+  spec is_ready = storage.is_sound(old piece)
+    and (old piece is :leaf(_) or 0 < entries < (old piece).entries(cache.layout))
+  claim if is_ready {
+    (left, right) = result
+    are_halves(storage, left, right, old piece)
+      and left.entries(cache.layout) == entries
+      and right.entries(cache.layout) == (old piece).entries(cache.layout) - entries
+  }
+
   var rest: Node = if piece is :branch(branch) {
     :branch(Branch.of(branch.level, []))
   } else {
     :leaf([])
   }
 
+  proof if is_ready { pair_joins(storage, piece, rest) }
   piece.share_with(edit rest, entries, cache.layout)
+  proof if is_ready {
+    pair_joins(storage, piece, rest)
+    prove every child in piece.children() + rest.children() {
+      storage.is_sound_child(piece.level(), child)
+    }
+  }
+
   (piece, rest)
 }
 
 fn join(cache: Cache, take left: Node, take right: Node) -> Node {
-  left.share_with(
-    edit right,
-    left.entries(cache.layout) + right.entries(cache.layout),
-    cache.layout,
-  )
+  spec storage = cache.storage
+  spec is_ready = storage.is_sound(old left)
+    and storage.is_sound(old right)
+    and (old left).level() == (old right).level()
+  claim if is_ready { are_halves(storage, old left, old right, result) }
+
+  entries = left.entries(cache.layout) + right.entries(cache.layout)
+  proof if is_ready {
+    pair_joins(storage, left, right)
+    prove every child in left.children() + right.children() {
+      storage.is_sound_child(left.level(), child)
+    }
+  }
+
+  left.share_with(edit right, entries, cache.layout)
+  proof if is_ready {
+    pair_joins(storage, left, right)
+    prove storage.records(right).size == 0 and storage.numbers(right).size == 0
+  }
+
   left
 }
 
 // Notes that these pieces, and all the pages below them, have left the tree.
 pub fn Rebuild.discard(edit self, cache: Cache, pieces: [Node]) {
-  for piece in pieces { @discard_below(cache, piece) }
+  spec storage = cache.storage
+  spec is_ready = cache.is_unforged() and are_sound(storage, pieces)
+  claim if is_ready {
+    @changes.replaced == old @changes.replaced + numbers_in(storage, pieces)
+  }
+
+  for done, piece in pieces {
+    invariant if is_ready {
+      @changes.replaced == old @changes.replaced + numbers_in(storage, pieces[..done])
+    }
+
+    @discard_below(cache, piece)
+  }
+
   @changes.page_count -= pieces.size
 }
 
 fn Rebuild.discard_below(edit self, cache: Cache, node: Node) {
+  spec storage = cache.storage
+  spec is_ready = cache.is_unforged() and storage.is_sound(node)
+  claim if is_ready {
+    @changes.replaced == old @changes.replaced + storage.numbers(node)
+  }
+
   :branch(branch) = node else return
+  spec children = branch.children()
   for index, link in branch.links {
+    invariant if is_ready {
+      @changes.replaced
+        == old @changes.replaced + storage.numbers_below(branch.level, children[..index])
+    }
+
+    proof if is_ready {
+      prove storage.is_sound_child(branch.level, children[index])
+      prove identical(children[..index + 1], children[..index] + [children[index]])
+      children_join(storage, branch.level, children[..index], [children[index]])
+      one_child(storage, branch.level, children[index])
+    }
+
     if branch.level > 1 {
       // allow(may-not-terminate): each call is one level further down the tree.
       @discard_below(cache, surveyed(cache, link, branch.level - 1, branch.child_size(index)))
@@ -122,35 +260,83 @@ fn Rebuild.discard_below(edit self, cache: Cache, node: Node) {
 
 // Makes one tree of some pieces, from the leaves up. It returns the top page and its level.
 pub fn Rebuild.assemble(edit self, cache: Cache, take pieces: List<Node>) -> (Link, Level) {
-  layout = cache.layout
-  if pieces.is_empty() { pieces.push(@new_leaf([])) }
-  while pieces.size > 1 or @makes_several_pages(pieces[0], layout) {
-    at = pieces.find_min_by(piece => piece.level()) else panic("there's always a piece")
-    level = pieces[at].level()
-    if pieces.get(at + 1)?.level() == level {
-      right = pieces.remove(at + 1)
-      left = pieces.remove(at)
-      pieces.insert(at, join(cache, left, right))
-      @changes.page_count -= 1
-    } else if is_underfull(pieces[at].entries(layout), layout.capacity(level)) {
-      // Its neighbor is at the near edge of a taller piece, and is joined to it once it's reached.
-      beside = if at > 0 { at - 1 } else { 1 }
-      taller = pieces.remove(beside)
-      edge = if at > 0 { taller.size(layout) } else { 0 }
-      pieces.replace_range(beside, beside, @break_up(cache, taller, edge))
-    } else {
-      pages = @make_pages(cache, pieces.remove(at))
-      pieces.insert(at, :branch(Branch.of(level + 1, pages)))
-      @changes.page_count += 1
-    }
+  spec storage = cache.storage
+  spec is_ready = cache.is_unforged() and are_sound(storage, old pieces)
+  claim if is_ready {
+    top = storage.node(result.0)
+    storage.is_sound_at(result.0)
+      and top.level() == result.1
+      and not top.is_overfull(cache.layout)
+      and (result.1 == 0 or top.entries(cache.layout) >= 2)
   }
 
+  claim if is_ready {
+    storage.records_at(result.0) == records_in(storage, old pieces)
+  }
+
+  claim if is_ready {
+    is_permutation(@changes.numbers(storage, result.0), (old self).numbers(storage, old pieces))
+  }
+
+  if pieces.is_empty() { return (:changed(Box.of(@new_leaf([]))), 0) }
+  while pieces.size > 1 or @makes_several_pages(pieces[0], cache.layout) {
+    invariant if is_ready { @keeps(storage, pieces, old self, old pieces) }
+
+    @build_on_lowest(cache, edit pieces)
+  }
+
+  prove identical(pieces, [pieces[0]])
   top = pieces.remove(0)
+  proof one_piece(storage, top)
   level = top.level()
   if has_one_child(top) {
-    (@only_child(top).link, level - 1)
+    (@only_child(top, cache.storage).link, level - 1)
   } else {
     (:changed(Box.of(top)), level)
+  }
+}
+
+// Takes one step toward giving the first of the lowest pieces a parent.
+fn Rebuild.build_on_lowest(edit self, cache: Cache, edit pieces: List<Node>) {
+  spec storage = cache.storage
+  spec is_ready = cache.is_unforged() and are_sound(storage, old pieces)
+  claim if is_ready { @keeps(storage, pieces, old self, old pieces) }
+
+  layout = cache.layout
+  at = pieces.find_min_by(piece => piece.level()) else panic("there's always a piece")
+  level = pieces[at].level()
+  if pieces.get(at + 1)?.level() == level {
+    spec both: List<Node> = [pieces[at], pieces[at + 1]]
+    right = pieces.remove(at + 1)
+    left = pieces.remove(at)
+    proof two_pieces(storage, left, right)
+    pieces.insert(at, join(cache, left, right))
+    @changes.page_count -= 1
+    proof if is_ready {
+      one_piece(storage, pieces[at])
+      replaces_pieces(storage, self, pieces, old self, old pieces, at, both, [pieces[at]])
+    }
+  } else if is_underfull(pieces[at].entries(layout), layout.capacity(level)) {
+    // Its neighbor is at the near edge of a taller piece, and is joined to it once it's reached.
+    (taller, edge) = if at > 0 { (at - 1, pieces[at - 1].size(layout)) } else { (1, 0) }
+    @break_up(cache, edit pieces, taller, edge)
+  } else {
+    parent = @make_parent(cache, pieces.remove(at))
+    pieces.insert(at, parent)
+    proof if is_ready {
+      one_piece(storage, (old pieces)[at])
+      one_piece(storage, pieces[at])
+      replaces_pieces(
+        storage,
+        self,
+        pieces,
+        old self,
+        old pieces,
+        at,
+        [(old pieces)[at]],
+        [pieces[at]],
+      )
+    }
   }
 }
 
@@ -162,14 +348,79 @@ fn Rebuild.makes_several_pages(self, piece: Node, layout: Layout) -> Bool {
       and @opened.count(level => level == piece.level()) > 1)
 }
 
-// Returns the balanced pages that a piece becomes. It mustn't be underfull.
-fn Rebuild.make_pages(edit self, cache: Cache, take piece: Node) -> List<Child> {
-  layout = cache.layout
-  if not @makes_several_pages(piece, layout) { return [Child.of(piece, layout)] }
-  if piece.is_overfull(layout) { return @changes.split(cache, :changed(Box.of(piece))) }
+// Returns a branch over the balanced pages that a piece becomes.
+fn Rebuild.make_parent(edit self, cache: Cache, take piece: Node) -> Node {
+  spec storage = cache.storage
+  spec is_ready = storage.is_sound(old piece)
+    and 2 * (old piece).entries(cache.layout) >= cache.layout.capacity((old piece).level())
+  claim if is_ready {
+    storage.is_sound(result)
+      and storage.records(result) == storage.records(old piece)
+      and storage.numbers(result) == storage.numbers(old piece)
+      and @changes.replaced == old @changes.replaced
+  }
 
-  half = piece.entries(layout) / 2
-  (left, right) = divide(cache, piece, half)
+  layout = cache.layout
+  level: Level = piece.level() + 1
+  pages: List<Child> = if piece.is_overfull(layout) {
+    @changes.split(cache, :changed(Box.of(piece)))
+  } else if @makes_several_pages(piece, layout) {
+    half = piece.entries(layout) / 2
+    (left, right) = divide(cache, piece, half)
+    @changes.page_count += 1
+    [Child.of(left, layout), Child.of(right, layout)]
+  } else {
+    [Child.of(piece, layout)]
+  }
+
+  proof if is_ready {
+    if pages.size == 1 { one_child(storage, level, pages[0]) }
+    if pages.size == 2 { two_children(storage, level, pages) }
+    prove storage.stand_for(pages, level, old piece)
+  }
+
   @changes.page_count += 1
-  [Child.of(left, layout), Child.of(right, layout)]
+  :branch(Branch.of(level, pages))
+}
+
+// Whether these are sound pages of one level, and the first two have just what the third has.
+spec fn are_halves(storage: Storage, left: Node, right: Node, whole: Node) -> Bool {
+  storage.is_sound(left)
+    and storage.is_sound(right)
+    and storage.is_sound(whole)
+    and left.level() == whole.level()
+    and right.level() == whole.level()
+    and storage.records(left) + storage.records(right) == storage.records(whole)
+    and storage.numbers(left) + storage.numbers(right) == storage.numbers(whole)
+}
+
+pub spec fn are_sound(storage: Storage, pieces: [Node]) -> Bool {
+  every piece in pieces { storage.is_sound(piece) }
+}
+
+pub spec fn records_in(storage: Storage, pieces: [Node]) -> [u8] {
+  pieces.flat_map(piece => storage.records(piece))
+}
+
+pub spec fn numbers_in(storage: Storage, pieces: [Node]) -> [PageNumber] {
+  pieces.flat_map(piece => storage.numbers(piece))
+}
+
+// The stored pages that some pieces still reach, and those that have been replaced or dropped.
+pub spec fn Rebuild.numbers(self, storage: Storage, pieces: [Node]) -> [PageNumber] {
+  numbers_in(storage, pieces) + @changes.replaced
+}
+
+// Whether `pieces` are sound and have the records of `earlier`, and no stored page has been lost
+// or counted twice since `before`.
+pub spec fn Rebuild.keeps(
+  self,
+  storage: Storage,
+  pieces: [Node],
+  before: Rebuild,
+  earlier: [Node],
+) -> Bool {
+  are_sound(storage, pieces)
+    and records_in(storage, pieces) == records_in(storage, earlier)
+    and is_permutation(@numbers(storage, pieces), before.numbers(storage, earlier))
 }

@@ -159,6 +159,18 @@ pub spec fn is_spliced(after: [u8], before: [u8], start: Int, end: Int, added: [
   0 <= start <= end <= before.size and after == before[..start] + added + before[end..]
 }
 
+// Whether `after` is `before`, with the two parts that meet at `middle` in each other's place.
+pub spec fn is_rotated(after: [u8], before: [u8], start: Int, middle: Int, end: Int) -> Bool {
+  0 <= start <= middle <= end <= before.size
+    and after == before[..start] + before[middle..end] + before[start..middle] + before[end..]
+}
+
+// Whether `after` is `before`, with `before[start..end]` taken out, and put back at `to`.
+pub spec fn is_moved(after: [u8], before: [u8], start: Int, end: Int, to: Int) -> Bool {
+  0 <= start <= end <= before.size
+    and is_spliced(after, before[..start] + before[end..], to, to, before[start..end])
+}
+
 // Whether all that's below a page is in order. The page itself may be underfull or overfull.
 pub spec fn Storage.is_sound(self, node: Node) -> Bool {
   decreases (node.level(), 1)

@@ -6,6 +6,7 @@ import ./cache { Cache }
 import ./layout { Level }
 import ./node { Link, PageNumber }
 import ./problem { Missing, Problem }
+import ./storage { child_is_in_place }
 
 // Checks the pages on the way to a record that will be next to a seam, and the neighbor of each on
 // the side away from that seam. A neighbor may be under another parent, so this returns the lowest
@@ -19,12 +20,22 @@ pub fn check_seam(
   side: Side,
 ) -> Level fails Missing | Problem {
   decreases level
+  spec is_ready = cache.is_unforged()
+    and cache.storage.leads_to(link, level, size)
+    and cache.storage.is_sound_at(link)
+  claim if is_ready and fails Missing(missing) {
+    cache.lacks(missing.pages, cache.storage.numbers_at(link))
+  }
+
+  claim if is_ready and cache.is_current() { never fails Problem }
 
   :branch(branch) = cache.follow(link, level, size) else return 0
   (index, offset) = branch.locate(position)
+  proof if is_ready { child_is_in_place(cache.storage, branch, index) }
   lowest = check_seam(cache, branch.links[index], level - 1, branch.child_size(index), offset, side)
   next = if side is :left { index - 1 } else { index + 1 }
   if not 0 <= next < branch.links.size { return lowest }
+  proof if is_ready { child_is_in_place(cache.storage, branch, next) }
   check_neighbors(cache, branch.links[next], level - 1, branch.child_size(next), side, lowest)
   level
 }
@@ -34,9 +45,18 @@ pub fn check_seam(
 fn check_neighbors(cache: Cache, link: Link, level: Level, size: Size, side: Side, lowest: Level)
     fails Missing | Problem {
   decreases level
+  spec is_ready = cache.is_unforged()
+    and cache.storage.leads_to(link, level, size)
+    and cache.storage.is_sound_at(link)
+  claim if is_ready and fails Missing(missing) {
+    cache.lacks(missing.pages, cache.storage.numbers_at(link))
+  }
+
+  claim if is_ready and cache.is_current() { never fails Problem }
 
   if cache.follow(link, level, size) is :branch(branch) and level > lowest {
     index = if side is :left { branch.links.size - 1 } else { 0 }
+    proof if is_ready { child_is_in_place(cache.storage, branch, index) }
     check_neighbors(cache, branch.links[index], level - 1, branch.child_size(index), side, lowest)
   }
 }
@@ -46,11 +66,24 @@ fn check_neighbors(cache: Cache, link: Link, level: Level, size: Size, side: Sid
 pub fn check_branches(cache: Cache, link: Link, level: Level, size: Size, start: Int, end: Int)
     fails Missing | Problem {
   decreases level
+  spec is_ready = cache.is_unforged()
+    and cache.storage.leads_to(link, level, size)
+    and cache.storage.is_sound_at(link)
+  claim if is_ready and fails Missing(missing) {
+    cache.lacks(missing.pages, cache.storage.numbers_at(link))
+  }
+
+  claim if is_ready and cache.is_current() { never fails Problem }
 
   if level == 0 or end <= 0 or size <= start { return }
   :branch(branch) = cache.follow(link, level, size) else panic("a leaf is at level 0")
   var pages = List<PageNumber>()
   for index, child in branch.links {
+    invariant if is_ready {
+      pages.is_empty() or cache.lacks(pages, cache.storage.numbers_at(link))
+    }
+
+    proof if is_ready { child_is_in_place(cache.storage, branch, index) }
     before = branch.start(index)
     check_branches(
       cache,

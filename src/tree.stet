@@ -8,10 +8,12 @@ import ./cache { Cache }
 import ./changes { Changes, entries_left, entries_of, has_child, has_path, is_planned, plan_grows }
 import ./layout { Level }
 import ./node { Branch, Child, Link, Node, PageNumber }
-import ./pieces { Rebuild }
+import ./pieces { Rebuild, are_sound, numbers_in, one_piece, records_in, runs_join }
 import ./problem { Missing, Problem }
 import ./root { Root }
-import ./storage { Storage, child_is_in_place, is_range, is_spliced, one_child, size_is_right }
+import ./storage {
+  Storage, child_is_in_place, is_range, is_rotated, is_spliced, one_child, size_is_right,
+}
 import ./survey { check_branches, check_seam }
 
 pub type Tree {
@@ -364,7 +366,28 @@ fn child_entries(cache: Cache, branch: Branch, index: Int) -> Size? fails Missin
 pub fn Tree.replace(edit self, cache: Cache, start: Size, end: Size, records: [u8])
     fails Missing | Problem {
   require start <= end <= @size
+  claim if fails { identical(self, old self) }
+  claim if succeeds {
+    @size == old @size - (end - start) + records.size / cache.layout.record_size
+  }
 
+  spec storage = cache.storage
+  spec width = cache.layout.record_size
+  spec is_ready = cache.is_unforged() and (old self).is_sound(storage) and records.size % width == 0
+  claim if succeeds and is_ready {
+    is_spliced(@records(storage), (old self).records(storage), start * width, end * width, records)
+      and @is_sound(storage)
+      and is_permutation(@numbers(storage), (old self).numbers(storage))
+  }
+
+  claim if is_ready and fails Missing(missing) { cache.lacks(missing.pages, @numbers(storage)) }
+  claim if cache.is_current()
+      and is_ready
+      and old @size - (end - start) + records.size / width <= 1 << 56 {
+    never fails Problem
+  }
+
+  proof if is_ready { size_is_right(storage, storage.node(@top)) }
   added = records.size / cache.layout.record_size
   size = Size.of(@size - (end - start) + added) else fail Problem.too_large
   if start == end and added == 0 { return }
@@ -378,15 +401,35 @@ pub fn Tree.replace(edit self, cache: Cache, start: Size, end: Size, records: [u
   rebuild.discard(cache, dropped)
   if added > 0 { pieces.push(rebuild.new_leaf(records)) }
   pieces.append(tail)
-  (top, level) = rebuild.assemble(cache, pieces)
-  self = Tree { size, level, top, changes: take rebuild.changes }
+  self = Tree.of_pieces(cache, rebuild, pieces, size)
 }
 
 // Has the records from `start` up to `middle` change places with those from there up to `end`.
 pub fn Tree.rotate(edit self, cache: Cache, start: Size, middle: Size, end: Size)
     fails Missing | Problem {
   require start <= middle <= end <= @size
+  claim if fails { identical(self, old self) }
+  claim @size == old @size
 
+  spec storage = cache.storage
+  spec width = cache.layout.record_size
+  spec is_ready = cache.is_unforged() and (old self).is_sound(storage)
+  claim if succeeds and is_ready {
+    is_rotated(
+      @records(storage),
+      (old self).records(storage),
+      start * width,
+      middle * width,
+      end * width,
+    )
+      and @is_sound(storage)
+      and is_permutation(@numbers(storage), (old self).numbers(storage))
+  }
+
+  claim if is_ready and fails Missing(missing) { cache.lacks(missing.pages, @numbers(storage)) }
+  claim if cache.is_current() and is_ready { never fails Problem }
+
+  proof if is_ready { size_is_right(storage, storage.node(@top)) }
   if start == middle or middle == end { return }
   @check_ends(cache, start, start)
   @check_ends(cache, middle, middle)
@@ -396,25 +439,69 @@ pub fn Tree.rotate(edit self, cache: Cache, start: Size, middle: Size, end: Size
   tail = rebuild.take_last(cache, edit pieces, @size - end)
   second = rebuild.take_last(cache, edit pieces, end - middle)
   first = rebuild.take_last(cache, edit pieces, middle - start)
+  proof {
+    runs_join(storage, pieces, second)
+    runs_join(storage, pieces + second, first)
+    runs_join(storage, pieces + second + first, tail)
+  }
+
   pieces.append(second)
   pieces.append(first)
   pieces.append(tail)
-  (top, level) = rebuild.assemble(cache, pieces)
-  self = Tree { size: @size, level, top, changes: take rebuild.changes }
+  self = Tree.of_pieces(cache, rebuild, pieces, @size)
 }
 
 // Fails unless the pages just before `start`, and those just after `end`, are at hand.
 fn Tree.check_ends(self, cache: Cache, start: Size, end: Size) fails Missing | Problem {
+  spec is_ready = cache.is_unforged() and @is_sound(cache.storage)
+  claim if is_ready and fails Missing(missing) {
+    cache.lacks(missing.pages, @numbers(cache.storage))
+  }
+
+  claim if is_ready and cache.is_current() { never fails Problem }
+
   if start > 0 { _ = check_seam(cache, @top, @level, @size, start - 1, :left) }
   if end < @size { _ = check_seam(cache, @top, @level, @size, end, :right) }
 }
 
 // Hands over the tree's pages as one piece. The caller has to put a new tree in its place.
 fn Tree.take_apart(edit self, cache: Cache) -> (Rebuild, List<Node>) {
+  spec storage = cache.storage
+  claim @size == old @size
+  claim if cache.is_unforged() and (old self).is_sound(storage) {
+    (rebuild, pieces) = result
+    are_sound(storage, pieces)
+      and records_in(storage, pieces) == (old self).records(storage)
+      and is_permutation(rebuild.numbers(storage, pieces), (old self).numbers(storage))
+  }
+
   var rebuild = Rebuild { changes: replace(edit @changes, Changes {}) }
   link = replace(edit @top, :changed(Box.of(Node.leaf([]))))
   top = rebuild.open(cache, Child { size: @size, link }, @level)
+  proof one_piece(storage, top)
   (rebuild, [top])
+}
+
+fn Tree.of_pieces(
+  cache: Cache,
+  take rebuild: Rebuild,
+  take pieces: List<Node>,
+  size: Size,
+) -> Tree {
+  spec storage = cache.storage
+  spec is_ready = cache.is_unforged()
+    and are_sound(storage, old pieces)
+    and records_in(storage, old pieces).size == size * cache.layout.record_size
+  claim result.size == size
+  claim if is_ready {
+    result.is_sound(storage)
+      and result.records(storage) == records_in(storage, old pieces)
+      and is_permutation(result.numbers(storage), (old rebuild).numbers(storage, old pieces))
+  }
+
+  (top, level) = rebuild.assemble(cache, pieces)
+  proof if is_ready { size_is_right(storage, storage.node(top)) }
+  Tree { size, level, top, changes: take rebuild.changes }
 }
 
 // All the records, end to end.
