@@ -12,9 +12,7 @@ import ./cache { Cache }
 import ./changes { Changes }
 import ./layout { Layout, Level }
 import ./node { Branch, Child, Link, Node, PageNumber }
-import ./storage {
-  Storage, child_is_in_place, children_join, one_child, pair_joins, size_is_right, two_children,
-}
+import ./storage { Storage, children_join, one_child, pair_joins, size_is_right, two_children }
 
 pub data Rebuild {
   changes: Changes,
@@ -119,7 +117,6 @@ fn Rebuild.break_up(edit self, cache: Cache, edit pieces: List<Node>, at: Size, 
   } else {
     entries = if piece is :branch(branch) { max(branch.locate(position).0, 1) } else { position }
     (left, right) = divide(cache, piece, entries)
-    proof two_pieces(storage, left, right)
     spec made: List<Node> = [left, right]
     pieces.replace_range(at, at, [left, right])
     @changes.page_count += 1
@@ -141,11 +138,7 @@ fn Rebuild.only_child(edit self, take piece: Node, storage: ProofOnly<Storage>) 
   }
 
   :branch(branch) = take piece else panic("a leaf has no child")
-  proof if is_ready {
-    prove identical(branch.children(), [branch.children()[0]])
-    one_child(storage, branch.level, branch.children()[0])
-  }
-
+  proof if is_ready { one_child(storage, branch.level, branch.children()[0]) }
   var children = branch.into_children()
   @changes.page_count -= 1
   children.remove(0)
@@ -171,13 +164,6 @@ fn divide(cache: Cache, take piece: Node, entries: Size) -> (Node, Node) {
 
   proof if is_ready { pair_joins(storage, piece, rest) }
   piece.share_with(edit rest, entries, cache.layout)
-  proof if is_ready {
-    pair_joins(storage, piece, rest)
-    prove every child in piece.children() + rest.children() {
-      storage.is_sound_child(piece.level(), child)
-    }
-  }
-
   (piece, rest)
 }
 
@@ -189,19 +175,7 @@ fn join(cache: Cache, take left: Node, take right: Node) -> Node {
   claim if is_ready { are_halves(storage, old left, old right, result) }
 
   entries = left.entries(cache.layout) + right.entries(cache.layout)
-  proof if is_ready {
-    pair_joins(storage, left, right)
-    prove every child in left.children() + right.children() {
-      storage.is_sound_child(left.level(), child)
-    }
-  }
-
   left.share_with(edit right, entries, cache.layout)
-  proof if is_ready {
-    pair_joins(storage, left, right)
-    prove storage.records(right).size == 0 and storage.numbers(right).size == 0
-  }
-
   left
 }
 
@@ -213,14 +187,7 @@ pub fn Rebuild.discard(edit self, cache: Cache, pieces: [Node]) {
     @changes.replaced == old @changes.replaced + numbers_in(storage, pieces)
   }
 
-  for done, piece in pieces {
-    invariant if is_ready {
-      @changes.replaced == old @changes.replaced + numbers_in(storage, pieces[..done])
-    }
-
-    @discard_below(cache, piece)
-  }
-
+  for piece in pieces { @discard_below(cache, piece) }
   @changes.page_count -= pieces.size
 }
 
@@ -285,7 +252,6 @@ pub fn Rebuild.assemble(edit self, cache: Cache, take pieces: List<Node>) -> (Li
     @build_on_lowest(cache, edit pieces)
   }
 
-  prove identical(pieces, [pieces[0]])
   top = pieces.remove(0)
   proof one_piece(storage, top)
   level = top.level()
@@ -309,11 +275,9 @@ fn Rebuild.build_on_lowest(edit self, cache: Cache, edit pieces: List<Node>) {
     spec both: List<Node> = [pieces[at], pieces[at + 1]]
     right = pieces.remove(at + 1)
     left = pieces.remove(at)
-    proof two_pieces(storage, left, right)
     pieces.insert(at, join(cache, left, right))
     @changes.page_count -= 1
     proof if is_ready {
-      one_piece(storage, pieces[at])
       replaces_pieces(storage, self, pieces, old self, old pieces, at, both, [pieces[at]])
     }
   } else if is_underfull(pieces[at].entries(layout), layout.capacity(level)) {
@@ -324,8 +288,6 @@ fn Rebuild.build_on_lowest(edit self, cache: Cache, edit pieces: List<Node>) {
     parent = @make_parent(cache, pieces.remove(at))
     pieces.insert(at, parent)
     proof if is_ready {
-      one_piece(storage, (old pieces)[at])
-      one_piece(storage, pieces[at])
       replaces_pieces(
         storage,
         self,
@@ -376,7 +338,6 @@ fn Rebuild.make_parent(edit self, cache: Cache, take piece: Node) -> Node {
   proof if is_ready {
     if pages.size == 1 { one_child(storage, level, pages[0]) }
     if pages.size == 2 { two_children(storage, level, pages) }
-    prove storage.stand_for(pages, level, old piece)
   }
 
   @changes.page_count += 1

@@ -8,7 +8,7 @@ import ./cache { Cache }
 import ./changes { Changes, entries_left, entries_of, has_child, has_path, is_planned, plan_grows }
 import ./layout { Level }
 import ./node { Branch, Child, Link, Node, PageNumber }
-import ./pieces { Rebuild, are_sound, numbers_in, one_piece, records_in, runs_join }
+import ./pieces { Rebuild, are_sound, records_in, runs_join }
 import ./problem { Missing, Problem }
 import ./root { Root }
 import ./storage {
@@ -478,7 +478,6 @@ fn Tree.take_apart(edit self, cache: Cache) -> (Rebuild, List<Node>) {
   var rebuild = Rebuild { changes: replace(edit @changes, Changes {}) }
   link = replace(edit @top, :changed(Box.of(Node.leaf([]))))
   top = rebuild.open(cache, Child { size: @size, link }, @level)
-  proof one_piece(storage, top)
   (rebuild, [top])
 }
 

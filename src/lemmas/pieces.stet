@@ -2,14 +2,9 @@
 
 part of pieces
 
-pub proof fn one_piece(storage: Storage, piece: Node) {
+proof fn one_piece(storage: Storage, piece: Node) {
   claim records_in(storage, [piece]) == storage.records(piece)
   claim numbers_in(storage, [piece]) == storage.numbers(piece)
-}
-
-proof fn two_pieces(storage: Storage, left: Node, right: Node) {
-  claim records_in(storage, [left, right]) == storage.records(left) + storage.records(right)
-  claim numbers_in(storage, [left, right]) == storage.numbers(left) + storage.numbers(right)
 }
 
 pub proof fn runs_join(storage: Storage, left: [Node], right: [Node]) {
@@ -39,7 +34,5 @@ proof fn replaces_pieces(
 
   prove identical(earlier, earlier[..at] + removed + earlier[end..])
   runs_join(storage, earlier[..at], removed)
-  runs_join(storage, earlier[..at] + removed, earlier[end..])
   runs_join(storage, earlier[..at], added)
-  runs_join(storage, earlier[..at] + added, earlier[end..])
 }
