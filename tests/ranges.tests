@@ -48,6 +48,21 @@ test "changed pages that are cut no longer count, and aren't written" {
   expect vector.commit() is :done(next) and next.pages.size == 1
 }
 
+test "a damaged leaf can be cut out exactly" {
+  var stored = a_to_j()
+  stored.storage[1][20] ^= 1
+  expect stored.run((edit v) => v.get(3)) fails :damaged(1)
+  stored.run((edit v) => v.cut(3, 3))
+  expect letters_of(edit stored) == "abcghij"
+}
+
+test "a damaged branch inside a cut is reported, since its leaves would never be freed" {
+  var stored = a_to_j()
+  stored.storage[2][20] ^= 1
+  expect stored.run((edit v) => v.cut(0, 10)) fails :damaged(2)
+  expect stored.vector.size() == 10 and stored.vector.changed_pages() == 0
+}
+
 fn after_replace(position: Int, count: Int, letters: Str) -> Text {
   var stored = a_to_j()
   stored.run((edit v) => v.replace(position, count, records(letters)))
