@@ -40,8 +40,12 @@ None.
   from the cache until it's confirmed.
 - After `remove`, a page merges only if neither neighbor under the same parent can spare anything. If
   both can, the fuller lends, and the two pages end up level. A tie, or a merge, goes to the left.
-- After a range edit, what's left of the pages that meet at a seam is shared evenly. If it's less than
-  half a page, it turns to the page on its left, under any parent, or at the front to the one on its right.
+- A range edit leaves a seam wherever it puts records side by side that weren't. What's left of the
+  pages there is shared evenly. If that's less than half a page, its neighbor is the page on its left,
+  under any parent, or at the front of the list the one on its right.
+- A range edit loads the pages on the way to each kept record that's next to an end of its range
+  or to its new place, and a neighbor of each, even if it then borrows nothing. Damage in any of those
+  is reported.
 - A cut or a replace loads no leaf that's wholly inside its range, unless that's the top page. It keeps
   all the branches inside the range in memory until it finishes, and the number of each page that it
   frees until the commit. A damaged branch there makes it fail.

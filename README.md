@@ -42,6 +42,9 @@ fn main() {
 | `set(position, record)` | Replaces a record. |
 | `insert(position, records)`, `append(records)` | Add any number of records. Large batches leave the pages nearly full. |
 | `remove(position)` | Removes a record and returns it. |
+| `cut(position, count)` | Removes a range. |
+| `replace(position, count, records)` | Puts any number of records in place of a range. |
+| `move(position, count, to)` | Moves a range, so that it begins at `to` in the resulting list. |
 | `commit()`, `confirm(root)` | Begin and end a commit. |
 | `supply(number, bytes)`, `run(load, operation)` | Give it a page, or all that one operation needs. |
 | `size()`, `changed_pages()`, `cached_pages()` | Count its records, and its pages in memory. |
@@ -58,6 +61,34 @@ as damaged only if that same run loaded it. If your loader fails, the run ends w
 finishes. One that fails drops no page, so that a large read over flaky storage gets there in the end,
 but 200 failing reads in a row have left 1,811 pages in a cache of 4. `read(0, 0)` needs no page, and
 brings the cache back to its limit.
+
+## Editing a range
+```stet
+// The vector begins as ant bee cat dog.
+vector.run(load, (edit v) => v.move(0, 2, 1))              // cat ant bee dog
+vector.run(load, (edit v) => v.replace(1, 1, "eel fox "))  // cat eel fox bee dog
+vector.run(load, (edit v) => v.cut(0, 3))                  // bee dog
+```
+
+Each happens whole or not at all. In a move, `to` runs from 0 to the size less `count`, and the old and
+new places may overlap. A refusal needs no page, and is the first that applies of `:commit_pending`,
+`:out_of_range`, `:wrong_record_size` and `:too_large`. A call with nothing to do needs no page either.
+
+A range may be far larger than memory, since the cost follows its ends. For each level of the tree, an
+edit takes at most 20 tries, loads at most 20 pages, and adds at most 20 to `changed_pages()`, besides
+those that new records need. A billion 8-byte records have four levels. A cut or a replace also loads
+the branches inside its range, to learn which pages it frees, and holds them all until it finishes. It
+doesn't load the leaves under them, so a damaged one does no harm. A damaged leaf that's moved unread is
+reported when it's next read.
+
+| Half of a billion 8-byte records | Tries | Loads | Changed pages | Time, with the commit | Peak memory |
+|-|-:|-:|-:|-:|-:|
+| `move(100_000_000, 500_000_000, 400_000_000)` | 29 | 28 | 13 | 2 ms | about 1 MB |
+| Then `cut(400_000_000, 500_000_000)` | 16 | 5,058 | 4 | 70 to 100 ms | 69 MB |
+
+Those are from two runs on one machine. Each edit had a process of its own, which opened the demo's
+file, newly filled and in the system's cache. slow/billion.stet makes the same calls after 200,000
+random edits have split many branches. There the cut loaded 7,862 pages, and took 250 ms.
 
 ## Committing
 1. Call `commit()`, store its `pages` in any order, and make sure that they've reached the storage.
@@ -80,6 +111,9 @@ to edit a list of words:
     tmp/words create tmp/colors
     tmp/words insert tmp/colors 0 red blue
     tmp/words insert tmp/colors 1 green
+    tmp/words move tmp/colors 0 2 1
+    tmp/words replace tmp/colors 1 1 cyan pink
+    tmp/words cut tmp/colors 0 2
     tmp/words show tmp/colors
 
 ## What's proved
@@ -92,15 +126,17 @@ every page, loaded or not. They suppose that:
 
 Then:
 - **It's a plain list.** `get`, `read` and `remove` return the records at their positions. `set`,
-  `insert`, `append` and `remove` change just what they name, and a commit changes no record. A damaged
-  or outdated page can make a call fail, but can't make it return or commit the wrong records.
+  `insert`, `append`, `remove`, `cut`, `replace` and `move` change just what they name, and a commit
+  changes no record. A damaged or outdated page can make a call fail, but can't make it return or commit
+  the wrong records.
 - **No page that the last root reaches is overwritten,** and a commit's pages all have different
   numbers. Whichever of them are stored, torn or lost, the last root still opens with its own records.
 - **Once a commit's pages are stored, its root opens with the vector's records,** even if the `freed`
   pages are discarded. Those are exactly the pages that are no longer reached. Every number below
   `page_count` is in use once or free once, so no page is lost.
-- **Every page of the tree but the top one is at least half full,** and none is overfull. An underfull
-  leaf or branch borrows if either neighbor can spare an entry, and merges otherwise.
+- **Every page of the tree but the top one is at least half full,** and none is overfull. A leaf or
+  branch that `remove` leaves underfull borrows if either neighbor can spare an entry, and merges
+  otherwise.
 - **A valid call isn't refused,** if each page that you've supplied is the stored one. A commit fails
   only when a count is about to pass 2^56.
 - **No operation asks for pages forever.** It asks only for pages of the last root that aren't loaded,
@@ -109,8 +145,7 @@ Then:
 
 These hold whatever the storage has in it:
 - An operation that asks for a page or fails leaves the vector exactly as it was.
-- From `commit` until `confirm` is given that commit's root, `set`, `insert`, `append` and `remove` are
-  refused.
+- From `commit` until `confirm` is given that commit's root, every edit is refused.
 - Each call of `get`, `read` or `commit` ends.
 - A root reads back as it was written. No bytes can make the decoding of a page or a root panic, and
   a page with a wrong checksum isn't decoded.
@@ -131,11 +166,14 @@ proved.stet has examples, and test/importer.sh proves them in a new program.
 - No claim says that the checksum tells two pages apart. That's only tested.
 - That one call of an edit ends is only tested. So is the loop in `run`, and that it gets past an
   outdated page.
+- A range edit asks for its pages before it changes anything. That it asked for all that it goes on to
+  open is checked on every call, with a panic if not, and is tested. Its allowance, and whether it
+  borrows or merges, are only tested.
 - The model of the storage changes at `confirm`. Supplying a commit's new pages before then is only
   tested.
 - So are the exact bytes of the format, which neighbor lends and how much, the order of a commit's
-  pages, that a second `commit` repeats the first, that an operation asks for no more pages than it
-  needs, which `Problem` a bad argument or page gives, and all use of time and memory.
+  pages, that a second `commit` repeats the first, just which pages an operation asks
+  for, which `Problem` a bad argument or page gives, and all use of time and memory.
 
 | To follow the proofs | Read |
 |-|-|
@@ -152,6 +190,9 @@ proved.stet has examples, and test/importer.sh proves them in a new program.
 - After each of those commits and crashes, a separate reader audits the stored bytes: no page of the
   last root was overwritten, `freed` is exact, every page is either in use or free, and every page of
   the tree but the top one is at least half full.
+- Range edits keep within their allowance, for every range of some small trees, for drawn ones of deep
+  trees, and in ten million records. There a move is also cut short at each of its loads, and a damaged
+  leaf is cut and moved.
 - A flipped bit, a misplaced page, a lost write and a free number past the storage's end are reported.
   So is a lost or torn write of records that end with checksums of their own. A page's checksum is 32
   bits of XXH64, which misses about one accident in four billion, and doesn't stop someone who forges
