@@ -88,7 +88,7 @@ reported when it's next read.
 
 Those are from two runs on one machine. Each edit had a process of its own, which opened the demo's
 file, newly filled and in the system's cache. slow/billion.stet makes the same calls after 200,000
-random edits have split many branches. There the cut loaded 7,862 pages, and took 250 ms.
+random edits have split many branches. There the cut loaded 7,862 pages, and took 80 to 250 ms.
 
 ## Committing
 1. Call `commit()`, store its `pages` in any order, and make sure that they've reached the storage.
