@@ -4,8 +4,8 @@
 None.
 
 ## Rules that must always hold
-1. I get back the records that I put in, in the order that I put them, as from a plain list. A cut, a
-   replace or a move gives just what it would on one.
+1. I get back the records that I put in, in the order that I put them, as from a plain list. An append,
+   a cut, a replace or a move gives just what it would on one.
 2. An operation that asks me for a page, or refuses, has changed nothing yet, however large its range.
 3. No page that my last committed root can reach is ever overwritten. Wherever a commit is
    interrupted, I find all of it or none of it.
@@ -25,6 +25,11 @@ None.
     storage, it takes no more tries than that, loads no more pages, and adds no more changed ones. A cut
     or a replace may also load the branches that are wholly inside its range, and add the pages that
     its new records need.
+12. A list that I build only by appending takes the fewest pages that can hold it, at every level,
+    however its appends and commits were grouped. On any other list, a run of appends adds no more
+    leaves than its records would need on their own.
+13. An append loads at most three pages for each level of the tree, and adds no more changed ones,
+    besides those that its new records need. Appending no records needs no page, and changes none.
 
 ## Other rules that a user would notice
 - A record is a run of bytes of one fixed size, which is chosen when the vector is made. It has to fit
@@ -38,6 +43,12 @@ None.
 - An operation may need more pages than the cache holds. They're all kept until one finishes, and then
   those that were supplied first are dropped. The free-list pages that a commit needs are kept apart
   from the cache until it's confirmed.
+- An `insert` at the list's size is an append. Any other `insert`, and a `replace` even at the end,
+  splits an overfull page evenly.
+- When an append overfills the last page of a level, it fills the page on its left, and only then takes
+  new ones. Those are full too, but for the last, which takes from the one before it just enough to be
+  half full. Room further to the left stays as it is.
+- An append loads that page on the left only when the last one overflows. Damage in it is then reported.
 - After `remove`, a page merges only if neither neighbor under the same parent can spare anything. If
   both can, the fuller lends, and the two pages end up level. A tie, or a merge, goes to the left.
 - A range edit leaves a seam wherever it puts records side by side that weren't. What's left of the
