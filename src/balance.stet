@@ -9,6 +9,9 @@ pub type Side = left | right
 // What an underfull page does with its neighbor on one side. A borrow says how many entries move.
 pub type Repair = borrow(Side, Size) | merge(Side)
 
+// How an overfull page is divided: evenly, or with the pages at the front as full as they can be.
+pub type Split = even | packed
+
 pub fn is_underfull(entries: Int, capacity: Capacity) -> Bool {
   claim result == (2 * entries < capacity)
 
@@ -40,7 +43,7 @@ pub fn even_shares(entries: Size, pages: Size) -> List<Size> {
 }
 
 // Returns how many entries go in each of the pages that an overfull one becomes.
-pub fn split_shares(entries: Size, capacity: Capacity) -> List<Size> {
+pub fn split_shares(entries: Size, capacity: Capacity, split: Split) -> List<Size> {
   require entries > capacity
   claim result.sum() == entries
   claim every share in result { capacity <= 2 * share and share <= capacity }
@@ -48,7 +51,23 @@ pub fn split_shares(entries: Size, capacity: Capacity) -> List<Size> {
   // One page fewer wouldn't hold them.
   claim (result.size - 1) * capacity < entries
 
-  even_shares(entries, entries.ceil_div(capacity))
+  match split {
+    :even => even_shares(entries, entries.ceil_div(capacity))
+    :packed => packed_shares(entries, capacity)
+  }
+}
+
+// Every page is full but the last, which takes what it needs to be half full from the one before.
+fn packed_shares(entries: Size, capacity: Capacity) -> List<Size> {
+  require entries > capacity
+
+  full_pages = entries.ceil_div(capacity) - 2
+  rest = entries - full_pages * capacity
+  last = max(rest - capacity, capacity.ceil_div(2))
+  var shares = List<Size>.filled(full_pages, capacity)
+  shares.push(rest - last)
+  shares.push(last)
+  shares
 }
 
 // Chooses the repair for an underfull page, given the entries in each neighbor that it has.

@@ -1,9 +1,14 @@
 test split_shares {
-  5, 4  => [3, 2]
-  8, 4  => [4, 4]
-  9, 4  => [3, 3, 3]
-  3, 1  => [1, 1, 1]
-  11, 5 => [4, 4, 3]
+  5, 4, :even    => [3, 2]
+  8, 4, :even    => [4, 4]
+  9, 4, :even    => [3, 3, 3]
+  3, 1, :even    => [1, 1, 1]
+  11, 5, :even   => [4, 4, 3]
+  8, 4, :packed  => [4, 4]
+  9, 4, :packed  => [4, 3, 2]
+  10, 4, :packed => [4, 4, 2]
+  3, 1, :packed  => [1, 1, 1]
+  16, 5, :packed => [5, 5, 3, 3]
 }
 
 test choose_repair {

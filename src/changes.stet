@@ -3,7 +3,7 @@
 
 part lemmas/changes
 
-import ./balance { Repair, choose_repair, is_underfull }
+import ./balance { Repair, Split, choose_repair, is_underfull }
 import ./cache { Cache }
 import ./layout { Level, max_level }
 import ./node { Branch, Child, Link, Node, PageNumber, resizes_child }
@@ -152,13 +152,13 @@ fn Changes.split_child(edit self, cache: Cache, edit branch: Branch, index: Size
   }
 
   branch.edit_children((edit children) => {
-    pieces = @split(cache, children.remove(index).link)
+    pieces = @split(cache, children.remove(index).link, :even)
     children.replace_range(index, index, pieces)
   })
 }
 
 // Returns the pages that take the place of an overfull one.
-pub fn Changes.split(edit self, cache: Cache, take link: Link) -> List<Child> {
+pub fn Changes.split(edit self, cache: Cache, take link: Link, split: Split) -> List<Child> {
   spec node = cache.storage.node(old link)
   spec is_ready =
     old link is :changed(_) and cache.storage.is_sound(node) and node.level() < max_level
@@ -168,7 +168,7 @@ pub fn Changes.split(edit self, cache: Cache, take link: Link) -> List<Child> {
       and @replaced == old @replaced
   }
 
-  pieces = @take_node(cache, link).split(cache.layout)
+  pieces = @take_node(cache, link).split(cache.layout, split)
   proof if is_ready { pieces_join(cache.storage, node.level() + 1, pieces) }
   @page_count += pieces.size - 1
   pieces

@@ -2,7 +2,7 @@
 
 part lemmas/node
 
-import ./balance { cut, move_boundary, split_shares }
+import ./balance { Split, cut, move_boundary, split_shares }
 import ./layout { Layout, Level }
 
 pub type PageNumber = Size
@@ -68,8 +68,8 @@ pub fn Node.is_overfull(self, layout: Layout) -> Bool {
   @entries(layout) > layout.capacity(@level())
 }
 
-// Divides an overfull page evenly among as few pages as will hold it.
-pub fn Node.split(take self, layout: Layout) -> List<Child> {
+// Divides an overfull page among as few pages as will hold it.
+pub fn Node.split(take self, layout: Layout, split: Split) -> List<Child> {
   claim if @is_whole(layout) {
     result.size >= 2
       and are_pieces(result, @level(), layout)
@@ -77,7 +77,7 @@ pub fn Node.split(take self, layout: Layout) -> List<Child> {
       and identical(result.flat_map(piece => piece.node().children()), @children())
   }
 
-  shares = split_shares(@entries(layout), layout.capacity(@level()))
+  shares = split_shares(@entries(layout), layout.capacity(@level()), split)
   var children = List<Child>()
   match take self {
     :leaf(records) => {

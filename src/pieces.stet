@@ -325,7 +325,7 @@ fn Rebuild.make_parent(edit self, cache: Cache, take piece: Node) -> Node {
   layout = cache.layout
   level: Level = piece.level() + 1
   pages: List<Child> = if piece.is_overfull(layout) {
-    @changes.split(cache, :changed(Box.of(piece)))
+    @changes.split(cache, :changed(Box.of(piece)), :even)
   } else if @makes_several_pages(piece, layout) {
     half = piece.entries(layout) / 2
     (left, right) = divide(cache, piece, half)

@@ -217,7 +217,7 @@ pub fn Tree.insert(edit self, cache: Cache, position: Size, records: [u8]) fails
     proof if is_ready { size_is_right(storage, storage.node(@top)) }
 
     // A large insertion can add several levels.
-    pieces = @changes.split(cache, replace(edit @top, :changed(Box.of(Node.leaf([])))))
+    pieces = @changes.split(cache, replace(edit @top, :changed(Box.of(Node.leaf([])))), :even)
     @level += 1
     top = Node.branch(Branch.of(@level, pieces))
     proof if is_ready { size_is_right(storage, top) }
