@@ -250,7 +250,8 @@ pub fn Vector.set(edit self, position: Int, record: [u8]) -> Outcome<()> fails P
   :done(())
 }
 
-// Inserts any number of records, given end to end, so that the first is at `position`.
+// Inserts any number of records, given end to end, so that the first is at `position`. At the
+// vector's size, it's an append.
 pub fn Vector.insert(edit self, position: Int, records: [u8]) -> Outcome<()> fails Problem {
   claim if old @pending is not none { fails :commit_pending }
   claim if succeeds and result is :needs(numbers) { @may_ask_for(numbers) }
@@ -275,7 +276,8 @@ pub fn Vector.insert(edit self, position: Int, records: [u8]) -> Outcome<()> fai
   :done(())
 }
 
-// Adds any number of records at the end. Large batches leave the pages nearly full.
+// Adds any number of records at the end. It fills the last pages before it takes a new one, so a
+// vector that's built only by appending has the fewest pages that can hold it.
 pub fn Vector.append(edit self, records: [u8]) -> Outcome<()> fails Problem {
   claim if old @pending is not none { fails :commit_pending }
   claim if succeeds and result is :needs(numbers) { @may_ask_for(numbers) }

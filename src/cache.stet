@@ -160,6 +160,14 @@ pub fn Cache.copy_of(self, address: Address) -> Node {
   panic("an edit checks for its pages before it starts")
 }
 
+// The number of entries in a page that `follow` has already accepted.
+pub fn Cache.entries(self, link: Link) -> Size {
+  match link {
+    :changed(node) => node.value.entries(@layout)
+    :stored(address) => @copy_of(address).entries(@layout)
+  }
+}
+
 fn Cache.get(self, number: PageNumber) -> read Supplied? {
   @pages.value(try @pages.peek_index(number))
 }

@@ -375,7 +375,7 @@ fn Changes.repair(
 }
 
 // Returns a link's page for editing. A stored page is first replaced by a copy that has no number.
-fn open(edit link: Link, cache: Cache, edit changes: Changes) -> edit Node {
+pub fn open(edit link: Link, cache: Cache, edit changes: Changes) -> edit Node {
   if link is :stored(address) {
     link = :changed(Box.of(changes.take_node(cache, :stored(address))))
   }

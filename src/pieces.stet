@@ -167,7 +167,8 @@ fn divide(cache: Cache, take piece: Node, entries: Size) -> (Node, Node) {
   (piece, rest)
 }
 
-fn join(cache: Cache, take left: Node, take right: Node) -> Node {
+// Makes one page of two neighbors, even if it's overfull.
+pub fn join(cache: Cache, take left: Node, take right: Node) -> Node {
   spec storage = cache.storage
   spec is_ready = storage.is_sound(old left)
     and storage.is_sound(old right)

@@ -3,7 +3,8 @@
 // An edit first reads every page that it will touch, and fails if one is missing or damaged. Only
 // then does it call changes.stet, so it's never left half done.
 
-import ./balance { Repair, choose_repair, is_underfull }
+import ./append { append, check_append }
+import ./balance { Repair, Split, choose_repair, is_underfull }
 import ./cache { Cache }
 import ./changes { Changes, entries_left, entries_of, has_child, has_path, is_planned, plan_grows }
 import ./layout { Level }
@@ -192,10 +193,16 @@ pub fn Tree.insert(edit self, cache: Cache, position: Size, records: [u8]) fails
   proof if is_ready { size_is_right(storage, storage.node(@top)) }
   size = Size.of(@size + records.size / cache.layout.record_size) else fail Problem.too_large
   if size == @size { return }
-  check_path(cache, @top, @level, @size, position)
+
+  var (is_overfull, split) = if position == @size {
+    _ = check_append(cache, @top, @level, @size, size - @size)
+    (append(edit @changes, cache, edit @top, records), Split.packed)
+  } else {
+    check_path(cache, @top, @level, @size, position)
+    (@changes.insert(cache, edit @top, position, records), Split.even)
+  }
 
   @size = size
-  var is_overfull = @changes.insert(cache, edit @top, position, records)
   while is_overfull {
     invariant @size == size
       and @top is :changed(_)
@@ -217,7 +224,7 @@ pub fn Tree.insert(edit self, cache: Cache, position: Size, records: [u8]) fails
     proof if is_ready { size_is_right(storage, storage.node(@top)) }
 
     // A large insertion can add several levels.
-    pieces = @changes.split(cache, replace(edit @top, :changed(Box.of(Node.leaf([])))), :even)
+    pieces = @changes.split(cache, replace(edit @top, :changed(Box.of(Node.leaf([])))), split)
     @level += 1
     top = Node.branch(Branch.of(@level, pieces))
     proof if is_ready { size_is_right(storage, top) }
