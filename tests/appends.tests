@@ -51,16 +51,7 @@ test "appends go on filling pages after a commit and a reopening" {
   }
 
   expect stored.vector.append([]) == :done(()) and stored.vector.changed_pages() == 0
-
-  var loads = 0
-  stored.vector.run(
-    number => {
-      loads += 1
-      stored.storage[number]
-    },
-    (edit v) => v.append(records(letters)),
-  )
-  expect loads <= 9
+  expect loads_to_append(edit stored, records(letters)) <= 9
   expect saved(edit stored, records(letters + letters)).spans.size == 27
 }
 
@@ -85,4 +76,94 @@ test "an insertion at the end is an append, and one just before it isn't" {
   stored.run((edit v) => v.insert(position, records("X")))
   letters.insert(position, "X")
   expect leaves_of(saved(edit stored, records(letters))) == leaves
+}
+
+// A leaf holds from 1 to 7 records, and a branch from 3 to 6 children.
+type LeafCapacity = Int where 1 <= it <= 7
+type BranchCapacity = Int where 3 <= it <= 6
+
+fn pages_by_level(found: Audit) -> List<Int> {
+  List.filled_by(found.levels, level => found.spans.count((_, span) => span.level == level))
+}
+
+fn fewest_by_level(size: Int, leaf: LeafCapacity, branch: BranchCapacity) -> List<Int> {
+  var pages = max(size.ceil_div(leaf), 1)
+  var levels: List<Int> = [pages]
+  while pages > 1 {
+    pages = pages.ceil_div(branch)
+    levels.push(pages)
+  }
+
+  levels
+}
+
+// Most are of a record or two, and some add several levels at once.
+fn batch_size(edit rng: random.Rng) -> Int { 1 + (rng.below(300) >> rng.below(20)) }
+
+test "appending alone takes the fewest pages at every level" (
+  leaf: LeafCapacity,
+  branch: BranchCapacity,
+  seed: u64,
+) {
+  width = branch * 20 / leaf
+  var stored = Stored([], width, 12 + branch * 20), list = List<u8>(), rng = random.new(seed)
+  for _ in 0..20 {
+    for _ in 0..rng.below(5) {
+      added = rng.bytes(batch_size(edit rng) * width)
+      stored.run((edit v) => v.append(added))
+      list.extend(added)
+    }
+
+    expect pages_by_level(saved(edit stored, list))
+      == fewest_by_level(list.size / width, leaf, branch)
+  }
+}
+
+test "after any edits, appends add no more leaves than they need, and keep within their allowance" (
+  leaf: LeafCapacity,
+  branch: BranchCapacity,
+  seed: u64,
+) {
+  width = branch * 20 / leaf
+  var stored = Stored([], width, 12 + branch * 20), rng = random.new(seed)
+  for _ in 0..rng.below(60) { edit_at_random(edit stored, edit rng) }
+  var list = stored.read_all(), total = 0
+  var found = saved(edit stored, list)
+  first_leaves = pages_by_level(found)[0]
+  for _ in 0..20 {
+    count = batch_size(edit rng)
+    added = rng.bytes(count * width)
+    allowance = 3 * found.levels
+    expect loads_to_append(edit stored, added) <= allowance
+    expect stored.vector.changed_pages() <= allowance + fewest_by_level(count, leaf, branch).sum()
+
+    list.extend(added)
+    total += count
+    found = saved(edit stored, list)
+    expect pages_by_level(found)[0] - first_leaves <= total.ceil_div(leaf)
+  }
+}
+
+fn edit_at_random(edit stored: Stored, edit rng: random.Rng) {
+  size = stored.vector.size()
+  position = rng.below(size + 1)
+  count = rng.below(size - position + 1)
+  added = rng.bytes(rng.below(20) * stored.vector.record_size())
+  match rng.below(4) {
+    0 => stored.run((edit v) => v.replace(position, count / 4, added))
+    1 => stored.run((edit v) => v.move(position, count, size - count))
+    else => stored.run((edit v) => v.insert(position, added))
+  }
+}
+
+// The vector has to have no changes yet.
+fn loads_to_append(edit stored: Stored, added: [u8]) -> Int {
+  var loads = 0
+  while stored.vector.append(added) is :needs(numbers) {
+    expect stored.vector.changed_pages() == 0 and stored.vector.size() == stored.root.size
+    for number in numbers { stored.vector.supply(number, stored.storage[number]) }
+    loads += numbers.size
+  }
+
+  loads
 }

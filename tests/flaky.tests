@@ -31,7 +31,7 @@ fn World.take_step(edit self) {
   (start, has_record) = (position * record_size, position < @vector.size())
   count = @rng.below(min(@vector.size() - position, 12) + 1)
   end = start + count * record_size
-  match @rng.below(10) {
+  match @rng.below(11) {
     0 => @supply_from_history()
     1 => @commit(reading)
     2 => {
@@ -66,6 +66,10 @@ fn World.take_step(edit self) {
         @list.remove_range(start, end)
         @list.replace_range(to * record_size, to * record_size, block)
       }
+    }
+    8 => {
+      records = @rng.bytes(@rng.below(8) * record_size)
+      if @run(reading, (edit v) => v.append(records)) is not none { @list.extend(records) }
     }
     else => if @run(reading, (edit v) => v.read(position, v.size() - position)) is some(records) {
       expect records == @list[start..]

@@ -47,3 +47,13 @@ test "a vector whose pages have a CRC-32C can be read, edited and committed" {
   expect vector.run(number => storage[number], (edit v) => v.read(0, 4)) == records("AbcD")
   expect audit(storage, commit.root.to_bytes()).records == records("AbcD")
 }
+
+test "an append fills the room that an older build left in the last two leaves" {
+  var storage = Map.of(pages_hex, ((number, hex)) => (number, bytes_of(hex)))
+  var vector = Vector.open(Root.from_bytes(bytes_of(root_hex)) else panic("the root is whole"))
+  vector.run(number => storage[number], (edit v) => v.append(records("ef")))
+  commit = vector.run(number => storage[number], (edit v) => v.commit())
+  for page in commit.pages { storage[page.number] = page.bytes }
+  found = audit(storage, commit.root.to_bytes())
+  expect found.records == records("Abcdef") and found.spans.size == 3
+}

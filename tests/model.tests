@@ -8,6 +8,7 @@ import ./audit { Audit, Storage, audit }
 // A position, or the length of a range, is taken modulo the number that there are to choose from.
 type Step =
   | insert(position: u16, count: u8)
+  | append(count: u8)
   | set(position: u16)
   | remove(position: u16, count: u8)
   | cut(position: u16, count: u16)
@@ -50,6 +51,7 @@ fn World.new(shape: Shape) -> World { World { shape, vector: shape.new_vector() 
 fn World.take_step(edit self, step: Step) {
   match step {
     :insert(pick, count) => @insert(Int(pick) % (@list.size + 1), count)
+    :append(count) => @insert(@list.size, count)
     :set(pick) => if not @list.is_empty() { @set(Int(pick) % @list.size) }
     :remove(pick, count) => for _ in 0..min(count, @list.size) { @remove(Int(pick) % @list.size) }
     :cut(pick, length) => {
