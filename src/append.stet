@@ -8,7 +8,7 @@
 import ./cache { Cache }
 import ./changes { Changes, open }
 import ./layout { Level }
-import ./node { Child, Link }
+import ./node { Branch, Link }
 import ./pieces { join }
 import ./problem { Missing, Problem }
 
@@ -39,7 +39,7 @@ pub fn append(edit changes: Changes, cache: Cache, edit link: Link, added: [u8])
 
       // allow(may-not-terminate): each call is one level further down the tree.
       if append(edit changes, cache, edit branch.links[last], added) {
-        branch.edit_children((edit children) => pack_end(edit changes, cache, edit children))
+        pack_end(edit changes, cache, edit branch)
       }
     }
   }
@@ -49,13 +49,12 @@ pub fn append(edit changes: Changes, cache: Cache, edit link: Link, added: [u8])
 
 // Splits an overfull last child, together with its neighbor if that has room. A full neighbor is
 // left alone, so it needn't be written again.
-fn pack_end(edit changes: Changes, cache: Cache, edit children: List<Child>) {
-  last = children.size - 1
-  var page = changes.take_node(cache, children.remove(last).link)
-  if cache.entries(children[last - 1].link) < cache.layout.capacity(page.level()) {
-    page = join(cache, changes.take_node(cache, children.remove(last - 1).link), page)
+fn pack_end(edit changes: Changes, cache: Cache, edit branch: Branch) {
+  var page = changes.take_node(cache, branch.pop_link())
+  if cache.entries(branch.links[branch.links.size - 1]) < cache.layout.capacity(page.level()) {
+    page = join(cache, changes.take_node(cache, branch.pop_link()), page)
     changes.page_count -= 1
   }
 
-  children.append(changes.split(cache, :changed(Box.of(page)), :packed))
+  branch.append(changes.split(cache, :changed(Box.of(page)), :packed))
 }

@@ -197,6 +197,20 @@ pub fn Branch.edit_children(edit self, change: fn(edit List<Child>)) {
   self = Branch.of(@level, children)
 }
 
+// Removes the last child. Unlike `edit_children`, this and `append` don't visit the others.
+pub fn Branch.pop_link(edit self) -> Link {
+  last = @links.size - 1
+  @ends.truncate(last)
+  @links.remove(last)
+}
+
+pub fn Branch.append(edit self, take children: List<Child>) {
+  for child in take children {
+    @ends.push(@start(@ends.size) + child.size)
+    @links.push(take child.link)
+  }
+}
+
 // Whether a page is between half full and full.
 pub spec fn Node.is_balanced(self, layout: Layout) -> Bool {
   @entries(layout) <= layout.capacity(@level()) <= 2 * @entries(layout)
