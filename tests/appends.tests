@@ -78,6 +78,17 @@ test "an insertion at the end is an append, and one just before it isn't" {
   expect leaves_of(saved(edit stored, records(letters))) == leaves
 }
 
+test "appends fill their own pages, and leave an earlier split as it is" {
+  var rng = random.new(1)
+  list = rng.bytes((1 + 1020 + 5100) * 8)
+  var stored = Stored(list[8..1021 * 8], record_size: 8, page_size: 4096)
+  stored.run((edit v) => v.insert(0, list[..8]))
+  expect pages_by_level(saved(edit stored, list[..1021 * 8])) == [3, 1]
+
+  for record in list[1021 * 8..].chunks(8) { stored.run((edit v) => v.append(record)) }
+  expect pages_by_level(saved(edit stored, list)) == [13, 1]
+}
+
 // A leaf holds from 1 to 7 records, and a branch from 3 to 6 children.
 type LeafCapacity = Int where 1 <= it <= 7
 type BranchCapacity = Int where 3 <= it <= 6
