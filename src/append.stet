@@ -6,55 +6,268 @@
 // branch has at least two children.
 
 import ./cache { Cache }
-import ./changes { Changes, open }
+import ./changes { Changes, can_take, open }
 import ./layout { Level }
-import ./node { Branch, Link }
+import ./node { Branch, Link, Node, resizes_child }
 import ./pieces { join }
 import ./problem { Missing, Problem }
+import ./storage { Storage, child_is_in_place, children_join, last_child, size_grows }
 
 // Fails unless every page that appending `count` records needs is at hand. It returns how many
 // entries this page will then have, before it's split.
 pub fn check_append(cache: Cache, link: Link, level: Level, size: Size, count: Size) -> Size
     fails Missing | Problem {
   decreases level
+  spec storage = cache.storage
+  spec is_ready = cache.is_unforged()
+    and storage.leads_to(link, level, size)
+    and can_grow(storage, storage.node(link))
+  claim if is_ready and succeeds {
+    has_end(cache, link, count) and result == entries_after(storage, link, count)
+  }
+
+  claim if is_ready and fails Missing(missing) {
+    cache.lacks(missing.pages, storage.numbers_at(link))
+  }
+
+  claim if is_ready and cache.is_current() { never fails Problem }
 
   :branch(branch) = cache.follow(link, level, size) else return size + count
   last = branch.links.size - 1
+  proof if is_ready { child_is_in_place(storage, branch, last) }
   entries = check_append(cache, branch.links[last], level - 1, branch.child_size(last), count)
   capacity = cache.layout.capacity(level - 1)
   if entries <= capacity { return branch.links.size }
 
+  proof if is_ready { child_is_in_place(storage, branch, last - 1) }
   neighbor = cache.follow(branch.links[last - 1], level - 1, branch.child_size(last - 1))
   last - 1 + (neighbor.entries(cache.layout) + entries).ceil_div(capacity)
 }
 
 // Returns whether the page is now overfull, in which case its parent has to make room.
 pub fn append(edit changes: Changes, cache: Cache, edit link: Link, added: [u8]) -> Bool {
+  spec storage = cache.storage
+  spec was = storage.node(old link)
+  spec count = added.size / cache.layout.record_size
+  spec is_ready = cache.is_unforged()
+    and storage.has(old link)
+    and has_end(cache, old link, count)
+    and added.size % cache.layout.record_size == 0
+
+  claim if is_ready {
+    can_grow(storage, storage.node(link)) and storage.node(link).level() == was.level()
+  }
+
+  claim if is_ready { storage.records_at(link) == storage.records(was) + added }
+  claim if is_ready {
+    storage.node(link).entries(cache.layout) == entries_after(storage, old link, count)
+  }
+
+  claim if is_ready {
+    is_permutation(changes.numbers(storage, link), (old changes).numbers(storage, old link))
+  }
+
+  claim link is :changed(_) and result == storage.node(link).is_overfull(cache.layout)
+
   edit node = open(edit link, cache, edit changes)
   match edit node {
     :leaf(records) => records.extend(added)
-    :branch(branch) => {
-      last = branch.links.size - 1
-      branch.resize_child(last, added.size / cache.layout.record_size)
-
-      // allow(may-not-terminate): each call is one level further down the tree.
-      if append(edit changes, cache, edit branch.links[last], added) {
-        pack_end(edit changes, cache, edit branch)
-      }
-    }
+    // allow(may-not-terminate): each call is one level further down the tree.
+    :branch(branch) => append_below(edit changes, cache, edit branch, added)
   }
 
   node.is_overfull(cache.layout)
 }
 
+fn append_below(edit changes: Changes, cache: Cache, edit branch: Branch, added: [u8]) {
+  spec storage = cache.storage
+  spec was = Node.branch(old branch)
+  spec count = added.size / cache.layout.record_size
+  spec is_ready = cache.is_unforged()
+    and has_end_below(cache, old branch, count)
+    and added.size % cache.layout.record_size == 0
+
+  claim if is_ready {
+    can_grow(storage, :branch(branch)) and branch.level == old branch.level
+  }
+
+  claim if is_ready {
+    storage.records(:branch(branch)) == storage.records(was) + added
+  }
+
+  claim if is_ready {
+    branch.links.size == children_after(storage, old branch, count)
+  }
+
+  claim if is_ready {
+    is_permutation(
+      storage.numbers(:branch(branch)) + changes.replaced,
+      storage.numbers(was) + old changes.replaced,
+    )
+  }
+
+  last = branch.links.size - 1
+  proof if is_ready {
+    prove storage.is_sound_child(branch.level, branch.children()[last])
+    prove storage.is_sound_child(branch.level, branch.children()[last - 1])
+    last_child(storage, branch)
+  }
+
+  branch.resize_child(last, added.size / cache.layout.record_size)
+
+  // allow(may-not-terminate): each call is one level further down the tree.
+  is_overfull = append(edit changes, cache, edit branch.links[last], added)
+  proof if is_ready {
+    resizes_child(old branch, branch, last, count)
+    prove identical(branch.children()[..last], (old branch).children()[..last])
+    prove identical(branch.links[last - 1], (old branch).links[last - 1])
+    prove if is_overfull { can_pack(cache, branch) }
+    last_child(storage, branch)
+    size_grows(
+      storage,
+      storage.node(branch.links[last]),
+      storage.node((old branch).links[last]),
+      added,
+    )
+    prove storage.records(:branch(branch)) == storage.records(was) + added
+    prove is_permutation(
+      storage.numbers(:branch(branch)) + changes.replaced,
+      storage.numbers(was) + old changes.replaced,
+    )
+  }
+
+  if is_overfull { pack_end(edit changes, cache, edit branch) }
+}
+
 // Splits an overfull last child, together with its neighbor if that has room. A full neighbor is
 // left alone, so it needn't be written again.
 fn pack_end(edit changes: Changes, cache: Cache, edit branch: Branch) {
-  var page = changes.take_node(cache, branch.pop_link())
+  spec storage = cache.storage
+  spec was = Node.branch(old branch)
+  spec is_ready = can_pack(cache, old branch)
+
+  claim if is_ready {
+    can_grow(storage, :branch(branch)) and branch.level == old branch.level
+  }
+
+  claim if is_ready { storage.records(:branch(branch)) == storage.records(was) }
+  claim if is_ready {
+    entries = storage.node((old branch).links[old branch.links.size - 1]).entries(cache.layout)
+    branch.links.size == children_packed(storage, old branch, entries)
+  }
+
+  claim if is_ready {
+    is_permutation(
+      storage.numbers(:branch(branch)) + changes.replaced,
+      storage.numbers(was) + old changes.replaced,
+    )
+  }
+
+  var page = take_last(edit changes, cache, edit branch)
+  spec capacity = cache.layout.capacity(page.level())
+  spec overflow = page.entries(cache.layout)
+  prove (capacity + overflow).ceil_div(capacity) == 1 + overflow.ceil_div(capacity)
+  proof if is_ready {
+    prove storage.is_sound_child(branch.level, (old branch).children()[branch.links.size - 1])
+    prove identical(branch.links[branch.links.size - 1], (old branch).links[branch.links.size - 1])
+  }
+
   if cache.entries(branch.links[branch.links.size - 1]) < cache.layout.capacity(page.level()) {
-    page = join(cache, changes.take_node(cache, branch.pop_link()), page)
+    page = join(cache, take_last(edit changes, cache, edit branch), page)
     changes.page_count -= 1
   }
 
-  branch.append(changes.split(cache, :changed(Box.of(page)), :packed))
+  pieces = changes.split(cache, :changed(Box.of(page)), :packed)
+  proof children_join(storage, branch.level, branch.children(), pieces)
+  branch.append(pieces)
+}
+
+fn take_last(edit changes: Changes, cache: Cache, edit branch: Branch) -> Node {
+  spec storage = cache.storage
+  spec was = Node.branch(old branch)
+  spec last = old branch.links.size - 1
+  spec is_ready = (old branch).is_counted()
+    and last >= 0
+    and can_take(cache, (old branch).links[last], old branch.level - 1)
+
+  claim if is_ready {
+    identical(result, storage.node((old branch).links[last]))
+      and branch.level == old branch.level
+      and branch.is_counted()
+      and identical(branch.children(), was.children()[..last])
+      and storage.records(:branch(branch)) + storage.records(result) == storage.records(was)
+      and is_permutation(
+        storage.numbers(:branch(branch)) + storage.numbers(result) + changes.replaced,
+        storage.numbers(was) + old changes.replaced,
+      )
+  }
+
+  proof if is_ready { last_child(storage, branch) }
+  changes.take_node(cache, branch.pop_link())
+}
+
+// Whether a page is sound, and its last child, if it has children, has a neighbor.
+pub spec fn can_grow(storage: Storage, node: Node) -> Bool {
+  storage.is_sound(node) and (node.level() == 0 or node.entries(storage.layout) >= 2)
+}
+
+// How many entries a page has once `count` records are appended to it or below it.
+pub spec fn entries_after(storage: Storage, link: Link, count: Int) -> Int {
+  decreases (storage.node(link).level(), 1)
+
+  node = storage.node(link)
+  :branch(branch) = node else return node.entries(storage.layout) + count
+  children_after(storage, branch, count)
+}
+
+spec fn children_after(storage: Storage, branch: Branch, count: Int) -> Int {
+  decreases (branch.level, 0)
+
+  if not can_grow(storage, :branch(branch)) { return 0 }
+  entries = entries_after(storage, branch.children()[branch.links.size - 1].link, count)
+  if entries <= storage.layout.capacity(branch.level - 1) { return branch.links.size }
+  children_packed(storage, branch, entries)
+}
+
+// How many children a branch has once its last, with this many entries, is packed with its
+// neighbor.
+spec fn children_packed(storage: Storage, branch: Branch, entries: Int) -> Int {
+  require branch.level > 0, branch.links.size >= 2
+
+  kept = branch.links.size - 2
+  both = storage.node(branch.links[kept]).entries(storage.layout) + entries
+  kept + both.ceil_div(storage.layout.capacity(branch.level - 1))
+}
+
+// Whether the last page of each level is in memory, and the neighbor of each that would overflow.
+pub spec fn has_end(cache: Cache, link: Link, count: Int) -> Bool {
+  decreases (cache.storage.node(link).level(), 1)
+
+  node = cache.storage.node(link)
+  cache.is_at_hand(link)
+    and can_grow(cache.storage, node)
+    and if node is :branch(branch) { has_end_below(cache, branch, count) } else { true }
+}
+
+spec fn has_end_below(cache: Cache, branch: Branch, count: Int) -> Bool {
+  decreases (branch.level, 0)
+
+  if not can_grow(cache.storage, :branch(branch)) { return false }
+  last = branch.children()[branch.links.size - 1].link
+  has_end(cache, last, count)
+    and (entries_after(cache.storage, last, count) <= cache.layout.capacity(branch.level - 1)
+      or cache.is_at_hand(branch.links[branch.links.size - 2]))
+}
+
+// Whether a branch is sound but for an overfull last child, whose neighbor is in memory.
+spec fn can_pack(cache: Cache, branch: Branch) -> Bool {
+  last = branch.links.size - 1
+  branch.level > 0
+    and last > 0
+    and branch.is_counted()
+    and can_take(cache, branch.links[last], branch.level - 1)
+    and can_take(cache, branch.links[last - 1], branch.level - 1)
+    and every child in branch.children()[..last] {
+      cache.storage.is_sound_child(branch.level, child)
+    }
 }

@@ -49,7 +49,7 @@ pub fn split_shares(entries: Size, capacity: Capacity, split: Split) -> List<Siz
   claim every share in result { capacity <= 2 * share and share <= capacity }
 
   // One page fewer wouldn't hold them.
-  claim (result.size - 1) * capacity < entries
+  claim (result.size - 1) * capacity < entries and result.size == entries.ceil_div(capacity)
 
   match split {
     :even => even_shares(entries, entries.ceil_div(capacity))

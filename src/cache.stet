@@ -162,6 +162,10 @@ pub fn Cache.copy_of(self, address: Address) -> Node {
 
 // The number of entries in a page that `follow` has already accepted.
 pub fn Cache.entries(self, link: Link) -> Size {
+  claim if @is_unforged() and @is_at_hand(link) and @storage.has(link) {
+    result == @storage.node(link).entries(@layout)
+  }
+
   match link {
     :changed(node) => node.value.entries(@layout)
     :stored(address) => @copy_of(address).entries(@layout)

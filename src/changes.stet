@@ -168,6 +168,10 @@ pub fn Changes.split(edit self, cache: Cache, take link: Link, split: Split) -> 
       and @replaced == old @replaced
   }
 
+  claim if is_ready {
+    result.size == node.entries(cache.layout).ceil_div(cache.layout.capacity(node.level()))
+  }
+
   pieces = @take_node(cache, link).split(cache.layout, split)
   proof if is_ready { pieces_join(cache.storage, node.level() + 1, pieces) }
   @page_count += pieces.size - 1
@@ -546,7 +550,7 @@ spec fn can_repair(
   }
 }
 
-spec fn can_take(cache: Cache, link: Link, level: Int) -> Bool {
+pub spec fn can_take(cache: Cache, link: Link, level: Int) -> Bool {
   cache.is_unforged()
     and cache.is_at_hand(link)
     and cache.storage.is_sound_at(link)

@@ -77,6 +77,8 @@ pub fn Node.split(take self, layout: Layout, split: Split) -> List<Child> {
       and identical(result.flat_map(piece => piece.node().children()), @children())
   }
 
+  claim result.size == @entries(layout).ceil_div(layout.capacity(@level()))
+
   shares = split_shares(@entries(layout), layout.capacity(@level()), split)
   var children = List<Child>()
   match take self {
@@ -199,13 +201,27 @@ pub fn Branch.edit_children(edit self, change: fn(edit List<Child>)) {
 
 // Removes the last child. Unlike `edit_children`, this and `append` don't visit the others.
 pub fn Branch.pop_link(edit self) -> Link {
+  claim @level == old @level and identical(@links + [result], old @links)
+  claim if (old self).is_counted() {
+    @is_counted() and identical(@children(), (old self).children()[..@links.size])
+  }
+
   last = @links.size - 1
   @ends.truncate(last)
   @links.remove(last)
 }
 
 pub fn Branch.append(edit self, take children: List<Child>) {
-  for child in take children {
+  claim @level == old @level
+  claim if (old self).is_counted() {
+    @is_counted() and identical(@children(), (old self).children() + old children)
+  }
+
+  for done, child in take children {
+    invariant if (old self).is_counted() {
+      @is_counted() and identical(@children(), (old self).children() + (old children)[..done])
+    }
+
     @ends.push(@start(@ends.size) + child.size)
     @links.push(take child.link)
   }

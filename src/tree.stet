@@ -13,7 +13,8 @@ import ./pieces { Rebuild, are_sound, records_in, runs_join }
 import ./problem { Missing, Problem }
 import ./root { Root }
 import ./storage {
-  Storage, child_is_in_place, is_range, is_rotated, is_spliced, one_child, size_is_right,
+  Storage, child_is_in_place, is_range, is_rotated, is_spliced, one_child, size_grows,
+  size_is_right,
 }
 import ./survey { check_branches, check_seam }
 
@@ -196,7 +197,12 @@ pub fn Tree.insert(edit self, cache: Cache, position: Size, records: [u8]) fails
 
   var (is_overfull, split) = if position == @size {
     _ = check_append(cache, @top, @level, @size, size - @size)
-    (append(edit @changes, cache, edit @top, records), Split.packed)
+    overflows = append(edit @changes, cache, edit @top, records)
+    proof if is_ready {
+      size_grows(storage, storage.node(@top), storage.node(old @top), records)
+    }
+
+    (overflows, Split.packed)
   } else {
     check_path(cache, @top, @level, @size, position)
     (@changes.insert(cache, edit @top, position, records), Split.even)

@@ -143,6 +143,35 @@ pub proof fn one_child(storage: Storage, level: Level, child: Child) {
   claim storage.numbers_below(level, [child]) == storage.numbers_at(child.link)
 }
 
+// A branch has what its earlier children have, and then what its last one does.
+pub proof fn last_child(storage: Storage, branch: Branch) {
+  spec last = branch.links.size - 1
+
+  require last >= 0, storage.node(branch.links[last]).level() < branch.level
+
+  claim storage.records(:branch(branch))
+    == storage.records_below(branch.level, branch.children()[..last])
+      + storage.records_at(branch.links[last])
+  claim storage.numbers(:branch(branch))
+    == storage.numbers_below(branch.level, branch.children()[..last])
+      + storage.numbers_at(branch.links[last])
+
+  children = branch.children()
+  prove identical(children, children[..last] + [children[last]])
+  children_join(storage, branch.level, children[..last], [children[last]])
+  one_child(storage, branch.level, children[last])
+}
+
+pub proof fn size_grows(storage: Storage, after: Node, before: Node, added: [u8]) {
+  require storage.is_sound(after), storage.is_sound(before)
+  require storage.records(after) == storage.records(before) + added
+  claim after.size(storage.layout)
+    == before.size(storage.layout) + added.size / storage.layout.record_size
+
+  size_is_right(storage, after)
+  size_is_right(storage, before)
+}
+
 pub proof fn pieces_join(storage: Storage, level: Level, pieces: [Child]) {
   spec bytes = pieces.flat_map(piece => piece.node().bytes())
   spec children = pieces.flat_map(piece => piece.node().children())
