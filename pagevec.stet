@@ -11,6 +11,7 @@ import ./src/cache { Cache }
 import ./src/commit
 import ./src/layout { Layout }
 import ./src/node
+import ./src/packed
 import ./src/page
 import ./src/problem { Missing }
 import ./src/root
@@ -74,7 +75,10 @@ pub fn Vector.new(
     result.record_size() == record_size and result.page_size() == page_size
   }
 
-  claim if succeeds { result.is_current() and result.records().is_empty() }
+  claim if succeeds {
+    result.is_current() and result.records().is_empty() and result.is_packed()
+  }
+
   claim if succeeds { result.cache.run is none }
 
   layout = Layout.of(page_size, record_size) else fail :bad_layout
@@ -268,6 +272,8 @@ pub fn Vector.insert(edit self, position: Int, records: [u8]) -> Outcome<()> fai
     succeeds == (0 <= position <= (old self).size() and (old self).can_take(records))
   }
 
+  claim if (old self).is_packed() and position == (old self).size() { @is_packed() }
+
   if @pending is not none { fail :commit_pending }
   if not 0 <= position <= @size() { fail :out_of_range }
   if records.size % @record_size() != 0 { fail :wrong_record_size }
@@ -289,6 +295,8 @@ pub fn Vector.append(edit self, records: [u8]) -> Outcome<()> fails Problem {
   claim if (old self).is_current() and old @pending is none {
     succeeds == (old self).can_take(records)
   }
+
+  claim if (old self).is_packed() { @is_packed() and @has_fewest_pages() }
 
   @insert(@size(), records)
 }
@@ -526,6 +534,20 @@ pub spec fn Vector.is_edit_of(
 pub spec fn Vector.is_move_of(self, before: Vector, position: Int, count: Int, to: Int) -> Bool {
   width = @record_size()
   is_moved(@records(), before.records(), position * width, (position + count) * width, to * width)
+}
+
+// It's sound, and in the shape that appending alone gives.
+pub spec fn Vector.is_packed(self) -> Bool {
+  claim if result { @has_fewest_pages() } by {
+    packed.packed_is_fewest(@cache.storage, @cache.storage.node(@tree.top))
+  }
+
+  @is_sound() and packed.is_packed(@cache.storage, @cache.storage.node(@tree.top))
+}
+
+// It has as few leaves as can hold its records, and as few branches as can hold each level.
+pub spec fn Vector.has_fewest_pages(self) -> Bool {
+  packed.has_fewest_pages(@cache.storage, @cache.storage.node(@tree.top))
 }
 
 // It's still sound if it was, and still current if it was.

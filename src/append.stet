@@ -9,6 +9,7 @@ import ./cache { Cache }
 import ./changes { Changes, can_take, open }
 import ./layout { Level }
 import ./node { Branch, Link, Node, resizes_child }
+import ./packed { are_full, full_then_packed, is_packed }
 import ./pieces { join }
 import ./problem { Missing, Problem }
 import ./storage { Storage, child_is_in_place, children_join, last_child, size_grows }
@@ -61,12 +62,14 @@ pub fn append(edit changes: Changes, cache: Cache, edit link: Link, added: [u8])
   claim if is_ready { storage.records_at(link) == storage.records(was) + added }
   claim if is_ready {
     storage.node(link).entries(cache.layout) == entries_after(storage, old link, count)
+      and storage.node(link).entries(cache.layout) >= was.entries(cache.layout)
   }
 
   claim if is_ready {
     is_permutation(changes.numbers(storage, link), (old changes).numbers(storage, old link))
   }
 
+  claim if is_ready and is_packed(storage, was) { is_packed(storage, storage.node(link)) }
   claim link is :changed(_) and result == storage.node(link).is_overfull(cache.layout)
 
   edit node = open(edit link, cache, edit changes)
@@ -106,6 +109,9 @@ fn append_below(edit changes: Changes, cache: Cache, edit branch: Branch, added:
     )
   }
 
+  claim if is_ready { branch.links.size >= old branch.links.size }
+  claim if is_ready and is_packed(storage, was) { is_packed(storage, :branch(branch)) }
+
   last = branch.links.size - 1
   proof if is_ready {
     prove storage.is_sound_child(branch.level, branch.children()[last])
@@ -134,6 +140,8 @@ fn append_below(edit changes: Changes, cache: Cache, edit branch: Branch, added:
       storage.numbers(:branch(branch)) + changes.replaced,
       storage.numbers(was) + old changes.replaced,
     )
+    prove identical(branch.children()[..last - 1], (old branch).children()[..last - 1])
+    prove if is_packed(storage, was) { is_packed(storage, :branch(branch)) }
   }
 
   if is_overfull { pack_end(edit changes, cache, edit branch) }
@@ -163,6 +171,10 @@ fn pack_end(edit changes: Changes, cache: Cache, edit branch: Branch) {
     )
   }
 
+  spec packs = is_ready and is_packed(storage, was)
+  claim if is_ready { branch.links.size >= old branch.links.size }
+  claim if packs { is_packed(storage, :branch(branch)) }
+
   var page = take_last(edit changes, cache, edit branch)
   spec capacity = cache.layout.capacity(page.level())
   spec overflow = page.entries(cache.layout)
@@ -173,12 +185,23 @@ fn pack_end(edit changes: Changes, cache: Cache, edit branch: Branch) {
   }
 
   if cache.entries(branch.links[branch.links.size - 1]) < cache.layout.capacity(page.level()) {
-    page = join(cache, take_last(edit changes, cache, edit branch), page)
+    neighbor = take_last(edit changes, cache, edit branch)
+    proof if packs and page.level() > 0 {
+      full_then_packed(storage, page.level(), neighbor.children(), page.children())
+    }
+
+    page = join(cache, neighbor, page)
     changes.page_count -= 1
   }
 
+  prove if packs { is_packed(storage, page) }
+  prove if packs { are_full(storage, branch.level, branch.children()) }
   pieces = changes.split(cache, :changed(Box.of(page)), :packed)
   proof children_join(storage, branch.level, branch.children(), pieces)
+  proof if packs {
+    full_then_packed(storage, branch.level, branch.children(), pieces)
+  }
+
   branch.append(pieces)
 }
 

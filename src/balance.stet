@@ -51,6 +51,13 @@ pub fn split_shares(entries: Size, capacity: Capacity, split: Split) -> List<Siz
   // One page fewer wouldn't hold them.
   claim (result.size - 1) * capacity < entries and result.size == entries.ceil_div(capacity)
 
+  // Only the last two have any room, and they wouldn't fit in one.
+  claim if split is :packed {
+    full = result.size - 2
+    result[full] + result[full + 1] > capacity
+      and every index in 0..full { result[index] == capacity }
+  }
+
   match split {
     :even => even_shares(entries, entries.ceil_div(capacity))
     :packed => packed_shares(entries, capacity)

@@ -7,6 +7,7 @@ import ./balance { Repair, Split, choose_repair, is_underfull }
 import ./cache { Cache }
 import ./layout { Level, max_level }
 import ./node { Branch, Child, Link, Node, PageNumber, resizes_child }
+import ./packed { are_packed, is_packed, pieces_are_packed }
 import ./storage {
   Storage, child_is_in_place, edits_child, edits_pair, is_range, two_children, pair_joins,
   pieces_join, one_child,
@@ -172,7 +173,14 @@ pub fn Changes.split(edit self, cache: Cache, take link: Link, split: Split) -> 
     result.size == node.entries(cache.layout).ceil_div(cache.layout.capacity(node.level()))
   }
 
+  spec packs = is_ready and split is :packed and is_packed(cache.storage, node)
+  claim if packs { are_packed(cache.storage, node.level() + 1, result) }
+
   pieces = @take_node(cache, link).split(cache.layout, split)
+  proof if packs {
+    pieces_are_packed(cache.storage, node.level() + 1, node, pieces)
+  }
+
   proof if is_ready { pieces_join(cache.storage, node.level() + 1, pieces) }
   @page_count += pieces.size - 1
   pieces

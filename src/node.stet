@@ -78,6 +78,7 @@ pub fn Node.split(take self, layout: Layout, split: Split) -> List<Child> {
   }
 
   claim result.size == @entries(layout).ceil_div(layout.capacity(@level()))
+  claim if @is_whole(layout) and split is :packed { are_packed_pieces(result, @level(), layout) }
 
   shares = split_shares(@entries(layout), layout.capacity(@level()), split)
   var children = List<Child>()
@@ -90,6 +91,7 @@ pub fn Node.split(take self, layout: Layout, split: Split) -> List<Child> {
         invariant children.flat_map(child => child.node().bytes())
           == all[..done].flat_map(part => part)
         invariant children.flat_map(child => child.node().children()).size == 0
+        invariant every index, child in children { child.node().entries(layout) == shares[index] }
 
         children.push(Child.of(:leaf(piece), layout))
       }
@@ -105,6 +107,7 @@ pub fn Node.split(take self, layout: Layout, split: Split) -> List<Child> {
           all[..done].flat_map(part => part),
         )
         invariant children.flat_map(child => child.node().bytes()).size == 0
+        invariant every index, child in children { child.node().entries(layout) == shares[index] }
 
         children.push(Child.of(:branch(Branch.of(level, piece)), layout))
       }
@@ -285,6 +288,14 @@ pub spec fn are_pieces(pieces: [Child], level: Level, layout: Layout) -> Bool {
       and node.is_whole(layout)
       and node.is_balanced(layout)
   }
+}
+
+// Whether only the last two of these have any room, and they wouldn't fit in one page.
+pub spec fn are_packed_pieces(pieces: [Child], level: Level, layout: Layout) -> Bool {
+  (full, capacity) = (pieces.size - 2, layout.capacity(level))
+  full >= 0
+    and pieces[full].node().entries(layout) + pieces[full + 1].node().entries(layout) > capacity
+    and every index in 0..full { pieces[index].node().entries(layout) == capacity }
 }
 
 pub spec fn total_size(children: [Child]) -> Int { children.sum(child => child.size) }

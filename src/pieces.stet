@@ -174,6 +174,9 @@ pub fn join(cache: Cache, take left: Node, take right: Node) -> Node {
     and storage.is_sound(old right)
     and (old left).level() == (old right).level()
   claim if is_ready { are_halves(storage, old left, old right, result) }
+  claim if is_ready {
+    identical(result.children(), (old left).children() + (old right).children())
+  }
 
   entries = left.entries(cache.layout) + right.entries(cache.layout)
   left.share_with(edit right, entries, cache.layout)

@@ -9,6 +9,7 @@ import ./cache { Cache }
 import ./changes { Changes, entries_left, entries_of, has_child, has_path, is_planned, plan_grows }
 import ./layout { Level }
 import ./node { Branch, Child, Link, Node, PageNumber }
+import ./packed { is_packed }
 import ./pieces { Rebuild, are_sound, records_in, runs_join }
 import ./problem { Missing, Problem }
 import ./root { Root }
@@ -191,6 +192,9 @@ pub fn Tree.insert(edit self, cache: Cache, position: Size, records: [u8]) fails
     never fails Problem
   }
 
+  spec packs = is_ready and position == old @size and is_packed(storage, storage.node(old @top))
+  claim if packs { is_packed(storage, storage.node(@top)) }
+
   proof if is_ready { size_is_right(storage, storage.node(@top)) }
   size = Size.of(@size + records.size / cache.layout.record_size) else fail Problem.too_large
   if size == @size { return }
@@ -226,6 +230,8 @@ pub fn Tree.insert(edit self, cache: Cache, position: Size, records: [u8]) fails
     invariant if is_ready {
       is_permutation(@numbers(storage), (old self).numbers(storage))
     }
+
+    invariant if packs { split is :packed and is_packed(storage, storage.node(@top)) }
 
     proof if is_ready { size_is_right(storage, storage.node(@top)) }
 
