@@ -104,6 +104,8 @@ pub fn Vector.open(
     result.is_current() and result.records() == result.base().records()
   }
 
+  claim if result.base().is_intact() and result.base().is_packed() { result.is_packed() }
+
   Vector {
     tree: Tree.of(committed),
     cache: Cache.of(committed, cache_bytes, stored),
@@ -437,7 +439,8 @@ pub fn Vector.commit(edit self) -> Outcome<Commit> fails Problem {
   claim if (old self).is_sound() and succeeds and result is :done(next) {
     @base().has_room_for(next.pages)
       and @base().outlasts(next.pages)
-      and @base().leads_to(next.root, next.pages, next.freed, @records())
+      and @base()
+        .leads_to(next.root, next.pages, next.freed, @records(), @tree.is_packed(@cache.storage))
   }
 
   claim if succeeds and result is :done(next) {
@@ -455,7 +458,14 @@ pub fn Vector.commit(edit self) -> Outcome<Commit> fails Problem {
 
   proof if @is_sound() {
     outlasts_a_crash(@base(), prepared.pages)
-    storing_is_enough(@base(), prepared.root, prepared.pages, prepared.freed, @records())
+    storing_is_enough(
+      @base(),
+      prepared.root,
+      prepared.pages,
+      prepared.freed,
+      @records(),
+      @tree.is_packed(@cache.storage),
+    )
   }
 
   @pending = Pending {
@@ -473,6 +483,7 @@ pub fn Vector.confirm(edit self, recorded: Root) fails Problem {
   claim succeeds == (old @pending is some(pending) and pending.root == recorded)
   claim if fails { identical(self, old self) } else { @committed == recorded and @pending is none }
   claim if (old self).is_sound() { @records() == (old self).records() }
+  claim if (old self).is_packed() { @is_packed() }
   claim if succeeds and old @pending is some(pending) {
     identical(@cache.storage.pages, pending.stored)
   }
@@ -498,15 +509,18 @@ pub spec fn Vector.has_at(self, position: Int, count: Int, records: [u8]) -> Boo
 pub spec fn Vector.is_sound(self) -> Bool {
   @base().is_base_of(@tree, @space)
     and @cache.is_unforged()
-    and if @pending is some(pending) { pending.is_sound(@cache.storage, @records()) } else { true }
+    and if @pending is some(pending) { pending.is_sound(@cache.storage, @tree) } else { true }
 }
 
 // The version that was last confirmed, or opened.
 spec fn Vector.base(self) -> Version { Version { storage: @cache.storage, root: @committed } }
 
-spec fn Pending.is_sound(self, before: Storage, records: [u8]) -> Bool {
+spec fn Pending.is_sound(self, before: Storage, tree: Tree) -> Bool {
   next = Version { storage: Storage { layout: before.layout, pages: @stored }, root: @root }
-  next.is_intact() and next.records() == records and next.storage.differs_only_at(before, @outdated)
+  next.is_intact()
+    and next.records() == tree.records(before)
+    and (next.is_packed() or not tree.is_packed(before))
+    and next.storage.differs_only_at(before, @outdated)
 }
 
 // It's sound, and each page that was supplied is the one that's stored.
@@ -542,7 +556,7 @@ pub spec fn Vector.is_packed(self) -> Bool {
     packed.packed_is_fewest(@cache.storage, @cache.storage.node(@tree.top))
   }
 
-  @is_sound() and packed.is_packed(@cache.storage, @cache.storage.node(@tree.top))
+  @is_sound() and @tree.is_packed(@cache.storage)
 }
 
 // It has as few leaves as can hold its records, and as few branches as can hold each level.

@@ -73,6 +73,15 @@ fn read_after_commit(edit vector: Vector, position: Int, count: Int) -> List<u8>
   found
 }
 
+// A vector that has only been appended to has the fewest pages after a commit and another append.
+fn commit_and_append(edit vector: Vector, records: [u8]) -> Bool {
+  claim if (old vector).is_packed() { vector.is_packed() and vector.has_fewest_pages() }
+
+  :done(commit) = vector.commit() else return false
+  vector.confirm(commit.root)
+  vector.append(records) is :done(_)
+}
+
 test "those calls finish on a vector that has all of its pages" {
   var vector = Vector.new(4)
   expect vector.append("ant bee ") == :done(())
@@ -81,4 +90,5 @@ test "those calls finish on a vector that has all of its pages" {
   expect replace_and_read(edit vector, 0, 1, "eel fox ") == copy "eel fox ".bytes
   expect move_and_cut(edit vector, 0, 2, 1)
   expect read_after_commit(edit vector, 1, 0) == List<u8>()
+  expect commit_and_append(edit vector, [])
 }

@@ -45,7 +45,13 @@ pub fn prepare(
 
   claim if succeeds and is_ready { base.has_room_for(result.pages) }
   claim if succeeds and is_ready {
-    base.leads_to(result.root, result.pages, result.freed, tree.records(storage))
+    base.leads_to(
+      result.root,
+      result.pages,
+      result.freed,
+      tree.records(storage),
+      tree.is_packed(storage),
+    )
   }
 
   claim if fails Missing(missing) {

@@ -76,3 +76,27 @@ spec fn is_full(storage: Storage, parent: Level, child: Child) -> Bool {
     and node.entries(storage.layout) == storage.layout.capacity(node.level())
     and are_full(storage, node.level(), node.children())
 }
+
+// Whether a copy of a page has as many entries, and all that's below it is as full and as packed.
+pub spec fn is_as_packed(after: Storage, copied: Node, before: Storage, node: Node) -> Bool {
+  opaque
+
+  copied.level() == node.level()
+    and copied.entries(after.layout) == node.entries(before.layout)
+    and (is_packed(after, copied) or not is_packed(before, node))
+    and (are_full(after, copied.level(), copied.children())
+      or not are_full(before, node.level(), node.children()))
+}
+
+pub spec fn are_as_packed(
+  after: Storage,
+  copies: [Child],
+  before: Storage,
+  children: [Child],
+) -> Bool {
+  opaque
+
+  copies.size == children.size and every index in 0..children.size {
+    is_as_packed(after, after.node(copies[index].link), before, before.node(children[index].link))
+  }
+}

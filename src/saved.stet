@@ -4,6 +4,7 @@ part lemmas/saved
 
 import ./layout { Level }
 import ./node { Address, Branch, Child, Link, Node, PageNumber, starts_are_sums, total_size }
+import ./packed { are_as_packed, child_is_as_packed, is_as_packed, page_is_as_packed }
 import ./page { Page, StoredChild, contents_of, has_children }
 import ./storage { Storage, children_join, one_child, size_is_right, sizes_are_right }
 
@@ -30,6 +31,7 @@ pub spec fn is_copy(
   after.leads_to(saved, node.level(), node.size(before.layout))
     and after.node(saved).entries(before.layout) == node.entries(before.layout)
     and after.is_sound_at(saved)
+    and is_as_packed(after, after.node(saved), before, node)
     and after.records_at(saved) == before.records_at(link)
     and is_permutation(after.numbers_at(saved), before.numbers_at(link) + numbers_of(pages))
 }
@@ -71,6 +73,7 @@ spec fn are_copies(
   pages: [Page],
 ) -> Bool {
   (every child in copies { after.is_sound_child(level, child) })
+    and are_as_packed(after, copies, before, children)
     and after.records_below(level, copies) == before.records_below(level, children)
     and is_permutation(
       after.numbers_below(level, copies),

@@ -192,8 +192,8 @@ pub fn Tree.insert(edit self, cache: Cache, position: Size, records: [u8]) fails
     never fails Problem
   }
 
-  spec packs = is_ready and position == old @size and is_packed(storage, storage.node(old @top))
-  claim if packs { is_packed(storage, storage.node(@top)) }
+  spec packs = is_ready and position == old @size and (old self).is_packed(storage)
+  claim if packs { @is_packed(storage) }
 
   proof if is_ready { size_is_right(storage, storage.node(@top)) }
   size = Size.of(@size + records.size / cache.layout.record_size) else fail Problem.too_large
@@ -231,7 +231,7 @@ pub fn Tree.insert(edit self, cache: Cache, position: Size, records: [u8]) fails
       is_permutation(@numbers(storage), (old self).numbers(storage))
     }
 
-    invariant if packs { split is :packed and is_packed(storage, storage.node(@top)) }
+    invariant if packs { split is :packed and @is_packed(storage) }
 
     proof if is_ready { size_is_right(storage, storage.node(@top)) }
 
@@ -527,6 +527,10 @@ pub spec fn Tree.records(self, storage: Storage) -> [u8] { storage.records_at(@t
 
 // The pages of the tree that was last committed.
 pub spec fn Tree.numbers(self, storage: Storage) -> [PageNumber] { @changes.numbers(storage, @top) }
+
+pub spec fn Tree.is_packed(self, storage: Storage) -> Bool {
+  is_packed(storage, storage.node(@top))
+}
 
 // Only the top page may be less than half full.
 pub spec fn Tree.is_sound(self, storage: Storage) -> Bool {

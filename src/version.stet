@@ -36,6 +36,10 @@ pub spec fn Version.records(self) -> [u8] {
   if @root is some(root) { @storage.records_at(:stored(root.top)) } else { [] }
 }
 
+pub spec fn Version.is_packed(self) -> Bool {
+  if @root is some(root) { Tree.of(root).is_packed(@storage) } else { true }
+}
+
 // Every page that the root leads to.
 pub spec fn Version.reachable(self) -> [PageNumber] { @tree_pages() + own_numbers(@free_list()) }
 
@@ -78,19 +82,21 @@ pub spec fn Version.outlasts(self, pages: [Page]) -> Bool {
 }
 
 // Once `pages` are stored, `next` names an intact version that has these records, whatever has
-// become of the pages in `freed`. Those are just the ones that it no longer leads to.
+// become of the pages in `freed`. Those are just the ones that it no longer leads to. It's packed
+// if the tree that was committed is.
 pub spec fn Version.leads_to(
   self,
   next: Root,
   pages: [Page],
   freed: [PageNumber],
   records: [u8],
+  is_packed: Bool,
 ) -> Bool {
   opaque
 
   every storage: Storage {
     if follows(storage, @storage, @reachable_but(freed), pages) {
-      Version { storage, root: next }.is_next_after(self, pages, freed, records)
+      Version { storage, root: next }.is_next_after(self, pages, freed, records, is_packed)
     }
   }
 }
@@ -105,9 +111,11 @@ pub spec fn Version.is_next_after(
   pages: [Page],
   freed: [PageNumber],
   records: [u8],
+  is_packed: Bool,
 ) -> Bool {
   @is_intact()
     and @records() == records
+    and (@is_packed() or not is_packed)
     and is_permutation(@reachable() + freed, last.reachable() + numbers_of(pages))
 }
 

@@ -1,4 +1,4 @@
-// Why a packed tree stays packed as it's split, and has the fewest pages.
+// Why a packed tree stays packed as it's split or stored, and has the fewest pages.
 
 part of packed
 
@@ -66,6 +66,38 @@ pub proof fn pieces_are_packed(storage: Storage, parent: Level, node: Node, piec
   full_parts(storage, node.level(), rest)
   prove every index in 0..pieces.size - 2 { is_full(storage, parent, pieces[index]) }
   prove are_full(storage, parent, pieces[..pieces.size - 2])
+}
+
+pub proof fn child_is_as_packed(
+  after: Storage,
+  copies: [Child],
+  copied: Child,
+  before: Storage,
+  children: [Child],
+  child: Child,
+) {
+  require are_as_packed(after, copies, before, children)
+  require is_as_packed(after, after.node(copied.link), before, before.node(child.link))
+  claim are_as_packed(after, copies + [copied], before, children + [child])
+}
+
+pub proof fn page_is_as_packed(after: Storage, copied: Node, before: Storage, node: Node) {
+  require after.layout == before.layout, copied.level() == node.level()
+  require copied.entries(after.layout) == node.entries(before.layout)
+  require are_as_packed(after, copied.children(), before, node.children())
+  claim is_as_packed(after, copied, before, node)
+
+  (level, copies, children) = (node.level(), copied.children(), node.children())
+  prove copies.size == children.size
+  prove every index in 0..children.size {
+    is_full(after, level, copies[index]) or not is_full(before, level, children[index])
+  }
+
+  prove if are_full(before, level, children) { are_full(after, level, copies) }
+  if are_packed(before, level, children) {
+    prove are_full(after, level, copies[..copies.size - 2])
+    prove are_packed(after, level, copies)
+  }
 }
 
 pub proof fn packed_is_fewest(storage: Storage, top: Node) {

@@ -9,10 +9,13 @@ pub proof fn tree_is_kept(after: Storage, before: Storage, link: Link) {
   claim identical(after.node(link), before.node(link)) and after.is_sound_at(link)
   claim after.records_at(link) == before.records_at(link)
   claim after.numbers_at(link) == before.numbers_at(link)
+  claim is_as_packed(after, after.node(link), before, before.node(link))
 
   if before.node(link) is :branch(branch) {
     children_are_kept(after, before, branch.level, branch.children())
   }
+
+  page_is_as_packed(after, before.node(link), before, before.node(link))
 }
 
 proof fn children_are_kept(after: Storage, before: Storage, level: Level, children: [Child]) {
@@ -22,11 +25,14 @@ proof fn children_are_kept(after: Storage, before: Storage, level: Level, childr
   claim every child in children { after.is_sound_child(level, child) }
   claim after.records_below(level, children) == before.records_below(level, children)
   claim after.numbers_below(level, children) == before.numbers_below(level, children)
+  claim are_as_packed(after, children, before, children)
 
   if children.last() is some(last) {
     rest = children[..children.size - 1]
     children_are_kept(after, before, level, rest)
     tree_is_kept(after, before, last.link)
+    child_is_as_packed(after, rest, last, before, rest, last)
+    prove identical(children, rest + [last])
   }
 }
 
@@ -81,6 +87,7 @@ pub proof fn child_is_saved(
     prove after.is_sound_child(level, copied)
     children_join(after, level, as_children(saved), [copied])
     one_child(after, level, copied)
+    child_is_as_packed(after, as_children(saved), copied, storage, children, child)
   }
 }
 
@@ -117,6 +124,7 @@ pub proof fn branch_is_saved(
       prove follows(after, storage, storage.numbers_below(branch.level, branch.children()), pages)
       prove are_copies(after, as_children(saved), storage, branch.level, branch.children(), pages)
       sizes_agree(after, :branch(found), storage, :branch(branch))
+      page_is_as_packed(after, :branch(found), storage, :branch(branch))
     }
   }
 }

@@ -93,7 +93,13 @@ pub proof fn makes_a_version(
     is_chain(next.free_list, list, allocation.rest_of_list)
   require is_permutation(listed_in(list), allocation.to_list)
 
-  claim last.leads_to(next, pages, allocation.freed, tree.records(last.storage))
+  claim last.leads_to(
+    next,
+    pages,
+    allocation.freed,
+    tree.records(last.storage),
+    tree.is_packed(last.storage),
+  )
 
   rest = untouched(last, space.taken_by(allocation, tree.changes.replaced))
   kept = last.storage.numbers_at(tree.top) + own_numbers(rest)
@@ -121,6 +127,7 @@ pub proof fn makes_a_version(
         pages,
         allocation.freed,
         tree.records(last.storage),
+        tree.is_packed(last.storage),
       )
     }
   } by {
@@ -177,6 +184,7 @@ proof fn version_is_stored(
 
   claim version.is_intact() and version.records() == tree.records(before)
   claim is_permutation(version.reachable(), in_use)
+  claim if tree.is_packed(before) { version.is_packed() }
 
   prove follows(storage, before, before.numbers_at(tree.top), tree_pages)
   prove is_copy(storage, next.top, before, tree.top, tree_pages)
@@ -242,12 +250,13 @@ pub proof fn storing_is_enough(
   pages: [Page],
   freed: [PageNumber],
   records: [u8],
+  is_packed: Bool,
 ) {
   spec now = Version { storage: last.storage.with_pages(pages), root: next }
 
-  require last.has_room_for(pages), last.leads_to(next, pages, freed, records)
+  require last.has_room_for(pages), last.leads_to(next, pages, freed, records, is_packed)
 
-  claim now.is_intact() and now.records() == records
+  claim now.is_intact() and now.records() == records and (now.is_packed() or not is_packed)
   claim now.storage.differs_only_at(last.storage, numbers_of(pages))
 
   pages_are_stored(last.storage, pages)
