@@ -5,23 +5,11 @@ part of packed
 pub proof fn full_then_packed(storage: Storage, parent: Level, front: [Child], back: [Child]) {
   require are_full(storage, parent, front), are_packed(storage, parent, back)
   claim are_packed(storage, parent, front + back)
-
-  all = front + back
-  prove identical(all[..all.size - 2], front + back[..back.size - 2])
-  prove identical(all[all.size - 2], back[back.size - 2])
-  prove identical(all[all.size - 1], back[back.size - 1])
-  prove are_full(storage, parent, front + back[..back.size - 2])
 }
 
 proof fn packed_parts(storage: Storage, parent: Level, front: [Child], back: [Child]) {
   require are_packed(storage, parent, front + back), back.size >= 2
   claim are_full(storage, parent, front) and are_packed(storage, parent, back)
-
-  all = front + back
-  prove identical(all[..all.size - 2], front + back[..back.size - 2])
-  prove identical(all[all.size - 2], back[back.size - 2])
-  prove identical(all[all.size - 1], back[back.size - 1])
-  prove are_full(storage, parent, back[..back.size - 2])
 }
 
 proof fn full_parts(storage: Storage, level: Level, pieces: [Child]) {
@@ -57,15 +45,12 @@ pub proof fn pieces_are_packed(storage: Storage, parent: Level, node: Node, piec
 
   (rest, last) = (pieces[..pieces.size - 1], pieces[pieces.size - 1])
   earlier = rest.flat_map(piece => piece.node().children())
-  prove identical(pieces, rest + [last])
-  prove identical(node.children(), earlier + last.node().children())
   if node.level() > 0 {
     packed_parts(storage, node.level(), earlier, last.node().children())
   }
 
   full_parts(storage, node.level(), rest)
   prove every index in 0..pieces.size - 2 { is_full(storage, parent, pieces[index]) }
-  prove are_full(storage, parent, pieces[..pieces.size - 2])
 }
 
 pub proof fn child_is_as_packed(
@@ -88,16 +73,11 @@ pub proof fn page_is_as_packed(after: Storage, copied: Node, before: Storage, no
   claim is_as_packed(after, copied, before, node)
 
   (level, copies, children) = (node.level(), copied.children(), node.children())
-  prove copies.size == children.size
   prove every index in 0..children.size {
     is_full(after, level, copies[index]) or not is_full(before, level, children[index])
   }
 
-  prove if are_full(before, level, children) { are_full(after, level, copies) }
-  if are_packed(before, level, children) {
-    prove are_full(after, level, copies[..copies.size - 2])
-    prove are_packed(after, level, copies)
-  }
+  if are_packed(before, level, children) { prove are_full(after, level, copies[..copies.size - 2]) }
 }
 
 pub proof fn packed_is_fewest(storage: Storage, top: Node) {
@@ -161,15 +141,12 @@ proof fn full_has_no_room(storage: Storage, parent: Level, children: [Child], le
   if children.last() is some(last) {
     node = storage.node(last.link)
     prove storage.is_sound_child(parent, last) and is_full(storage, parent, last)
-    room_adds_up(storage, parent, children, level)
     full_has_no_room(storage, parent, children[..children.size - 1], level)
     if level == node.level() {
       own_room(storage, node)
     } else {
       full_has_no_room(storage, node.level(), node.children(), level)
     }
-
-    prove room_at(storage, node, level) == 0
   }
 }
 

@@ -31,8 +31,6 @@ proof fn children_are_kept(after: Storage, before: Storage, level: Level, childr
     rest = children[..children.size - 1]
     children_are_kept(after, before, level, rest)
     tree_is_kept(after, before, last.link)
-    child_is_as_packed(after, rest, last, before, rest, last)
-    prove identical(children, rest + [last])
   }
 }
 

@@ -155,11 +155,6 @@ pub proof fn last_child(storage: Storage, branch: Branch) {
   claim storage.numbers(:branch(branch))
     == storage.numbers_below(branch.level, branch.children()[..last])
       + storage.numbers_at(branch.links[last])
-
-  children = branch.children()
-  prove identical(children, children[..last] + [children[last]])
-  children_join(storage, branch.level, children[..last], [children[last]])
-  one_child(storage, branch.level, children[last])
 }
 
 pub proof fn size_grows(storage: Storage, after: Node, before: Node, added: [u8]) {
@@ -168,8 +163,8 @@ pub proof fn size_grows(storage: Storage, after: Node, before: Node, added: [u8]
   claim after.size(storage.layout)
     == before.size(storage.layout) + added.size / storage.layout.record_size
 
-  size_is_right(storage, after)
-  size_is_right(storage, before)
+  size_is_right(storage, after)   // Each size is the number of bytes over the size of a record,
+  size_is_right(storage, before)  // and the bytes differ by those that were added.
 }
 
 pub proof fn pieces_join(storage: Storage, level: Level, pieces: [Child]) {
