@@ -40,7 +40,7 @@ fn main() {
 | `Vector.open(root, cache_bytes)` | Opens a committed one. A third argument, `stored`, is only for proofs. |
 | `get(position)`, `read(position, count)` | Return one record, or several end to end. |
 | `set(position, record)` | Replaces a record. |
-| `insert(position, records)`, `append(records)` | Add any number of records. Large batches leave the pages nearly full. |
+| `insert(position, records)`, `append(records)` | Add any number of records. Appending fills its pages. |
 | `remove(position)` | Removes a record and returns it. |
 | `cut(position, count)` | Removes a range. |
 | `replace(position, count, records)` | Puts any number of records in place of a range. |
@@ -61,6 +61,24 @@ as damaged only if that same run loaded it. If your loader fails, the run ends w
 finishes. One that fails drops no page, so that a large read over flaky storage gets there in the end,
 but 200 failing reads in a row have left 1,811 pages in a cache of 4. `read(0, 0)` needs no page, and
 brings the cache back to its limit.
+
+## Appending
+A list that's built only by appending takes the fewest pages that can hold it, whatever the sizes of its
+batches, and with any commits and reopenings in between. A leaf holds `(page_size - 12) / record_size`
+records, and a branch holds `(page_size - 12) / 20` pages. So 10,404,000 8-byte records take 20,400
+leaves, 100 branches and a top page, even if they come one at a time. On one machine, that took 40 to
+80 ns for each.
+
+On any other list, including one that an older version stored, a run of appends adds no more leaves than
+its records would need on their own. It uses the room in the last two pages of each level, and doesn't
+repack the rest.
+
+An `insert` at the list's size is an append. Any other `insert`, and a `replace` even at the end, splits
+an overfull page evenly. So the first scattered insertions into an appended list add pages quickly.
+
+For each level of the tree, an append loads at most three pages, and adds at most three to
+`changed_pages()`, besides those that its new records need. Appending no records needs no page, and
+changes none.
 
 ## Editing a range
 ```stet
@@ -83,12 +101,12 @@ reported when it's next read.
 
 | Half of a billion 8-byte records | Tries | Loads | Changed pages | Time, with the commit | Peak memory |
 |-|-:|-:|-:|-:|-:|
-| `move(100_000_000, 500_000_000, 400_000_000)` | 29 | 28 | 13 | 2 ms | about 1 MB |
-| Then `cut(400_000_000, 500_000_000)` | 16 | 5,058 | 4 | 70 to 100 ms | 69 MB |
+| `move(100_000_000, 500_000_000, 400_000_000)` | 29 | 28 | 15 | 1 ms | about 1 MB |
+| Then `cut(400_000_000, 500_000_000)` | 16 | 4,842 | 7 | 80 to 115 ms | 57 MB |
 
 Those are from two runs on one machine. Each edit had a process of its own, which opened the demo's
 file, newly filled and in the system's cache. slow/billion.stet makes the same calls after 200,000
-random edits have split many branches. There the cut loaded 7,862 pages, and took 80 to 250 ms.
+random edits have split many branches. There the cut loaded 9,682 pages, and took 100 to 300 ms.
 
 ## Committing
 1. Call `commit()`, store its `pages` in any order, and make sure that they've reached the storage.
@@ -137,6 +155,8 @@ Then:
 - **Every page of the tree but the top one is at least half full,** and none is overfull. A leaf or
   branch that `remove` leaves underfull borrows if either neighbor can spare an entry, and merges
   otherwise.
+- **Appending alone takes the fewest pages.** From a new vector, through any appends, commits and
+  reopenings, no level of the tree could do with one page fewer.
 - **A valid call isn't refused,** if each page that you've supplied is the stored one. A commit fails
   only when a count is about to pass 2^56.
 - **No operation asks for pages forever.** It asks only for pages of the last root that aren't loaded,
@@ -169,6 +189,8 @@ proved.stet has examples, and test/importer.sh proves them in a new program.
 - A range edit asks for its pages before it changes anything. That it asked for all that it goes on to
   open is checked on every call, with a panic if not, and is tested. Its allowance, and whether it
   borrows or merges, are only tested.
+- How many pages an append loads and changes is only tested. So is how many leaves it adds to a list
+  that has had other edits, or that an older version stored.
 - The model of the storage changes at `confirm`. Supplying a commit's new pages before then is only
   tested.
 - So are the exact bytes of the format, which neighbor lends and how much, the order of a commit's
@@ -178,6 +200,7 @@ proved.stet has examples, and test/importer.sh proves them in a new program.
 | To follow the proofs | Read |
 |-|-|
 | The records and pages that a tree has, and when it's sound | src/storage.stet |
+| When a tree has the fewest pages, and the shape that appending keeps | src/packed.stet |
 | The free list as it's stored | src/free_list.stet |
 | When new pages hold a tree | src/saved.stet |
 | When a root is intact, and what a commit promises | src/version.stet |
@@ -190,6 +213,9 @@ proved.stet has examples, and test/importer.sh proves them in a new program.
 - After each of those commits and crashes, a separate reader audits the stored bytes: no page of the
   last root was overwritten, `freed` is exact, every page is either in use or free, and every page of
   the tree but the top one is at least half full.
+- Drawn appends and commits leave the fewest stored pages at every level, and so do ten million records
+  that come one or a hundred at a time. After drawn edits, appends keep within their allowance, and add
+  no more leaves than they need.
 - Range edits keep within their allowance, for every range of some small trees, for drawn ones of deep
   trees, and in ten million records. There a move is also cut short at each of its loads, and a damaged
   leaf is cut and moved.
@@ -206,6 +232,6 @@ proved.stet has examples, and test/importer.sh proves them in a new program.
 - A file from before the demo kept its root in both slots keeps its last commit through those power
   cuts and faults too.
 - slow/billion.stet runs a billion 8-byte records through the demo's file, in about 250 MB of memory.
-  In two runs on one machine, with the 8.1 GB file in the system's cache, appending them took 26 to
-  28 s and reading them 9 to 13 s. A random lookup took 10 to 13 µs, and a random edit 43 to 55 µs
+  In two runs on one machine, with the 8.1 GB file in the system's cache, appending them took 14 to
+  16 s and reading them 5 to 6 s. A random lookup took 6 to 8 µs, and a random edit 31 to 55 µs
   with a commit every 10,000.
