@@ -67,7 +67,7 @@ A list that's built only by appending takes the fewest pages that can hold it, w
 batches, and with any commits and reopenings in between. A leaf holds `(page_size - 12) / record_size`
 records, and a branch holds `(page_size - 12) / 20` pages. So 10,404,000 8-byte records take 20,400
 leaves, 100 branches and a top page, even if they come one at a time. On one machine, that took 40 to
-80 ns for each.
+80 ns a record, without the commit.
 
 On any other list, including one that an older version stored, a run of appends adds no more leaves than
 its records would need on their own. It uses the room in the last two pages of each level, and doesn't
