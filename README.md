@@ -153,15 +153,16 @@ Then:
   pages are discarded. Those are exactly the pages that are no longer reached. Every number below
   `page_count` is in use once or free once, so no page is lost.
 - **Every page of the tree but the top one is at least half full,** and none is overfull. A leaf or
-  branch that `remove` leaves underfull borrows if either neighbor can spare an entry, and merges
-  otherwise.
+  branch that `remove` leaves underfull borrows if a neighbor under the same parent can spare an entry,
+  and merges otherwise.
 - **Appending alone takes the fewest pages.** From a new vector, through any appends, commits and
   reopenings, no level of the tree could do with one page fewer.
 - **A valid call isn't refused,** if each page that you've supplied is the stored one. A commit fails
   only when a count is about to pass 2^56.
-- **No operation asks for pages forever.** It asks only for pages of the last root that aren't loaded,
-  and supplying one of those leaves fewer. Inside `run`, a page from before that run counts as not
-  loaded.
+- **No operation asks for pages forever,** so long as no other one finishes between its tries, which
+  may drop its pages from the cache. It asks only for pages of the last root, and each one that you
+  supply leaves fewer to ask for. It may ask again for a free-list page that you supplied early, or
+  inside `run`, for a page from before that run.
 
 These hold whatever the storage has in it:
 - An operation that asks for a page or fails leaves the vector exactly as it was.
@@ -171,9 +172,9 @@ These hold whatever the storage has in it:
   a page with a wrong checksum isn't decoded.
 
 In the demo, `open` reads the roots only after it has locked the file and then synced it. `commit`
-writes a root only after its pages are synced, and confirms it only after that is synced too. Where each
-page goes, which slot is safe to write after what earlier runs left, and when a root first needs a spare
-copy, are only tested.
+syncs the pages that it wrote before it writes their root, and syncs that root before it confirms it.
+Only that order is proved. That it writes all the right bytes in the right places, and never overwrites
+the only good copy of a root, is only tested.
 
 A program that imports the package can prove its own claims from these, across a commit too.
 proved.stet has examples, and test/importer.sh proves them in a new program.
@@ -183,19 +184,22 @@ proved.stet has examples, and test/importer.sh proves them in a new program.
   changed pages are checked at run time, and a check that failed would panic. A forged root and pages
   can make one fail.
 - The storage may be unreliable, but not hostile. Forged pages and roots are out of scope.
-- No claim says that the checksum tells two pages apart. That's only tested.
-- That one call of an edit ends is only tested. So is the loop in `run`, and that it gets past an
-  outdated page.
+- That the checksum tells two pages apart is only tested. Early versions stored pages with a CRC-32C,
+  which can't when each record ends with its own CRC-32C. Until such a page is next changed, an outdated
+  copy can be read as your records.
+- The calls that you give to `run` are proved, but `run` is only tested: that it ends, makes your edit
+  just once, and gets past an outdated page. Give it one call at a time. Each try starts your function
+  over, so it would repeat an edit that came before a call that needed pages.
+- That one call of an edit ends is only tested.
 - A range edit asks for its pages before it changes anything. That it asked for all that it goes on to
-  open is checked on every call, with a panic if not, and is tested. Its allowance, and whether it
-  borrows or merges, are only tested.
+  open is checked on every call, with a panic if not, and is tested. Its limits on tries and pages, and
+  whether it borrows or merges, are only tested.
 - How many pages an append loads and changes is only tested. So is how many leaves it adds to a list
   that has had other edits, or that an older version stored.
-- The model of the storage changes at `confirm`. Supplying a commit's new pages before then is only
-  tested.
-- So are the exact bytes of the format, which neighbor lends and how much, the order of a commit's
-  pages, that a second `commit` repeats the first, just which pages an operation asks
-  for, which `Problem` a bad argument or page gives, and all use of time and memory.
+- Supplying a commit's new pages before you confirm it is only tested.
+- These are only tested too: the exact bytes of the format, which neighbor lends and how much, the order
+  of a commit's pages, that a second `commit` repeats the first, just which pages an operation asks for,
+  which `Problem` a bad argument or page gives, and all use of time and memory.
 
 | To follow the proofs | Read |
 |-|-|
