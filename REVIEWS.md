@@ -41,3 +41,47 @@ I found no bug to fix. Some gaps could hurt a user, and are listed below for the
    of 4.
 8. **The demo changes a word that isn't UTF-8, with no warning.** The bytes `63 61 66 e9` are accepted,
    and shown as `63 61 66 f4 8f bb a9`.
+
+## 2027-01-08, at 312d207
+A second review, of what the one above didn't try. I found one bug, which is of time. No answer was wrong.
+
+### The bug
+**A large read over flaky storage takes minutes where seconds would do.**
+- *Input:* Append 100,000,000 8-byte records, with pages of 4,096 bytes, commit them to a Map, and reopen
+  with the default cache. Give `run` a loader that fails at once on every 100th call, and the operation
+  `read(0, 100_000_000)`. After each failure, call `run` again on the same vector.
+- *The right answer:* The records, in a few seconds. README.md offers this very use: a failed operation
+  drops no page, "so that a large read over flaky storage gets there in the end". The failures add only 1%
+  to the loads. With none, the read takes 0.55 s. With the same loader, reading and joining a million
+  records at a time takes 2.2 s.
+- *What it did:* It gave the right records after 357 s, in 1,991 runs and 199,037 loads. The time grows
+  about as the square of the size: 1.9 s for 10 million records, 8.7 s for 20 million and 59 s for 40
+  million. With one failure in 1,000 loads, the 100 million took 36 s.
+
+### What I tried
+- 4.8 million range edits at page edges, against a plain list and the audit in tests/. They began from
+  600,000 trees that I wrote straight from the format, with up to 8 levels, pages that were just half full
+  or full, and both checksums mixed. None took 10 tries, loads or changed pages a level, of the 20 allowed.
+- Among those edits: outdated pages supplied before, during and after a commit, commits that were half
+  stored and given up, and a second vector left at the first root. That one gave its own records or `:damaged`.
+- A queue, which appends and then cuts from the front, through 100,000 commits. Its storage leveled off.
+- The time of each kind of edit on millions of records, with pages of 72 bytes, 4 KiB and 1 MiB, and the
+  memory of 500 large appends and cuts with no commit.
+- README.md's first program, in a new project.
+- 6,000 of the demo's edits, of which 3,225 were killed at a drawn moment. Each was found whole or not at
+  all. Also a write past a limit on the file's size, a file replaced during the wait for its lock, and
+  closed standard streams. Each was reported, and the file still read back.
+
+### For the owner to decide, worst first
+1. **One damaged page of the free list stops commits for good,** though every record is intact. In the demo,
+   create `f`, insert `red green blue`, and flip a bit of byte 16,484. `show` still works, but `insert`,
+   `remove` and even cutting everything fail with "page 2 is damaged". The package's `commit` does the same.
+   Rule 6 of NOTES.md allows it, but nothing says that the way out is to copy the whole list.
+2. **Two calls in one `run` can hang, with no edit made.** Reopen 200,000 8-byte records with a cache of 0
+   or 3 pages. Give `run` a function that calls `get(0)`, returns any `:needs`, and then sets record 199,999
+   to what it got. It was still loading after a million loads. With a cache of 4 pages it takes 6. README.md
+   says to give `run` one call at a time, but the harm that it names there is a repeated edit.
+3. **The demo's `remove` can fail after it has removed the word.** `words remove f 0 > /dev/full` exits with
+   101, and says only that it couldn't write its output. The word is gone, and was never shown.
+4. **A demo file with a later list joined on can't be read.** After `cat g >> f`, where `g` has had more
+   commits, `show f` says that page 0 is damaged, though none of `f`'s own bytes changed.
