@@ -1,6 +1,7 @@
 // What `run` does with a function that makes more than one call.
 
-import pagevec { Outcome, Vector }
+import pagevec { Outcome, Problem, Vector }
+import ./audit { Storage }
 import ./stored { Stored }
 
 // Each record holds its own position.
@@ -61,4 +62,121 @@ test "a call that finishes in an inner run counts for the outer one" {
   }) fails :second_call
 
   expect stored.vector.size() == 200_001
+}
+
+const letters = "abcdefghi"
+
+// Each call, and the list that it leaves when it's made once. A bad one is refused.
+table Call   | is_edit: Bool | leaves: Str {
+  get        | false         | letters
+  read       | false         | letters
+  empty_read | false         | letters
+  bad_get    | false         | letters
+  commit     | false         | letters
+  set        | true          | "abcdXfghi"
+  insert     | true          | "Xabcdefghi"
+  append     | true          | "abcdefghiX"
+  remove     | true          | "acdefghi"
+  cut        | true          | "abcfghi"
+  replace    | true          | "abXefghi"
+  move       | true          | "cdeabfghi"
+  empty_cut  | true          | letters
+  bad_insert | true          | letters
+}
+
+// Each letter stands for a record that fills a leaf.
+fn records(text: Str) -> List<u8> { text.bytes.flat_map(letter => List.filled(60, letter)) }
+
+fn Call.make(self, edit vector: Vector) -> Outcome<()> fails Problem {
+  match self {
+    :get => without_value(vector.get(8))
+    :read => without_value(vector.read(0, 5))
+    :empty_read => without_value(vector.read(0, 0))
+    :bad_get => without_value(vector.get(-1))
+    :commit => without_value(vector.commit())
+    :set => vector.set(4, records("X"))
+    :insert => vector.insert(0, records("X"))
+    :append => vector.append(records("X"))
+    :remove => without_value(vector.remove(1))
+    :cut => vector.cut(3, 2)
+    :replace => vector.replace(2, 2, records("X"))
+    :move => vector.move(0, 2, 3)
+    :empty_cut => vector.cut(0, 0)
+    :bad_insert => vector.insert(0, "X")
+  }
+}
+
+fn without_value<T>(outcome: Outcome<T>) -> Outcome<()> {
+  if outcome is :needs(pages) { :needs(pages) } else { :done(()) }
+}
+
+// How a function gets the pages for one of its calls, if it does.
+type Loading = by_this_run | by_an_inner_run | not_at_all
+
+type Function = List<(Call, Loading)> where it.size <= 6
+
+// The function carries on after every failure, and has itself tried again when it gets to its end.
+test "whatever a function calls, only one call finishes, and the rest are refused" (
+  function: Function,
+  is_cached: Bool,
+) {
+  Stored { storage, root, .. } = Stored(records(letters), record_size: 60, page_size: 72)
+  var vector = Vector.open(root, cache_bytes: if is_cached { 1 << 20 } else { 0 })
+  if is_cached {
+    for number, bytes in storage { vector.supply(number, bytes) }
+  }
+
+  var finished: Call? = none, is_repeated = false
+  vector.run(
+    number => storage[number],
+    (edit v) => {
+      for (call, loading) in function {
+        outcome = make_with(edit v, call, loading, storage) catch problem {
+          expect problem == refusal(call, finished)
+          continue
+        }
+
+        expect refusal(call, finished) is none
+        if outcome is :done(_) {
+          finished = call
+        } else if loading is :by_this_run {
+          return outcome
+        }
+      }
+
+      if replace(edit is_repeated, true) { :done(()) } else { :needs([0]) }
+    },
+  )
+
+  expect vector.run(number => storage[number], (edit v) => v.read(0, v.size()))
+    == records(finished?.leaves else letters)
+}
+
+fn make_with(edit vector: Vector, call: Call, loading: Loading, storage: Storage) -> Outcome<()>
+    fails Problem {
+  if loading is not :by_an_inner_run { return call.make(edit vector) }
+  :done(vector.run(number => storage[number], (edit inner) => call.make(edit inner)))
+}
+
+fn refusal(call: Call, finished: Call?) -> Problem? {
+  if finished == Call.commit and call.is_edit { return :commit_pending }
+  if finished is not none { return :second_call }
+  match call {
+    :bad_get => :out_of_range
+    :bad_insert => :wrong_record_size
+    else => none
+  }
+}
+
+test "a function that opens its vector again still makes its edit once" {
+  var stored = Stored(records(letters), record_size: 60, page_size: 72), is_reopened = false
+  root = stored.root
+  expect stored.run((edit v) => {
+    if not replace(edit is_reopened, true) { v = Vector.open(root, cache_bytes: 0) }
+    if v.insert(0, records("X")) is :needs(pages) { return :needs(pages) }
+    expect v.size() == 10
+    v.append(records("Y"))
+  }) fails :second_call
+
+  expect stored.read_all() == records("X" + letters)
 }
