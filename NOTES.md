@@ -30,6 +30,7 @@ None.
     leaves than its records would need on their own.
 13. An append loads at most three pages for each level of the tree, and adds no more changed ones,
     besides those that its new records need. Appending no records needs no page, and changes none.
+14. No `run` makes an edit twice, whatever function I give it.
 
 ## Other rules that a user would notice
 - A record is a run of bytes of one fixed size, which is chosen when the vector is made. It has to fit
@@ -68,6 +69,10 @@ None.
   reports only one that it loaded itself. Without `run`, supply the right bytes and try again.
 - Inside `run`, an operation answers `:needs` for a wrong page that was cached before the run. A page
   that the operation supplies itself counts as one that the run loaded.
+- `supply`, `confirm` and the counts aren't operations, so they work after a run's call has finished.
+- `:second_call` guards the vector that `run` hands to its function, and not others that the function
+  reaches. One that's put in its place joins the run at the next try, and any call that it has ever
+  finished then counts. The one that was taken out never leaves the run, so it should be dropped.
 - An older root can be read until a later commit reuses its pages. After that it gives `:damaged`.
 - Pages whose checksum is a CRC-32C are still read, and get the XXH64 one when they're next changed. A
   build that knows only the CRC-32C reports those newer pages as `:damaged`.

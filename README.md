@@ -53,6 +53,12 @@ From `get` to `commit`, each returns `:done(value)` or `:needs(numbers)`. A bad 
 page fails with a `Problem`. Changed pages stay in memory until they're committed, so in a long job,
 commit when `changed_pages()` grows large.
 
+**A run has room for one operation,** since each try starts your function over. Once one has finished,
+every other in that run fails with `:second_call`, whatever is cached, and the first one's edit stays.
+That refusal needs no page, changes nothing, and comes before any other but `:commit_pending`. A call
+that failed or asked for pages doesn't count. One that finishes in an inner run counts for the outer one
+too.
+
 An outdated page is only noticed once it's in the cache, and a plain call keeps failing with `:damaged`
 until you supply the right one. `run` loads such a page again, once, and goes on. So it reports a page
 as damaged only if that same run loaded it. If your loader fails, the run ends with that failure.
@@ -90,7 +96,8 @@ vector.run(load, (edit v) => v.cut(0, 3))                  // bee dog
 
 Each happens whole or not at all. In a move, `to` runs from 0 to the size less `count`, and the old and
 new places may overlap. A refusal needs no page, and is the first that applies of `:commit_pending`,
-`:out_of_range`, `:wrong_record_size` and `:too_large`. A call with nothing to do needs no page either.
+`:second_call`, `:out_of_range`, `:wrong_record_size` and `:too_large`. A call with nothing to do needs
+no page either.
 
 A range may be far larger than memory, since the cost follows its ends. For each level of the tree, an
 edit takes at most 20 tries, loads at most 20 pages, and adds at most 20 to `changed_pages()`, besides
@@ -157,8 +164,8 @@ Then:
   and merges otherwise.
 - **Appending alone takes the fewest pages.** From a new vector, through any appends, commits and
   reopenings, no level of the tree could do with one page fewer.
-- **A valid call isn't refused,** if each page that you've supplied is the stored one. A commit fails
-  only when a count is about to pass 2^56.
+- **A valid call isn't refused,** if each page that you've supplied is the stored one, and no other call
+  has finished in its run. With that last exception, a commit fails only when a count is about to pass 2^56.
 - **No operation asks for pages forever,** so long as no other one finishes between its tries, which
   may drop its pages from the cache. It asks only for pages of the last root, and each one that you
   supply leaves fewer to ask for. It may ask again for a free-list page that you supplied early, or
@@ -167,6 +174,8 @@ Then:
 These hold whatever the storage has in it:
 - An operation that asks for a page or fails leaves the vector exactly as it was.
 - From `commit` until `confirm` is given that commit's root, every edit is refused.
+- Inside a run, an operation that finishes marks the run as spent, and then every operation is refused.
+  Nothing but `run` clears that mark.
 - Each call of `get`, `read` or `commit` ends.
 - A root reads back as it was written. No bytes can make the decoding of a page or a root panic, and
   a page with a wrong checksum isn't decoded.
@@ -187,9 +196,8 @@ proved.stet has examples, and test/importer.sh proves them in a new program.
 - That the checksum tells two pages apart is only tested. Early versions stored pages with a CRC-32C,
   which can't when each record ends with its own CRC-32C. Until such a page is next changed, an outdated
   copy can be read as your records.
-- The calls that you give to `run` are proved, but `run` is only tested: that it ends, makes your edit
-  just once, and gets past an outdated page. Give it one call at a time. Each try starts your function
-  over, so it would repeat an edit that came before a call that needed pages.
+- The calls that you give to `run` are proved, but `run` is only tested: that it ends, gets past an
+  outdated page, and keeps a run spent through its tries and inner runs, so that no edit is made twice.
 - That one call of an edit ends is only tested.
 - A range edit asks for its pages before it changes anything. That it asked for all that it goes on to
   open is checked on every call, with a panic if not, and is tested. Its limits on tries and pages, and
@@ -230,6 +238,7 @@ proved.stet has examples, and test/importer.sh proves them in a new program.
 - Over storage that's outdated, torn or offline by turns, each `run` agrees with a plain list, or fails
   for something that it loaded itself. It loads no page twice, and a read gets past 16,000 outdated
   pages in time that's in proportion to them.
+- Of the calls that a drawn function makes in a run, or in runs inside it, only one finishes.
 - The demo's file keeps every confirmed commit through a power cut at each of its writes and syncs,
   through drawn runs of kills, failed writes, failed syncs and power cuts, and when one of its root
   slots is damaged. Writers that start together take turns.

@@ -57,6 +57,8 @@ pub unique type Vector {
   }
   // A call that's made outside `run` never asks for a page that's in the cache.
   claim every pub method { @cache.run == old @cache.run }
+  // Once a call has finished in a run, no other can undo that.
+  claim every pub method except [run] { @is_run_spent() or not (old self).is_run_spent() }
   // Nothing but a bad page from the caller can put it out of order.
   claim every pub method except [supply, run] { @is_as_good_as(old self) }
 
@@ -170,6 +172,9 @@ pub fn Vector.supply(edit self, number: PageNumber, bytes: [u8]) fails Problem {
 
 // Tries one operation until it finishes, and calls `load` for each page that it needs. If a page
 // that was cached before the run turns out to be wrong, that's loaded too, but only once.
+//
+// Each try starts `operation` over. So once a call has finished inside the run, even in an inner
+// one, any other fails with `:second_call`.
 pub fn Vector.run<T: Owned, E>(
   edit self,
   load: fn(PageNumber) -> List<u8> fails E | Problem,
@@ -193,7 +198,10 @@ fn Vector.retry<T: Owned, E>(
   loop {
     match take operation(edit self) {
       :done(value) => return value
-      :needs(numbers) => for number in numbers { @supply(number, load(number)) }
+      :needs(numbers) => {
+        @cache.join_run()
+        for number in numbers { @supply(number, load(number)) }
+      }
     }
   }
 }
@@ -201,6 +209,8 @@ fn Vector.retry<T: Owned, E>(
 // Returns the record at a position. Like every operation, it trims the cache when it finishes.
 pub fn Vector.get(edit self, position: Int) -> Outcome<List<u8>> fails Problem {
   claim terminates
+  claim if (old self).is_run_spent() { fails :second_call }
+  claim if succeeds and result is :done(_) { @is_run_spent() == @is_in_run() }
   claim if succeeds and result is :needs(numbers) { @may_ask_for(numbers) }
   claim if fails or result is :needs(_) { identical(self, old self) }
   claim identical(@tree, old @tree)
@@ -208,7 +218,7 @@ pub fn Vector.get(edit self, position: Int) -> Outcome<List<u8>> fails Problem {
     @has_at(position, 1, record)
   }
 
-  claim if (old self).is_current() { succeeds == (0 <= position < @size()) }
+  claim if (old self).is_ready() { succeeds == (0 <= position < @size()) }
 
   @read(position, 1)
 }
@@ -216,6 +226,8 @@ pub fn Vector.get(edit self, position: Int) -> Outcome<List<u8>> fails Problem {
 // Returns `count` records from a position on, end to end.
 pub fn Vector.read(edit self, position: Int, count: Int) -> Outcome<List<u8>> fails Problem {
   claim terminates
+  claim if (old self).is_run_spent() { fails :second_call }
+  claim if succeeds and result is :done(_) { @is_run_spent() == @is_in_run() }
   claim if succeeds and result is :needs(numbers) { @may_ask_for(numbers) }
   claim if fails or result is :needs(_) { identical(self, old self) }
   claim identical(@tree, old @tree)
@@ -223,20 +235,23 @@ pub fn Vector.read(edit self, position: Int, count: Int) -> Outcome<List<u8>> fa
     @has_at(position, count, records)
   }
 
-  claim if (old self).is_current() { succeeds == (0 <= position <= position + count <= @size()) }
+  claim if (old self).is_ready() { succeeds == (0 <= position <= position + count <= @size()) }
 
+  if @cache.is_run_spent() { fail :second_call }
   if not @has_range(position, count) { fail :out_of_range }
   records = @tree.read(@cache, position, position + count) catch Missing(missing) {
     return :needs(missing.pages)
   }
 
-  @cache.trim()
+  @cache.finish_call()
   :done(records)
 }
 
 // Replaces the record at a position.
 pub fn Vector.set(edit self, position: Int, record: [u8]) -> Outcome<()> fails Problem {
   claim if old @pending is not none { fails :commit_pending }
+  claim if old @pending is none and (old self).is_run_spent() { fails :second_call }
+  claim if succeeds and result is :done(_) { @is_run_spent() == @is_in_run() }
   claim if succeeds and result is :needs(numbers) { @may_ask_for(numbers) }
   claim if fails or result is :needs(_) { identical(self, old self) }
   claim @size() == (old self).size()
@@ -244,15 +259,16 @@ pub fn Vector.set(edit self, position: Int, record: [u8]) -> Outcome<()> fails P
     @is_edit_of(old self, position, 1, record)
   }
 
-  claim if (old self).is_current() and old @pending is none {
+  claim if (old self).is_ready() and old @pending is none {
     succeeds == (0 <= position < @size() and record.size == @record_size())
   }
 
   if @pending is not none { fail :commit_pending }
+  if @cache.is_run_spent() { fail :second_call }
   if not 0 <= position < @size() { fail :out_of_range }
   if record.size != @record_size() { fail :wrong_record_size }
   @tree.set(@cache, position, record) catch Missing(missing) { return :needs(missing.pages) }
-  @cache.trim()
+  @cache.finish_call()
   :done(())
 }
 
@@ -260,6 +276,8 @@ pub fn Vector.set(edit self, position: Int, record: [u8]) -> Outcome<()> fails P
 // vector's size, it's an append.
 pub fn Vector.insert(edit self, position: Int, records: [u8]) -> Outcome<()> fails Problem {
   claim if old @pending is not none { fails :commit_pending }
+  claim if old @pending is none and (old self).is_run_spent() { fails :second_call }
+  claim if succeeds and result is :done(_) { @is_run_spent() == @is_in_run() }
   claim if succeeds and result is :needs(numbers) { @may_ask_for(numbers) }
   claim if fails or result is :needs(_) { identical(self, old self) }
   claim if succeeds and result is :done(_) {
@@ -270,17 +288,18 @@ pub fn Vector.insert(edit self, position: Int, records: [u8]) -> Outcome<()> fai
     @is_edit_of(old self, position, 0, records)
   }
 
-  claim if (old self).is_current() and old @pending is none {
+  claim if (old self).is_ready() and old @pending is none {
     succeeds == (0 <= position <= (old self).size() and (old self).can_take(records))
   }
 
   claim if (old self).is_packed() and position == (old self).size() { @is_packed() }
 
   if @pending is not none { fail :commit_pending }
+  if @cache.is_run_spent() { fail :second_call }
   if not 0 <= position <= @size() { fail :out_of_range }
   if records.size % @record_size() != 0 { fail :wrong_record_size }
   @tree.insert(@cache, position, records) catch Missing(missing) { return :needs(missing.pages) }
-  @cache.trim()
+  @cache.finish_call()
   :done(())
 }
 
@@ -288,13 +307,15 @@ pub fn Vector.insert(edit self, position: Int, records: [u8]) -> Outcome<()> fai
 // vector that's built only by appending has the fewest pages that can hold it.
 pub fn Vector.append(edit self, records: [u8]) -> Outcome<()> fails Problem {
   claim if old @pending is not none { fails :commit_pending }
+  claim if old @pending is none and (old self).is_run_spent() { fails :second_call }
+  claim if succeeds and result is :done(_) { @is_run_spent() == @is_in_run() }
   claim if succeeds and result is :needs(numbers) { @may_ask_for(numbers) }
   claim if fails or result is :needs(_) { identical(self, old self) }
   claim if (old self).is_sound() and succeeds and result is :done(_) {
     @is_edit_of(old self, (old self).size(), 0, records)
   }
 
-  claim if (old self).is_current() and old @pending is none {
+  claim if (old self).is_ready() and old @pending is none {
     succeeds == (old self).can_take(records)
   }
 
@@ -306,6 +327,8 @@ pub fn Vector.append(edit self, records: [u8]) -> Outcome<()> fails Problem {
 // Removes the record at a position, and returns it.
 pub fn Vector.remove(edit self, position: Int) -> Outcome<List<u8>> fails Problem {
   claim if old @pending is not none { fails :commit_pending }
+  claim if old @pending is none and (old self).is_run_spent() { fails :second_call }
+  claim if succeeds and result is :done(_) { @is_run_spent() == @is_in_run() }
   claim if succeeds and result is :needs(numbers) { @may_ask_for(numbers) }
   claim if fails or result is :needs(_) {
     identical(self, old self)
@@ -317,14 +340,15 @@ pub fn Vector.remove(edit self, position: Int) -> Outcome<List<u8>> fails Proble
     (old self).has_at(position, 1, record) and @is_edit_of(old self, position, 1, [])
   }
 
-  claim if (old self).is_current() and old @pending is none {
+  claim if (old self).is_ready() and old @pending is none {
     succeeds == (0 <= position < (old self).size())
   }
 
   if @pending is not none { fail :commit_pending }
+  if @cache.is_run_spent() { fail :second_call }
   if not 0 <= position < @size() { fail :out_of_range }
   record = @tree.remove(@cache, position) catch Missing(missing) { return :needs(missing.pages) }
-  @cache.trim()
+  @cache.finish_call()
   :done(record)
 }
 
@@ -332,13 +356,15 @@ pub fn Vector.remove(edit self, position: Int) -> Outcome<List<u8>> fails Proble
 // branches inside it, but not the leaves that it drops.
 pub fn Vector.cut(edit self, position: Int, count: Int) -> Outcome<()> fails Problem {
   claim if old @pending is not none { fails :commit_pending }
+  claim if old @pending is none and (old self).is_run_spent() { fails :second_call }
+  claim if succeeds and result is :done(_) { @is_run_spent() == @is_in_run() }
   claim if succeeds and result is :needs(numbers) { @may_ask_for(numbers) }
   claim if fails or result is :needs(_) { identical(self, old self) }
   claim if (old self).is_sound() and succeeds and result is :done(_) {
     @is_edit_of(old self, position, count, [])
   }
 
-  claim if (old self).is_current() and old @pending is none {
+  claim if (old self).is_ready() and old @pending is none {
     succeeds == (0 <= position <= position + count <= (old self).size())
   }
 
@@ -350,13 +376,15 @@ pub fn Vector.cut(edit self, position: Int, count: Int) -> Outcome<()> fails Pro
 pub fn Vector.replace(edit self, position: Int, count: Int, records: [u8]) -> Outcome<()>
     fails Problem {
   claim if old @pending is not none { fails :commit_pending }
+  claim if old @pending is none and (old self).is_run_spent() { fails :second_call }
+  claim if succeeds and result is :done(_) { @is_run_spent() == @is_in_run() }
   claim if succeeds and result is :needs(numbers) { @may_ask_for(numbers) }
   claim if fails or result is :needs(_) { identical(self, old self) }
   claim if (old self).is_sound() and succeeds and result is :done(_) {
     @is_edit_of(old self, position, count, records)
   }
 
-  claim if (old self).is_current() and old @pending is none {
+  claim if (old self).is_ready() and old @pending is none {
     succeeds
       == (0 <= position <= position + count <= (old self).size()
         and records.size % @record_size() == 0
@@ -364,13 +392,14 @@ pub fn Vector.replace(edit self, position: Int, count: Int, records: [u8]) -> Ou
   }
 
   if @pending is not none { fail :commit_pending }
+  if @cache.is_run_spent() { fail :second_call }
   if not @has_range(position, count) { fail :out_of_range }
   if records.size % @record_size() != 0 { fail :wrong_record_size }
   @tree.replace(@cache, position, position + count, records) catch Missing(missing) {
     return :needs(missing.pages)
   }
 
-  @cache.trim()
+  @cache.finish_call()
   :done(())
 }
 
@@ -378,6 +407,8 @@ pub fn Vector.replace(edit self, position: Int, count: Int, records: [u8]) -> Ou
 // the resulting list. It loads only the pages around the block's ends and its new place.
 pub fn Vector.move(edit self, position: Int, count: Int, to: Int) -> Outcome<()> fails Problem {
   claim if old @pending is not none { fails :commit_pending }
+  claim if old @pending is none and (old self).is_run_spent() { fails :second_call }
+  claim if succeeds and result is :done(_) { @is_run_spent() == @is_in_run() }
   claim if succeeds and result is :needs(numbers) { @may_ask_for(numbers) }
   claim if fails or result is :needs(_) { identical(self, old self) }
   claim @size() == (old self).size()
@@ -385,13 +416,14 @@ pub fn Vector.move(edit self, position: Int, count: Int, to: Int) -> Outcome<()>
     @is_move_of(old self, position, count, to)
   }
 
-  claim if (old self).is_current() and old @pending is none {
+  claim if (old self).is_ready() and old @pending is none {
     succeeds
       == (0 <= position <= position + count <= (old self).size()
         and 0 <= to <= (old self).size() - count)
   }
 
   if @pending is not none { fail :commit_pending }
+  if @cache.is_run_spent() { fail :second_call }
   if not @has_range(position, count) or not @has_range(to, count) { fail :out_of_range }
 
   // The block changes places with the records that it passes.
@@ -402,7 +434,7 @@ pub fn Vector.move(edit self, position: Int, count: Int, to: Int) -> Outcome<()>
   }
 
   @tree.rotate(@cache, start, middle, end) catch Missing(missing) { return :needs(missing.pages) }
-  @cache.trim()
+  @cache.finish_call()
   :done(())
 }
 
@@ -417,10 +449,12 @@ fn Vector.has_range(self, position: Int, count: Int) -> Bool {
 // work, and calling this again returns the same commit, for another try at storing it.
 pub fn Vector.commit(edit self) -> Outcome<Commit> fails Problem {
   claim terminates
+  claim if (old self).is_run_spent() { fails :second_call }
+  claim if succeeds and result is :done(_) { @is_run_spent() == @is_in_run() }
   claim if succeeds and result is :needs(numbers) { @may_ask_for(numbers) }
   claim if fails or result is :needs(_) { identical(self, old self) }
   claim identical(@tree, old @tree) and @committed == old @committed
-  claim if fails {
+  claim if fails and not (old self).is_run_spent() {
     fails :too_large and commit.is_near_limit(@tree, @space, @committed)
   }
 
@@ -450,6 +484,7 @@ pub fn Vector.commit(edit self) -> Outcome<Commit> fails Problem {
 
   claim identical(@cache.storage, old @cache.storage)
 
+  if @cache.is_run_spent() { fail :second_call }
   prepared = commit.prepare(
     @tree, @space, @cache.layout, @committed, @cache.storage,
   ) catch Missing(missing) {
@@ -474,7 +509,7 @@ pub fn Vector.commit(edit self) -> Outcome<Commit> fails Problem {
     stored: proof_only(@cache.storage.with_pages(prepared.pages).pages),
   }
 
-  @cache.trim()
+  @cache.finish_call()
   :done(prepared)
 }
 
@@ -525,6 +560,14 @@ spec fn Pending.is_sound(self, before: Storage, tree: Tree) -> Bool {
 
 // It's sound, and each page that was supplied is the one that's stored.
 pub spec fn Vector.is_current(self) -> Bool { @is_sound() and @cache.is_current() }
+
+pub spec fn Vector.is_in_run(self) -> Bool { @cache.run is not none }
+
+// It's inside a run in which a call has finished.
+pub spec fn Vector.is_run_spent(self) -> Bool { @cache.is_run_spent() }
+
+// It's current, and a call wouldn't be the second of a run.
+pub spec fn Vector.is_ready(self) -> Bool { @is_current() and not @is_run_spent() }
 
 // Whether its records are those of `before`, with `added` in place of `count` from a position on.
 pub spec fn Vector.is_edit_of(

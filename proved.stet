@@ -82,6 +82,15 @@ fn commit_and_append(edit vector: Vector, records: [u8]) -> Bool {
   vector.append(records) is :done(_)
 }
 
+// Inside a run, an append that follows a read is never made.
+fn read_and_append(edit vector: Vector, records: [u8]) -> Bool {
+  claim if (old vector).is_in_run() {
+    (fails or not result) and vector.records() == (old vector).records()
+  }
+
+  vector.read(0, 0) is :done(_) and vector.append(records) is :done(_)
+}
+
 test "those calls finish on a vector that has all of its pages" {
   var vector = Vector.new(4)
   expect vector.append("ant bee ") == :done(())
@@ -89,6 +98,7 @@ test "those calls finish on a vector that has all of its pages" {
   expect insert_and_remove(edit vector, 1, "dog ") == copy "dog ".bytes
   expect replace_and_read(edit vector, 0, 1, "eel fox ") == copy "eel fox ".bytes
   expect move_and_cut(edit vector, 0, 2, 1)
+  expect read_and_append(edit vector, "gnu ")
   expect read_after_commit(edit vector, 1, 0) == List<u8>()
   expect commit_and_append(edit vector, [])
 }

@@ -131,7 +131,10 @@ test "a run ends when its operation starts a run of its own" {
       sample.outdated[number]
     },
     (edit v) => {
-      _ = v.run(number => sample.right[number], (edit inner) => inner.read(0, 0))
+      expect v.run(
+        number => sample.right[number],
+        (edit inner) => inner.get(-1),
+      ) fails :out_of_range
       v.get(0)
     },
   ) fails :damaged(0)

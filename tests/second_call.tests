@@ -180,3 +180,18 @@ test "a function that opens its vector again still makes its edit once" {
 
   expect stored.read_all() == records("X" + letters)
 }
+
+test "an edit of a vector that a function put in place isn't repeated, even after an inner run" {
+  Stored { storage, root, .. } = Stored(records(letters), record_size: 60, page_size: 72)
+  var vector = Vector.open(root), is_reopened = false
+  expect vector.run(
+    number => storage[number],
+    (edit v) => {
+      if not replace(edit is_reopened, true) { v = Vector.open(root) }
+      _ = make_with(edit v, :insert, :by_an_inner_run, storage)
+      expect make_with(edit v, :bad_get, :by_an_inner_run, storage) fails :out_of_range
+      v.get(9)
+    },
+  ) fails :second_call
+  expect vector.size() == 10
+}
