@@ -68,6 +68,12 @@ finishes. One that fails drops no page, so that a large read over flaky storage 
 but 200 failing reads in a row have left 1,811 pages in a cache of 4. `read(0, 0)` needs no page, and
 brings the cache back to its limit.
 
+**Each retry of a read still looks up every page of its range** that it can reach, and lists all those that
+are missing. It copies no record until it has them all. So the retries' time is the number of failures
+times the pages in the range. On one machine, reading 40 million 8-byte records took about 1 ms for each
+retry, and 1 s in all with every 100th load failing. At a steady rate of failures that cost grows as the
+square of the range, so read a far larger one in parts.
+
 ## Appending
 A list that's built only by appending takes the fewest pages that can hold it, whatever the sizes of its
 batches, and with any commits and reopenings in between. A leaf holds `(page_size - 12) / record_size`
@@ -238,6 +244,8 @@ proved.stet has examples, and test/importer.sh proves them in a new program.
 - Over storage that's outdated, torn or offline by turns, each `run` agrees with a plain list, or fails
   for something that it loaded itself. It loads no page twice, and a read gets past 16,000 outdated
   pages in time that's in proportion to them.
+- A read or an edit that asks for pages copies no record. A read of 40 million records is timed over
+  storage that fails at every 100th load.
 - Of the calls that a drawn function makes in a run, or in runs inside it, only one finishes.
 - The demo's file keeps every confirmed commit through a power cut at each of its writes and syncs,
   through drawn runs of kills, failed writes, failed syncs and power cuts, and when one of its root

@@ -62,10 +62,27 @@ pub fn Tree.read(self, cache: Cache, start: Size, end: Size) -> List<u8> fails M
   var reading = Reading {}
   if start < end { reading.add(cache, @top, @level, @size, start, end) }
   if not reading.missing.is_empty() { fail Missing { pages: reading.missing } }
-  reading.records
+  reading.join((end - start) * cache.layout.record_size)
 }
 
-type Reading { records: List<u8> = [], missing: List<PageNumber> = [] }
+// It only borrows each leaf's records, since a try that finds a page missing would waste a copy.
+// The last leaf's are kept apart, so that a read of one leaf allocates nothing but its result.
+type Reading { earlier: List<[u8]> = [], last: [u8] = [], missing: List<PageNumber> = [] }
+
+fn Reading.join(self, bytes: Size) -> List<u8> {
+  claim result == @records()
+
+  var records = List<u8>()
+  records.reserve_exact(bytes)
+  for done, part in @earlier {
+    invariant records == joined_end_to_end(@earlier[..done])
+
+    records.extend(part)
+  }
+
+  records.extend(@last)
+  records
+}
 
 fn Reading.add(
   edit self,
@@ -76,6 +93,8 @@ fn Reading.add(
   start: Size,
   end: Size,
 ) fails Problem {
+  from cache, link
+
   spec storage = cache.storage
   spec is_sound = cache.is_unforged()
     and storage.leads_to(link, level, size)
@@ -87,8 +106,8 @@ fn Reading.add(
   claim (old @missing).is_empty() or not @missing.is_empty()
   claim if is_sound and succeeds and @missing.is_empty() {
     end * record_size <= storage.records_at(link).size
-      and @records
-        == old @records + storage.records_at(link)[start * record_size..end * record_size]
+      and @records()
+        == (old self).records() + storage.records_at(link)[start * record_size..end * record_size]
   }
 
   claim if is_sound { @only_adds_missing(old self, cache, link) }
@@ -102,7 +121,8 @@ fn Reading.add(
   match node {
     :leaf(records) => if @missing.is_empty() {
       width = cache.layout.record_size
-      @records.extend(records[start * width..end * width])
+      if not @last.is_empty() { @earlier.push(@last) }
+      @last = records[start * width..end * width]
     }
     :branch(branch) => {
       var (index, offset) = branch.locate(start), left = end - start
@@ -118,8 +138,8 @@ fn Reading.add(
         }
 
         invariant if is_sound and @missing.is_empty() {
-          @records
-            == old @records
+          @records()
+            == (old self).records()
               + storage.records_at(link)[start * record_size..(end - left) * record_size]
         }
 
@@ -132,6 +152,8 @@ fn Reading.add(
     }
   }
 }
+
+spec fn Reading.records(self) -> [u8] { joined_end_to_end(@earlier) + @last }
 
 // Each page that it has found missing since then is one that the link reaches, and the cache lacks.
 spec fn Reading.only_adds_missing(self, before: Reading, cache: Cache, link: Link) -> Bool {
