@@ -89,6 +89,38 @@ test "appends fill their own pages, and leave an earlier split as it is" {
   expect pages_by_level(saved(edit stored, list)) == [13, 1]
 }
 
+// It has ten full leaves. Page 8 is the second-last, and page 10 is the top one.
+fn log_of_5100() -> Stored {
+  var stored = Stored { ..empty(), vector: Vector.new(record_size: 8) }, rng = random.new(1)
+  expect stored.vector.append(rng.bytes(5100 * 8)) == :done(())
+  stored
+}
+
+test "a damaged leaf that's full doesn't stop appends" {
+  var stored = log_of_5100()
+  _ = stored.commit()
+  stored.storage[8][100] ^= 1
+  for number in [10, 9] {
+    expect stored.vector.append("aaaaaaaa") == :needs([number])
+    stored.vector.supply(number, stored.storage[number])
+  }
+
+  expect stored.vector.append("aaaaaaaa") == :done(())
+  expect stored.vector.size() == 5101
+  for _ in 0..5000 { stored.run((edit v) => v.append("aaaaaaaa")) }
+  expect stored.commit().root.size == 10_101
+  expect stored.run((edit v) => v.get(4080)) fails :damaged(8)
+}
+
+test "a damaged leaf that an append would fill stops it" {
+  var stored = log_of_5100()
+  _ = stored.run((edit v) => v.remove(4080))
+  _ = stored.commit()
+  stored.storage[8][100] ^= 1
+  expect stored.run((edit v) => v.append("aaaaaaaa")) fails :damaged(8)
+  expect stored.vector.size() == 5099
+}
+
 // A leaf holds from 1 to 7 records, and a branch from 3 to 6 children.
 type LeafCapacity = Int where 1 <= it <= 7
 type BranchCapacity = Int where 3 <= it <= 6
