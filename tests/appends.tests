@@ -187,6 +187,31 @@ test "after any edits, appends add no more leaves than they need, and keep withi
   }
 }
 
+test "after any edits, an append loads only the leaves that it changes" (
+  leaf: LeafCapacity,
+  branch: BranchCapacity,
+  seed: u64,
+) {
+  width = branch * 20 / leaf
+  var stored = Stored([], width, 12 + branch * 20), rng = random.new(seed)
+  for _ in 0..rng.below(30) { edit_at_random(edit stored, edit rng) }
+  _ = stored.commit()
+  for _ in 0..20 {
+    before = audit(stored.storage, stored.root.to_bytes())
+    added = rng.bytes(batch_size(edit rng) * width)
+    var leaves = List<Size>()
+    stored.vector.run(
+      number => {
+        if before.spans[number].level == 0 { leaves.push(number) }
+        stored.storage[number]
+      },
+      (edit v) => v.append(added),
+    )
+    freed = stored.commit().freed
+    expect leaves.all(number => freed.has(number))
+  }
+}
+
 fn edit_at_random(edit stored: Stored, edit rng: random.Rng) {
   size = stored.vector.size()
   position = rng.below(size + 1)
