@@ -49,7 +49,8 @@ None.
 - When an append overfills the last page of a level, it fills the page on its left, and only then takes
   new ones. Those are full too, but for the last, which takes from the one before it just enough to be
   half full. Room further to the left stays as it is.
-- An append loads that page on the left only when the last one overflows. Damage in it is then reported.
+- An append loads that page on the left only when the last one overflows, and never if it's a full leaf.
+  A branch there is loaded even if it's full. Damage in a page that's loaded is reported.
 - After `remove`, a page merges only if neither neighbor under the same parent can spare anything. If
   both can, the fuller lends, and the two pages end up level. A tie, or a merge, goes to the left.
 - A range edit leaves a seam wherever it puts records side by side that weren't. What's left of the

@@ -90,7 +90,7 @@ an overfull page evenly. So the first scattered insertions into an appended list
 
 For each level of the tree, an append loads at most three pages, and adds at most three to
 `changed_pages()`, besides those that its new records need. Appending no records needs no page, and
-changes none.
+changes none. An append loads no full leaf to the left of the last one, so damage there doesn't stop it.
 
 ## Editing a range
 ```stet
@@ -232,8 +232,8 @@ proved.stet has examples, and test/importer.sh proves them in a new program.
   last root was overwritten, `freed` is exact, every page is either in use or free, and every page of
   the tree but the top one is at least half full.
 - Drawn appends and commits leave the fewest stored pages at every level, and so do ten million records
-  that come one or a hundred at a time. After drawn edits, appends keep within their allowance, and add
-  no more leaves than they need.
+  that come one or a hundred at a time. After drawn edits, appends keep within their allowance, add no
+  more leaves than they need, and load only the leaves that they change.
 - Range edits keep within their allowance, for every range of some small trees, for drawn ones of deep
   trees, and in ten million records. There a move is also cut short at each of its loads, and a damaged
   leaf is cut and moved.

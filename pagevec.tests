@@ -94,17 +94,17 @@ test "an append asks for a neighbor only when a page overflows, and doesn't chan
   var vector = Vector.open(sample.root)
   for number in [6, 5, 3] { vector.supply(number, sample.pages[number].bytes) }
   expect vector.append(records("lm")) == :done(())
-  expect vector.append(records("n")) == :needs([2])
-
-  vector.supply(2, encode_leaf(tiny, 2, records("wxyz")).bytes)
-  expect vector.append(records("n")) fails :damaged(2)
   expect vector.size() == 13 and vector.changed_pages() == 3
 
-  vector.supply(2, sample.pages[2].bytes)
+  // The last leaf overflows, but its parent shows that its neighbor is full.
   expect vector.append(records("nopq")) == :done(())
 
   // Now the last branch overflows too, and its neighbor has room for the full leaf.
   expect vector.append(records("r")) == :needs([4])
+  vector.supply(4, encode_leaf(tiny, 4, records("wxyz")).bytes)
+  expect vector.append(records("r")) fails :damaged(4)
+  expect vector.size() == 17 and vector.changed_pages() == 4
+
   vector.supply(4, sample.pages[4].bytes)
   expect vector.append(records("r")) == :done(())
   expect vector.commit() is :done(saved) and saved.freed == [3, 4, 5, 6]

@@ -7,7 +7,7 @@
 
 import ./cache { Cache }
 import ./changes { Changes, can_take, open }
-import ./layout { Level }
+import ./layout { Layout, Level }
 import ./node { Branch, Link, Node, resizes_child }
 import ./packed { are_full, full_then_packed, is_packed }
 import ./pieces { join }
@@ -41,8 +41,19 @@ pub fn check_append(cache: Cache, link: Link, level: Level, size: Size, count: S
   if entries <= capacity { return branch.links.size }
 
   proof if is_ready { child_is_in_place(storage, branch, last - 1) }
-  neighbor = cache.follow(branch.links[last - 1], level - 1, branch.child_size(last - 1))
-  last - 1 + (neighbor.entries(cache.layout) + entries).ceil_div(capacity)
+  neighbor_entries = if is_full_leaf(cache.layout, branch, last - 1) {
+    capacity
+  } else {
+    cache.follow(branch.links[last - 1], level - 1, branch.child_size(last - 1))
+      .entries(cache.layout)
+  }
+
+  last - 1 + (neighbor_entries + entries).ceil_div(capacity)
+}
+
+// A leaf's parent counts its records, so a full one needn't be loaded to see that it has no room.
+fn is_full_leaf(layout: Layout, parent: Branch, index: Size) -> Bool {
+  parent.level == 1 and parent.child_size(index) == layout.capacity(0)
 }
 
 // Returns whether the page is now overfull, in which case its parent has to make room.
@@ -184,7 +195,10 @@ fn pack_end(edit changes: Changes, cache: Cache, edit branch: Branch) {
     prove identical(branch.links[branch.links.size - 1], (old branch).links[branch.links.size - 1])
   }
 
-  if cache.entries(branch.links[branch.links.size - 1]) < cache.layout.capacity(page.level()) {
+  left = branch.links.size - 1
+  if not is_full_leaf(cache.layout, branch, left)
+      and cache.entries(branch.links[left]) < cache.layout.capacity(page.level()) {
+    prove if is_ready { can_take(cache, branch.links[left], branch.level - 1) }
     neighbor = take_last(edit changes, cache, edit branch)
     proof if packs and page.level() > 0 {
       full_then_packed(storage, page.level(), neighbor.children(), page.children())
@@ -192,6 +206,13 @@ fn pack_end(edit changes: Changes, cache: Cache, edit branch: Branch) {
 
     page = join(cache, neighbor, page)
     changes.page_count -= 1
+  }
+
+  prove if is_ready {
+    is_permutation(
+      storage.numbers(:branch(branch)) + storage.numbers(page) + changes.replaced,
+      storage.numbers(was) + old changes.replaced,
+    )
   }
 
   prove if packs { is_packed(storage, page) }
@@ -262,7 +283,8 @@ spec fn children_packed(storage: Storage, branch: Branch, entries: Int) -> Int {
   kept + both.ceil_div(storage.layout.capacity(branch.level - 1))
 }
 
-// Whether the last page of each level is in memory, and the neighbor of each that would overflow.
+// Whether the last page of each level is in memory, and the neighbor of each that would overflow,
+// unless that's a full leaf.
 pub spec fn has_end(cache: Cache, link: Link, count: Int) -> Bool {
   decreases (cache.storage.node(link).level(), 1)
 
@@ -279,17 +301,24 @@ spec fn has_end_below(cache: Cache, branch: Branch, count: Int) -> Bool {
   last = branch.children()[branch.links.size - 1].link
   has_end(cache, last, count)
     and (entries_after(cache.storage, last, count) <= cache.layout.capacity(branch.level - 1)
-      or cache.is_at_hand(branch.links[branch.links.size - 2]))
+      or is_neighbor_known(cache, branch.links[branch.links.size - 2]))
 }
 
-// Whether a branch is sound but for an overfull last child, whose neighbor is in memory.
+spec fn is_neighbor_known(cache: Cache, link: Link) -> Bool {
+  node = cache.storage.node(link)
+  cache.is_at_hand(link)
+    or (node.level() == 0 and node.entries(cache.layout) == cache.layout.capacity(0))
+}
+
+// Whether a branch is sound but for an overfull last child, whose neighbor is in memory or is a
+// full leaf.
 spec fn can_pack(cache: Cache, branch: Branch) -> Bool {
   last = branch.links.size - 1
   branch.level > 0
     and last > 0
     and branch.is_counted()
     and can_take(cache, branch.links[last], branch.level - 1)
-    and can_take(cache, branch.links[last - 1], branch.level - 1)
+    and is_neighbor_known(cache, branch.links[last - 1])
     and every child in branch.children()[..last] {
       cache.storage.is_sound_child(branch.level, child)
     }
