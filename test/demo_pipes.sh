@@ -1,0 +1,52 @@
+#!/usr/bin/env bash
+# Runs the demo's `show` into real pipes, with more words than a pipe holds.
+set -eu
+trap 'echo "line $LINENO failed: $BASH_COMMAND" >&2' ERR
+
+folder=$(mktemp -d)
+trap 'rm -rf "$folder"' EXIT
+stet build demo/main.stet --dev -o "$folder/words"
+cd "$folder"
+
+seq -f 'old%07.0f' 50000 > old
+./words create first
+for start in {0..40000..10000}; do
+  ./words insert first "$start" $(tail -n "+$((start + 1))" old | head -n 10000)
+done
+
+cp first f
+timeout 30 cmp <(./words show f) <(./words show f)
+./words show f | timeout 30 xargs ./words insert f 0
+
+# Starts `show`, and reads only its first line.
+begin_show() {
+  cp first f
+  ./words show f > pipe 2> said &
+  exec 3< pipe
+  read -r line <&3
+  echo "$line" > shown
+}
+
+finish_show() {
+  cat <&3 >> shown
+  code=0
+  wait $! || code=$?
+}
+
+mkfifo pipe
+
+# These edits reuse the pages that it has yet to read.
+begin_show
+timeout 30 ./words cut f 0 50000
+for batch in {0..9}; do timeout 30 ./words insert f 0 $(seq -f "new$batch%06.0f" 5000); done
+finish_show
+test "$code" = 1
+grep -q 'the list changed' said
+head -n "$(wc -l < shown)" old | cmp - shown
+
+# These don't.
+begin_show
+for word in red green blue; do timeout 30 ./words insert f 0 "$word"; done
+finish_show
+test "$code" = 0
+cmp old shown
