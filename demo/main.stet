@@ -1,8 +1,9 @@
 // A program that uses the package. It edits a list of words in a file.
 
 import cli
+import io
 import pagevec { Outcome, Problem, Vector }
-import ./vector_file { VectorFile }
+import ./vector_file
 
 const record_size = 32
 
@@ -24,6 +25,10 @@ type Word = Text
   where it.size <= record_size and not it.ends_with(" "), "is too long, or ends with a space"
 
 fn main() -> u8 {
+  // Printing waits for a reader, which may be waiting for the file. So neither of these prints
+  // while it has the lock.
+  claim never uses io.File.lock except [change, show]
+
   command = cli.read<Command>("words") catch e { return cli.report(e) }
   match command {
     :create(file) => vector_file.create(file.path(), record_size)
@@ -42,7 +47,7 @@ fn main() -> u8 {
     }
     :move(file, position, count, to) =>
       change(file, (edit vector) => vector.move(position, count, to))
-    :show(file) => show(vector_file.open(file.path()))
+    :show(file) => show(file)
   }
 
   0
@@ -50,6 +55,8 @@ fn main() -> u8 {
 
 // Makes one edit, and commits it.
 fn change<T: Owned>(file: cli.File, operation: fn(edit Vector) -> Outcome<T> fails Problem) -> T {
+  claim never uses Console
+
   var list = vector_file.open(file.path())
   value = list.run(operation)
   list.commit()
@@ -57,7 +64,12 @@ fn change<T: Owned>(file: cli.File, operation: fn(edit Vector) -> Outcome<T> fai
 }
 
 // The list may be larger than memory, so it's read a part at a time.
-fn show(take list: VectorFile) {
+fn show(file: cli.File) {
+  claim before Console.print {
+    after io.File.lock returned _ { io.File.unlock returned _ }
+  }
+
+  var list = vector_file.open(file.path())
   size = list.vector.size()
   for start in 0..size by 10_000 {
     records = list.run((edit vector) => vector.read(start, min(10_000, size - start)))
