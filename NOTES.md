@@ -31,6 +31,7 @@ None.
 13. An append loads at most three pages for each level of the tree, and adds no more changed ones,
     besides those that its new records need. Appending no records needs no page, and changes none.
 14. No `run` makes an edit twice, whatever function I give it.
+15. A `show` that exits with 0 has printed exactly the words of one commit.
 
 ## Other rules that a user would notice
 - A record is a run of bytes of one fixed size, which is chosen when the vector is made. It has to fit
@@ -78,6 +79,8 @@ None.
 - Pages whose checksum is a CRC-32C are still read, and get the XXH64 one when they're next changed. A
   build that knows only the CRC-32C reports those newer pages as `:damaged`.
 - The storage never shrinks: `page_count` stays at its highest, and free pages are reused first.
+- The demo's `show` waits for an edit that's under way when it begins. If it meets a bad page after any
+  later commit, it says that the list changed, even if that page is really damaged.
 - In the demo, a commit that fails with an I/O error may still be found whole. It can be tried
   again, but after a failed sync the file has to be opened again. A commit first cuts off whatever is
   past the last root's end.

@@ -147,6 +147,11 @@ to edit a list of words:
     tmp/words cut tmp/colors 0 2
     tmp/words show tmp/colors
 
+Edits take turns. `show` holds the file only while it opens it, so it can be piped into another command
+on the same file. It prints the list as it was when it began. If later edits have reused a page that it
+has yet to read, it stops, says that the list changed, and exits with 1. It knows such a page by its
+checksum, like any outdated one.
+
 ## What's proved
 The claims in pagevec.stet compare a vector with a model of your storage, which has the bytes of
 every page, loaded or not. They suppose that:
@@ -190,6 +195,9 @@ In the demo, `open` reads the roots only after it has locked the file and then s
 syncs the pages that it wrote before it writes their root, and syncs that root before it confirms it.
 Only that order is proved. That it writes all the right bytes in the right places, and never overwrites
 the only good copy of a root, is only tested.
+
+`show` unlocks the file before it prints, and an edit never unlocks it before closing it. That `show`
+prints the words of just one commit, and tells a change from damage, is only tested.
 
 A program that imports the package can prove its own claims from these, across a commit too.
 proved.stet has examples, and test/importer.sh proves them in a new program.
@@ -250,6 +258,7 @@ proved.stet has examples, and test/importer.sh proves them in a new program.
 - The demo's file keeps every confirmed commit through a power cut at each of its writes and syncs,
   through drawn runs of kills, failed writes, failed syncs and power cuts, and when one of its root
   slots is damaged. Writers that start together take turns.
+- The demo's `show` ends in real pipes, and gives only its own list's words while edits go on.
 - A file from before the demo kept its root in both slots keeps its last commit through those power
   cuts and faults too.
 - slow/billion.stet runs a billion 8-byte records through the demo's file, in about 250 MB of memory.

@@ -56,6 +56,7 @@ fn main() -> u8 {
 // Makes one edit, and commits it.
 fn change<T: Owned>(file: cli.File, operation: fn(edit Vector) -> Outcome<T> fails Problem) -> T {
   claim never uses Console
+  claim never uses io.File.unlock  // Edits take turns.
 
   var list = vector_file.open(file.path())
   value = list.run(operation)
@@ -69,11 +70,11 @@ fn show(file: cli.File) {
     after io.File.lock returned _ { io.File.unlock returned _ }
   }
 
-  var list = vector_file.open(file.path())
-  size = list.vector.size()
+  var list = vector_file.snapshot(file.path())
+  size = list.size()
   for start in 0..size by 10_000 {
-    records = list.run((edit vector) => vector.read(start, min(10_000, size - start)))
-    for record in records.chunks(list.vector.record_size()) { Console.print(to_word(record)) }
+    records = list.read(start, min(10_000, size - start))
+    for record in records.chunks(list.record_size()) { Console.print(to_word(record)) }
   }
 }
 

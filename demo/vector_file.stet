@@ -86,6 +86,34 @@ fn load(file: io.File, number: PageNumber, page_size: Int) -> List<u8> {
   file.read_exact(page_offset(number, page_size), page_size) else fail Problem.damaged(number)
 }
 
+// The list as it was at one commit. It holds no lock, so later commits may reuse its pages.
+pub type Snapshot { list: VectorFile }
+
+pub data Changed {}
+
+Changed is Shown {
+  fn text(self) -> Text { "the list changed while it was being read" }
+}
+
+pub fn snapshot(path: Path) -> Snapshot {
+  list = open(path)
+  list.file.unlock()
+  Snapshot { list }
+}
+
+pub fn Snapshot.size(self) -> Size { @list.vector.size() }
+
+pub fn Snapshot.record_size(self) -> Size { @list.vector.record_size() }
+
+// A page that's been reused, or is half written, lacks the checksum that its parent has for it. No
+// page is reused until a later root has been recorded, so if there's none, it's really damaged.
+pub fn Snapshot.read(edit self, position: Int, count: Int) -> List<u8> {
+  @list.run((edit vector) => vector.read(position, count)) catch Problem.damaged(number) {
+    if newest_root(@list.file) != @list.root { fail Changed {} }
+    fail Problem.damaged(number)
+  }
+}
+
 // A commit that fails may still have been saved, whole. It can be tried again, but once a sync has
 // failed, the file has to be opened again.
 pub fn VectorFile.commit(edit self) {

@@ -1,3 +1,4 @@
+import random
 import system { FakeDisk }
 import tasks
 import ./older
@@ -134,6 +135,35 @@ test "writers take turns, so none of their records is lost" {
   })
 
   expect letters_in("list").bytes.sorted() == "abc".bytes
+}
+
+test "whatever is committed meanwhile, a snapshot gives its own records, or says that it changed" (
+  seed: u64,
+) {
+  var rng = random.new(seed)
+  letters = "abcdefghijklmnopqrstuvwxyz"
+  create("list", 1000)
+  append(letters)
+  var reader = snapshot("list"), commits = 0
+  for position in 0..letters.size {
+    while rng.below(4) == 0 {
+      var list = open("list")
+      start = rng.below(list.vector.size() + 1)
+      count = rng.below(list.vector.size() - start + 1)
+      added = records("X".repeat(rng.below(20)))
+      list.run((edit vector) => vector.replace(start, count, added))
+      list.commit()
+      commits += 1
+    }
+
+    found = reader.read(position, 1) catch Changed(_) {
+      // One commit frees a page, and only the next can reuse it.
+      expect commits >= 2
+      continue
+    }
+
+    expect found == records(letters[position..position + 1])
+  }
 }
 
 test "a file that isn't a vector is refused, and isn't replaced" {

@@ -50,3 +50,11 @@ for word in red green blue; do timeout 30 ./words insert f 0 "$word"; done
 finish_show
 test "$code" = 0
 cmp old shown
+
+# With no edit, a damaged leaf is still called that.
+begin_show
+at=$(grep -abo old0045000 f | cut -d: -f1)
+printf X | dd of=f bs=1 seek="$at" conv=notrunc status=none
+finish_show
+test "$code" = 1
+grep -q 'is damaged' said
