@@ -43,6 +43,18 @@ test "a run of words is moved, replaced and cut" {
   expect words("show colors") == ""
 }
 
+test "a word that isn't UTF-8 is refused" {
+  expect words("create f") == ""
+  expect words("insert f 0 red") == ""
+  latin_1 = system.decode_file_name([0x63, 0x61, 0x66, 0xe9])
+  expect run_demo("insert f 0 blue {latin_1}") == (2, "")
+  expect run_demo("replace f 0 1 {latin_1}") == (2, "")
+  expect words("show f") == "red\n"
+
+  expect words("replace f 0 1 café") == ""
+  expect words("show f").bytes == [0x63, 0x61, 0x66, 0xc3, 0xa9, '\n']
+}
+
 test "a power cut doesn't lose the last commit of an older file" {
   older.create("colors", record_size)
   older.append("colors", to_record("red"))
