@@ -10,9 +10,11 @@ fn words(line: Str) -> Text {
   printed
 }
 
-fn run_demo(line: Str) -> (u8, Text) {
+fn run_demo(line: Str) -> (u8, Text) { run_with(line.words().map(word => copy word)) }
+
+fn run_with(take arguments: List<Text>) -> (u8, Text) {
   var stdout = FakeStdout.new(), env = FakeEnv.new()
-  env.arguments = line.words().map(word => copy word)
+  env.arguments = arguments
   code = with Console = edit stdout, Env = edit env, Log = FakeLog.new() { main() }
   (code, stdout.out.utf8_lossy())
 }
@@ -53,6 +55,32 @@ test "a word that isn't UTF-8 is refused" {
 
   expect words("replace f 0 1 café") == ""
   expect words("show f").bytes == [0x63, 0x61, 0x66, 0xc3, 0xa9, '\n']
+}
+
+// An escape is one of the characters that stand for a stray byte in an argument.
+type Piece = byte(u8) | character(Char) | space | escape
+
+fn Piece.bytes(self) -> List<u8> {
+  match self {
+    :byte(byte) => [byte]
+    :character(character) => concat(["{character}"])
+    :space => [' ']
+    :escape => concat(["\u{10fee9}"])
+  }
+}
+
+test "any word is either refused, or shown byte for byte" (pieces: List<Piece>, replaces: Bool) {
+  bytes = pieces.flat_map(piece => piece.bytes())
+  word = system.decode_file_name(bytes)
+  expect words("create f") == ""
+  (code, _) = if replaces {
+    run_with(["replace", "f", "0", "0", "--", word])
+  } else {
+    run_with(["insert", "f", "0", "--", word])
+  }
+
+  shown = words("show f")
+  expect if code == 0 { shown.bytes == concat([bytes, "\n"]) } else { code == 2 and shown == "" }
 }
 
 test "a power cut doesn't lose the last commit of an older file" {
