@@ -1,7 +1,8 @@
 # Notes
 
 ## Open questions about the spec
-None.
+- Should the demo refuse a word that has a line break in it? Its bytes come back unchanged, so it's
+  accepted, but in what `show` prints it looks like two words.
 
 ## Rules that must always hold
 1. I get back the records that I put in, in the order that I put them, as from a plain list. An append,

@@ -147,6 +147,10 @@ to edit a list of words:
     tmp/words cut tmp/colors 0 2
     tmp/words show tmp/colors
 
+A word has at most 32 bytes of UTF-8, and comes back byte for byte. So it can't end with a space, or have
+one of the private-use characters from U+10FE80 to U+10FEFF, which stand for stray bytes in an argument.
+Given a word that breaks these rules, `insert` and `replace` say why, change nothing and exit with 2.
+
 Edits take turns. `show` holds the file only while it opens it, so it can be piped into another command
 on the same file. It prints the list as it was when it began. If later edits have reused a page that it
 has yet to read, it stops, says that the list changed, and exits with 1. It knows such a page by its

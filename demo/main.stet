@@ -3,6 +3,7 @@
 import cli
 import io
 import pagevec { Outcome, Problem, Vector }
+import system
 import ./vector_file
 
 const record_size = 32
@@ -21,7 +22,13 @@ Command is cli.Cli
 
 type Words = List<Word> where it.size > 0
 
-type Word = Text
+// An argument has an escape in place of each byte that isn't UTF-8, and of each byte of a character
+// that's itself used as an escape.
+type Unescaped = Text
+  where system.raw_name_bytes(it) == it.bytes,
+    "isn't UTF-8, or has a character from U+10FE80 to U+10FEFF"
+
+type Word = Unescaped
   where it.size <= record_size and not it.ends_with(" "), "is too long, or ends with a space"
 
 fn main() -> u8 {
