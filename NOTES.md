@@ -15,7 +15,9 @@
 5. Every page of the tree but the top one is at least half full. An underfull page borrows from a
    neighbor that can spare items, and merges with it otherwise. A neighbor can spare items if both
    pages would end up at least half full.
-6. A damaged, misplaced or outdated page is reported, and never read as my records.
+6. A damaged, misplaced or outdated page is reported, and never read as my records. The exception is
+   an older page with a CRC-32C, when each record ends with its own CRC-32C. Until that page is next
+   changed, an outdated copy can be read as my records.
 7. Memory depends on my cache limit and my uncommitted changes, and not on the length of the list. The
    cache is back within its limit whenever an operation finishes.
 8. If my storage now gives the right pages, `run` finishes a valid call, whatever outdated pages it

@@ -135,7 +135,11 @@ After a crash, open the last root that was recorded. There's nothing to repair, 
 root has reached the storage before you store more pages. In a file, one whose sync failed still reads
 back, and only writing it again saves it. Only one vector at a time may commit to a storage.
 
-demo/vector_file.stet does all this with one file, and is the place to start. demo/main.stet uses it
+**A damaged page of the free list stops commits.** Once a commit needs that page, it's reported as
+`:damaged`, and no edit can get rid of it. Every record can still be read, so the way out is to copy the
+records to a new vector.
+
+demo/vector_file.stet commits this way to one file, and is the place to start. demo/main.stet uses it
 to edit a list of words:
 
     stet build demo/main.stet -o tmp/words
@@ -180,7 +184,8 @@ Then:
 - **Appending alone takes the fewest pages.** From a new vector, through any appends, commits and
   reopenings, no level of the tree could do with one page fewer.
 - **A valid call isn't refused,** if each page that you've supplied is the stored one, and no other call
-  has finished in its run. With that last exception, a commit fails only when a count is about to pass 2^56.
+  has finished in its run. A commit fails only as such a second call, or when a count is about to pass
+  2^56.
 - **No operation asks for pages forever,** so long as no other one finishes between its tries, which
   may drop its pages from the cache. It asks only for pages of the last root, and each one that you
   supply leaves fewer to ask for. It may ask again for a free-list page that you supplied early, or
