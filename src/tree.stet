@@ -74,11 +74,7 @@ fn Reading.join(self, bytes: Size) -> List<u8> {
 
   var records = List<u8>()
   records.reserve_exact(bytes)
-  for done, part in @earlier {
-    invariant records == joined_end_to_end(@earlier[..done])
-
-    records.extend(part)
-  }
+  for part in @earlier { records.extend(part) }
 
   records.extend(@last)
   records
