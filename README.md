@@ -57,7 +57,7 @@ commit when `changed_pages()` grows large.
 every other in that run fails with `:second_call`, whatever is cached, and the first one's edit stays.
 That refusal needs no page, changes nothing, and comes before any other but `:commit_pending`. A call
 that failed or asked for pages doesn't count. One that finishes in an inner run counts for the outer one
-too.
+too. This guards the vector that `run` hands over, or one that's put in its place, and no other.
 
 An outdated page is only noticed once it's in the cache, and a plain call keeps failing with `:damaged`
 until you supply the right one. `run` loads such a page again, once, and goes on. So it reports a page
@@ -127,7 +127,10 @@ random edits have split many branches. There the cut loaded 9,682 pages, and too
    so replace it atomically, or take turns with two slots and open the intact root that has the
    higher `generation`.
 3. Call `confirm(root)`. You may then discard what the `freed` pages hold. The vector keeps its own
-   free list, and later commits reuse their numbers.
+   free list, and later commits reuse their numbers, so don't put your own data there.
+
+Between `commit` and `confirm`, reads still work, and `commit` returns the same commit again. To give up
+on uncommitted changes, or on a commit, open the recorded root again.
 
 If step 2 fails, try it again without step 1, since the new root may already lead to those pages.
 
@@ -154,6 +157,7 @@ to edit a list of words:
 A word has at most 32 bytes of UTF-8, and comes back byte for byte. So it can't end with a space, or have
 one of the private-use characters from U+10FE80 to U+10FEFF, which stand for stray bytes in an argument.
 Given a word that breaks these rules, `insert` and `replace` say why, change nothing and exit with 2.
+A word may have a line break in it, and is then shown on two lines.
 
 Edits take turns. `show` holds the file only while it opens it, so it can be piped into another command
 on the same file. It prints the list as it was when it began. If later edits have reused a page that it
