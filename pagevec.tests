@@ -1,5 +1,5 @@
 import ./src/page { encode_free, encode_leaf }
-import ./src/samples { a_to_k, forged_root, records, tiny, with_free_list }
+import ./src/samples { a_to_k, forged_root, tiny, tiny_records, with_free_list }
 
 test "a lookup asks for the pages on its path, from the top down" {
   sample = a_to_k()
@@ -9,7 +9,7 @@ test "a lookup asks for the pages on its path, from the top down" {
     vector.supply(number, sample.pages[number].bytes)
   }
 
-  expect vector.get(3) == :done(records("d"))
+  expect vector.get(3) == :done(tiny_records("d"))
   expect vector.get(5) == :needs([5])
 }
 
@@ -22,7 +22,7 @@ test "a range asks for a whole level at a time, and only for its own pages" {
     for number in numbers { vector.supply(number, sample.pages[number].bytes) }
   }
 
-  expect vector.read(2, 7) == :done(records("cdefghi"))
+  expect vector.read(2, 7) == :done(tiny_records("cdefghi"))
 }
 
 test "every range reads back" {
@@ -32,7 +32,7 @@ test "every range reads back" {
       var vector = Vector.open(sample.root)
       found =
         vector.run(number => sample.pages[number].bytes, (edit v) => v.read(start, end - start))
-      expect found == records("abcdefghijk"[start..end])
+      expect found == tiny_records("abcdefghijk"[start..end])
     }
   }
 }
@@ -53,70 +53,70 @@ test "a misplaced or outdated page is reported, and the right one can still be s
   expect vector.get(0) == :needs([0])
 
   // This is what a write that the disk lost would leave: an intact page from an earlier commit.
-  vector.supply(0, encode_leaf(tiny, 0, records("xy")).bytes)
+  vector.supply(0, encode_leaf(tiny, 0, tiny_records("xy")).bytes)
   expect vector.get(0) fails :damaged(0)
 
   vector.supply(0, sample.pages[0].bytes)
-  expect vector.get(0) == :done(records("a"))
+  expect vector.get(0) == :done(tiny_records("a"))
 }
 
 test "records go in anywhere, one at a time or many at once" {
   var vector = Vector.new(record_size: 15, page_size: 72)
-  expect vector.append(records("cx")) == :done(())
-  expect vector.insert(0, records("a")) == :done(())
-  expect vector.insert(1, records("b")) == :done(())
+  expect vector.append(tiny_records("cx")) == :done(())
+  expect vector.insert(0, tiny_records("a")) == :done(())
+  expect vector.insert(1, tiny_records("b")) == :done(())
   expect vector.changed_pages() == 1
 
   // These make six leaves, and so two new levels.
-  expect vector.insert(3, records("defghijklmnopqrstuvw")) == :done(())
+  expect vector.insert(3, tiny_records("defghijklmnopqrstuvw")) == :done(())
   expect vector.changed_pages() == 6 + 2 + 1
-  expect vector.set(23, records("!")) == :done(())
-  expect vector.read(0, vector.size()) == :done(records("abcdefghijklmnopqrstuvw!"))
+  expect vector.set(23, tiny_records("!")) == :done(())
+  expect vector.read(0, vector.size()) == :done(tiny_records("abcdefghijklmnopqrstuvw!"))
 }
 
 test "an insertion into a stored vector changes nothing until it has its whole path" {
   sample = a_to_k()
   var vector = Vector.open(sample.root)
   for number in [6, 5, 2] {
-    expect vector.insert(7, records("+")) == :needs([number])
+    expect vector.insert(7, tiny_records("+")) == :needs([number])
     expect vector.size() == 11 and vector.changed_pages() == 0
     vector.supply(number, sample.pages[number].bytes)
   }
 
-  expect vector.insert(7, records("+")) == :done(())
+  expect vector.insert(7, tiny_records("+")) == :done(())
   expect vector.changed_pages() == 4
   found = vector.run(number => sample.pages[number].bytes, (edit v) => v.read(0, 12))
-  expect found == records("abcdefg+hijk")
+  expect found == tiny_records("abcdefg+hijk")
 }
 
 test "an append asks for a neighbor only when a page overflows, and doesn't change a full one" {
   sample = a_to_k()
   var vector = Vector.open(sample.root)
   for number in [6, 5, 3] { vector.supply(number, sample.pages[number].bytes) }
-  expect vector.append(records("lm")) == :done(())
+  expect vector.append(tiny_records("lm")) == :done(())
   expect vector.size() == 13 and vector.changed_pages() == 3
 
   // The last leaf overflows, but its parent shows that its neighbor is full.
-  expect vector.append(records("nopq")) == :done(())
+  expect vector.append(tiny_records("nopq")) == :done(())
 
   // Now the last branch overflows too, and its neighbor has room for the full leaf.
-  expect vector.append(records("r")) == :needs([4])
-  vector.supply(4, encode_leaf(tiny, 4, records("wxyz")).bytes)
-  expect vector.append(records("r")) fails :damaged(4)
+  expect vector.append(tiny_records("r")) == :needs([4])
+  vector.supply(4, encode_leaf(tiny, 4, tiny_records("wxyz")).bytes)
+  expect vector.append(tiny_records("r")) fails :damaged(4)
   expect vector.size() == 17 and vector.changed_pages() == 4
 
   vector.supply(4, sample.pages[4].bytes)
-  expect vector.append(records("r")) == :done(())
+  expect vector.append(tiny_records("r")) == :done(())
   expect vector.commit() is :done(saved) and saved.freed == [3, 4, 5, 6]
 }
 
 test "an edit with a bad position or a bad size is refused" {
   var vector = Vector.open(a_to_k().root)
-  expect vector.set(each(-1, 11), records("a")) fails :out_of_range
+  expect vector.set(each(-1, 11), tiny_records("a")) fails :out_of_range
   expect vector.remove(each(-1, 11)) fails :out_of_range
-  expect vector.insert(each(-1, 12), records("a")) fails :out_of_range
-  expect vector.set(0, records(each("", "ab"))) fails :wrong_record_size
-  expect vector.insert(0, records("ab")[1..]) fails :wrong_record_size
+  expect vector.insert(each(-1, 12), tiny_records("a")) fails :out_of_range
+  expect vector.set(0, tiny_records(each("", "ab"))) fails :wrong_record_size
+  expect vector.insert(0, tiny_records("ab")[1..]) fails :wrong_record_size
   expect vector.insert(3, []) == :done(()) and vector.changed_pages() == 0
 }
 
@@ -128,7 +128,7 @@ test "a layout that can't work is refused" {
 test "a commit writes only the changed path, under new numbers, and frees the old one" {
   sample = a_to_k()
   var vector = Vector.open(sample.root)
-  vector.run(number => sample.pages[number].bytes, (edit v) => v.set(3, records("D")))
+  vector.run(number => sample.pages[number].bytes, (edit v) => v.set(3, tiny_records("D")))
   :done(saved) = vector.commit() else panic("nothing is missing")
 
   // The fourth is the free list's first page.
@@ -140,26 +140,26 @@ test "a commit writes only the changed path, under new numbers, and frees the ol
   for (version, letters) in [(sample.root, "abcdefghijk"), (saved.root, "abcDefghijk")] {
     var reopened = Vector.open(version)
     expect reopened.run(number => stored[number].bytes, (edit v) => v.read(0, 11))
-      == records(letters)
+      == tiny_records(letters)
   }
 }
 
 test "until a commit is confirmed, it can be read and asked for again, but not edited" {
   var vector = Vector.new(record_size: 15, page_size: 72)
-  expect vector.append(records("abcde")) == :done(())
+  expect vector.append(tiny_records("abcde")) == :done(())
   :done(saved) = vector.commit() else panic("nothing is missing")
 
-  expect vector.set(0, records("x")) fails :commit_pending
-  expect vector.append(records("x")) fails :commit_pending
+  expect vector.set(0, tiny_records("x")) fails :commit_pending
+  expect vector.append(tiny_records("x")) fails :commit_pending
   expect vector.remove(0) fails :commit_pending
   expect vector.confirm(a_to_k().root) fails :wrong_root
-  expect vector.read(0, 5) == :done(records("abcde"))
+  expect vector.read(0, 5) == :done(tiny_records("abcde"))
   expect vector.commit() == :done(saved)
 
   vector.confirm(saved.root)
   expect vector.confirm(saved.root) fails :wrong_root
   expect vector.changed_pages() == 0
-  vector.run(number => saved.pages[number].bytes, (edit v) => v.set(0, records("x")))
+  vector.run(number => saved.pages[number].bytes, (edit v) => v.set(0, tiny_records("x")))
 }
 
 test "an empty vector can be committed, and a commit with no changes writes no pages" {
@@ -180,18 +180,18 @@ test "a removal asks for a page's neighbor only if the page would be underfull" 
   expect vector.size() == 11 and vector.changed_pages() == 0
 
   for number in [4, 1] { vector.supply(number, sample.pages[number].bytes) }
-  expect vector.remove(2) == :done(records("c"))
+  expect vector.remove(2) == :done(tiny_records("c"))
 }
 
 test "freed pages are reused by the next commit, even after a restart" {
   sample = a_to_k()
   var stored = sample.pages.map(each_page => each_page.bytes), vector = Vector.open(sample.root)
-  vector.run(number => stored[number], (edit v) => v.set(3, records("D")))
+  vector.run(number => stored[number], (edit v) => v.set(3, tiny_records("D")))
   :done(first) = vector.commit() else panic("there's no free list yet")
   for written in first.pages { stored.push(written.bytes) }
 
   var reopened = Vector.open(first.root)
-  reopened.run(number => stored[number], (edit v) => v.set(0, records("A")))
+  reopened.run(number => stored[number], (edit v) => v.set(0, tiny_records("A")))
   expect reopened.commit() == :needs([10])
   reopened.supply(10, stored[10])
   :done(second) = reopened.commit() else panic("the free list has one page")
@@ -205,7 +205,7 @@ test "a free page that was read ahead is forgotten when a commit reuses it" {
   var vector = Vector.open(sample.root)
   is_read_late = each(false, true)
   for letter in ["x", "y", "z"] {
-    vector.run(number => stored[number], (edit v) => v.set(3, records(letter)))
+    vector.run(number => stored[number], (edit v) => v.set(3, tiny_records(letter)))
     if not is_read_late {
       for number, bytes in stored { vector.supply(number, bytes) }
     }
@@ -218,7 +218,7 @@ test "a free page that was read ahead is forgotten when a commit reuses it" {
     for written in next.pages { stored[written.number] = written.bytes }
     vector.confirm(next.root)
     expect vector.run(number => stored[number], (edit v) => v.read(0, 11))
-      == records("abc{letter}efghijk")
+      == tiny_records("abc{letter}efghijk")
   }
 }
 
@@ -233,7 +233,7 @@ test "an operation may need more pages than the cache holds, which is trimmed wh
     },
     (edit v) => v.read(0, 11),
   )
-  expect found == records("abcdefghijk")
+  expect found == tiny_records("abcdefghijk")
   expect loads == 7 and vector.cached_pages() == limit
 }
 
@@ -292,20 +292,20 @@ test "run gives up at a torn page, and loads it again the next time" {
     },
     (edit v) => v.get(0),
   ) fails :damaged(4)
-  expect vector.run(number => sample.pages[number].bytes, (edit v) => v.get(0)) == records("a")
+  expect vector.run(number => sample.pages[number].bytes, (edit v) => v.get(0)) == tiny_records("a")
 }
 
 test "a free-list page from another commit is reported, and never trusted" {
   sample = a_to_k()
   var stored = sample.pages.map(each_page => each_page.bytes), vector = Vector.open(sample.root)
-  vector.run(number => stored[number], (edit v) => v.set(3, records("D")))
+  vector.run(number => stored[number], (edit v) => v.set(3, tiny_records("D")))
   :done(first) = vector.commit() else panic("there's no free list yet")
   for written in first.pages { stored.push(written.bytes) }
   vector.confirm(first.root)
 
   // The first of these would have the next commit overwrite a leaf that's in use.
-  vector.run(number => stored[number], (edit v) => v.set(0, records("A")))
-  outdated = each(encode_free(tiny, 10, none, [2]), encode_leaf(tiny, 10, records("xy")))
+  vector.run(number => stored[number], (edit v) => v.set(0, tiny_records("A")))
+  outdated = each(encode_free(tiny, 10, none, [2]), encode_leaf(tiny, 10, tiny_records("xy")))
   expect vector.supply(10, outdated.bytes) fails :damaged(10)
   expect vector.commit() == :needs([10])
 }
@@ -330,19 +330,19 @@ test "a page that isn't as its parent describes it is reported" {
 
 test "a count that can't grow is refused" {
   var longest = Vector.open(forged_root(size: 1 << 56))
-  expect longest.append(records("a")) fails :too_large
+  expect longest.append(tiny_records("a")) fails :too_large
 
   sample = a_to_k()
   var vector = Vector.open(each(forged_root(generation: 1 << 56), forged_root(page_count: 1 << 56)))
-  vector.run(number => sample.pages[number].bytes, (edit v) => v.set(0, records("A")))
+  vector.run(number => sample.pages[number].bytes, (edit v) => v.set(0, tiny_records("A")))
   expect vector.commit() fails :too_large
 }
 
 test "a replacement is too large only if its result would be" {
   var longest = Vector.open(forged_root(size: 1 << 56))
-  expect longest.replace(5, 1, records("abc")[1..]) fails :wrong_record_size
-  expect longest.replace(5, 1, records("ab")) fails :too_large
-  expect longest.replace(5, 2, records("ab")) == :needs([6])
+  expect longest.replace(5, 1, tiny_records("abc")[1..]) fails :wrong_record_size
+  expect longest.replace(5, 1, tiny_records("ab")) fails :too_large
+  expect longest.replace(5, 2, tiny_records("ab")) == :needs([6])
 }
 
 expect "{Problem.damaged(7)}" == "page 7 is damaged, or belongs to another commit"

@@ -2,16 +2,17 @@ import random
 import system { FakeDisk }
 import tasks
 import ./older
+import /test/helpers/sample_records { first_letters, records }
 
 with Fs, Disk, FileInfo, FileControl = FakeDisk.new()
 
 // Each record takes a quarter of a page, so a few of them make a tree.
-fn records(letters: Str) -> List<u8> { letters.bytes.flat_map(letter => List.filled(1000, letter)) }
+const record_size = 1000
 
 fn letters_in(path: Path) -> Text {
   var list = open(path)
   all = list.run((edit vector) => vector.read(0, vector.size()))
-  all.chunks(1000).map(record => record[0]).utf8_lossy()
+  first_letters(all, record_size)
 }
 
 // How many ways of losing unsynced writes the tests try.
@@ -27,7 +28,7 @@ test "one of the power cuts that are tried tears a root" {
   var is_torn = false
   for seed in 0..power_cuts {
     path: Path = "list{seed}"
-    create(path, 1000)
+    create(path, record_size)
     list = open(path)
     list.file.write_at(0, list.root.to_bytes())
     restart(seed)
@@ -44,8 +45,8 @@ fn commit_versions(edit confirmed: Int) {
   var list = open("list")
   for version in 1..versions.size {
     match version {
-      1 => list.run((edit vector) => vector.append(records("abcdefghij")))
-      2 => list.run((edit vector) => vector.insert(4, records("XY")))
+      1 => list.run((edit vector) => vector.append(records("abcdefghij", record_size)))
+      2 => list.run((edit vector) => vector.insert(4, records("XY", record_size)))
       else => _ = list.run((edit vector) => vector.remove(0))
     }
 
@@ -55,7 +56,7 @@ fn commit_versions(edit confirmed: Int) {
 }
 
 test "a power cut at any point leaves the last commit, or the one that was under way" {
-  create("list", 1000)
+  create("list", record_size)
   changes = each(0..=40)
   Disk.power_loss_after = changes
   var confirmed = 0
@@ -68,7 +69,7 @@ test "a power cut at any point leaves the last commit, or the one that was under
 
 fn append(letters: Str) {
   var list = open("list")
-  list.run((edit vector) => vector.append(records(letters)))
+  list.run((edit vector) => vector.append(records(letters, record_size)))
   list.commit()
 }
 
@@ -87,7 +88,7 @@ fn letters_after_a_power_cut() -> Text {
 }
 
 test "a root that a killed run never synced is synced before it's built on" {
-  create("list", 1000)
+  create("list", record_size)
   append("abcde")
   append_without_the_last_sync("f")
   expect ["abcde", "abcdef", "abcdefg"].has(letters_after_a_power_cut())
@@ -95,7 +96,7 @@ test "a root that a killed run never synced is synced before it's built on" {
 
 fn append_without_the_last_sync(letters: Str) {
   var list = open("list")
-  list.run((edit vector) => vector.append(records(letters)))
+  list.run((edit vector) => vector.append(records(letters, record_size)))
   commit = list.run((edit vector) => vector.commit())
   for page in commit.pages {
     list.file.write_at(page_offset(page.number, 4096), page.bytes)
@@ -106,7 +107,7 @@ fn append_without_the_last_sync(letters: Str) {
 }
 
 test "a commit whose pages or root failed to sync does no harm to the next" {
-  create("list", 1000)
+  create("list", record_size)
   append("abcde")
 
   // After the sync in `open` come those of the last root, the pages, the new root and its copy.
@@ -124,11 +125,11 @@ test "a commit whose pages or root failed to sync does no harm to the next" {
 }
 
 test "writers take turns, so none of their records is lost" {
-  create("list", 1000)
+  create("list", record_size)
   simulate(only: [], () => {
     _ = tasks.map(["a", "b", "c"], letter => {
       var list = open("list")
-      list.run((edit vector) => vector.append(records(letter)))
+      list.run((edit vector) => vector.append(records(letter, record_size)))
       _ = tasks.sleep(1s)
       list.commit()
     })
@@ -142,7 +143,7 @@ test "whatever is committed meanwhile, a snapshot gives its own records, or says
 ) {
   var rng = random.new(seed)
   letters = "abcdefghijklmnopqrstuvwxyz"
-  create("list", 1000)
+  create("list", record_size)
   append(letters)
   var reader = snapshot("list"), commits = 0
   for position in 0..letters.size {
@@ -150,7 +151,7 @@ test "whatever is committed meanwhile, a snapshot gives its own records, or says
       var list = open("list")
       start = rng.below(list.vector.size() + 1)
       count = rng.below(list.vector.size() - start + 1)
-      added = records("X".repeat(rng.below(20)))
+      added = records("X".repeat(rng.below(20)), record_size)
       list.run((edit vector) => vector.replace(start, count, added))
       list.commit()
       commits += 1
@@ -162,7 +163,7 @@ test "whatever is committed meanwhile, a snapshot gives its own records, or says
       continue
     }
 
-    expect found == records(letters[position..position + 1])
+    expect found == records(letters[position..position + 1], record_size)
   }
 }
 
@@ -174,7 +175,7 @@ test "a file that isn't a vector is refused, and isn't replaced" {
 }
 
 test "a root that a killed run left, and whose sync then failed, isn't built on as it is" {
-  create("list", 1000)
+  create("list", record_size)
   append("abcde")
   append_without_the_last_sync("f")
   Disk.failing_syncs = 1
@@ -183,10 +184,10 @@ test "a root that a killed run left, and whose sync then failed, isn't built on 
 }
 
 test "a commit that failed can be tried again, and the power cut during that" {
-  create("list", 1000)
+  create("list", record_size)
   append("abcde")
   var list = open("list"), is_confirmed = true
-  list.run((edit vector) => vector.append(records("fghijklmnopq")))
+  list.run((edit vector) => vector.append(records("fghijklmnopq", record_size)))
   Disk.failing_changes = [each(0..14)]
   list.commit() catch io.Error(_) {
     changes = each(0..=14)
@@ -206,7 +207,7 @@ test "a commit that failed can be tried again, and the power cut during that" {
 }
 
 test "damage to one slot doesn't undo a commit" {
-  create("list", 1000)
+  create("list", record_size)
   append("abcde")
   append("f")
   slot = each(0, slot_size)
@@ -218,11 +219,11 @@ test "damage to one slot doesn't undo a commit" {
 // Once its sync has failed, a killed run's root looks just like a confirmed one. But then it's the
 // other slot that has the only safe root.
 test "an older file keeps its last commit through any one error, and then a power cut" {
-  older.create("list", 1000)
-  older.append("list", records("abcd"))
-  older.append("list", records("e"))
+  older.create("list", record_size)
+  older.append("list", records("abcd", record_size))
+  older.append("list", records("e", record_size))
   is_killed = each(false, true)
-  older.append("list", records("f"), is_killed)
+  older.append("list", records("f", record_size), is_killed)
 
   // These are all the changes before the first page is written.
   Disk.failing_changes = [each(0..7)]
@@ -233,9 +234,9 @@ test "an older file keeps its last commit through any one error, and then a powe
 }
 
 test "a root that only a spare has outlasts another error, and another power cut" {
-  older.create("list", 1000)
-  older.append("list", records("abcde"))
-  older.append("list", records("f"))
+  older.create("list", record_size)
+  older.append("list", records("abcde", record_size))
+  older.append("list", records("f", record_size))
   root = open("list").root
 
   // The fourth change is the write of the root's own slot, which is left torn.
@@ -250,12 +251,12 @@ test "a root that only a spare has outlasts another error, and another power cut
 }
 
 test "after one commit, an older file is just like a new one" {
-  older.create("older", 1000)
-  older.append("older", records("abcde"))
+  older.create("older", record_size)
+  older.append("older", records("abcde", record_size))
   var list = open("older")
   list.commit()
 
-  create("list", 1000)
+  create("list", record_size)
   append("abcde")
   append("")
   expect Fs.files["older"] == Fs.files["list"]

@@ -3,14 +3,12 @@
 import ./layout { Layout, Level }
 import ./page { Page, StoredChild, encode_branch, encode_free, encode_leaf }
 import ./root { Root }
+import /test/helpers/sample_records { records }
 
 // A leaf holds four records of 15 bytes, and a branch holds three children.
 pub const tiny = Layout { page_size: 72, record_size: 15 }
 
-// Each letter stands for a record that's filled with it.
-pub fn records(letters: Str) -> List<u8> {
-  letters.bytes.flat_map(letter => List.filled(15, letter))
-}
+pub fn tiny_records(letters: Str) -> List<u8> { records(letters, tiny.record_size) }
 
 pub data Sample { root: Root, pages: List<Page> }
 
@@ -21,7 +19,7 @@ pub data Sample { root: Root, pages: List<Page> }
 pub fn a_to_k() -> Sample {
   var pages = List<Page>()
   for letters in ["ab", "cde", "fghi", "jk"] {
-    pages.push(encode_leaf(tiny, pages.size, records(letters)))
+    pages.push(encode_leaf(tiny, pages.size, tiny_records(letters)))
   }
 
   pages.push(encode_branch(tiny, 4, 1, [child(2, pages[0]), child(3, pages[1])]))

@@ -1,4 +1,5 @@
-import ./samples { records, tiny }
+import ./samples { tiny, tiny_records }
+import /test/helpers/sample_records { first_letters }
 
 // Builds a tree from a picture in which a branch is in parentheses, such as "(ab cde)".
 fn tree_of(picture: Str) -> Tree {
@@ -20,7 +21,7 @@ fn tree_of(picture: Str) -> Tree {
 
       :branch(Branch.of(levels[0] + 1, children))
     } else {
-      :leaf(records(word))
+      :leaf(tiny_records(word))
     }
 
     open[open.size - 1].push(Child.of(node, tiny))
@@ -39,7 +40,7 @@ fn node_of(link: Link) -> read Node {
 
 fn picture_of(link: Link) -> Text {
   match node_of(link) {
-    :leaf(bytes) => bytes.chunks(15).map(record => record[0]).utf8_lossy()
+    :leaf(bytes) => first_letters(bytes, tiny.record_size)
     :branch(branch) => "({branch.links.map(child => picture_of(child)).join(" ")})"
   }
 }
@@ -47,7 +48,7 @@ fn picture_of(link: Link) -> Text {
 // Returns the picture that's left when a letter is removed.
 fn without(picture: Str, letter: Char) -> Text {
   var tree = tree_of(picture)
-  expect tree.remove(Cache.new(tiny, 0), Int(letter) - 'a') == records("{letter}")
+  expect tree.remove(Cache.new(tiny, 0), Int(letter) - 'a') == tiny_records("{letter}")
   after = picture_of(tree.top)
   expect tree == tree_of(after)
   after

@@ -1,12 +1,12 @@
 // Appends ten million records one at a time, and then a hundred at a time.
 
 import pagevec { Vector }
+import ./helpers/sample_records { counting }
 
 const size = 10_404_000
 
 fn main() {
-  var records = List<u8>()
-  for value in 0..size { records.put_le_i64(value) }
+  records = counting(0, size)
   for batch in [1, 100] { fills_every_page(records, batch) }
 }
 

@@ -2,6 +2,7 @@
 // each failure.
 
 import pagevec { Root, Vector }
+import ./helpers/sample_records { counting }
 
 const size = 40_000_000
 
@@ -10,8 +11,8 @@ data Offline {}
 type Cost { runs: Int = 0, loads: Int = 0, time: Duration = 0s }
 
 fn main() {
-  var records = List<u8>(), vector = Vector.new(record_size: 8)
-  for value in 0..size { records.put_le_i64(value) }
+  var vector = Vector.new(record_size: 8)
+  records = counting(0, size)
   _ = vector.append(records)
   :done(commit) = vector.commit() else panic("a new vector has no pages to ask for")
   storage = Map.of(commit.pages, page => (page.number, page.bytes))

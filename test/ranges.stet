@@ -1,6 +1,7 @@
 // Cuts and moves millions of ten million records, over storage that's good, offline or damaged.
 
 import pagevec { Commit, Outcome, Problem, Root, Vector }
+import ./helpers/sample_records { counting }
 
 const size = 10_000_000
 const allowance = 60  // The tree has three levels.
@@ -132,13 +133,6 @@ fn commit(edit vector: Vector, edit storage: Storage) -> Commit {
 
 fn read_all(edit vector: Vector, storage: Storage) -> List<u8> {
   vector.run(number => storage[number], (edit v) => v.read(0, v.size()))
-}
-
-// Records that hold the numbers from `start` up to `end`.
-fn counting(start: Int, end: Int) -> List<u8> {
-  var records = List<u8>()
-  for value in start..end { records.put_le_i64(value) }
-  records
 }
 
 fn is_leaf_with(page: [u8], value: Int) -> Bool {

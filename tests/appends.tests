@@ -4,9 +4,7 @@ import pagevec { Vector }
 import random
 import ./audit { Audit, audit }
 import ./stored { Stored }
-
-// Each letter stands for a record that's filled with it.
-fn records(letters: Str) -> List<u8> { letters.bytes.flat_map(letter => List.filled(20, letter)) }
+import /test/helpers/sample_records { first_letters, records }
 
 // A leaf holds three records, and a branch holds three pages.
 fn empty() -> Stored { Stored([], record_size: 20, page_size: 72) }
@@ -56,9 +54,9 @@ test "appends go on filling pages after a commit and a reopening" {
 }
 
 fn leaves_of(found: Audit) -> Text {
-  letters = found.records.chunks(20).map(record => record[0])
+  letters = first_letters(found.records)
   leaves = found.spans.values().filter(span => span.level == 0).sorted_by(span => span.start)
-  leaves.map(leaf => letters[leaf.start..leaf.end].utf8_lossy()).join(" ")
+  leaves.map(leaf => letters[leaf.start..leaf.end]).join(" ")
 }
 
 test "an insertion in the middle still splits a page evenly" {

@@ -4,6 +4,7 @@
 import codec
 import pagevec { Root, Vector }
 import ./audit { audit }
+import /test/helpers/sample_records { records }
 
 const root_hex: Text = "706167657665630148000000140000000200000000000000040000000000000006000000"
   + "00000000010000000400000000000000c0649953050000000000000062b524b8ad5a9ea6"
@@ -32,8 +33,6 @@ const pages_hex: List<(Int, Text)> = [
 ]
 
 fn bytes_of(hex: Str) -> List<u8> { codec.from_hex(hex) else panic("the sample is in hex") }
-
-fn records(letters: Str) -> List<u8> { letters.bytes.flat_map(letter => List.filled(20, letter)) }
 
 test "a vector whose pages have a CRC-32C can be read, edited and committed" {
   var storage = Map.of(pages_hex, ((number, hex)) => (number, bytes_of(hex)))

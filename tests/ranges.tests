@@ -2,9 +2,7 @@
 
 import pagevec { Commit, Outcome, Problem, Vector }
 import ./stored { Stored }
-
-// Each letter stands for a record that's filled with it.
-fn records(letters: Str) -> List<u8> { letters.bytes.flat_map(letter => List.filled(20, letter)) }
+import /test/helpers/sample_records { first_letters, records }
 
 // It has seven pages on three levels.
 fn a_to_j() -> Stored {
@@ -16,7 +14,7 @@ fn letters_of(edit stored: Stored) -> Text {
   found = stored.read_all()
   _ = stored.commit()
   expect stored.read_all() == found
-  letters = found.chunks(20).map(record => record[0]).utf8_lossy()
+  letters = first_letters(found)
   expect records(letters) == found
   letters
 }

@@ -3,13 +3,9 @@
 import pagevec { Outcome, Problem, Vector }
 import ./audit { Storage }
 import ./stored { Stored }
+import /test/helpers/sample_records { counting, records }
 
-// Each record holds its own position.
-fn numbers(size: Int) -> Stored {
-  var records = List<u8>()
-  for value in 0..size { records.put_le_i64(value) }
-  Stored(records, record_size: 8, page_size: 4096)
-}
+fn numbers(size: Int) -> Stored { Stored(counting(0, size), record_size: 8, page_size: 4096) }
 
 test "an insertion that's followed by an append is made once, whatever is cached" {
   var stored = numbers(200_000)
@@ -84,8 +80,12 @@ table Call   | is_edit: Bool | leaves: Str {
   bad_insert | true          | letters
 }
 
-// Each letter stands for a record that fills a leaf.
-fn records(text: Str) -> List<u8> { text.bytes.flat_map(letter => List.filled(60, letter)) }
+// A record fills a leaf.
+const record_size = 60
+
+fn a_to_i() -> Stored {
+  Stored(records(letters, record_size), record_size, page_size: 72)
+}
 
 fn Call.make(self, edit vector: Vector) -> Outcome<()> fails Problem {
   match self {
@@ -94,12 +94,12 @@ fn Call.make(self, edit vector: Vector) -> Outcome<()> fails Problem {
     :empty_read => without_value(vector.read(0, 0))
     :bad_get => without_value(vector.get(-1))
     :commit => without_value(vector.commit())
-    :set => vector.set(4, records("X"))
-    :insert => vector.insert(0, records("X"))
-    :append => vector.append(records("X"))
+    :set => vector.set(4, records("X", record_size))
+    :insert => vector.insert(0, records("X", record_size))
+    :append => vector.append(records("X", record_size))
     :remove => without_value(vector.remove(1))
     :cut => vector.cut(3, 2)
-    :replace => vector.replace(2, 2, records("X"))
+    :replace => vector.replace(2, 2, records("X", record_size))
     :move => vector.move(0, 2, 3)
     :empty_cut => vector.cut(0, 0)
     :bad_insert => vector.insert(0, "X")
@@ -120,7 +120,7 @@ test "whatever a function calls, only one call finishes, and the rest are refuse
   function: Function,
   is_cached: Bool,
 ) {
-  Stored { storage, root, .. } = Stored(records(letters), record_size: 60, page_size: 72)
+  Stored { storage, root, .. } = a_to_i()
   var vector = Vector.open(root, cache_bytes: if is_cached { 1 << 20 } else { 0 })
   if is_cached {
     for number, bytes in storage { vector.supply(number, bytes) }
@@ -149,7 +149,7 @@ test "whatever a function calls, only one call finishes, and the rest are refuse
   )
 
   expect vector.run(number => storage[number], (edit v) => v.read(0, v.size()))
-    == records(finished?.leaves else letters)
+    == records(finished?.leaves else letters, record_size)
 }
 
 fn make_with(edit vector: Vector, call: Call, loading: Loading, storage: Storage) -> Outcome<()>
@@ -169,20 +169,20 @@ fn refusal(call: Call, finished: Call?) -> Problem? {
 }
 
 test "a function that opens its vector again still makes its edit once" {
-  var stored = Stored(records(letters), record_size: 60, page_size: 72), is_reopened = false
+  var stored = a_to_i(), is_reopened = false
   root = stored.root
   expect stored.run((edit v) => {
     if not replace(edit is_reopened, true) { v = Vector.open(root, cache_bytes: 0) }
-    if v.insert(0, records("X")) is :needs(pages) { return :needs(pages) }
+    if v.insert(0, records("X", record_size)) is :needs(pages) { return :needs(pages) }
     expect v.size() == 10
-    v.append(records("Y"))
+    v.append(records("Y", record_size))
   }) fails :second_call
 
-  expect stored.read_all() == records("X" + letters)
+  expect stored.read_all() == records("X" + letters, record_size)
 }
 
 test "an edit of a vector that a function put in place isn't repeated, even after an inner run" {
-  Stored { storage, root, .. } = Stored(records(letters), record_size: 60, page_size: 72)
+  Stored { storage, root, .. } = a_to_i()
   var vector = Vector.open(root), is_reopened = false
   expect vector.run(
     number => storage[number],
