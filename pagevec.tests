@@ -1,5 +1,6 @@
 import ./src/page { encode_free, encode_leaf }
 import ./src/samples { a_to_k, forged_root, tiny, tiny_records, with_free_list }
+import ./test/helpers/memory_storage { Offline, store_pages }
 
 test "a lookup asks for the pages on its path, from the top down" {
   sample = a_to_k()
@@ -201,7 +202,8 @@ test "freed pages are reused by the next commit, even after a restart" {
 
 test "a free page that was read ahead is forgotten when a commit reuses it" {
   sample = a_to_k()
-  var stored = Map.of(sample.pages, each_page => (each_page.number, each_page.bytes))
+  var stored: memory_storage.Storage =
+    Map.of(sample.pages, each_page => (each_page.number, each_page.bytes))
   var vector = Vector.open(sample.root)
   is_read_late = each(false, true)
   for letter in ["x", "y", "z"] {
@@ -215,7 +217,7 @@ test "a free page that was read ahead is forgotten when a commit reuses it" {
       for number, bytes in stored { vector.supply(number, bytes) }
     }
 
-    for written in next.pages { stored[written.number] = written.bytes }
+    store_pages(edit stored, next)
     vector.confirm(next.root)
     expect vector.run(number => stored[number], (edit v) => v.read(0, 11))
       == tiny_records("abc{letter}efghijk")
@@ -258,8 +260,6 @@ test "the cache keeps as many pages as its limit allows, whichever operation fin
 
   expect vector.cached_pages() == 5
 }
-
-data Offline {}
 
 test "runs that fail keep their pages past the cache's limit, until an empty read drops them" {
   sample = a_to_k()

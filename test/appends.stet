@@ -2,6 +2,7 @@
 
 import pagevec { Vector }
 import ./helpers/sample_records { counting }
+import ./helpers/memory_storage { Stored }
 
 const size = 10_404_000
 
@@ -13,17 +14,14 @@ fn main() {
 fn fills_every_page(records: [u8], batch: Size) {
   var vector = Vector.new(record_size: 8)
   for added in records.chunks(batch * 8) { _ = vector.append(added) }
-  :done(commit) = vector.commit() else panic("a new vector has no pages to ask for")
+  var stored = Stored.first_commit(vector)
 
+  pages = stored.storage.size
   by_level =
-    List.filled_by(3, level => commit.pages.count(page => page.bytes.load_le32(4) == level))
-  if by_level != [20_400, 100, 1] or commit.pages.size != 20_501 {
-    panic("batches of {batch} took {commit.pages.size} pages, with {by_level} from the leaves up")
+    List.filled_by(3, level => stored.storage.count((_, page) => page.load_le32(4) == level))
+  if by_level != [20_400, 100, 1] or pages != 20_501 {
+    panic("batches of {batch} took {pages} pages, with {by_level} from the leaves up")
   }
 
-  storage = Map.of(commit.pages, page => (page.number, page.bytes))
-  var reopened = Vector.open(commit.root)
-  if reopened.run(number => storage[number], (edit v) => v.read(0, v.size())) != records {
-    panic("batches of {batch} don't read back")
-  }
+  if stored.read_all() != records { panic("batches of {batch} don't read back") }
 }

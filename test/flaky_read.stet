@@ -3,22 +3,18 @@
 
 import pagevec { Root, Vector }
 import ./helpers/sample_records { counting }
+import ./helpers/memory_storage { Offline, Storage, Stored }
 
 const size = 40_000_000
 
-data Offline {}
-
-type Cost { runs: Int = 0, loads: Int = 0, time: Duration = 0s }
+type ReadCost { runs: Int = 0, loads: Int = 0, time: Duration = 0s }
 
 fn main() {
-  var vector = Vector.new(record_size: 8)
   records = counting(0, size)
-  _ = vector.append(records)
-  :done(commit) = vector.commit() else panic("a new vector has no pages to ask for")
-  storage = Map.of(commit.pages, page => (page.number, page.bytes))
+  Stored { root, storage, .. } = Stored(records, record_size: 8)
 
-  good = read_all(commit.root, storage, records, is_flaky: false)
-  flaky = read_all(commit.root, storage, records, is_flaky: true)
+  good = timed_read(root, storage, records, is_flaky: false)
+  flaky = timed_read(root, storage, records, is_flaky: true)
   Console.print("the read took {good.time.ms()} ms, and {flaky.time.ms()} ms with failures")
   if flaky.runs != 797 or flaky.loads != 79_616 {
     panic("it took {flaky.runs} runs and {flaky.loads} loads")
@@ -27,8 +23,8 @@ fn main() {
   if flaky.time > good.time * 20 { panic("the retries take too long") }
 }
 
-fn read_all(root: Root, storage: Map<Size, List<u8>>, expected: [u8], is_flaky: Bool) -> Cost {
-  var vector = Vector.open(root), cost = Cost {}
+fn timed_read(root: Root, storage: Storage, expected: [u8], is_flaky: Bool) -> ReadCost {
+  var vector = Vector.open(root), cost = ReadCost {}
   start = Clock.monotonic()
   loop {
     cost.runs += 1

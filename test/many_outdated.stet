@@ -1,14 +1,15 @@
 // One read meets a whole cache of outdated pages. That would take minutes if it started again for
 // each of them.
 
-import pagevec { Root, Vector }
+import pagevec { Vector }
+import ./helpers/memory_storage { Stored }
 
 const size = 16_000
 const record_size = 4000
 
 fn main() {
-  (_, outdated) = store('a')
-  (root, right) = store('b')
+  outdated = filled_with('a').storage
+  Stored { root, storage: right, .. } = filled_with('b')
   var vector = Vector.open(root), loads = 0
   for number, bytes in outdated { vector.supply(number, bytes) }
 
@@ -28,9 +29,6 @@ fn main() {
 }
 
 // Whatever the letter is, the pages have the same numbers.
-fn store(letter: u8) -> (Root, Map<Int, List<u8>>) {
-  var vector = Vector.new(record_size)
-  _ = vector.append(List.filled(size * record_size, letter))
-  :done(commit) = vector.commit() else panic("a new vector has no pages to ask for")
-  (commit.root, Map.of(commit.pages, page => (page.number, page.bytes)))
+fn filled_with(letter: u8) -> Stored {
+  Stored(List.filled(size * record_size, letter), record_size)
 }

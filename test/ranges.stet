@@ -1,19 +1,18 @@
 // Cuts and moves millions of ten million records, over storage that's good, offline or damaged.
 
-import pagevec { Commit, Outcome, Problem, Root, Vector }
+import pagevec { Outcome, Problem, Root, Vector }
 import ./helpers/sample_records { counting }
+import ./helpers/memory_storage {
+  Offline, Storage, commit_to, discard_freed, measure_edit, read_all,
+}
 
 const size = 10_000_000
 const allowance = 60  // The tree has three levels.
 
-type Storage = Map<Int, List<u8>>
-
-data Offline {}
-
 fn main() {
   var vector = Vector.new(record_size: 8), storage: Storage = Map()
   _ = vector.append(counting(0, size))
-  root = commit(edit vector, edit storage).root
+  root = commit_to(edit vector, edit storage).root
   ensure(storage.size == 19_608 + 97 + 1, "the tree has the shape that the cases suppose")
 
   cuts_half(root, copy storage)
@@ -44,10 +43,11 @@ fn cuts_half(root: Root, take storage: Storage) {
   ensure(loads <= allowance + 47, "a cut loads only its ends and the 47 branches inside it")
   ensure(read_all(edit vector, storage) == after_cut(), "a cut leaves the other records")
 
-  first = commit(edit vector, edit storage)
+  first = commit_to(edit vector, edit storage)
+  discard_freed(edit storage, first)
   more = counting(0, 4_000_000)
   vector.run(number => storage[number], (edit v) => v.append(more))
-  second = commit(edit vector, edit storage)
+  second = commit_to(edit vector, edit storage)
   ensure(second.root.page_count == first.root.page_count, "the pages that were cut are reused")
 }
 
@@ -91,7 +91,9 @@ fn passes_over_a_damaged_leaf(root: Root, take storage: Storage) {
 
   vector = Vector.open(root)
   vector.run(number => storage[number], cut)
-  ensure(commit(edit vector, edit storage).freed.has(leaf), "a damaged leaf that was cut is freed")
+  commit = commit_to(edit vector, edit storage)
+  discard_freed(edit storage, commit)
+  ensure(commit.freed.has(leaf), "a damaged leaf that was cut is freed")
   ensure(read_all(edit vector, storage) == after_cut(), "a damaged leaf that was cut does no harm")
 }
 
@@ -111,28 +113,10 @@ fn count_loads(
   storage: Storage,
   operation: fn(edit Vector) -> Outcome<()> fails Problem,
 ) -> Int {
-  var tries = 1, loads = 0
-  while operation(edit vector) is :needs(numbers) {
-    for number in numbers { vector.supply(number, storage[number]) }
-    loads += numbers.size
-    tries += 1
-  }
-
-  ensure(tries <= allowance, "an edit's tries are within its allowance")
+  cost = measure_edit(edit vector, storage, operation)
+  ensure(cost.tries <= allowance, "an edit's tries are within its allowance")
   ensure(vector.changed_pages() <= allowance, "an edit's changed pages are within its allowance")
-  loads
-}
-
-fn commit(edit vector: Vector, edit storage: Storage) -> Commit {
-  next = vector.run(number => storage[number], (edit v) => v.commit())
-  for page in next.pages { storage[page.number] = page.bytes }
-  vector.confirm(next.root)
-  for number in next.freed { storage.swap_remove(number) }
-  next
-}
-
-fn read_all(edit vector: Vector, storage: Storage) -> List<u8> {
-  vector.run(number => storage[number], (edit v) => v.read(0, v.size()))
+  cost.loaded.size
 }
 
 fn is_leaf_with(page: [u8], value: Int) -> Bool {

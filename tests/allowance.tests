@@ -4,7 +4,7 @@
 import pagevec { Outcome, Problem, Vector }
 import random
 import ./audit { Audit, audit }
-import ./stored { Stored }
+import /test/helpers/memory_storage { Cost, Stored, measure_edit }
 
 // A leaf holds from 1 to 6 records, and a branch from 3 to 6 children.
 type LeafCapacity = Int where 1 <= it <= 6
@@ -28,14 +28,7 @@ fn within_allowance(
   end: Int = 0,
   new_pages: Int = 0,
 ) -> List<u8> {
-  var tries = 1, loaded = List<Int>()
-  while operation(edit stored.vector) is :needs(numbers) {
-    expect stored.vector.changed_pages() == 0 and stored.vector.size() == stored.root.size
-    for number in numbers { stored.vector.supply(number, stored.storage[number]) }
-    loaded.extend(numbers)
-    tries += 1
-  }
-
+  Cost { tries, loaded } = measure_edit(edit stored.vector, stored.storage, operation)
   allowance = 20 * before.levels
   inside = loaded
     .map(number => before.spans[number])

@@ -3,7 +3,7 @@
 import pagevec { Vector }
 import random
 import ./audit { Audit, audit }
-import ./stored { Stored }
+import /test/helpers/memory_storage { Stored, measure_edit }
 import /test/helpers/sample_records { first_letters, records }
 
 // A leaf holds three records, and a branch holds three pages.
@@ -16,21 +16,26 @@ fn append_each(edit stored: Stored, letters: Str) {
 // Commits and reopens a vector, which has to have these records.
 fn saved(edit stored: Stored, expected: [u8]) -> Audit {
   _ = stored.commit()
+  audited(edit stored, expected)
+}
+
+fn audited(edit stored: Stored, expected: [u8]) -> Audit {
   found = audit(stored.storage, stored.root.to_bytes())
   expect found.records == expected and stored.read_all() == expected
   found
 }
 
+// There's no commit until the last batch is in.
 fn pages_after(batches: List<Int>) -> Int {
-  var stored = Stored { ..empty(), vector: Vector.new(20, 72) }
-  var list = List<u8>(), rng = random.new(1)
+  var vector = Vector.new(20, 72), list = List<u8>(), rng = random.new(1)
   for count in batches {
     added = rng.bytes(count * 20)
-    stored.run((edit v) => v.append(added))
+    expect vector.append(added) == :done(())
     list.extend(added)
   }
 
-  saved(edit stored, list).spans.size
+  var stored = Stored.first_commit(vector)
+  audited(edit stored, list).spans.size
 }
 
 test pages_after {
@@ -88,15 +93,14 @@ test "appends fill their own pages, and leave an earlier split as it is" {
 }
 
 // It has ten full leaves. Page 8 is the second-last, and page 10 is the top one.
-fn log_of_5100() -> Stored {
-  var stored = Stored { ..empty(), vector: Vector.new(record_size: 8) }, rng = random.new(1)
-  expect stored.vector.append(rng.bytes(5100 * 8)) == :done(())
-  stored
+fn log_of_5100() -> Vector {
+  var vector = Vector.new(record_size: 8), rng = random.new(1)
+  expect vector.append(rng.bytes(5100 * 8)) == :done(())
+  vector
 }
 
 test "a damaged leaf that's full doesn't stop appends" {
-  var stored = log_of_5100()
-  _ = stored.commit()
+  var stored = Stored.first_commit(log_of_5100())
   stored.storage[8][100] ^= 1
   for number in [10, 9] {
     expect stored.vector.append("aaaaaaaa") == :needs([number])
@@ -111,9 +115,9 @@ test "a damaged leaf that's full doesn't stop appends" {
 }
 
 test "a damaged leaf that an append would fill stops it" {
-  var stored = log_of_5100()
-  _ = stored.run((edit v) => v.remove(4080))
-  _ = stored.commit()
+  var vector = log_of_5100()
+  expect vector.remove(4080) is :done(_)
+  var stored = Stored.first_commit(vector)
   stored.storage[8][100] ^= 1
   expect stored.run((edit v) => v.append("aaaaaaaa")) fails :damaged(8)
   expect stored.vector.size() == 5099
@@ -222,14 +226,6 @@ fn edit_at_random(edit stored: Stored, edit rng: random.Rng) {
   }
 }
 
-// The vector has to have no changes yet.
 fn loads_to_append(edit stored: Stored, added: [u8]) -> Int {
-  var loads = 0
-  while stored.vector.append(added) is :needs(numbers) {
-    expect stored.vector.changed_pages() == 0 and stored.vector.size() == stored.root.size
-    for number in numbers { stored.vector.supply(number, stored.storage[number]) }
-    loads += numbers.size
-  }
-
-  loads
+  measure_edit(edit stored.vector, stored.storage, (edit v) => v.append(added)).loaded.size
 }

@@ -1,7 +1,7 @@
 // Reads a whole stored vector straight from its bytes. It's written from the description of the
 // format, and calls none of the package's code, so that the two can't share a mistake.
 
-pub type Storage = Map<Int, List<u8>>
+import /test/helpers/memory_storage { Storage }
 
 pub data Audit {
   records: List<u8> = [],

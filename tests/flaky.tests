@@ -3,6 +3,7 @@
 
 import pagevec { Outcome, Page, Problem, Vector }
 import random
+import /test/helpers/memory_storage { Offline, Storage, store_pages }
 
 // Any but the first is wrong about a third of the pages, for one whole run.
 type Reading = right | outdated | torn | offline
@@ -11,7 +12,7 @@ type World {
   rng: random.Rng,
   vector: Vector,
   list: List<u8> = [],  // The model. It has the records end to end.
-  storage: Map<Int, List<u8>> = Map(),
+  storage: Storage = Map(),
   history: List<Page> = [],  // Every page that was ever written.
 }
 
@@ -91,12 +92,10 @@ fn World.supply_from_history(edit self) {
 
 fn World.commit(edit self, reading: Reading) {
   next = @run(reading, (edit v) => v.commit()) else return
-  for page in next.pages { @storage[page.number] = page.bytes }
+  store_pages(edit @storage, next)
   @history.extend(next.pages)
   @vector.confirm(next.root)
 }
-
-data Offline {}
 
 // Returns none if the run failed, which it may do only because of what it loaded.
 fn World.run<T: Owned>(
@@ -126,7 +125,7 @@ fn World.run<T: Owned>(
   value
 }
 
-fn load(storage: Map<Int, List<u8>>, history: [Page], number: Int, reading: Reading) -> List<u8>? {
+fn load(storage: Storage, history: [Page], number: Int, reading: Reading) -> List<u8>? {
   match reading {
     :right => storage[number]
     :outdated => history.first_where(page => page.number == number)?.bytes

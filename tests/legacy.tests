@@ -5,6 +5,7 @@ import codec
 import pagevec { Root, Vector }
 import ./audit { audit }
 import /test/helpers/sample_records { records }
+import /test/helpers/memory_storage { commit_to }
 
 const root_hex: Text = "706167657665630148000000140000000200000000000000040000000000000006000000"
   + "00000000010000000400000000000000c0649953050000000000000062b524b8ad5a9ea6"
@@ -40,9 +41,7 @@ test "a vector whose pages have a CRC-32C can be read, edited and committed" {
   expect vector.run(number => storage[number], (edit v) => v.read(0, 4)) == records("Abcd")
 
   vector.run(number => storage[number], (edit v) => v.set(3, records("D")))
-  commit = vector.run(number => storage[number], (edit v) => v.commit())
-  for page in commit.pages { storage[page.number] = page.bytes }
-  vector.confirm(commit.root)
+  commit = commit_to(edit vector, edit storage)
   expect vector.run(number => storage[number], (edit v) => v.read(0, 4)) == records("AbcD")
   expect audit(storage, commit.root.to_bytes()).records == records("AbcD")
 }
@@ -51,8 +50,7 @@ test "an append fills the room that an older build left in the last two leaves" 
   var storage = Map.of(pages_hex, ((number, hex)) => (number, bytes_of(hex)))
   var vector = Vector.open(Root.from_bytes(bytes_of(root_hex)) else panic("the root is whole"))
   vector.run(number => storage[number], (edit v) => v.append(records("ef")))
-  commit = vector.run(number => storage[number], (edit v) => v.commit())
-  for page in commit.pages { storage[page.number] = page.bytes }
+  commit = commit_to(edit vector, edit storage)
   found = audit(storage, commit.root.to_bytes())
   expect found.records == records("Abcdef") and found.spans.size == 3
 }

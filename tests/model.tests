@@ -3,7 +3,8 @@
 
 import pagevec { Commit, Outcome, Problem, Root, Vector }
 import random
-import ./audit { Audit, Storage, audit }
+import ./audit { Audit, audit }
+import /test/helpers/memory_storage { Storage, discard_freed, store_pages }
 
 // A position, or the length of a range, is taken modulo the number that there are to choose from.
 type Step =
@@ -164,13 +165,13 @@ fn World.prepare_commit(edit self) -> Commit {
 
 fn World.store_commit(edit self) -> Commit {
   commit = @prepare_commit()
-  for page in commit.pages { @storage[page.number] = page.bytes }
+  store_pages(edit @storage, commit)
   @root = commit.root.to_bytes()
   @committed_list = @list
 
   // The audit fails if it needs a freed page. The storage keeps them, to be read ahead.
   var in_use = copy @storage
-  for number in commit.freed { in_use.swap_remove(number) }
+  discard_freed(edit in_use, commit)
   before = replace(edit @stored, audit(in_use, commit.root.to_bytes()))
   expect @stored.records == @records(@list)
   expect commit.freed == before.reachable.difference(@stored.reachable).keys().sorted()

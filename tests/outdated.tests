@@ -4,6 +4,7 @@
 import crc
 import pagevec { Page, Problem, Root, Vector }
 import xxh
+import /test/helpers/memory_storage { commit_to }
 
 // A vector of one leaf, and the page that had the leaf's number two commits before.
 data Rewrite { root: Root, leaf: Page, outdated: Page }
@@ -17,10 +18,7 @@ fn rewrite(before: [List<u8>], after: [List<u8>]) -> Rewrite {
       vector.run(number => storage[number], (edit v) => v.set(position, record))
     }
 
-    commit = vector.run(number => storage[number], (edit v) => v.commit())
-    for page in commit.pages { storage[page.number] = page.bytes }
-    vector.confirm(commit.root)
-    commits.push(commit)
+    commits.push(commit_to(edit vector, edit storage))
   }
 
   (outdated, leaf) = (commits[0].pages[0], commits[2].pages[0])

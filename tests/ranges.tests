@@ -1,7 +1,7 @@
 // What each range edit gives, and when it's refused.
 
 import pagevec { Commit, Outcome, Problem, Vector }
-import ./stored { Stored }
+import /test/helpers/memory_storage { Stored }
 import /test/helpers/sample_records { first_letters, records }
 
 // It has seven pages on three levels.

@@ -1,15 +1,7 @@
 // What `run` does about an outdated page that's already in the cache.
 
-import pagevec { Commit, Outcome, Problem, Vector }
-
-type Storage = Map<Int, List<u8>>
-
-fn commit(edit vector: Vector, edit storage: Storage) -> Commit {
-  next = vector.run(number => storage[number], (edit v) => v.commit())
-  for page in next.pages { storage[page.number] = page.bytes }
-  vector.confirm(next.root)
-  next
-}
+import pagevec { Outcome, Problem, Vector }
+import /test/helpers/memory_storage { Offline, Storage, commit_to }
 
 // A vector that's open at its third commit, which wrote over the pages of its first.
 type Sample { vector: Vector, right: Storage, outdated: Storage, loads: List<Int> = [] }
@@ -18,14 +10,14 @@ type Sample { vector: Vector, right: Storage, outdated: Storage, loads: List<Int
 fn Sample.new(size: Int, page_size: Int = 4096) -> Sample {
   var vector = Vector.new(record_size: 4, page_size: page_size), storage: Storage = Map()
   expect vector.append("aaaa".repeat(size)) == :done(())
-  var root = commit(edit vector, edit storage).root
+  var root = commit_to(edit vector, edit storage).root
   outdated = copy storage
   for record in ["bbbb", "cccc"] {
     for position in 0..size {
       vector.run(number => storage[number], (edit v) => v.set(position, record))
     }
 
-    root = commit(edit vector, edit storage).root
+    root = commit_to(edit vector, edit storage).root
   }
 
   Sample { vector: Vector.open(root), right: storage, outdated }
@@ -73,8 +65,6 @@ test "an outdated page that was supplied by hand fails plain calls, but not a ru
   expect sample.loads == [0] and sample.vector.size() == 2
   expect sample.vector.read(0, 2) == :done(copy "ccccdddd".bytes)
 }
-
-data Offline {}
 
 test "a loader's own failure ends the run, and the next one makes the edit" {
   var sample = Sample(size: 1)

@@ -4,7 +4,7 @@
 import pagevec { Outcome, Vector }
 import random
 import sim
-import ./stored { Stored }
+import /test/helpers/memory_storage { Stored }
 
 // A record fills a leaf, and is far larger than a list of all the pages' numbers.
 const record_size = 16_000

@@ -1,9 +1,8 @@
 // What `run` does with a function that makes more than one call.
 
 import pagevec { Outcome, Problem, Vector }
-import ./audit { Storage }
-import ./stored { Stored }
 import /test/helpers/sample_records { counting, records }
+import /test/helpers/memory_storage { Storage, Stored }
 
 fn numbers(size: Int) -> Stored { Stored(counting(0, size), record_size: 8, page_size: 4096) }
 
