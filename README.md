@@ -278,3 +278,12 @@ proved.stet has examples, and test/importer.sh proves them in a new program.
   In two runs on one machine, with the 8.1 GB file in the system's cache, appending them took 14 to
   16 s and reading them 5 to 6 s. A random lookup took 6 to 8 µs, and a random edit 31 to 55 µs
   with a commit every 10,000.
+
+## Working on the package
+| Where | What's there |
+|-|-|
+| A .tests file beside a module | That module's own tests, which can see its private names |
+| tests/ | Tests that use only what's public, with a file for each subject. `stet test` runs them |
+| test/ | Scripts that need a built program, for large sizes, timings and real pipes. `stet test --scripts` runs them, and looks only in a folder of this name |
+| test/helpers/ | The sample records and the storage in memory that the tests and the scripts share |
+| slow/ | A script that takes too long to run with the others |
