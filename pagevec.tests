@@ -1,6 +1,7 @@
 import ./src/page { encode_free, encode_leaf }
 import ./src/samples { a_to_k, forged_root, tiny, tiny_records, with_free_list }
-import ./test/helpers/memory_storage { Offline, store_pages }
+import ./test/helpers/memory_storage { Offline, Stored, store_pages }
+import ./test/helpers/sample_records { records }
 
 test "a lookup asks for the pages on its path, from the top down" {
   sample = a_to_k()
@@ -259,6 +260,15 @@ test "the cache keeps as many pages as its limit allows, whichever operation fin
   }
 
   expect vector.cached_pages() == 5
+}
+
+test "the cache drops the page that was supplied first, even if it has just been read" {
+  stored = Stored(records("abcdefghi"), record_size: 20, page_size: 72)
+  var vector = Vector.open(stored.root, cache_bytes: 3 * 72)
+  for number in 0..=3 { vector.supply(number, stored.storage[number]) }
+  expect vector.get(0) == :done(records("a"))
+  expect vector.get(0) == :needs([0])
+  expect vector.get(3) == :done(records("d"))
 }
 
 test "runs that fail keep their pages past the cache's limit, until an empty read drops them" {

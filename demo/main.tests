@@ -10,13 +10,20 @@ fn words(line: Str) -> Text {
   printed
 }
 
-fn run_demo(line: Str) -> (u8, Text) { run_with(line.words().map(word => copy word)) }
+fn run_demo(line: Str) -> (u8, Text) { run_with(arguments_in(line)) }
+
+fn arguments_in(line: Str) -> List<Text> { line.words().map(word => copy word) }
 
 fn run_with(take arguments: List<Text>) -> (u8, Text) {
-  var stdout = FakeStdout.new(), env = FakeEnv.new()
+  (code, printed, _) = run_with_log(arguments)
+  (code, printed)
+}
+
+fn run_with_log(take arguments: List<Text>) -> (u8, Text, Text) {
+  var stdout = FakeStdout.new(), env = FakeEnv.new(), log = FakeLog.new()
   env.arguments = arguments
-  code = with Console = edit stdout, Env = edit env, Log = FakeLog.new() { main() }
-  (code, stdout.out.utf8_lossy())
+  code = with Console = edit stdout, Env = edit env, Log = edit log { main() }
+  (code, stdout.out.utf8_lossy(), log.lines.join("\n"))
 }
 
 test "each run finds what the last one committed" {
@@ -55,6 +62,33 @@ test "a word that isn't UTF-8 is refused" {
 
   expect words("replace f 0 1 café") == ""
   expect words("show f").bytes == [0x63, 0x61, 0x66, 0xc3, 0xa9, '\n']
+}
+
+test "a word may have 32 bytes or a line break, but no more bytes and no space at its end" {
+  longest = "é".repeat(16)
+  expect words("create f") == ""
+  expect words("insert f 0 {longest}") == ""
+  expect run_with(["insert", "f", "1", "a\nb"]) == (0, "")
+  expect run_demo("insert f 0 {longest}x") == (2, "")
+  expect run_with(["insert", "f", "0", "red "]) == (2, "")
+  expect words("show f") == "{longest}\na\nb\n"
+  expect run_demo("remove f 2") == (1, "")
+  expect words("remove f 1") == "a\nb\n"
+}
+
+test "a damaged free list stops every edit, but the words can still be copied" {
+  expect words("create f") == ""
+  expect words("insert f 0 red green blue") == ""
+  Fs.files["f"][16_484] ^= 1
+  for line in ["insert f 0 pink", "cut f 0 3"] {
+    (code, _, logged) = run_with_log(arguments_in(line))
+    expect code == 1 and logged.contains("page 2 is damaged")
+  }
+
+  expect words("show f") == "red\ngreen\nblue\n"
+  expect words("create g") == ""
+  expect words("insert g 0 {words("show f")}") == ""
+  expect words("insert g 0 pink") == ""
 }
 
 // An escape is one of the characters that stand for a stray byte in an argument.

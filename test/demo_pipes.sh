@@ -20,7 +20,6 @@ timeout 30 cmp <(./words show f) <(./words show f)
 
 # Starts `show`, and reads only its first line.
 begin_show() {
-  cp first f
   ./words show f > pipe 2> said &
   exec 3< pipe
   read -r line <&3
@@ -33,9 +32,15 @@ finish_show() {
   wait $! || code=$?
 }
 
+damage_a_leaf() {
+  at=$(grep -abo old0045000 f | cut -d: -f1)
+  printf X | dd of=f bs=1 seek="$at" conv=notrunc status=none
+}
+
 mkfifo pipe
 
 # These edits reuse the pages that it has yet to read.
+cp first f
 begin_show
 timeout 30 ./words cut f 0 50000
 for batch in {0..9}; do timeout 30 ./words insert f 0 $(seq -f "new$batch%06.0f" 5000); done
@@ -45,6 +50,7 @@ grep -q 'the list changed' said
 head -n "$(wc -l < shown)" old | cmp - shown
 
 # These don't.
+cp first f
 begin_show
 for word in red green blue; do timeout 30 ./words insert f 0 "$word"; done
 finish_show
@@ -52,9 +58,24 @@ test "$code" = 0
 cmp old shown
 
 # With no edit, a damaged leaf is still called that.
+cp first f
 begin_show
-at=$(grep -abo old0045000 f | cut -d: -f1)
-printf X | dd of=f bs=1 seek="$at" conv=notrunc status=none
+damage_a_leaf
+finish_show
+test "$code" = 1
+grep -q 'is damaged' said
+
+# After any edit, it's taken for a change, and only the next `show` reports it.
+cp first f
+damage_a_leaf
+begin_show
+timeout 30 ./words insert f 0 red
+finish_show
+test "$code" = 1
+grep -q 'the list changed' said
+head -n "$(wc -l < shown)" old | cmp - shown
+
+begin_show
 finish_show
 test "$code" = 1
 grep -q 'is damaged' said

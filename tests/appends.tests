@@ -2,9 +2,9 @@
 
 import pagevec { Vector }
 import random
-import ./audit { Audit, audit }
+import ./audit { Audit, Span, audit }
 import /test/helpers/memory_storage { Stored, measure_edit }
-import /test/helpers/sample_records { first_letters, records }
+import /test/helpers/sample_records { counting, first_letters, records }
 
 // A leaf holds three records, and a branch holds three pages.
 fn empty() -> Stored { Stored([], record_size: 20, page_size: 72) }
@@ -58,10 +58,13 @@ test "appends go on filling pages after a commit and a reopening" {
   expect saved(edit stored, records(letters + letters)).spans.size == 27
 }
 
+fn leaf_spans(found: Audit) -> List<Span> {
+  found.spans.values().filter(span => span.level == 0).sorted_by(span => span.start)
+}
+
 fn leaves_of(found: Audit) -> Text {
   letters = first_letters(found.records)
-  leaves = found.spans.values().filter(span => span.level == 0).sorted_by(span => span.start)
-  leaves.map(leaf => letters[leaf.start..leaf.end]).join(" ")
+  leaf_spans(found).map(leaf => letters[leaf.start..leaf.end]).join(" ")
 }
 
 test "an insertion in the middle still splits a page evenly" {
@@ -79,6 +82,15 @@ test "an insertion at the end is an append, and one just before it isn't" {
   stored.run((edit v) => v.insert(position, records("X")))
   letters.insert(position, "X")
   expect leaves_of(saved(edit stored, records(letters))) == leaves
+}
+
+test "a replacement at the end splits a page evenly, where an append leaves it full" {
+  var stored = Stored(counting(0, 510), record_size: 8)
+  (appends, sizes) = each((true, [510, 300]), (false, [405, 405]))
+  added = counting(510, 810)
+  stored.run((edit v) => if appends { v.append(added) } else { v.replace(510, 0, added) })
+  leaves = leaf_spans(saved(edit stored, counting(0, 810)))
+  expect leaves.map(leaf => leaf.end - leaf.start) == sizes
 }
 
 test "appends fill their own pages, and leave an earlier split as it is" {
@@ -121,6 +133,21 @@ test "a damaged leaf that an append would fill stops it" {
   stored.storage[8][100] ^= 1
   expect stored.run((edit v) => v.append("aaaaaaaa")) fails :damaged(8)
   expect stored.vector.size() == 5099
+}
+
+test "a damaged branch on the left stops an append, even though it's full" {
+  var stored = Stored(records("abcdefghijklmnopqr"), record_size: 20, page_size: 72)
+  stored.storage[3][20] ^= 1
+  var loads = List<Int>()
+  expect stored.vector.run(
+    number => {
+      loads.push(number)
+      stored.storage[number]
+    },
+    (edit v) => v.append(records("s")),
+  ) fails :damaged(3)
+  expect loads == [8, 7, 6, 3]
+  expect stored.vector.size() == 18 and stored.vector.changed_pages() == 0
 }
 
 // A leaf holds from 1 to 7 records, and a branch from 3 to 6 children.

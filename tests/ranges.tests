@@ -1,7 +1,7 @@
 // What each range edit gives, and when it's refused.
 
 import pagevec { Commit, Outcome, Problem, Vector }
-import /test/helpers/memory_storage { Stored }
+import /test/helpers/memory_storage { Storage, Stored, commit_to, read_all }
 import /test/helpers/sample_records { first_letters, records }
 
 // It has seven pages on three levels.
@@ -72,6 +72,27 @@ test after_replace {
   8, 2, "XYZ" => "abcdefghXYZ"
   10, 0, "X"  => "abcdefghijX"
   0, 10, "X"  => "X"
+}
+
+test "putting a record back changes its page, and the older root lasts until that's reused" {
+  var vector = Vector.new(record_size: 20, page_size: 72), storage: Storage = Map()
+  expect vector.append(records("a")) == :done(())
+  first = commit_to(edit vector, edit storage)
+
+  vector = Vector.open(first.root)
+  vector.run(number => storage[number], (edit v) => v.replace(0, 1, records("a")))
+  expect vector.changed_pages() == 1
+  second = commit_to(edit vector, edit storage)
+  expect second.pages.map(page => page.number) == [1, 2] and second.freed == [0]
+  vector = Vector.open(first.root)
+  expect read_all(edit vector, storage) == records("a")
+
+  vector = Vector.open(second.root)
+  vector.run(number => storage[number], (edit v) => v.set(0, records("b")))
+  third = commit_to(edit vector, edit storage)
+  expect third.pages.map(page => page.number) == [0, 3] and third.freed == [1, 2]
+  vector = Vector.open(first.root)
+  expect vector.run(number => storage[number], (edit v) => v.get(0)) fails :damaged(0)
 }
 
 fn after_move(position: Int, count: Int, to: Int) -> Text {

@@ -2,7 +2,7 @@
 
 import pagevec { Outcome, Problem, Vector }
 import /test/helpers/sample_records { counting, records }
-import /test/helpers/memory_storage { Storage, Stored }
+import /test/helpers/memory_storage { Storage, Stored, store_pages }
 
 fn numbers(size: Int) -> Stored { Stored(counting(0, size), record_size: 8, page_size: 4096) }
 
@@ -57,6 +57,23 @@ test "a call that finishes in an inner run counts for the outer one" {
   }) fails :second_call
 
   expect stored.vector.size() == 200_001
+}
+
+test "confirm, supply and the counts work after a run's call has finished" {
+  var vector = Vector.new(record_size: 8), storage: Storage = Map()
+  expect vector.append("aaaaaaaa") == :done(())
+  expect vector.run(
+    _ => panic("a new vector has no pages to ask for"),
+    (edit v) => {
+      :done(commit) = v.commit() else panic("a new vector has no free list")
+      store_pages(edit storage, commit)
+      expect v.confirm(commit.root) succeeds
+      expect v.supply(0, storage[0]) succeeds
+      expect v.size() == 1 and v.changed_pages() == 0 and v.cached_pages() == 1
+      v.append("bbbbbbbb")
+    },
+  ) fails :second_call
+  expect vector.append("bbbbbbbb") == :done(()) and vector.size() == 2
 }
 
 const letters = "abcdefghi"
