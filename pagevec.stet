@@ -15,6 +15,7 @@ import ./src/packed
 import ./src/page
 import ./src/problem { Missing }
 import ./src/root
+import ./src/runs { RunId, Runs }
 import ./src/space { Space }
 import ./src/storage {
   Storage, is_moved, is_range, is_spliced, no_pages, page_is_intact, size_is_right,
@@ -47,16 +48,18 @@ pub unique type Vector {
   space: Space,
   committed: Root?,  // This is none until the first commit is confirmed.
   pending: Pending? = none,
+  runs: Runs = Runs.new(),
 }
   claim @space.is_of(@committed)
+  claim @cache.run == @runs.current
   // Only `commit` and `confirm` touch these. `run` does whatever its operation does.
   claim every pub method except [commit, confirm, run] {
     @committed == old @committed
       and identical(@pending, old @pending)
       and identical(@cache.storage, old @cache.storage)
   }
-  // A call that's made outside `run` never asks for a page that's in the cache.
-  claim every pub method { @cache.run == old @cache.run }
+  // A call leaves the vector in the run that it was in before, or in none.
+  claim every pub method { @runs.current == old @runs.current }
   // Once a call has finished in a run, no other can undo that.
   claim every pub method except [run] { @is_run_spent() or not (old self).is_run_spent() }
   // Nothing but a bad page from the caller can put it out of order.
@@ -81,7 +84,7 @@ pub fn Vector.new(
     result.is_current() and result.records().is_empty() and result.is_packed()
   }
 
-  claim if succeeds { result.cache.run is none }
+  claim if succeeds { not result.is_in_run() }
 
   layout = Layout.of(page_size, record_size) else fail :bad_layout
   Vector {
@@ -101,7 +104,7 @@ pub fn Vector.open(
   cache_bytes: Size = default_cache_bytes,
   stored: ProofOnly<StoredPages> = no_pages(),
 ) -> Vector {
-  claim identical(result.base(), Version.of(committed, stored)) and result.cache.run is none
+  claim identical(result.base(), Version.of(committed, stored)) and not result.is_in_run()
   claim if result.base().is_intact() {
     result.is_current() and result.records() == result.base().records()
   }
@@ -180,13 +183,14 @@ pub fn Vector.run<T: Owned, E>(
   load: fn(PageNumber) -> List<u8> fails E | Problem,
   operation: fn(edit Vector) -> Outcome<T> fails E | Problem,
 ) -> T fails E | Problem {
-  outer = @cache.begin_run()
+  outer = @runs.begin()
+  @cache.run = @runs.current
   value = @retry(load, operation) catch failure {
-    @cache.end_run(outer)
+    @end_run(outer)
     fail failure
   }
 
-  @cache.end_run(outer)
+  @end_run(outer)
   value
 }
 
@@ -199,11 +203,22 @@ fn Vector.retry<T: Owned, E>(
     match take operation(edit self) {
       :done(value) => return value
       :needs(numbers) => {
-        @cache.join_run()
+        @runs.join()
+        @cache.run = @runs.current
         for number in numbers { @supply(number, load(number)) }
       }
     }
   }
+}
+
+fn Vector.end_run(edit self, outer: RunId?) {
+  @runs.end(outer)
+  @cache.run = @runs.current
+}
+
+fn Vector.finish_call(edit self) {
+  @runs.finish_call()
+  @cache.trim()
 }
 
 // Returns the record at a position. Like every operation, it trims the cache when it finishes.
@@ -237,13 +252,13 @@ pub fn Vector.read(edit self, position: Int, count: Int) -> Outcome<List<u8>> fa
 
   claim if (old self).is_ready() { succeeds == (0 <= position <= position + count <= @size()) }
 
-  if @cache.is_run_spent() { fail :second_call }
+  if @runs.is_spent { fail :second_call }
   if not @has_range(position, count) { fail :out_of_range }
   records = @tree.read(@cache, position, position + count) catch Missing(missing) {
     return :needs(missing.pages)
   }
 
-  @cache.finish_call()
+  @finish_call()
   :done(records)
 }
 
@@ -264,11 +279,11 @@ pub fn Vector.set(edit self, position: Int, record: [u8]) -> Outcome<()> fails P
   }
 
   if @pending is not none { fail :commit_pending }
-  if @cache.is_run_spent() { fail :second_call }
+  if @runs.is_spent { fail :second_call }
   if not 0 <= position < @size() { fail :out_of_range }
   if record.size != @record_size() { fail :wrong_record_size }
   @tree.set(@cache, position, record) catch Missing(missing) { return :needs(missing.pages) }
-  @cache.finish_call()
+  @finish_call()
   :done(())
 }
 
@@ -295,11 +310,11 @@ pub fn Vector.insert(edit self, position: Int, records: [u8]) -> Outcome<()> fai
   claim if (old self).is_packed() and position == (old self).size() { @is_packed() }
 
   if @pending is not none { fail :commit_pending }
-  if @cache.is_run_spent() { fail :second_call }
+  if @runs.is_spent { fail :second_call }
   if not 0 <= position <= @size() { fail :out_of_range }
   if records.size % @record_size() != 0 { fail :wrong_record_size }
   @tree.insert(@cache, position, records) catch Missing(missing) { return :needs(missing.pages) }
-  @cache.finish_call()
+  @finish_call()
   :done(())
 }
 
@@ -345,10 +360,10 @@ pub fn Vector.remove(edit self, position: Int) -> Outcome<List<u8>> fails Proble
   }
 
   if @pending is not none { fail :commit_pending }
-  if @cache.is_run_spent() { fail :second_call }
+  if @runs.is_spent { fail :second_call }
   if not 0 <= position < @size() { fail :out_of_range }
   record = @tree.remove(@cache, position) catch Missing(missing) { return :needs(missing.pages) }
-  @cache.finish_call()
+  @finish_call()
   :done(record)
 }
 
@@ -392,14 +407,14 @@ pub fn Vector.replace(edit self, position: Int, count: Int, records: [u8]) -> Ou
   }
 
   if @pending is not none { fail :commit_pending }
-  if @cache.is_run_spent() { fail :second_call }
+  if @runs.is_spent { fail :second_call }
   if not @has_range(position, count) { fail :out_of_range }
   if records.size % @record_size() != 0 { fail :wrong_record_size }
   @tree.replace(@cache, position, position + count, records) catch Missing(missing) {
     return :needs(missing.pages)
   }
 
-  @cache.finish_call()
+  @finish_call()
   :done(())
 }
 
@@ -423,7 +438,7 @@ pub fn Vector.move(edit self, position: Int, count: Int, to: Int) -> Outcome<()>
   }
 
   if @pending is not none { fail :commit_pending }
-  if @cache.is_run_spent() { fail :second_call }
+  if @runs.is_spent { fail :second_call }
   if not @has_range(position, count) or not @has_range(to, count) { fail :out_of_range }
 
   // The block changes places with the records that it passes.
@@ -434,7 +449,7 @@ pub fn Vector.move(edit self, position: Int, count: Int, to: Int) -> Outcome<()>
   }
 
   @tree.rotate(@cache, start, middle, end) catch Missing(missing) { return :needs(missing.pages) }
-  @cache.finish_call()
+  @finish_call()
   :done(())
 }
 
@@ -484,7 +499,7 @@ pub fn Vector.commit(edit self) -> Outcome<Commit> fails Problem {
 
   claim identical(@cache.storage, old @cache.storage)
 
-  if @cache.is_run_spent() { fail :second_call }
+  if @runs.is_spent { fail :second_call }
   prepared = commit.prepare(
     @tree, @space, @cache.layout, @committed, @cache.storage,
   ) catch Missing(missing) {
@@ -509,7 +524,7 @@ pub fn Vector.commit(edit self) -> Outcome<Commit> fails Problem {
     stored: proof_only(@cache.storage.with_pages(prepared.pages).pages),
   }
 
-  @cache.finish_call()
+  @finish_call()
   :done(prepared)
 }
 
@@ -561,10 +576,10 @@ spec fn Pending.is_sound(self, before: Storage, tree: Tree) -> Bool {
 // It's sound, and each page that was supplied is the one that's stored.
 pub spec fn Vector.is_current(self) -> Bool { @is_sound() and @cache.is_current() }
 
-pub spec fn Vector.is_in_run(self) -> Bool { @cache.run is not none }
+pub spec fn Vector.is_in_run(self) -> Bool { @runs.current is not none }
 
 // It's inside a run in which a call has finished.
-pub spec fn Vector.is_run_spent(self) -> Bool { @cache.is_run_spent() }
+pub spec fn Vector.is_run_spent(self) -> Bool { @runs.is_spent }
 
 // It's current, and a call wouldn't be the second of a run.
 pub spec fn Vector.is_ready(self) -> Bool { @is_current() and not @is_run_spent() }

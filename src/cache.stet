@@ -6,6 +6,7 @@ import ./node { Address, Link, Node, PageNumber }
 import ./page { Contents }
 import ./problem { Missing, Problem }
 import ./root { Root }
+import ./runs { RunId }
 import ./storage { Storage, StoredPages, no_pages }
 
 pub type Cache {
@@ -13,14 +14,10 @@ pub type Cache {
   max_pages: Size,
   pages: Lru<PageNumber, Supplied>,
   pub readonly storage: ProofOnly<Storage>,  // What it's a cache of.
-  runs_begun: Int = 0,
-  pub readonly run: Int? = none,  // Which call of `Vector.run` is under way, if any.
-  calls_finished: Int = 0,
-  // Of those, how many came before the outermost run. Outside one, it's 0.
-  calls_before_run: Int = 0,
+  // The run that's under way. A wrong page that was supplied before it began is asked for again.
+  pub run: RunId? = none,
 }
   claim @storage.layout == @layout
-  claim 0 <= @calls_before_run <= @calls_finished
   // The Lru never drops a page by itself.
   claim lru.is_well_formed(@pages)
     and lru.is_within_limits(@pages)
@@ -50,39 +47,13 @@ pub fn Cache.of(root: Root, max_bytes: Size, stored: ProofOnly<StoredPages>) -> 
 
 pub fn Cache.size(self) -> Size { @pages.size() }
 
-// Counts an operation that has finished. It drops pages until the cache is within its limit,
-// starting with those that were supplied first.
-pub fn Cache.finish_call(edit self) {
+// Drops pages until the cache is within its limit, starting with those that were supplied first.
+pub fn Cache.trim(edit self) {
   claim @is_as_good_as(old self)
   claim @size() <= @max_pages
-  claim @is_run_spent() == (@run is not none)
 
-  @calls_finished += 1
   for _ in @max_pages..@size() { _ = @pages.pop_oldest() }
 }
-
-// Returns what to give `end_run`, since one run's operation may start another.
-pub fn Cache.begin_run(edit self) -> Int? {
-  if @run is none { @calls_before_run = @calls_finished }
-  @runs_begun += 1
-  replace(edit @run, @runs_begun)
-}
-
-// A run's function may put another vector in the place of the one that it was given. This brings
-// that one into the run, along with every call that it has finished.
-pub fn Cache.join_run(edit self) {
-  if @run is not none { return }
-  @runs_begun += 1
-  @run = @runs_begun
-}
-
-pub fn Cache.end_run(edit self, outer: Int?) {
-  @run = outer
-  if outer is none { @calls_before_run = 0 }
-}
-
-// Whether an operation has finished inside any run that's under way.
-pub fn Cache.is_run_spent(self) -> Bool { @run is not none and @calls_finished > @calls_before_run }
 
 // Replaces any page that has the same number, so that a bad read can be tried again.
 pub fn Cache.supply(edit self, number: PageNumber, bytes: [u8]) fails Problem {
