@@ -197,7 +197,8 @@ fn pack_end(edit changes: Changes, cache: Cache, edit branch: Branch) {
 
   left = branch.links.size - 1
   if not is_full_leaf(cache.layout, branch, left)
-      and cache.entries(branch.links[left]) < cache.layout.capacity(page.level()) {
+      and cache.checked(branch.links[left]).entries(cache.layout)
+        < cache.layout.capacity(page.level()) {
     prove if is_ready { can_take(cache, branch.links[left], branch.level - 1) }
     neighbor = take_last(edit changes, cache, edit branch)
     proof if packs and page.level() > 0 {

@@ -144,24 +144,21 @@ pub fn Cache.need_all(self, links: [Link]) fails Missing {
 }
 
 // Returns a page that `follow` has already accepted.
-pub fn Cache.copy_of(self, address: Address) -> Node {
-  claim if @is_unforged() and @is_at_hand(:stored(address)) and @storage.has(:stored(address)) {
-    identical(result, @storage.node(:stored(address)))
-  }
-
-  if @get(address.number) is some(supplied) and supplied.contents is :node(node) { return node }
-  panic("an edit checks for its pages before it starts")
-}
-
-// The number of entries in a page that `follow` has already accepted.
-pub fn Cache.entries(self, link: Link) -> Size {
-  claim if @is_unforged() and @is_at_hand(link) and @storage.has(link) {
-    result == @storage.node(link).entries(@layout)
-  }
+pub fn Cache.checked(self, link: Link) -> read Node {
+  claim @is_at_hand(link)
+  claim if @is_unforged() and @storage.has(link) { identical(result, @storage.node(link)) }
 
   match link {
-    :changed(node) => node.value.entries(@layout)
-    :stored(address) => @copy_of(address).entries(@layout)
+    :changed(node) => node.value
+    :stored(address) => {
+      if @get(address.number) is some(supplied)
+          and supplied.checksum == address.checksum
+          and supplied.contents is :node(node) {
+        return node
+      }
+
+      panic("an edit checks for its pages before it starts")
+    }
   }
 }
 

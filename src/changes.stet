@@ -398,7 +398,7 @@ pub fn open(edit link: Link, cache: Cache, edit changes: Changes) -> edit Node {
 
 // Returns a link's page as a changed one, which the caller has to put back in the tree.
 pub fn Changes.take_node(edit self, cache: Cache, take link: Link) -> Node {
-  spec is_ready = cache.is_unforged() and cache.is_at_hand(old link) and cache.storage.has(old link)
+  spec is_ready = cache.is_unforged() and cache.storage.has(old link)
   claim if is_ready { identical(result, cache.storage.node(link)) }
   claim if is_ready {
     is_permutation(
@@ -412,7 +412,7 @@ pub fn Changes.take_node(edit self, cache: Cache, take link: Link) -> Node {
     :stored(address) => {
       @replaced.push(address.number)
       @page_count += 1
-      cache.copy_of(address)
+      cache.checked(:stored(address))
     }
   }
 }

@@ -153,18 +153,8 @@ pub fn Child.of(take node: Node, layout: Layout) -> Child {
 pub fn Branch.of(level: Level, take children: List<Child>) -> Branch {
   claim result.level == level and result.is_counted() and identical(result.children(), children)
 
-  var branch = Branch { level, ends: [], links: [] }, end: Size = 0
-  for done, child in take children {
-    invariant branch.level == level
-      and branch.ends.size == done
-      and branch.links.size == done
-      and end == branch.start(done)
-
-    end += child.size
-    branch.ends.push(end)
-    branch.links.push(take child.link)
-  }
-
+  var branch = Branch { level, ends: [], links: [] }
+  branch.append(children)
   branch
 }
 
@@ -220,12 +210,17 @@ pub fn Branch.append(edit self, take children: List<Child>) {
     @is_counted() and identical(@children(), (old self).children() + old children)
   }
 
+  @ends.reserve(children.size)
+  @links.reserve(children.size)
+  var end = @start(@ends.size)
   for done, child in take children {
+    invariant end == @start(@ends.size)
     invariant if (old self).is_counted() {
       @is_counted() and identical(@children(), (old self).children() + (old children)[..done])
     }
 
-    @ends.push(@start(@ends.size) + child.size)
+    end += child.size
+    @ends.push(end)
     @links.push(take child.link)
   }
 }

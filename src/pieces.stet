@@ -20,27 +20,18 @@ pub data Rebuild {
 }
 
 // Makes a piece of a page.
-pub fn Rebuild.open(edit self, cache: Cache, take child: Child, level: Level) -> Node {
-  claim if cache.is_unforged() and cache.storage.has(old child.link) {
-    identical(result, cache.storage.node(old child.link))
+pub fn Rebuild.open(edit self, cache: Cache, take link: Link) -> Node {
+  claim if cache.is_unforged() and cache.storage.has(old link) {
+    identical(result, cache.storage.node(old link))
       and is_permutation(
         cache.storage.numbers(result) + @changes.replaced,
-        cache.storage.numbers_at(old child.link) + old @changes.replaced,
+        cache.storage.numbers_at(old link) + old @changes.replaced,
       )
   }
 
-  _ = surveyed(cache, child.link, level, child.size)
-  @opened.push(level)
-  @changes.take_node(cache, take child.link)
-}
-
-fn surveyed(cache: Cache, link: Link, level: Level, size: Size) -> read Node {
-  claim cache.is_at_hand(link)
-  claim if cache.is_unforged() and cache.storage.has(link) {
-    identical(result, cache.storage.node(link))
-  }
-
-  cache.follow(link, level, size) catch _ { panic("an edit checks for its pages before it starts") }
+  piece = @changes.take_node(cache, link)
+  @opened.push(piece.level())
+  piece
 }
 
 // Makes a piece of any number of new records.
@@ -104,10 +95,9 @@ fn Rebuild.break_up(edit self, cache: Cache, edit pieces: List<Node>, at: Size, 
 
   piece = pieces.remove(at)
   proof one_piece(storage, piece)
-  level = piece.level()
   if has_one_child(piece) {
     child = @only_child(piece, cache.storage)
-    page = @open(cache, child, level - 1)
+    page = @open(cache, take child.link)
     proof one_piece(storage, page)
     spec made: List<Node> = [page]
     pieces.insert(at, page)
@@ -219,7 +209,7 @@ fn Rebuild.discard_below(edit self, cache: Cache, node: Node) {
 
     if branch.level > 1 {
       // allow(may-not-terminate): each call is one level further down the tree.
-      @discard_below(cache, surveyed(cache, link, branch.level - 1, branch.child_size(index)))
+      @discard_below(cache, cache.checked(link))
     }
 
     match link {

@@ -8,7 +8,7 @@ import ./balance { Repair, Split, choose_repair, is_underfull }
 import ./cache { Cache }
 import ./changes { Changes, entries_left, entries_of, has_child, has_path, is_planned, plan_grows }
 import ./layout { Level }
-import ./node { Branch, Child, Link, Node, PageNumber }
+import ./node { Branch, Link, Node, PageNumber }
 import ./packed { is_packed }
 import ./pieces { Rebuild, are_sound, records_in, runs_join }
 import ./problem { Missing, Problem }
@@ -254,7 +254,8 @@ pub fn Tree.insert(edit self, cache: Cache, position: Size, records: [u8]) fails
     proof if is_ready { size_is_right(storage, storage.node(@top)) }
 
     // A large insertion can add several levels.
-    pieces = @changes.split(cache, replace(edit @top, :changed(Box.of(Node.leaf([])))), split)
+    overfull = @take_top()
+    pieces = @changes.split(cache, overfull, split)
     @level += 1
     top = Node.branch(Branch.of(@level, pieces))
     proof if is_ready { size_is_right(storage, top) }
@@ -513,10 +514,13 @@ fn Tree.take_apart(edit self, cache: Cache) -> (Rebuild, List<Node>) {
   }
 
   var rebuild = Rebuild { changes: replace(edit @changes, Changes {}) }
-  link = replace(edit @top, :changed(Box.of(Node.leaf([]))))
-  top = rebuild.open(cache, Child { size: @size, link }, @level)
+  top = rebuild.open(cache, @take_top())
   (rebuild, [top])
 }
+
+// Moves the top page out, since a copy would copy every changed page below it too. A tree can't be
+// without one, so an empty leaf that isn't counted stands in, until the caller sets the new top.
+fn Tree.take_top(edit self) -> Link { replace(edit @top, :changed(Box.of(Node.leaf([])))) }
 
 fn Tree.of_pieces(
   cache: Cache,

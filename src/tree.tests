@@ -1,3 +1,4 @@
+import ./node { Child }
 import ./samples { tiny, tiny_records }
 import /test/helpers/sample_records { first_letters }
 
