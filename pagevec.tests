@@ -244,7 +244,7 @@ test "the cache keeps as many pages as its limit allows, whichever operation fin
   var vector = Vector.new(record_size: 1, page_size: 8192)
   expect vector.append(List.filled(10 * 8180, u8(1))) == :done(())
   :done(saved) = vector.commit() else panic("nothing is missing")
-  expect saved.pages.size == 10 + 1
+  expect saved.pages.size == 10 + 1 and saved.root.page_size() == 8192
 
   vector = Vector.open(saved.root, cache_bytes: 5 * 8192)
   for stored in saved.pages { vector.supply(stored.number, stored.bytes) }

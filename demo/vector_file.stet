@@ -63,7 +63,7 @@ fn newest_root(file: io.File) -> Root? {
   var newest = try roots.max_by(root => root.generation)
 
   // Pages that were never committed may lie among the spares, but no page begins as a root does.
-  page_size = page_size_of(newest)
+  page_size = newest.page_size()
   for at in page_offset(newest.page_count, page_size)..file.size() by page_size {
     if read_slot(file, at) is some(spare) and spare.generation > newest.generation {
       newest = spare
@@ -84,34 +84,6 @@ pub fn VectorFile.run<T: Owned>(
 
 fn load(file: io.File, number: PageNumber, page_size: Int) -> List<u8> {
   file.read_exact(page_offset(number, page_size), page_size) else fail Problem.damaged(number)
-}
-
-// The list as it was at one commit. It holds no lock, so later commits may reuse its pages.
-pub type Snapshot { list: VectorFile }
-
-pub data Changed {}
-
-Changed is Shown {
-  fn text(self) -> Text { "the list changed while it was being read" }
-}
-
-pub fn snapshot(path: Path) -> Snapshot {
-  list = open(path)
-  list.file.unlock()
-  Snapshot { list }
-}
-
-pub fn Snapshot.size(self) -> Size { @list.vector.size() }
-
-pub fn Snapshot.record_size(self) -> Size { @list.vector.record_size() }
-
-// A page that's been reused, or is half written, lacks the checksum that its parent has for it. No
-// page is reused until a later root has been recorded, so if there's none, it's really damaged.
-pub fn Snapshot.read(edit self, position: Int, count: Int) -> List<u8> {
-  @list.run((edit vector) => vector.read(position, count)) catch Problem.damaged(number) {
-    if newest_root(@list.file) != @list.root { fail Changed {} }
-    fail Problem.damaged(number)
-  }
 }
 
 // A commit that fails may still have been saved, whole. It can be tried again, but once a sync has
@@ -209,7 +181,7 @@ fn is_in_own_slot(file: io.File, root: Root) -> Bool { read_slot(file, own_slot(
 fn add_spare(file: io.File, root: Root) {
   claim if succeeds { io.File.write_at returned _ and is_synced() }
 
-  page_size = page_size_of(root)
+  page_size = root.page_size()
   number = (file.size() - page_offset(0, page_size)).ceil_div(page_size)
   file.write_at(page_offset(number, page_size), root.to_bytes())
   file.sync()
@@ -226,6 +198,34 @@ fn write_slot(file: io.File, slot: Int, root: Root) {
   file.sync()
 }
 
+// The list as it was at one commit. It holds no lock, so later commits may reuse its pages.
+pub type Snapshot { list: VectorFile }
+
+pub data Changed {}
+
+Changed is Shown {
+  fn text(self) -> Text { "the list changed while it was being read" }
+}
+
+pub fn snapshot(path: Path) -> Snapshot {
+  list = open(path)
+  list.file.unlock()
+  Snapshot { list }
+}
+
+pub fn Snapshot.size(self) -> Size { @list.vector.size() }
+
+pub fn Snapshot.record_size(self) -> Size { @list.vector.record_size() }
+
+// A page that's been reused, or is half written, lacks the checksum that its parent has for it. No
+// page is reused until a later root has been recorded, so if there's none, it's really damaged.
+pub fn Snapshot.read(edit self, position: Int, count: Int) -> List<u8> {
+  @list.run((edit vector) => vector.read(position, count)) catch Problem.damaged(number) {
+    if newest_root(@list.file) != @list.root { fail Changed {} }
+    fail Problem.damaged(number)
+  }
+}
+
 spec fn has_stored_pages_of(root: Root) -> Bool {
   any store_pages(_, stored, _) returned _ { stored.root == root }
 }
@@ -237,7 +237,5 @@ spec fn is_synced() -> Bool {
 fn own_slot(root: Root) -> Int { root.generation % 2 * slot_size }
 
 fn other_slot(root: Root) -> Int { slot_size - own_slot(root) }
-
-fn page_size_of(root: Root) -> Int { Vector.open(root).page_size() }
 
 fn page_offset(number: PageNumber, page_size: Int) -> Int { 2 * slot_size + number * page_size }

@@ -44,6 +44,9 @@ internal fn Root.new(
   Root { generation, size, page_count, layout, level, top, free_list }
 }
 
+// The size of each page that it leads to, in bytes.
+pub fn Root.page_size(self) -> Size { @layout.page_size }
+
 pub fn Root.to_bytes(self) -> List<u8> {
   claim result.size == root_size
   claim Root.from_bytes(result) == self
