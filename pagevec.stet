@@ -14,6 +14,7 @@ import ./src/node
 import ./src/packed
 import ./src/page
 import ./src/problem { Missing }
+import ./src/reading { read_range }
 import ./src/root
 import ./src/runs { RunId, Runs }
 import ./src/space { Space }
@@ -254,7 +255,7 @@ pub fn Vector.read(edit self, position: Int, count: Int) -> Outcome<List<u8>> fa
 
   if @runs.is_spent { fail :second_call }
   if not @has_range(position, count) { fail :out_of_range }
-  records = @tree.read(@cache, position, position + count) catch Missing(missing) {
+  records = read_range(@tree, @cache, position, position + count) catch Missing(missing) {
     return :needs(missing.pages)
   }
 
