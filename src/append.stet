@@ -1,4 +1,4 @@
-// Both halves of an append, which fills the pages that it has before it takes a new one.
+// The second half of an append, which fills the pages that it has before it takes a new one.
 //
 // A new last page has to start half full, so it may leave room in the one before it. That room is
 // filled when the last page next overflows. So appending leaves only the last two pages of a level
@@ -7,52 +7,14 @@
 
 import ./cache { Cache }
 import ./changes { Changes, can_take, open }
-import ./layout { Layout, Level }
+import ./layout { Layout }
 import ./node { Branch, Link, Node, resizes_child }
 import ./packed { are_full, full_then_packed, is_packed }
 import ./pieces { join }
-import ./problem { Missing, Problem }
-import ./storage { Storage, child_is_in_place, children_join, last_child, size_grows }
-
-// Fails unless every page that appending `count` records needs is at hand. It returns how many
-// entries this page will then have, before it's split.
-pub fn check_append(cache: Cache, link: Link, level: Level, size: Size, count: Size) -> Size
-    fails Missing | Problem {
-  decreases level
-  spec storage = cache.storage
-  spec is_ready = cache.is_unforged()
-    and storage.leads_to(link, level, size)
-    and can_grow(storage, storage.node(link))
-  claim if is_ready and succeeds {
-    has_end(cache, link, count) and result == entries_after(storage, link, count)
-  }
-
-  claim if is_ready and fails Missing(missing) {
-    cache.lacks(missing.pages, storage.numbers_at(link))
-  }
-
-  claim if is_ready and cache.is_current() { never fails Problem }
-
-  :branch(branch) = cache.follow(link, level, size) else return size + count
-  last = branch.links.size - 1
-  proof if is_ready { child_is_in_place(storage, branch, last) }
-  entries = check_append(cache, branch.links[last], level - 1, branch.child_size(last), count)
-  capacity = cache.layout.capacity(level - 1)
-  if entries <= capacity { return branch.links.size }
-
-  proof if is_ready { child_is_in_place(storage, branch, last - 1) }
-  neighbor_entries = if is_full_leaf(cache.layout, branch, last - 1) {
-    capacity
-  } else {
-    cache.follow(branch.links[last - 1], level - 1, branch.child_size(last - 1))
-      .entries(cache.layout)
-  }
-
-  last - 1 + (neighbor_entries + entries).ceil_div(capacity)
-}
+import ./storage { Storage, children_join, last_child, size_grows }
 
 // A leaf's parent counts its records, so a full one needn't be loaded to see that it has no room.
-fn is_full_leaf(layout: Layout, parent: Branch, index: Size) -> Bool {
+pub fn is_full_leaf(layout: Layout, parent: Branch, index: Size) -> Bool {
   parent.level == 1 and parent.child_size(index) == layout.capacity(0)
 }
 

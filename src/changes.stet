@@ -1,5 +1,5 @@
 // The second half of each edit, which changes the tree. Nothing here can fail or ask for a page,
-// since tree.stet has already seen every page that the edit will touch.
+// since checks.stet has already seen every page that the edit will touch.
 
 part lemmas/changes
 

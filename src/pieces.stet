@@ -1,6 +1,6 @@
 // The second half of a range edit. It takes the tree apart at the range's ends, and builds a tree
 // from the pieces that are kept, in any order. Nothing here can fail or ask for a page, since
-// survey.stet has already seen each one that it opens.
+// checks.stet has already seen each one that it opens.
 //
 // A piece is a page that has no parent, and may have too few entries or too many. All that's below
 // it is still balanced, and goes along with it unread. Each piece counts as a changed page.

@@ -3,21 +3,18 @@
 // An edit first reads every page that it will touch, and fails if one is missing or damaged. Only
 // then does it call changes.stet, so it's never left half done.
 
-import ./append { append, check_append }
-import ./balance { Repair, Split, choose_repair, is_underfull }
+import ./append { append }
+import ./balance { Repair, Split }
 import ./cache { Cache }
-import ./changes { Changes, entries_left, entries_of, has_child, has_path, is_planned, plan_grows }
+import ./changes { Changes }
+import ./checks { check_append, check_branches, check_ends, check_path, plan_removal }
 import ./layout { Level }
 import ./node { Branch, Link, Node, PageNumber }
 import ./packed { is_packed }
 import ./pieces { Rebuild, are_sound, records_in, runs_join }
 import ./problem { Missing, Problem }
 import ./root { Root }
-import ./storage {
-  Storage, child_is_in_place, is_range, is_rotated, is_spliced, one_child, size_grows,
-  size_is_right,
-}
-import ./survey { check_branches, check_seam }
+import ./storage { Storage, is_range, is_rotated, is_spliced, one_child, size_grows, size_is_right }
 
 pub type Tree {
   pub readonly size: Size,
@@ -145,25 +142,6 @@ pub fn Tree.insert(edit self, cache: Cache, position: Size, records: [u8]) fails
   }
 }
 
-// Fails unless every page on the way to a position is at hand.
-fn check_path(cache: Cache, link: Link, level: Level, size: Size, position: Size)
-    fails Missing | Problem {
-  decreases level
-  spec is_sound = cache.storage.leads_to(link, level, size) and cache.storage.is_sound_at(link)
-  claim if succeeds and is_sound and cache.is_unforged() { has_path(cache, link, position) }
-  claim if is_sound and cache.is_unforged() and fails Missing(missing) {
-    cache.lacks(missing.pages, cache.storage.numbers_at(link))
-  }
-
-  claim if is_sound and cache.is_current() { never fails Problem }
-
-  if cache.follow(link, level, size) is :branch(branch) {
-    (index, offset) = branch.locate(position)
-    proof if is_sound and cache.is_unforged() { child_is_in_place(cache.storage, branch, index) }
-    check_path(cache, branch.links[index], level - 1, branch.child_size(index), offset)
-  }
-}
-
 // Removes the record at a position, and returns it.
 pub fn Tree.remove(edit self, cache: Cache, position: Size) -> List<u8> fails Missing | Problem {
   require position < @size
@@ -204,82 +182,6 @@ pub fn Tree.remove(edit self, cache: Cache, position: Size) -> List<u8> fails Mi
   record
 }
 
-// Adds the repairs that a removal calls for below this page, and fails unless every page that they
-// touch is at hand. If this page will lose an entry, it returns how many are left.
-fn plan_removal(
-  cache: Cache,
-  link: Link,
-  level: Level,
-  size: Size,
-  position: Size,
-  edit repairs: List<Repair>,
-) -> Size? fails Missing | Problem {
-  decreases level
-  spec is_ready = cache.is_unforged()
-    and cache.storage.leads_to(link, level, size)
-    and cache.storage.is_sound_at(link)
-    and (old repairs).is_empty()
-  claim if succeeds and is_ready { is_planned(cache, link, position, repairs) }
-  claim if succeeds and is_ready {
-    entries_left(cache, link, repairs)
-        == (result else cache.storage.node(link).entries(cache.layout))
-      and repairs.size <= level
-      and (result is none or repairs.size == level)
-  }
-
-  claim if is_ready and fails Missing(missing) {
-    cache.lacks(missing.pages, cache.storage.numbers_at(link))
-  }
-
-  claim if cache.is_current() and is_ready { never fails Problem }
-
-  :branch(branch) = cache.follow(link, level, size) else return size - 1
-  (index, offset) = branch.locate(position)
-  proof if is_ready { child_is_in_place(cache.storage, branch, index) }
-  entries = try plan_removal(
-    cache,
-    branch.links[index],
-    level - 1,
-    branch.child_size(index),
-    offset,
-    edit repairs,
-  )
-  capacity = cache.layout.capacity(level - 1)
-  if not is_underfull(entries, capacity) { return none }
-
-  proof if is_ready {
-    if index > 0 { child_is_in_place(cache.storage, branch, index - 1) }
-    if index + 1 < branch.links.size { child_is_in_place(cache.storage, branch, index + 1) }
-  }
-
-  cache.need_all(branch.links[max(index - 1, 0)..min(index + 2, branch.links.size)])
-  (left, right) = (child_entries(cache, branch, index - 1), child_entries(cache, branch, index + 1))
-  repair = choose_repair(entries, left, right, capacity)
-  proof if is_ready {
-    plan_grows(cache, branch.links[index], offset, repairs, repair)
-  }
-
-  repairs.push(repair)
-  if repair is :merge(_) { branch.links.size - 1 } else { none }
-}
-
-// Returns none if the branch has no such child.
-fn child_entries(cache: Cache, branch: Branch, index: Int) -> Size? fails Missing | Problem {
-  spec is_ready = cache.is_unforged() and cache.storage.is_sound(:branch(branch))
-  claim if succeeds and is_ready {
-    result == entries_of(cache, branch, index) and has_child(cache, branch, index)
-  }
-
-  claim if is_ready and fails Missing(missing) {
-    cache.lacks(missing.pages, cache.storage.numbers(:branch(branch)))
-  }
-
-  claim if cache.is_current() and is_ready { never fails Problem }
-
-  link = try branch.links.get(index)
-  cache.follow(link, branch.level - 1, branch.child_size(index)).entries(cache.layout)
-}
-
 // Puts records in place of those from `start` up to `end`.
 pub fn Tree.replace(edit self, cache: Cache, start: Size, end: Size, records: [u8])
     fails Missing | Problem {
@@ -310,7 +212,7 @@ pub fn Tree.replace(edit self, cache: Cache, start: Size, end: Size, records: [u
   size = Size.of(@size - (end - start) + added) else fail Problem.too_large
   if start == end and added == 0 { return }
   _ = cache.follow(@top, @level, @size)
-  @check_ends(cache, start, end)
+  check_ends(cache, @top, @level, @size, start, end)
   check_branches(cache, @top, @level, @size, start, end)
 
   var (rebuild, pieces) = @take_apart(cache)
@@ -349,9 +251,9 @@ pub fn Tree.rotate(edit self, cache: Cache, start: Size, middle: Size, end: Size
 
   proof if is_ready { size_is_right(storage, storage.node(@top)) }
   if start == middle or middle == end { return }
-  @check_ends(cache, start, start)
-  @check_ends(cache, middle, middle)
-  @check_ends(cache, end, end)
+  check_ends(cache, @top, @level, @size, start, start)
+  check_ends(cache, @top, @level, @size, middle, middle)
+  check_ends(cache, @top, @level, @size, end, end)
 
   var (rebuild, pieces) = @take_apart(cache)
   tail = rebuild.take_last(cache, edit pieces, @size - end)
@@ -367,19 +269,6 @@ pub fn Tree.rotate(edit self, cache: Cache, start: Size, middle: Size, end: Size
   pieces.append(first)
   pieces.append(tail)
   self = Tree.of_pieces(cache, rebuild, pieces, @size)
-}
-
-// Fails unless the pages just before `start`, and those just after `end`, are at hand.
-fn Tree.check_ends(self, cache: Cache, start: Size, end: Size) fails Missing | Problem {
-  spec is_ready = cache.is_unforged() and @is_sound(cache.storage)
-  claim if is_ready and fails Missing(missing) {
-    cache.lacks(missing.pages, @numbers(cache.storage))
-  }
-
-  claim if is_ready and cache.is_current() { never fails Problem }
-
-  if start > 0 { _ = check_seam(cache, @top, @level, @size, start - 1, :left) }
-  if end < @size { _ = check_seam(cache, @top, @level, @size, end, :right) }
 }
 
 // Hands over the tree's pages as one piece. The caller has to put a new tree in its place.
