@@ -1,10 +1,11 @@
 // The first half of each edit, which changes nothing. It fails unless every page that the second
 // half may open is at hand, and is as its parent describes it.
 
-import ./append { can_grow, entries_after, has_end, is_full_leaf }
 import ./balance { Repair, Side, choose_repair, is_underfull }
 import ./cache { Cache }
-import ./changes { entries_left, entries_of, has_child, has_path, is_planned, plan_grows }
+import ./changes { has_path }
+import ./changes/append { can_grow, entries_after, has_end, is_full_leaf }
+import ./changes/remove { entries_left, entries_of, has_child, is_planned, plan_grows }
 import ./layout { Level }
 import ./node { Branch, Link, PageNumber }
 import ./problem { Missing, Problem }

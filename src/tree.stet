@@ -1,17 +1,29 @@
 // A B+ tree that's searched by position. Its leaves hold the records, and are all at one depth.
 //
-// An edit first reads every page that it will touch, and fails if one is missing or damaged. Only
-// then does it call changes.stet, so it's never left half done.
+// Each edit here has two halves, so that it's never left half done. The first is in checks.stet. It
+// reads every page that the edit will touch, and fails if one is missing or damaged. The second is
+// in changes/, and can't fail.
+//
+//   The edit          checks its pages by          and changes them in
+//   set               check_path                   changes/set.stet
+//   insert            check_path                   changes/insert.stet
+//   append            check_append                 changes/append.stet
+//   remove            plan_removal                 changes/remove.stet
+//   replace           check_ends, check_branches   changes/range.stet
+//   rotate            check_ends                   changes/range.stet
 
-import ./append { append }
 import ./balance { Repair, Split }
 import ./cache { Cache }
 import ./changes { Changes }
+import ./changes/append { append }
+import ./changes/insert { insert }
+import ./changes/range { Rebuild, are_sound, records_in, runs_join }
+import ./changes/remove { remove }
+import ./changes/set { set }
 import ./checks { check_append, check_branches, check_ends, check_path, plan_removal }
 import ./layout { Level }
 import ./node { Branch, Link, Node, PageNumber }
 import ./packed { is_packed }
-import ./pieces { Rebuild, are_sound, records_in, runs_join }
 import ./problem { Missing, Problem }
 import ./root { Root }
 import ./storage { Storage, is_range, is_rotated, is_spliced, one_child, size_grows, size_is_right }
@@ -61,7 +73,7 @@ pub fn Tree.set(edit self, cache: Cache, position: Size, record: [u8]) fails Mis
   claim if cache.is_current() and (old self).is_sound(storage) { never fails Problem }
 
   check_path(cache, @top, @level, @size, position)
-  @changes.set(cache, edit @top, position, record)
+  set(edit @changes, cache, edit @top, position, record)
 }
 
 pub fn Tree.insert(edit self, cache: Cache, position: Size, records: [u8]) fails Missing | Problem {
@@ -104,7 +116,7 @@ pub fn Tree.insert(edit self, cache: Cache, position: Size, records: [u8]) fails
     (overflows, Split.packed)
   } else {
     check_path(cache, @top, @level, @size, position)
-    (@changes.insert(cache, edit @top, position, records), Split.even)
+    (insert(edit @changes, cache, edit @top, position, records), Split.even)
   }
 
   @size = size
@@ -165,7 +177,7 @@ pub fn Tree.remove(edit self, cache: Cache, position: Size) -> List<u8> fails Mi
   _ = plan_removal(cache, @top, @level, @size, position, edit repairs)
 
   @size -= 1
-  record = @changes.remove(cache, edit @top, position, repairs)
+  record = remove(edit @changes, cache, edit @top, position, repairs)
   proof if is_ready and storage.node(@top) is :branch(branch) and branch.links.size == 1 {
     prove identical(branch.children(), [branch.children()[0]])
     one_child(storage, @level, branch.children()[0])

@@ -1,18 +1,17 @@
 // The second half of a range edit. It takes the tree apart at the range's ends, and builds a tree
-// from the pieces that are kept, in any order. Nothing here can fail or ask for a page, since
-// checks.stet has already seen each one that it opens.
+// from the pieces that are kept, in any order.
 //
 // A piece is a page that has no parent, and may have too few entries or too many. All that's below
 // it is still balanced, and goes along with it unread. Each piece counts as a changed page.
 
-part lemmas/pieces
+part lemmas/range
 
-import ./balance { can_share, is_underfull }
-import ./cache { Cache }
-import ./changes { Changes }
-import ./layout { Layout, Level }
-import ./node { Branch, Child, Link, Node, PageNumber }
-import ./storage { Storage, children_join, one_child, pair_joins, size_is_right, two_children }
+import ../balance { can_share, is_underfull }
+import ../cache { Cache }
+import ../changes { Changes }
+import ../layout { Layout, Level }
+import ../node { Branch, Child, Link, Node, PageNumber }
+import ../storage { Storage, children_join, one_child, pair_joins, size_is_right, two_children }
 
 pub data Rebuild {
   changes: Changes,

@@ -5,13 +5,13 @@
 // short of full, and those two would never fit in one. They also have the same parent, since every
 // branch has at least two children.
 
-import ./cache { Cache }
-import ./changes { Changes, can_take, open }
-import ./layout { Layout }
-import ./node { Branch, Link, Node, resizes_child }
-import ./packed { are_full, full_then_packed, is_packed }
-import ./pieces { join }
-import ./storage { Storage, children_join, last_child, size_grows }
+import ../cache { Cache }
+import ../changes { Changes, can_take, open }
+import ../layout { Layout }
+import ../node { Branch, Link, Node, resizes_child }
+import ../packed { are_full, full_then_packed, is_packed }
+import ../storage { Storage, children_join, last_child, size_grows }
+import ./range { join }
 
 // A leaf's parent counts its records, so a full one needn't be loaded to see that it has no room.
 pub fn is_full_leaf(layout: Layout, parent: Branch, index: Size) -> Bool {

@@ -1,6 +1,6 @@
 // Why the repairs that are planned for a removal are the right ones.
 
-part of changes
+part of remove
 
 // A repair at a higher level doesn't affect those below it.
 pub proof fn plan_grows(cache: Cache, link: Link, position: Size, repairs: [Repair], next: Repair) {

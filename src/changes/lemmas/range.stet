@@ -1,6 +1,6 @@
 // How the records and the pages of a run of pieces follow from those of its parts.
 
-part of pieces
+part of range
 
 proof fn one_piece(storage: Storage, piece: Node) {
   claim records_in(storage, [piece]) == storage.records(piece)
