@@ -310,9 +310,10 @@ pub fn Vector.insert(edit self, position: Int, records: [u8]) -> Outcome<()> fai
 
   claim if (old self).is_packed() and position == (old self).size() { @is_packed() }
 
+  if position == @size() { return @append(records) }
   if @pending is not none { fail :commit_pending }
   if @runs.is_spent { fail :second_call }
-  if not 0 <= position <= @size() { fail :out_of_range }
+  if not 0 <= position < @size() { fail :out_of_range }
   if records.size % @record_size() != 0 { fail :wrong_record_size }
   @tree.insert(@cache, position, records) catch Missing(missing) { return :needs(missing.pages) }
   @finish_call()
@@ -337,7 +338,12 @@ pub fn Vector.append(edit self, records: [u8]) -> Outcome<()> fails Problem {
 
   claim if (old self).is_packed() { @is_packed() and @has_fewest_pages() }
 
-  @insert(@size(), records)
+  if @pending is not none { fail :commit_pending }
+  if @runs.is_spent { fail :second_call }
+  if records.size % @record_size() != 0 { fail :wrong_record_size }
+  @tree.append(@cache, records) catch Missing(missing) { return :needs(missing.pages) }
+  @finish_call()
+  :done(())
 }
 
 // Removes the record at a position, and returns it.

@@ -15,7 +15,7 @@
 import ./balance { Repair, Split }
 import ./cache { Cache }
 import ./changes { Changes }
-import ./changes/append { append }
+import ./changes/append { append, can_grow }
 import ./changes/insert { insert }
 import ./changes/range { Rebuild, are_sound, records_in, runs_join }
 import ./changes/remove { remove }
@@ -99,59 +99,52 @@ pub fn Tree.insert(edit self, cache: Cache, position: Size, records: [u8]) fails
     never fails Problem
   }
 
-  spec packs = is_ready and position == old @size and (old self).is_packed(storage)
-  claim if packs { @is_packed(storage) }
+  proof if is_ready { size_is_right(storage, storage.node(@top)) }
+  size = Size.of(@size + records.size / cache.layout.record_size) else fail Problem.too_large
+  if size == @size { return }
+  check_path(cache, @top, @level, @size, position)
+
+  is_overfull = insert(edit @changes, cache, edit @top, position, records)
+  @size = size
+  if is_overfull { @grow(cache, :even) }
+}
+
+pub fn Tree.append(edit self, cache: Cache, records: [u8]) fails Missing | Problem {
+  claim if fails { identical(self, old self) }
+  claim if succeeds { @size == old @size + records.size / cache.layout.record_size }
+
+  spec storage = cache.storage
+  spec end = old @size * cache.layout.record_size
+  spec is_ready = cache.is_unforged()
+    and (old self).is_sound(storage)
+    and records.size % cache.layout.record_size == 0
+  claim if succeeds and is_ready {
+    is_spliced(@records(storage), (old self).records(storage), end, end, records)
+      and @is_sound(storage)
+      and is_permutation(@numbers(storage), (old self).numbers(storage))
+  }
+
+  claim if is_ready and fails Missing(missing) { cache.lacks(missing.pages, @numbers(storage)) }
+  claim if cache.is_current()
+      and is_ready
+      and old @size + records.size / cache.layout.record_size <= 1 << 56 {
+    never fails Problem
+  }
+
+  claim if is_ready and (old self).is_packed(storage) { @is_packed(storage) }
 
   proof if is_ready { size_is_right(storage, storage.node(@top)) }
   size = Size.of(@size + records.size / cache.layout.record_size) else fail Problem.too_large
   if size == @size { return }
+  _ = check_append(cache, @top, @level, @size, size - @size)
 
-  var (is_overfull, split) = if position == @size {
-    _ = check_append(cache, @top, @level, @size, size - @size)
-    overflows = append(edit @changes, cache, edit @top, records)
-    proof if is_ready {
-      size_grows(storage, storage.node(@top), storage.node(old @top), records)
-    }
-
-    (overflows, Split.packed)
-  } else {
-    check_path(cache, @top, @level, @size, position)
-    (insert(edit @changes, cache, edit @top, position, records), Split.even)
+  is_overfull = append(edit @changes, cache, edit @top, records)
+  proof if is_ready {
+    size_grows(storage, storage.node(@top), storage.node(old @top), records)
   }
 
   @size = size
-  while is_overfull {
-    invariant @size == size
-      and @top is :changed(_)
-      and is_overfull == storage.node(@top).is_overfull(cache.layout)
-    invariant if is_ready {
-      storage.leads_to(@top, @level, @size)
-        and storage.is_sound_at(@top)
-        and (@level == 0 or storage.node(@top).entries(cache.layout) >= 2)
-    }
-
-    invariant if is_ready {
-      is_spliced(@records(storage), (old self).records(storage), at, at, records)
-    }
-
-    invariant if is_ready {
-      is_permutation(@numbers(storage), (old self).numbers(storage))
-    }
-
-    invariant if packs { split is :packed and @is_packed(storage) }
-
-    proof if is_ready { size_is_right(storage, storage.node(@top)) }
-
-    // A large insertion can add several levels.
-    overfull = @take_top()
-    pieces = @changes.split(cache, overfull, split)
-    @level += 1
-    top = Node.branch(Branch.of(@level, pieces))
-    proof if is_ready { size_is_right(storage, top) }
-    is_overfull = top.is_overfull(cache.layout)
-    @top = :changed(Box.of(top))
-    @changes.page_count += 1
-  }
+  if is_overfull { @grow(cache, :packed) }
 }
 
 // Removes the record at a position, and returns it.
@@ -283,6 +276,30 @@ pub fn Tree.rotate(edit self, cache: Cache, start: Size, middle: Size, end: Size
   self = Tree.of_pieces(cache, rebuild, pieces, @size)
 }
 
+// Splits an overfull top page under a new one. A large edit can add several levels.
+fn Tree.grow(edit self, cache: Cache, split: Split) {
+  spec storage = cache.storage
+  spec is_ready = cache.is_unforged() and (old self).can_split_top(storage)
+  spec packs = is_ready and split is :packed and (old self).is_packed(storage)
+  claim @size == old @size
+  claim if is_ready { @is_sound(storage) and @has_all_of(old self, storage) }
+  claim if packs { @is_packed(storage) }
+
+  while cache.checked(@top).is_overfull(cache.layout) {
+    invariant if is_ready { @can_split_top(storage) and @has_all_of(old self, storage) }
+    invariant if packs { @is_packed(storage) }
+
+    proof if is_ready { size_is_right(storage, storage.node(@top)) }
+    overfull = @take_top()
+    pieces = @changes.split(cache, overfull, split)
+    @level += 1
+    top = Node.branch(Branch.of(@level, pieces))
+    proof if is_ready { size_is_right(storage, top) }
+    @top = :changed(Box.of(top))
+    @changes.page_count += 1
+  }
+}
+
 // Hands over the tree's pages as one piece. The caller has to put a new tree in its place.
 fn Tree.take_apart(edit self, cache: Cache) -> (Rebuild, List<Node>) {
   spec storage = cache.storage
@@ -342,4 +359,17 @@ pub spec fn Tree.is_sound(self, storage: Storage) -> Bool {
     and storage.is_sound(top)
     and not top.is_overfull(storage.layout)
     and (@level == 0 or top.entries(storage.layout) >= 2)
+}
+
+// It's sound, except that its top page, which is a changed one, may be overfull.
+spec fn Tree.can_split_top(self, storage: Storage) -> Bool {
+  @top is :changed(_)
+    and storage.leads_to(@top, @level, @size)
+    and can_grow(storage, storage.node(@top))
+}
+
+// Whether it has the records of `before`, and accounts for the same stored pages.
+spec fn Tree.has_all_of(self, before: Tree, storage: Storage) -> Bool {
+  @records(storage) == before.records(storage)
+    and is_permutation(@numbers(storage), before.numbers(storage))
 }
