@@ -136,7 +136,7 @@ pub fn Vector.page_size(self) -> Size { @cache.layout.page_size }
 pub fn Vector.record_size(self) -> Size { @cache.layout.record_size }
 
 // How many pages have changed since the last commit. They stay in memory until the next.
-pub fn Vector.changed_pages(self) -> Size { @tree.changes.page_count }
+pub fn Vector.changed_pages(self) -> Size { @tree.changes.changed_pages }
 
 // How many of the supplied pages are still in memory.
 pub fn Vector.cached_pages(self) -> Size { @cache.size() }

@@ -64,7 +64,7 @@ pub fn prepare(
   claim if succeeds { result.root.generation == (last?.generation else 0) + 1 }
 
   generation = Size.of((last?.generation else 0) + 1) else fail Problem.too_large
-  allocation = space.allocate(layout, tree.changes.page_count, tree.changes.replaced)
+  allocation = space.allocate(layout, tree.changes.changed_pages, tree.changes.replaced)
   spec allocated = allocation
 
   var writer = Writer { layout, numbers: allocation.numbers }
@@ -86,7 +86,7 @@ pub fn prepare(
 // Whether a commit could take the count of commits, or of pages, past 2^56.
 pub spec fn is_near_limit(tree: Tree, space: Space, last: Root?) -> Bool {
   last?.generation == 1 << 56
-    or space.may_overflow(tree.changes.page_count + tree.changes.replaced.size)
+    or space.may_overflow(tree.changes.changed_pages + tree.changes.replaced.size)
 }
 
 // Each page takes the next of the numbers that were set aside.

@@ -14,7 +14,7 @@
 
 import ./balance { Repair, Split }
 import ./cache { Cache }
-import ./changes { Changes }
+import ./changes { Changes, has_one_child }
 import ./changes/append { append, can_grow }
 import ./changes/insert { insert }
 import ./changes/range { Rebuild, are_sound, records_in, runs_join }
@@ -22,26 +22,23 @@ import ./changes/remove { remove }
 import ./changes/set { set }
 import ./checks { check_append, check_branches, check_ends, check_path, plan_removal }
 import ./layout { Level }
-import ./node { Branch, Link, Node, PageNumber }
+import ./node { Link, Node, PageNumber }
 import ./packed { is_packed }
 import ./problem { Missing, Problem }
 import ./root { Root }
-import ./storage { Storage, is_range, is_rotated, is_spliced, one_child, size_grows, size_is_right }
+import ./storage { Storage, is_range, is_rotated, is_spliced, size_grows, size_is_right }
 
 pub type Tree {
   pub readonly size: Size,
   pub readonly level: Level,
   pub readonly top: Link,
-  pub readonly changes: Changes = Changes {},
+  pub readonly changes: Changes = Changes.new(),
 }
 
 pub fn Tree.empty() -> Tree {
-  Tree {
-    size: 0,
-    level: 0,
-    top: :changed(Box.of(Node.leaf([]))),
-    changes: Changes { page_count: 1 },
-  }
+  var changes = Changes.new()
+  leaf = changes.new_leaf([])
+  Tree { size: 0, level: 0, top: :changed(Box.of(leaf)), changes }
 }
 
 pub fn Tree.of(root: Root) -> Tree {
@@ -171,17 +168,13 @@ pub fn Tree.remove(edit self, cache: Cache, position: Size) -> List<u8> fails Mi
 
   @size -= 1
   record = remove(edit @changes, cache, edit @top, position, repairs)
-  proof if is_ready and storage.node(@top) is :branch(branch) and branch.links.size == 1 {
-    prove identical(branch.children(), [branch.children()[0]])
-    one_child(storage, @level, branch.children()[0])
-  }
 
   // A merge can leave the top page with one child, which then takes its place.
-  if edit @top is :changed(top) and edit top.value is :branch(branch) and branch.links.size == 1 {
-    only_child = branch.links.remove(0)
-    @top = only_child
+  if has_one_child(cache.checked(@top)) {
+    link = @take_top()
+    top = @changes.take_node(cache, link)
+    @top = @changes.only_child(top, cache.storage).link
     @level -= 1
-    @changes.page_count -= 1
   }
 
   record
@@ -224,7 +217,7 @@ pub fn Tree.replace(edit self, cache: Cache, start: Size, end: Size, records: [u
   tail = rebuild.take_last(cache, edit pieces, @size - end)
   dropped = rebuild.take_last(cache, edit pieces, end - start)
   rebuild.discard(cache, dropped)
-  if added > 0 { pieces.push(rebuild.new_leaf(records)) }
+  if added > 0 { pieces.push(rebuild.changes.new_leaf(records)) }
   pieces.append(tail)
   self = Tree.of_pieces(cache, rebuild, pieces, size)
 }
@@ -293,10 +286,9 @@ fn Tree.grow(edit self, cache: Cache, split: Split) {
     overfull = @take_top()
     pieces = @changes.split(cache, overfull, split)
     @level += 1
-    top = Node.branch(Branch.of(@level, pieces))
+    top = @changes.new_branch(@level, pieces)
     proof if is_ready { size_is_right(storage, top) }
     @top = :changed(Box.of(top))
-    @changes.page_count += 1
   }
 }
 
@@ -311,7 +303,7 @@ fn Tree.take_apart(edit self, cache: Cache) -> (Rebuild, List<Node>) {
       and is_permutation(rebuild.numbers(storage, pieces), (old self).numbers(storage))
   }
 
-  var rebuild = Rebuild { changes: replace(edit @changes, Changes {}) }
+  var rebuild = Rebuild { changes: replace(edit @changes, Changes.new()) }
   top = rebuild.open(cache, @take_top())
   (rebuild, [top])
 }

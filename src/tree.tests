@@ -4,7 +4,7 @@ import /test/helpers/sample_records { first_letters }
 
 // Builds a tree from a picture in which a branch is in parentheses, such as "(ab cde)".
 fn tree_of(picture: Str) -> Tree {
-  var open: List<List<Child>> = [[]]
+  var open: List<List<Child>> = [[]], changes = Changes.new()
   for word in picture.replace("(", " ( ").replace(")", " ) ").words() {
     if word == "(" {
       open.push([])
@@ -20,9 +20,9 @@ fn tree_of(picture: Str) -> Tree {
         panic("a branch has two or more children, of one level")
       }
 
-      :branch(Branch.of(levels[0] + 1, children))
+      changes.new_branch(levels[0] + 1, children)
     } else {
-      :leaf(tiny_records(word))
+      changes.new_leaf(tiny_records(word))
     }
 
     open[open.size - 1].push(Child.of(node, tiny))
@@ -30,8 +30,8 @@ fn tree_of(picture: Str) -> Tree {
 
   Child { size, link } = open[0][0]
   level = node_of(link).level()
-  page_count = picture.count("(") + picture.words().count()
-  Tree { size, level, top: link, changes: Changes { page_count } }
+  expect changes.changed_pages == picture.count("(") + picture.words().count()
+  Tree { size, level, top: link, changes }
 }
 
 fn node_of(link: Link) -> read Node {

@@ -11,7 +11,6 @@ import ../layout { Layout }
 import ../node { Branch, Link, Node, resizes_child }
 import ../packed { are_full, full_then_packed, is_packed }
 import ../storage { Storage, children_join, last_child, size_grows }
-import ./range { join }
 
 // A leaf's parent counts its records, so a full one needn't be loaded to see that it has no room.
 pub fn is_full_leaf(layout: Layout, parent: Branch, index: Size) -> Bool {
@@ -167,8 +166,7 @@ fn pack_end(edit changes: Changes, cache: Cache, edit branch: Branch) {
       full_then_packed(storage, page.level(), neighbor.children(), page.children())
     }
 
-    page = join(cache, neighbor, page)
-    changes.page_count -= 1
+    page = changes.join(cache, neighbor, page)
   }
 
   prove if is_ready {

@@ -8,10 +8,10 @@ part lemmas/range
 
 import ../balance { can_share, is_underfull }
 import ../cache { Cache }
-import ../changes { Changes }
+import ../changes { Changes, has_one_child }
 import ../layout { Layout, Level }
-import ../node { Branch, Child, Link, Node, PageNumber }
-import ../storage { Storage, children_join, one_child, pair_joins, size_is_right, two_children }
+import ../node { Child, Link, Node, PageNumber }
+import ../storage { Storage, one_child, size_is_right, two_children }
 
 pub data Rebuild {
   changes: Changes,
@@ -31,12 +31,6 @@ pub fn Rebuild.open(edit self, cache: Cache, take link: Link) -> Node {
   piece = @changes.take_node(cache, link)
   @opened.push(piece.level())
   piece
-}
-
-// Makes a piece of any number of new records.
-pub fn Rebuild.new_leaf(edit self, records: [u8]) -> Node {
-  @changes.page_count += 1
-  :leaf(copy records)
 }
 
 // Takes the last `count` records off some pieces.
@@ -95,7 +89,7 @@ fn Rebuild.break_up(edit self, cache: Cache, edit pieces: List<Node>, at: Size, 
   piece = pieces.remove(at)
   proof one_piece(storage, piece)
   if has_one_child(piece) {
-    child = @only_child(piece, cache.storage)
+    child = @changes.only_child(piece, cache.storage)
     page = @open(cache, take child.link)
     proof one_piece(storage, page)
     spec made: List<Node> = [page]
@@ -105,71 +99,13 @@ fn Rebuild.break_up(edit self, cache: Cache, edit pieces: List<Node>, at: Size, 
     }
   } else {
     entries = if piece is :branch(branch) { max(branch.locate(position).0, 1) } else { position }
-    (left, right) = divide(cache, piece, entries)
+    (left, right) = @changes.divide(cache, piece, entries)
     spec made: List<Node> = [left, right]
     pieces.replace_range(at, at, [left, right])
-    @changes.page_count += 1
     proof if is_ready {
       replaces_pieces(storage, self, pieces, old self, old pieces, at, [(old pieces)[at]], made)
     }
   }
-}
-
-fn has_one_child(piece: Node) -> Bool { piece is :branch(branch) and branch.links.size == 1 }
-
-fn Rebuild.only_child(edit self, take piece: Node, storage: ProofOnly<Storage>) -> Child {
-  spec is_ready = storage.is_sound(old piece) and has_one_child(old piece)
-  claim @changes.replaced == old @changes.replaced
-  claim if is_ready {
-    storage.is_sound_child((old piece).level(), result)
-      and storage.records_at(result.link) == storage.records(old piece)
-      and storage.numbers_at(result.link) == storage.numbers(old piece)
-  }
-
-  :branch(branch) = take piece else panic("a leaf has no child")
-  proof if is_ready { one_child(storage, branch.level, branch.children()[0]) }
-  var children = branch.into_children()
-  @changes.page_count -= 1
-  children.remove(0)
-}
-
-// The first of the two has this many entries.
-fn divide(cache: Cache, take piece: Node, entries: Size) -> (Node, Node) {
-  spec storage = cache.storage
-  spec is_ready = storage.is_sound(old piece)
-    and (old piece is :leaf(_) or 0 < entries < (old piece).entries(cache.layout))
-  claim if is_ready {
-    (left, right) = result
-    are_halves(storage, left, right, old piece)
-      and left.entries(cache.layout) == entries
-      and right.entries(cache.layout) == (old piece).entries(cache.layout) - entries
-  }
-
-  var rest: Node = if piece is :branch(branch) {
-    :branch(Branch.of(branch.level, []))
-  } else {
-    :leaf([])
-  }
-
-  proof if is_ready { pair_joins(storage, piece, rest) }
-  piece.share_with(edit rest, entries, cache.layout)
-  (piece, rest)
-}
-
-// Makes one page of two neighbors, even if it's overfull.
-pub fn join(cache: Cache, take left: Node, take right: Node) -> Node {
-  spec storage = cache.storage
-  spec is_ready = storage.is_sound(old left)
-    and storage.is_sound(old right)
-    and (old left).level() == (old right).level()
-  claim if is_ready { are_halves(storage, old left, old right, result) }
-  claim if is_ready {
-    identical(result.children(), (old left).children() + (old right).children())
-  }
-
-  entries = left.entries(cache.layout) + right.entries(cache.layout)
-  left.share_with(edit right, entries, cache.layout)
-  left
 }
 
 // Notes that these pieces, and all the pages below them, have left the tree.
@@ -180,42 +116,7 @@ pub fn Rebuild.discard(edit self, cache: Cache, pieces: [Node]) {
     @changes.replaced == old @changes.replaced + numbers_in(storage, pieces)
   }
 
-  for piece in pieces { @discard_below(cache, piece) }
-  @changes.page_count -= pieces.size
-}
-
-fn Rebuild.discard_below(edit self, cache: Cache, node: Node) {
-  spec storage = cache.storage
-  spec is_ready = cache.is_unforged() and storage.is_sound(node)
-  claim if is_ready {
-    @changes.replaced == old @changes.replaced + storage.numbers(node)
-  }
-
-  :branch(branch) = node else return
-  spec children = branch.children()
-  for index, link in branch.links {
-    invariant if is_ready {
-      @changes.replaced
-        == old @changes.replaced + storage.numbers_below(branch.level, children[..index])
-    }
-
-    proof if is_ready {
-      prove storage.is_sound_child(branch.level, children[index])
-      prove identical(children[..index + 1], children[..index] + [children[index]])
-      children_join(storage, branch.level, children[..index], [children[index]])
-      one_child(storage, branch.level, children[index])
-    }
-
-    if branch.level > 1 {
-      // allow(may-not-terminate): each call is one level further down the tree.
-      @discard_below(cache, cache.checked(link))
-    }
-
-    match link {
-      :stored(address) => @changes.replaced.push(address.number)
-      :changed(_) => @changes.page_count -= 1
-    }
-  }
+  for piece in pieces { @changes.discard(cache, piece) }
 }
 
 // Makes one tree of some pieces, from the leaves up. It returns the top page and its level.
@@ -238,7 +139,7 @@ pub fn Rebuild.assemble(edit self, cache: Cache, take pieces: List<Node>) -> (Li
     is_permutation(@changes.numbers(storage, result.0), (old self).numbers(storage, old pieces))
   }
 
-  if pieces.is_empty() { return (:changed(Box.of(@new_leaf([]))), 0) }
+  if pieces.is_empty() { return (:changed(Box.of(@changes.new_leaf([]))), 0) }
   while pieces.size > 1 or @makes_several_pages(pieces[0], cache.layout) {
     invariant if is_ready { @keeps(storage, pieces, old self, old pieces) }
 
@@ -249,7 +150,7 @@ pub fn Rebuild.assemble(edit self, cache: Cache, take pieces: List<Node>) -> (Li
   proof one_piece(storage, top)
   level = top.level()
   if has_one_child(top) {
-    (@only_child(top, cache.storage).link, level - 1)
+    (@changes.only_child(top, cache.storage).link, level - 1)
   } else {
     (:changed(Box.of(top)), level)
   }
@@ -268,8 +169,7 @@ fn Rebuild.build_on_lowest(edit self, cache: Cache, edit pieces: List<Node>) {
     spec both: List<Node> = [pieces[at], pieces[at + 1]]
     right = pieces.remove(at + 1)
     left = pieces.remove(at)
-    pieces.insert(at, join(cache, left, right))
-    @changes.page_count -= 1
+    pieces.insert(at, @changes.join(cache, left, right))
     proof if is_ready {
       replaces_pieces(storage, self, pieces, old self, old pieces, at, both, [pieces[at]])
     }
@@ -321,8 +221,7 @@ fn Rebuild.make_parent(edit self, cache: Cache, take piece: Node) -> Node {
     @changes.split(cache, :changed(Box.of(piece)), :even)
   } else if @makes_several_pages(piece, layout) {
     half = piece.entries(layout) / 2
-    (left, right) = divide(cache, piece, half)
-    @changes.page_count += 1
+    (left, right) = @changes.divide(cache, piece, half)
     [Child.of(left, layout), Child.of(right, layout)]
   } else {
     [Child.of(piece, layout)]
@@ -333,19 +232,7 @@ fn Rebuild.make_parent(edit self, cache: Cache, take piece: Node) -> Node {
     if pages.size == 2 { two_children(storage, level, pages) }
   }
 
-  @changes.page_count += 1
-  :branch(Branch.of(level, pages))
-}
-
-// Whether these are sound pages of one level, and the first two have just what the third has.
-spec fn are_halves(storage: Storage, left: Node, right: Node, whole: Node) -> Bool {
-  storage.is_sound(left)
-    and storage.is_sound(right)
-    and storage.is_sound(whole)
-    and left.level() == whole.level()
-    and right.level() == whole.level()
-    and storage.records(left) + storage.records(right) == storage.records(whole)
-    and storage.numbers(left) + storage.numbers(right) == storage.numbers(whole)
+  @changes.new_branch(level, pages)
 }
 
 pub spec fn are_sound(storage: Storage, pieces: [Node]) -> Bool {

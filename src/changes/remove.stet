@@ -174,33 +174,26 @@ fn make_repair(
   first = if repair is :borrow(:left, _) | :merge(:left) { underfull - 1 } else { underfull }
   var left = changes.take_node(cache, children.remove(first).link)
   var right = changes.take_node(cache, children.remove(first).link)
-  gained = match repair {
-    :borrow(:left, count) => -count
-    :borrow(:right, count) => count
-    :merge(_) => right.entries(layout)
-  }
+  match repair {
+    :merge(_) => children.insert(first, Child.of(changes.join(cache, left, right), layout))
+    :borrow(side, count) => {
+      proof if is_ready {
+        pair_joins(storage, left, right)
+        prove every child in left.children() + right.children() {
+          storage.is_sound_child(level - 1, child)
+        }
+      }
 
-  proof if is_ready {
-    pair_joins(storage, left, right)
-    prove every child in left.children() + right.children() {
-      storage.is_sound_child(level - 1, child)
+      gained = if side is :left { -count } else { count }
+      left.share_with(edit right, left.entries(layout) + gained, layout)
+      proof if is_ready {
+        pair_joins(storage, left, right)
+        prove storage.is_sound(left) and storage.is_sound(right)
+      }
+
+      children.insert(first, Child.of(left, layout))
+      children.insert(first + 1, Child.of(right, layout))
     }
-  }
-
-  left.share_with(edit right, left.entries(layout) + gained, layout)
-  proof if is_ready {
-    pair_joins(storage, left, right)
-    prove storage.is_sound(left) and (repair is :merge(_) or storage.is_sound(right))
-    prove if repair is :merge(_) {
-      storage.records(right).size == 0 and storage.numbers(right).size == 0
-    }
-  }
-
-  children.insert(first, Child.of(left, layout))
-  if repair is :merge(_) {
-    changes.page_count -= 1
-  } else {
-    children.insert(first + 1, Child.of(right, layout))
   }
 
   proof if is_ready {
