@@ -3,7 +3,8 @@
 // It's kept in fixed-size pages, which the caller loads and stores. An operation either finishes or
 // names the pages that it needs, and the caller supplies those and tries again.
 //
-// The words that the claims use, such as `records` and `is_sound`, are defined at the end.
+// What all operations or all edits promise is said once, below `Vector` and in `may_answer`. The
+// words that the claims use, such as `records` and `is_sound`, are defined at the end.
 
 pub module
 
@@ -65,6 +66,17 @@ pub unique type Vector {
   claim every pub method except [run] { @is_run_spent() or not (old self).is_run_spent() }
   // Nothing but a bad page from the caller can put it out of order.
   claim every pub method except [supply, run] { @is_as_good_as(old self) }
+  // A call that fails has changed nothing.
+  claim every pub method except [run] {
+    if fails { identical(self, old self) }
+  }
+  // Every edit makes these two refusals before any other.
+  claim every pub method except [supply, run, confirm, get, read, commit] {
+    if old @pending is not none { fails :commit_pending }
+  }
+  claim every pub method except [supply, run, confirm, get, read, commit] {
+    if old @pending is none and (old self).is_run_spent() { fails :second_call }
+  }
 
 // A commit that the caller has been given, the pages that it writes or frees, and what the storage
 // holds once it's stored.
@@ -145,7 +157,6 @@ pub fn Vector.cached_pages(self) -> Size { @cache.size() }
 // page is dropped until an operation finishes, so retries get there however small the cache is.
 pub fn Vector.supply(edit self, number: PageNumber, bytes: [u8]) fails Problem {
   claim identical(@tree, old @tree)
-  claim if fails { identical(self, old self) }
   claim if (old self).is_sound() and not @cache.storage.is_forgery(number, bytes) { @is_sound() }
   claim if (old self).is_current() and @cache.storage.holds(number, bytes) { @is_current() }
 
@@ -177,8 +188,8 @@ pub fn Vector.supply(edit self, number: PageNumber, bytes: [u8]) fails Problem {
 // Tries one operation until it finishes, and calls `load` for each page that it needs. If a page
 // that was cached before the run turns out to be wrong, that's loaded too, but only once.
 //
-// Each try starts `operation` over. So once a call has finished inside the run, even in an inner
-// one, any other fails with `:second_call`.
+// Each try starts `operation` over. So once a call has finished inside the run, any other fails
+// with `:second_call`. src/runs.stet has the rules.
 pub fn Vector.run<T: Owned, E>(
   edit self,
   load: fn(PageNumber) -> List<u8> fails E | Problem,
@@ -217,18 +228,11 @@ fn Vector.end_run(edit self, outer: RunId?) {
   @cache.run = @runs.current
 }
 
-fn Vector.finish_call(edit self) {
-  @runs.finish_call()
-  @cache.trim()
-}
-
 // Returns the record at a position. Like every operation, it trims the cache when it finishes.
 pub fn Vector.get(edit self, position: Int) -> Outcome<List<u8>> fails Problem {
   claim terminates
   claim if (old self).is_run_spent() { fails :second_call }
-  claim if succeeds and result is :done(_) { @is_run_spent() == @is_in_run() }
-  claim if succeeds and result is :needs(numbers) { @may_ask_for(numbers) }
-  claim if fails or result is :needs(_) { identical(self, old self) }
+  claim if succeeds { @may_answer(result, old self) }
   claim identical(@tree, old @tree)
   claim if (old self).is_sound() and succeeds and result is :done(record) {
     @has_at(position, 1, record)
@@ -243,9 +247,7 @@ pub fn Vector.get(edit self, position: Int) -> Outcome<List<u8>> fails Problem {
 pub fn Vector.read(edit self, position: Int, count: Int) -> Outcome<List<u8>> fails Problem {
   claim terminates
   claim if (old self).is_run_spent() { fails :second_call }
-  claim if succeeds and result is :done(_) { @is_run_spent() == @is_in_run() }
-  claim if succeeds and result is :needs(numbers) { @may_ask_for(numbers) }
-  claim if fails or result is :needs(_) { identical(self, old self) }
+  claim if succeeds { @may_answer(result, old self) }
   claim identical(@tree, old @tree)
   claim if (old self).is_sound() and succeeds and result is :done(records) {
     @has_at(position, count, records)
@@ -265,11 +267,7 @@ pub fn Vector.read(edit self, position: Int, count: Int) -> Outcome<List<u8>> fa
 
 // Replaces the record at a position.
 pub fn Vector.set(edit self, position: Int, record: [u8]) -> Outcome<()> fails Problem {
-  claim if old @pending is not none { fails :commit_pending }
-  claim if old @pending is none and (old self).is_run_spent() { fails :second_call }
-  claim if succeeds and result is :done(_) { @is_run_spent() == @is_in_run() }
-  claim if succeeds and result is :needs(numbers) { @may_ask_for(numbers) }
-  claim if fails or result is :needs(_) { identical(self, old self) }
+  claim if succeeds { @may_answer(result, old self) }
   claim @size() == (old self).size()
   claim if (old self).is_sound() and succeeds and result is :done(_) {
     @is_edit_of(old self, position, 1, record)
@@ -279,23 +277,16 @@ pub fn Vector.set(edit self, position: Int, record: [u8]) -> Outcome<()> fails P
     succeeds == (0 <= position < @size() and record.size == @record_size())
   }
 
-  if @pending is not none { fail :commit_pending }
-  if @runs.is_spent { fail :second_call }
+  @check_editable()
   if not 0 <= position < @size() { fail :out_of_range }
   if record.size != @record_size() { fail :wrong_record_size }
-  @tree.set(@cache, position, record) catch Missing(missing) { return :needs(missing.pages) }
-  @finish_call()
-  :done(())
+  @edit_tree((edit tree, cache) => tree.set(cache, position, record))
 }
 
 // Inserts any number of records, given end to end, so that the first is at `position`. At the
 // vector's size, it's an append.
 pub fn Vector.insert(edit self, position: Int, records: [u8]) -> Outcome<()> fails Problem {
-  claim if old @pending is not none { fails :commit_pending }
-  claim if old @pending is none and (old self).is_run_spent() { fails :second_call }
-  claim if succeeds and result is :done(_) { @is_run_spent() == @is_in_run() }
-  claim if succeeds and result is :needs(numbers) { @may_ask_for(numbers) }
-  claim if fails or result is :needs(_) { identical(self, old self) }
+  claim if succeeds { @may_answer(result, old self) }
   claim if succeeds and result is :done(_) {
     (@size() - (old self).size()) * @record_size() == records.size
   }
@@ -311,23 +302,16 @@ pub fn Vector.insert(edit self, position: Int, records: [u8]) -> Outcome<()> fai
   claim if (old self).is_packed() and position == (old self).size() { @is_packed() }
 
   if position == @size() { return @append(records) }
-  if @pending is not none { fail :commit_pending }
-  if @runs.is_spent { fail :second_call }
+  @check_editable()
   if not 0 <= position < @size() { fail :out_of_range }
   if records.size % @record_size() != 0 { fail :wrong_record_size }
-  @tree.insert(@cache, position, records) catch Missing(missing) { return :needs(missing.pages) }
-  @finish_call()
-  :done(())
+  @edit_tree((edit tree, cache) => tree.insert(cache, position, records))
 }
 
 // Adds any number of records at the end. It fills the last pages before it takes a new one, so a
 // vector that's built only by appending has the fewest pages that can hold it.
 pub fn Vector.append(edit self, records: [u8]) -> Outcome<()> fails Problem {
-  claim if old @pending is not none { fails :commit_pending }
-  claim if old @pending is none and (old self).is_run_spent() { fails :second_call }
-  claim if succeeds and result is :done(_) { @is_run_spent() == @is_in_run() }
-  claim if succeeds and result is :needs(numbers) { @may_ask_for(numbers) }
-  claim if fails or result is :needs(_) { identical(self, old self) }
+  claim if succeeds { @may_answer(result, old self) }
   claim if (old self).is_sound() and succeeds and result is :done(_) {
     @is_edit_of(old self, (old self).size(), 0, records)
   }
@@ -338,26 +322,15 @@ pub fn Vector.append(edit self, records: [u8]) -> Outcome<()> fails Problem {
 
   claim if (old self).is_packed() { @is_packed() and @has_fewest_pages() }
 
-  if @pending is not none { fail :commit_pending }
-  if @runs.is_spent { fail :second_call }
+  @check_editable()
   if records.size % @record_size() != 0 { fail :wrong_record_size }
-  @tree.append(@cache, records) catch Missing(missing) { return :needs(missing.pages) }
-  @finish_call()
-  :done(())
+  @edit_tree((edit tree, cache) => tree.append(cache, records))
 }
 
 // Removes the record at a position, and returns it.
 pub fn Vector.remove(edit self, position: Int) -> Outcome<List<u8>> fails Problem {
-  claim if old @pending is not none { fails :commit_pending }
-  claim if old @pending is none and (old self).is_run_spent() { fails :second_call }
-  claim if succeeds and result is :done(_) { @is_run_spent() == @is_in_run() }
-  claim if succeeds and result is :needs(numbers) { @may_ask_for(numbers) }
-  claim if fails or result is :needs(_) {
-    identical(self, old self)
-  } else {
-    @size() == (old self).size() - 1
-  }
-
+  claim if succeeds { @may_answer(result, old self) }
+  claim if succeeds and result is :done(_) { @size() == (old self).size() - 1 }
   claim if (old self).is_sound() and succeeds and result is :done(record) {
     (old self).has_at(position, 1, record) and @is_edit_of(old self, position, 1, [])
   }
@@ -366,22 +339,15 @@ pub fn Vector.remove(edit self, position: Int) -> Outcome<List<u8>> fails Proble
     succeeds == (0 <= position < (old self).size())
   }
 
-  if @pending is not none { fail :commit_pending }
-  if @runs.is_spent { fail :second_call }
+  @check_editable()
   if not 0 <= position < @size() { fail :out_of_range }
-  record = @tree.remove(@cache, position) catch Missing(missing) { return :needs(missing.pages) }
-  @finish_call()
-  :done(record)
+  @edit_tree((edit tree, cache) => tree.remove(cache, position))
 }
 
 // Removes `count` records from a position on. It loads the pages around the range's ends and the
 // branches inside it, but not the leaves that it drops.
 pub fn Vector.cut(edit self, position: Int, count: Int) -> Outcome<()> fails Problem {
-  claim if old @pending is not none { fails :commit_pending }
-  claim if old @pending is none and (old self).is_run_spent() { fails :second_call }
-  claim if succeeds and result is :done(_) { @is_run_spent() == @is_in_run() }
-  claim if succeeds and result is :needs(numbers) { @may_ask_for(numbers) }
-  claim if fails or result is :needs(_) { identical(self, old self) }
+  claim if succeeds { @may_answer(result, old self) }
   claim if (old self).is_sound() and succeeds and result is :done(_) {
     @is_edit_of(old self, position, count, [])
   }
@@ -397,11 +363,7 @@ pub fn Vector.cut(edit self, position: Int, count: Int) -> Outcome<()> fails Pro
 // what cutting those would.
 pub fn Vector.replace(edit self, position: Int, count: Int, records: [u8]) -> Outcome<()>
     fails Problem {
-  claim if old @pending is not none { fails :commit_pending }
-  claim if old @pending is none and (old self).is_run_spent() { fails :second_call }
-  claim if succeeds and result is :done(_) { @is_run_spent() == @is_in_run() }
-  claim if succeeds and result is :needs(numbers) { @may_ask_for(numbers) }
-  claim if fails or result is :needs(_) { identical(self, old self) }
+  claim if succeeds { @may_answer(result, old self) }
   claim if (old self).is_sound() and succeeds and result is :done(_) {
     @is_edit_of(old self, position, count, records)
   }
@@ -413,26 +375,16 @@ pub fn Vector.replace(edit self, position: Int, count: Int, records: [u8]) -> Ou
         and (old self).size() - count + records.size / @record_size() <= 1 << 56)
   }
 
-  if @pending is not none { fail :commit_pending }
-  if @runs.is_spent { fail :second_call }
+  @check_editable()
   if not @has_range(position, count) { fail :out_of_range }
   if records.size % @record_size() != 0 { fail :wrong_record_size }
-  @tree.replace(@cache, position, position + count, records) catch Missing(missing) {
-    return :needs(missing.pages)
-  }
-
-  @finish_call()
-  :done(())
+  @edit_tree((edit tree, cache) => tree.replace(cache, position, position + count, records))
 }
 
 // Takes out `count` records from a position on, and puts them back so that the first is at `to` in
 // the resulting list. It loads only the pages around the block's ends and its new place.
 pub fn Vector.move(edit self, position: Int, count: Int, to: Int) -> Outcome<()> fails Problem {
-  claim if old @pending is not none { fails :commit_pending }
-  claim if old @pending is none and (old self).is_run_spent() { fails :second_call }
-  claim if succeeds and result is :done(_) { @is_run_spent() == @is_in_run() }
-  claim if succeeds and result is :needs(numbers) { @may_ask_for(numbers) }
-  claim if fails or result is :needs(_) { identical(self, old self) }
+  claim if succeeds { @may_answer(result, old self) }
   claim @size() == (old self).size()
   claim if (old self).is_sound() and succeeds and result is :done(_) {
     @is_move_of(old self, position, count, to)
@@ -444,8 +396,7 @@ pub fn Vector.move(edit self, position: Int, count: Int, to: Int) -> Outcome<()>
         and 0 <= to <= (old self).size() - count)
   }
 
-  if @pending is not none { fail :commit_pending }
-  if @runs.is_spent { fail :second_call }
+  @check_editable()
   if not @has_range(position, count) or not @has_range(to, count) { fail :out_of_range }
 
   // The block changes places with the records that it passes.
@@ -455,9 +406,27 @@ pub fn Vector.move(edit self, position: Int, count: Int, to: Int) -> Outcome<()>
     (position, position + count, to + count)
   }
 
-  @tree.rotate(@cache, start, middle, end) catch Missing(missing) { return :needs(missing.pages) }
+  @edit_tree((edit tree, cache) => tree.rotate(cache, start, middle, end))
+}
+
+fn Vector.check_editable(self) fails Problem {
+  if @pending is not none { fail :commit_pending }
+  if @runs.is_spent { fail :second_call }
+}
+
+// Makes an edit whose arguments are valid, unless it needs pages.
+fn Vector.edit_tree<T: Owned>(
+  edit self,
+  change: fn(edit Tree, Cache) -> T fails Missing | Problem,
+) -> Outcome<T> fails Problem {
+  value = change(edit @tree, @cache) catch Missing(missing) { return :needs(missing.pages) }
   @finish_call()
-  :done(())
+  :done(value)
+}
+
+fn Vector.finish_call(edit self) {
+  @runs.finish_call()
+  @cache.trim()
 }
 
 fn Vector.has_range(self, position: Int, count: Int) -> Bool {
@@ -472,9 +441,7 @@ fn Vector.has_range(self, position: Int, count: Int) -> Bool {
 pub fn Vector.commit(edit self) -> Outcome<Commit> fails Problem {
   claim terminates
   claim if (old self).is_run_spent() { fails :second_call }
-  claim if succeeds and result is :done(_) { @is_run_spent() == @is_in_run() }
-  claim if succeeds and result is :needs(numbers) { @may_ask_for(numbers) }
-  claim if fails or result is :needs(_) { identical(self, old self) }
+  claim if succeeds { @may_answer(result, old self) }
   claim identical(@tree, old @tree) and @committed == old @committed
   claim if fails and not (old self).is_run_spent() {
     fails :too_large and commit.is_near_limit(@tree, @space, @committed)
@@ -538,7 +505,7 @@ pub fn Vector.commit(edit self) -> Outcome<Commit> fails Problem {
 // Says that a commit's pages and then its root have reached the storage.
 pub fn Vector.confirm(edit self, recorded: Root) fails Problem {
   claim succeeds == (old @pending is some(pending) and pending.root == recorded)
-  claim if fails { identical(self, old self) } else { @committed == recorded and @pending is none }
+  claim if succeeds { @committed == recorded and @pending is none }
   claim if (old self).is_sound() { @records() == (old self).records() }
   claim if (old self).is_packed() { @is_packed() }
   claim if succeeds and old @pending is some(pending) {
@@ -637,6 +604,16 @@ pub spec fn Vector.is_as_good_as(self, before: Vector) -> Bool {
 // Whether these are whole records, and would leave it with no more than 2^56.
 pub spec fn Vector.can_take(self, records: [u8]) -> Bool {
   records.size % @record_size() == 0 and @size() + records.size / @record_size() <= 1 << 56
+}
+
+// What every operation promises of its answer. One that finishes spends any run that it's in, and
+// one that asks for pages has changed nothing. Each has to claim this for itself, since a claim on
+// every method can't name `result`.
+pub spec fn Vector.may_answer<T>(self, outcome: Outcome<T>, before: Vector) -> Bool {
+  match outcome {
+    :done(_) => @is_run_spent() == @is_in_run()
+    :needs(numbers) => identical(self, before) and @may_ask_for(numbers)
+  }
 }
 
 // A sound vector asks for at least one page, and only for those that it lacks.
