@@ -30,9 +30,9 @@ pub fn open(edit link: Link, cache: Cache, edit changes: Changes) -> edit Node {
 
 // Returns a link's page as a changed one, which the caller has to put back in the tree.
 pub fn Changes.take_node(edit self, cache: Cache, take link: Link) -> Node {
-  spec is_ready = cache.is_unforged() and cache.storage.has(old link)
-  claim if is_ready { identical(result, cache.storage.node(link)) }
-  claim if is_ready {
+  spec is_page_genuine = cache.is_unforged() and cache.storage.has(old link)
+  claim if is_page_genuine { identical(result, cache.storage.node(link)) }
+  claim if is_page_genuine {
     is_permutation(
       cache.storage.numbers(result) + @replaced,
       cache.storage.numbers_at(link) + old @replaced,
@@ -63,19 +63,19 @@ pub fn Changes.new_branch(edit self, level: Level, take children: List<Child>) -
 // Returns the pages that take the place of an overfull one.
 pub fn Changes.split(edit self, cache: Cache, take link: Link, split: Split) -> List<Child> {
   spec node = cache.storage.node(old link)
-  spec is_ready =
+  spec is_splittable =
     old link is :changed(_) and cache.storage.is_sound(node) and node.level() < max_level
-  claim if is_ready {
+  claim if is_splittable {
     result.size >= 2
       and cache.storage.stand_for(result, node.level() + 1, node)
       and @replaced == old @replaced
   }
 
-  claim if is_ready {
+  claim if is_splittable {
     result.size == node.entries(cache.layout).ceil_div(cache.layout.capacity(node.level()))
   }
 
-  spec packs = is_ready and split is :packed and is_packed(cache.storage, node)
+  spec packs = is_splittable and split is :packed and is_packed(cache.storage, node)
   claim if packs { are_packed(cache.storage, node.level() + 1, result) }
 
   pieces = @take_node(cache, link).split(cache.layout, split)
@@ -83,7 +83,7 @@ pub fn Changes.split(edit self, cache: Cache, take link: Link, split: Split) -> 
     pieces_are_packed(cache.storage, node.level() + 1, node, pieces)
   }
 
-  proof if is_ready { pieces_join(cache.storage, node.level() + 1, pieces) }
+  proof if is_splittable { pieces_join(cache.storage, node.level() + 1, pieces) }
   @changed_pages += pieces.size - 1
   pieces
 }
@@ -91,9 +91,9 @@ pub fn Changes.split(edit self, cache: Cache, take link: Link, split: Split) -> 
 // Makes two pages of one. The first has this many entries.
 pub fn Changes.divide(edit self, cache: Cache, take page: Node, entries: Size) -> (Node, Node) {
   spec storage = cache.storage
-  spec is_ready = storage.is_sound(old page)
+  spec is_divisible = storage.is_sound(old page)
     and (old page is :leaf(_) or 0 < entries < (old page).entries(cache.layout))
-  claim if is_ready {
+  claim if is_divisible {
     (left, right) = result
     are_halves(storage, left, right, old page)
       and left.entries(cache.layout) == entries
@@ -106,7 +106,7 @@ pub fn Changes.divide(edit self, cache: Cache, take page: Node, entries: Size) -
     :leaf([])
   }
 
-  proof if is_ready { pair_joins(storage, page, rest) }
+  proof if is_divisible { pair_joins(storage, page, rest) }
   page.share_with(edit rest, entries, cache.layout)
   @changed_pages += 1
   (page, rest)
@@ -115,11 +115,11 @@ pub fn Changes.divide(edit self, cache: Cache, take page: Node, entries: Size) -
 // Makes one page of two neighbors, even if it's overfull.
 pub fn Changes.join(edit self, cache: Cache, take left: Node, take right: Node) -> Node {
   spec storage = cache.storage
-  spec is_ready = storage.is_sound(old left)
+  spec are_joinable = storage.is_sound(old left)
     and storage.is_sound(old right)
     and (old left).level() == (old right).level()
-  claim if is_ready { are_halves(storage, old left, old right, result) }
-  claim if is_ready {
+  claim if are_joinable { are_halves(storage, old left, old right, result) }
+  claim if are_joinable {
     identical(result.children(), (old left).children() + (old right).children())
   }
 
@@ -133,16 +133,16 @@ pub fn has_one_child(page: Node) -> Bool { page is :branch(branch) and branch.li
 
 // Drops a branch that has one child, and returns that child.
 pub fn Changes.only_child(edit self, take page: Node, storage: ProofOnly<Storage>) -> Child {
-  spec is_ready = storage.is_sound(old page) and has_one_child(old page)
+  spec has_one_sound_child = storage.is_sound(old page) and has_one_child(old page)
   claim @replaced == old @replaced
-  claim if is_ready {
+  claim if has_one_sound_child {
     storage.is_sound_child((old page).level(), result)
       and storage.records_at(result.link) == storage.records(old page)
       and storage.numbers_at(result.link) == storage.numbers(old page)
   }
 
   :branch(branch) = take page else panic("a leaf has no child")
-  proof if is_ready { one_child(storage, branch.level, branch.children()[0]) }
+  proof if has_one_sound_child { one_child(storage, branch.level, branch.children()[0]) }
   var children = branch.into_children()
   @changed_pages -= 1
   children.remove(0)
@@ -156,17 +156,17 @@ pub fn Changes.discard(edit self, cache: Cache, page: Node) {
 
 fn Changes.discard_below(edit self, cache: Cache, node: Node) {
   spec storage = cache.storage
-  spec is_ready = cache.is_unforged() and storage.is_sound(node)
-  claim if is_ready { @replaced == old @replaced + storage.numbers(node) }
+  spec is_page_sound = cache.is_unforged() and storage.is_sound(node)
+  claim if is_page_sound { @replaced == old @replaced + storage.numbers(node) }
 
   :branch(branch) = node else return
   spec children = branch.children()
   for index, link in branch.links {
-    invariant if is_ready {
+    invariant if is_page_sound {
       @replaced == old @replaced + storage.numbers_below(branch.level, children[..index])
     }
 
-    proof if is_ready {
+    proof if is_page_sound {
       prove storage.is_sound_child(branch.level, children[index])
       prove identical(children[..index + 1], children[..index] + [children[index]])
       children_join(storage, branch.level, children[..index], [children[index]])
@@ -206,7 +206,8 @@ pub spec fn can_edit(cache: Cache, link: Link, position: Size) -> Bool {
   cache.is_unforged() and cache.storage.is_sound_at(link) and has_path(cache, link, position)
 }
 
-pub spec fn can_take(cache: Cache, link: Link, level: Int) -> Bool {
+// Whether a link leads to a sound page of this level, which is in memory.
+pub spec fn is_usable(cache: Cache, link: Link, level: Int) -> Bool {
   cache.is_unforged()
     and cache.is_at_hand(link)
     and cache.storage.is_sound_at(link)

@@ -15,17 +15,17 @@ import ./storage { child_is_in_place }
 pub fn check_path(cache: Cache, link: Link, level: Level, size: Size, position: Size)
     fails Missing | Problem {
   decreases level
-  spec is_sound = cache.storage.leads_to(link, level, size) and cache.storage.is_sound_at(link)
-  claim if succeeds and is_sound and cache.is_unforged() { has_path(cache, link, position) }
-  claim if is_sound and cache.is_unforged() and fails Missing(missing) {
+  spec is_subtree_sound = leads_to_sound_page(cache, link, level, size)
+  claim if succeeds and is_subtree_sound { has_path(cache, link, position) }
+  claim if is_subtree_sound and fails Missing(missing) {
     cache.lacks(missing.pages, cache.storage.numbers_at(link))
   }
 
-  claim if is_sound and cache.is_current() { never fails Problem }
+  claim if is_subtree_sound and cache.is_current() { never fails Problem }
 
   if cache.follow(link, level, size) is :branch(branch) {
     (index, offset) = branch.locate(position)
-    proof if is_sound and cache.is_unforged() { child_is_in_place(cache.storage, branch, index) }
+    proof if is_subtree_sound { child_is_in_place(cache.storage, branch, index) }
     check_path(cache, branch.links[index], level - 1, branch.child_size(index), offset)
   }
 }
@@ -36,27 +36,27 @@ pub fn check_append(cache: Cache, link: Link, level: Level, size: Size, count: S
     fails Missing | Problem {
   decreases level
   spec storage = cache.storage
-  spec is_ready = cache.is_unforged()
+  spec can_page_grow = cache.is_unforged()
     and storage.leads_to(link, level, size)
     and can_grow(storage, storage.node(link))
-  claim if is_ready and succeeds {
+  claim if can_page_grow and succeeds {
     has_end(cache, link, count) and result == entries_after(storage, link, count)
   }
 
-  claim if is_ready and fails Missing(missing) {
+  claim if can_page_grow and fails Missing(missing) {
     cache.lacks(missing.pages, storage.numbers_at(link))
   }
 
-  claim if is_ready and cache.is_current() { never fails Problem }
+  claim if can_page_grow and cache.is_current() { never fails Problem }
 
   :branch(branch) = cache.follow(link, level, size) else return size + count
   last = branch.links.size - 1
-  proof if is_ready { child_is_in_place(storage, branch, last) }
+  proof if can_page_grow { child_is_in_place(storage, branch, last) }
   entries = check_append(cache, branch.links[last], level - 1, branch.child_size(last), count)
   capacity = cache.layout.capacity(level - 1)
   if entries <= capacity { return branch.links.size }
 
-  proof if is_ready { child_is_in_place(storage, branch, last - 1) }
+  proof if can_page_grow { child_is_in_place(storage, branch, last - 1) }
   neighbor_entries = if is_full_leaf(cache.layout, branch, last - 1) {
     capacity
   } else {
@@ -78,27 +78,24 @@ pub fn plan_removal(
   edit repairs: List<Repair>,
 ) -> Size? fails Missing | Problem {
   decreases level
-  spec is_ready = cache.is_unforged()
-    and cache.storage.leads_to(link, level, size)
-    and cache.storage.is_sound_at(link)
-    and (old repairs).is_empty()
-  claim if succeeds and is_ready { is_planned(cache, link, position, repairs) }
-  claim if succeeds and is_ready {
+  spec can_plan = leads_to_sound_page(cache, link, level, size) and (old repairs).is_empty()
+  claim if succeeds and can_plan { is_planned(cache, link, position, repairs) }
+  claim if succeeds and can_plan {
     entries_left(cache, link, repairs)
         == (result else cache.storage.node(link).entries(cache.layout))
       and repairs.size <= level
       and (result is none or repairs.size == level)
   }
 
-  claim if is_ready and fails Missing(missing) {
+  claim if can_plan and fails Missing(missing) {
     cache.lacks(missing.pages, cache.storage.numbers_at(link))
   }
 
-  claim if cache.is_current() and is_ready { never fails Problem }
+  claim if cache.is_current() and can_plan { never fails Problem }
 
   :branch(branch) = cache.follow(link, level, size) else return size - 1
   (index, offset) = branch.locate(position)
-  proof if is_ready { child_is_in_place(cache.storage, branch, index) }
+  proof if can_plan { child_is_in_place(cache.storage, branch, index) }
   entries = try plan_removal(
     cache,
     branch.links[index],
@@ -110,7 +107,7 @@ pub fn plan_removal(
   capacity = cache.layout.capacity(level - 1)
   if not is_underfull(entries, capacity) { return none }
 
-  proof if is_ready {
+  proof if can_plan {
     if index > 0 { child_is_in_place(cache.storage, branch, index - 1) }
     if index + 1 < branch.links.size { child_is_in_place(cache.storage, branch, index + 1) }
   }
@@ -118,7 +115,7 @@ pub fn plan_removal(
   cache.need_all(branch.links[max(index - 1, 0)..min(index + 2, branch.links.size)])
   (left, right) = (child_entries(cache, branch, index - 1), child_entries(cache, branch, index + 1))
   repair = choose_repair(entries, left, right, capacity)
-  proof if is_ready {
+  proof if can_plan {
     plan_grows(cache, branch.links[index], offset, repairs, repair)
   }
 
@@ -128,16 +125,16 @@ pub fn plan_removal(
 
 // Returns none if the branch has no such child.
 fn child_entries(cache: Cache, branch: Branch, index: Int) -> Size? fails Missing | Problem {
-  spec is_ready = cache.is_unforged() and cache.storage.is_sound(:branch(branch))
-  claim if succeeds and is_ready {
+  spec is_page_sound = cache.is_unforged() and cache.storage.is_sound(:branch(branch))
+  claim if succeeds and is_page_sound {
     result == entries_of(cache, branch, index) and has_child(cache, branch, index)
   }
 
-  claim if is_ready and fails Missing(missing) {
+  claim if is_page_sound and fails Missing(missing) {
     cache.lacks(missing.pages, cache.storage.numbers(:branch(branch)))
   }
 
-  claim if cache.is_current() and is_ready { never fails Problem }
+  claim if cache.is_current() and is_page_sound { never fails Problem }
 
   link = try branch.links.get(index)
   cache.follow(link, branch.level - 1, branch.child_size(index)).entries(cache.layout)
@@ -146,14 +143,12 @@ fn child_entries(cache: Cache, branch: Branch, index: Int) -> Size? fails Missin
 // Fails unless the pages just before `start`, and those just after `end`, are at hand.
 pub fn check_ends(cache: Cache, link: Link, level: Level, size: Size, start: Size, end: Size)
     fails Missing | Problem {
-  spec is_ready = cache.is_unforged()
-    and cache.storage.leads_to(link, level, size)
-    and cache.storage.is_sound_at(link)
-  claim if is_ready and fails Missing(missing) {
+  spec is_subtree_sound = leads_to_sound_page(cache, link, level, size)
+  claim if is_subtree_sound and fails Missing(missing) {
     cache.lacks(missing.pages, cache.storage.numbers_at(link))
   }
 
-  claim if is_ready and cache.is_current() { never fails Problem }
+  claim if is_subtree_sound and cache.is_current() { never fails Problem }
 
   if start > 0 { _ = check_seam(cache, link, level, size, start - 1, :left) }
   if end < size { _ = check_seam(cache, link, level, size, end, :right) }
@@ -171,22 +166,20 @@ fn check_seam(
   side: Side,
 ) -> Level fails Missing | Problem {
   decreases level
-  spec is_ready = cache.is_unforged()
-    and cache.storage.leads_to(link, level, size)
-    and cache.storage.is_sound_at(link)
-  claim if is_ready and fails Missing(missing) {
+  spec is_subtree_sound = leads_to_sound_page(cache, link, level, size)
+  claim if is_subtree_sound and fails Missing(missing) {
     cache.lacks(missing.pages, cache.storage.numbers_at(link))
   }
 
-  claim if is_ready and cache.is_current() { never fails Problem }
+  claim if is_subtree_sound and cache.is_current() { never fails Problem }
 
   :branch(branch) = cache.follow(link, level, size) else return 0
   (index, offset) = branch.locate(position)
-  proof if is_ready { child_is_in_place(cache.storage, branch, index) }
+  proof if is_subtree_sound { child_is_in_place(cache.storage, branch, index) }
   lowest = check_seam(cache, branch.links[index], level - 1, branch.child_size(index), offset, side)
   next = if side is :left { index - 1 } else { index + 1 }
   if not 0 <= next < branch.links.size { return lowest }
-  proof if is_ready { child_is_in_place(cache.storage, branch, next) }
+  proof if is_subtree_sound { child_is_in_place(cache.storage, branch, next) }
   check_neighbors(cache, branch.links[next], level - 1, branch.child_size(next), side, lowest)
   level
 }
@@ -196,18 +189,16 @@ fn check_seam(
 fn check_neighbors(cache: Cache, link: Link, level: Level, size: Size, side: Side, lowest: Level)
     fails Missing | Problem {
   decreases level
-  spec is_ready = cache.is_unforged()
-    and cache.storage.leads_to(link, level, size)
-    and cache.storage.is_sound_at(link)
-  claim if is_ready and fails Missing(missing) {
+  spec is_subtree_sound = leads_to_sound_page(cache, link, level, size)
+  claim if is_subtree_sound and fails Missing(missing) {
     cache.lacks(missing.pages, cache.storage.numbers_at(link))
   }
 
-  claim if is_ready and cache.is_current() { never fails Problem }
+  claim if is_subtree_sound and cache.is_current() { never fails Problem }
 
   if cache.follow(link, level, size) is :branch(branch) and level > lowest {
     index = if side is :left { branch.links.size - 1 } else { 0 }
-    proof if is_ready { child_is_in_place(cache.storage, branch, index) }
+    proof if is_subtree_sound { child_is_in_place(cache.storage, branch, index) }
     check_neighbors(cache, branch.links[index], level - 1, branch.child_size(index), side, lowest)
   }
 }
@@ -217,24 +208,22 @@ fn check_neighbors(cache: Cache, link: Link, level: Level, size: Size, side: Sid
 pub fn check_branches(cache: Cache, link: Link, level: Level, size: Size, start: Int, end: Int)
     fails Missing | Problem {
   decreases level
-  spec is_ready = cache.is_unforged()
-    and cache.storage.leads_to(link, level, size)
-    and cache.storage.is_sound_at(link)
-  claim if is_ready and fails Missing(missing) {
+  spec is_subtree_sound = leads_to_sound_page(cache, link, level, size)
+  claim if is_subtree_sound and fails Missing(missing) {
     cache.lacks(missing.pages, cache.storage.numbers_at(link))
   }
 
-  claim if is_ready and cache.is_current() { never fails Problem }
+  claim if is_subtree_sound and cache.is_current() { never fails Problem }
 
   if level == 0 or end <= 0 or size <= start { return }
   :branch(branch) = cache.follow(link, level, size) else panic("a leaf is at level 0")
   var pages = List<PageNumber>()
   for index, child in branch.links {
-    invariant if is_ready {
+    invariant if is_subtree_sound {
       pages.is_empty() or cache.lacks(pages, cache.storage.numbers_at(link))
     }
 
-    proof if is_ready { child_is_in_place(cache.storage, branch, index) }
+    proof if is_subtree_sound { child_is_in_place(cache.storage, branch, index) }
     before = branch.start(index)
     check_branches(
       cache,
@@ -249,4 +238,12 @@ pub fn check_branches(cache: Cache, link: Link, level: Level, size: Size, start:
   }
 
   if not pages.is_empty() { fail Missing { pages } }
+}
+
+// Whether a link leads to a sound page that has this level and this size, and no page in the cache
+// is a forgery.
+spec fn leads_to_sound_page(cache: Cache, link: Link, level: Level, size: Size) -> Bool {
+  cache.is_unforged()
+    and cache.storage.leads_to(link, level, size)
+    and cache.storage.is_sound_at(link)
 }

@@ -37,14 +37,14 @@ pub fn prepare(
   storage: ProofOnly<Storage>,
 ) -> Commit fails Missing | Problem {
   spec base = Version { storage, root: last }
-  spec is_ready = storage.layout == layout and base.is_base_of(tree, space)
+  spec is_base_right = storage.layout == layout and base.is_base_of(tree, space)
 
   claim if succeeds {
     every page in result.pages { space.is_unused(page.number) }
   }
 
-  claim if succeeds and is_ready { base.has_room_for(result.pages) }
-  claim if succeeds and is_ready {
+  claim if succeeds and is_base_right { base.has_room_for(result.pages) }
+  claim if succeeds and is_base_right {
     base.leads_to(
       result.root,
       result.pages,
@@ -75,7 +75,7 @@ pub fn prepare(
   next = Root(generation, tree.size, allocation.page_count, layout, tree.level, top, free_list)
   spec list_pages = writer.since(with_tree)
   pages = writer.finish()
-  proof if is_ready {
+  proof if is_base_right {
     overwrites_nothing(base, tree, space, allocated, pages)
     makes_a_version(base, tree, space, allocated, next, with_tree.pages, list_pages, list)
   }
@@ -99,22 +99,22 @@ fn Writer.write(edit self, link: Link, storage: ProofOnly<Storage>) -> Address {
   claim @adds_to(old self)
   claim if can_write(storage, @layout, link) { is_saved(storage, link, result, @since(old self)) }
 
-  spec is_ready = can_write(storage, @layout, link)
+  spec is_writable = can_write(storage, @layout, link)
   match link {
     :stored(address) => {
-      proof if is_ready { stored_is_saved(storage, address) }
+      proof if is_writable { stored_is_saved(storage, address) }
       address
     }
     :changed(node) => match node.value {
       :leaf(records) => {
         page = encode_leaf(@layout, @next_number(), records)
-        proof if is_ready { leaf_is_saved(storage, link, page) }
+        proof if is_writable { leaf_is_saved(storage, link, page) }
         @add(page)
       }
       :branch(branch) => {
         children = @write_children(branch, storage)
         page = encode_branch(@layout, @next_number(), branch.level, children)
-        proof if is_ready {
+        proof if is_writable {
           starts_are_sums(branch, branch.links.size)
           prove children.size >= 2
           branch_is_saved(storage, link, branch, children, @since(old self), page)
@@ -131,13 +131,13 @@ fn Writer.write_children(
   branch: Branch,
   storage: ProofOnly<Storage>,
 ) -> List<StoredChild> {
-  spec is_ready = storage.layout == old @layout and storage.is_sound(:branch(branch))
+  spec are_children_writable = storage.layout == old @layout and storage.is_sound(:branch(branch))
   claim @adds_to(old self) and result.size == branch.links.size
-  claim if is_ready {
+  claim if are_children_writable {
     are_saved(storage, branch.level, branch.children(), result, @since(old self))
   }
 
-  claim if is_ready {
+  claim if are_children_writable {
     result.all(child => child.size > 0)
       and result.sum(child => child.size) == total_size(branch.children())
   }
@@ -146,18 +146,18 @@ fn Writer.write_children(
   var saved = List<StoredChild>()
   for index, link in branch.links {
     // The pages that have been written so far hold the children that are done.
-    invariant if is_ready {
+    invariant if are_children_writable {
       are_saved(storage, branch.level, children[..index], saved, @since(old self))
     }
 
-    invariant if is_ready {
+    invariant if are_children_writable {
       saved.all(child => child.size > 0)
         and saved.sum(child => child.size) == total_size(children[..index])
     }
 
     spec before = self
     address = @write(link, storage)
-    proof if is_ready {
+    proof if are_children_writable {
       has_a_record(storage, branch.level, children[index])
       child_is_saved(
         storage,
@@ -181,29 +181,29 @@ fn Writer.write_children(
 fn Writer.write_free_list(
   edit self,
   numbers: [PageNumber],
-  page_count: Size,
+  list_pages: Size,
   rest: Address?,
 ) -> (Address?, ProofOnly<List<ListPage>>) {
-  spec is_ready = min(numbers.size, 1) <= page_count <= numbers.size
+  spec leaves_no_page_empty = min(numbers.size, 1) <= list_pages <= numbers.size
   claim @adds_to(old self)
-  claim if is_ready {
+  claim if leaves_no_page_empty {
     is_chain(result.0, result.1, rest)
       and hold_list(@since(old self), result.1, @layout)
       and is_permutation(listed_in(result.1), numbers)
   }
 
-  if page_count == 0 { return (rest, proof_only([])) }
+  if list_pages == 0 { return (rest, proof_only([])) }
 
   // The chain is built from its far end, so that the lowest numbers are the first to be reused.
   var first = rest, end = numbers.size
   spec var list: List<ListPage> = []
-  shares = even_shares(numbers.size, page_count)
+  shares = even_shares(numbers.size, list_pages)
   for done, share in shares {
     invariant @adds_to(old self)
       and end == numbers.size - shares[..done].sum()
       and 0 <= end <= numbers.size
     invariant is_chain(first, list, rest) and is_permutation(listed_in(list), numbers[end..])
-    invariant if is_ready { hold_list(@since(old self), list, @layout) }
+    invariant if leaves_no_page_empty { hold_list(@since(old self), list, @layout) }
 
     spec written = @since(old self)
     listed = numbers[end - share..end]

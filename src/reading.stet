@@ -67,7 +67,7 @@ fn Reading.add(
   from cache, link
 
   spec storage = cache.storage
-  spec is_sound = cache.is_unforged()
+  spec is_range_readable = cache.is_unforged()
     and storage.leads_to(link, level, size)
     and storage.is_sound(storage.node(link))
     and start <= end <= size
@@ -75,16 +75,16 @@ fn Reading.add(
 
   decreases level
   claim (old @missing).is_empty() or not @missing.is_empty()
-  claim if is_sound and succeeds and @missing.is_empty() {
+  claim if is_range_readable and succeeds and @missing.is_empty() {
     end * record_size <= storage.records_at(link).size
       and @records()
         == (old self).records() + storage.records_at(link)[start * record_size..end * record_size]
   }
 
-  claim if is_sound { @only_adds_missing(old self, cache, link) }
-  claim if is_sound and cache.is_current() { succeeds }
+  claim if is_range_readable { @only_adds_missing(old self, cache, link) }
+  claim if is_range_readable and cache.is_current() { succeeds }
 
-  proof if is_sound { size_is_right(storage, storage.node(link)) }
+  proof if is_range_readable { size_is_right(storage, storage.node(link)) }
   node = cache.follow(link, level, size) catch Missing(missing) {
     return @missing.extend(missing.pages)
   }
@@ -98,9 +98,9 @@ fn Reading.add(
     :branch(branch) => {
       var (index, offset) = branch.locate(start), left = end - start
       while left > 0 {
-        invariant if is_sound { @only_adds_missing(old self, cache, link) }
+        invariant if is_range_readable { @only_adds_missing(old self, cache, link) }
         invariant (old @missing).is_empty() or not @missing.is_empty()
-        invariant if is_sound {
+        invariant if is_range_readable {
           0 <= left <= end - start
             and (left == 0
               or index < branch.ends.size
@@ -108,13 +108,13 @@ fn Reading.add(
                 and end - left <= branch.ends[index])
         }
 
-        invariant if is_sound and @missing.is_empty() {
+        invariant if is_range_readable and @missing.is_empty() {
           @records()
             == (old self).records()
               + storage.records_at(link)[start * record_size..(end - left) * record_size]
         }
 
-        proof if is_sound { child_is_in_place(storage, branch, index) }
+        proof if is_range_readable { child_is_in_place(storage, branch, index) }
         child_size = branch.child_size(index)
         count = min(left, child_size - offset)
         @add(cache, branch.links[index], level - 1, child_size, offset, offset + count)

@@ -80,23 +80,26 @@ pub fn Tree.insert(edit self, cache: Cache, position: Size, records: [u8]) fails
 
   spec storage = cache.storage
   spec at = position * cache.layout.record_size
-  spec is_ready = cache.is_unforged()
+  spec can_add_records = cache.is_unforged()
     and (old self).is_sound(storage)
     and records.size % cache.layout.record_size == 0
-  claim if succeeds and is_ready {
+  claim if succeeds and can_add_records {
     is_spliced(@records(storage), (old self).records(storage), at, at, records)
       and @is_sound(storage)
       and is_permutation(@numbers(storage), (old self).numbers(storage))
   }
 
-  claim if is_ready and fails Missing(missing) { cache.lacks(missing.pages, @numbers(storage)) }
+  claim if can_add_records and fails Missing(missing) {
+    cache.lacks(missing.pages, @numbers(storage))
+  }
+
   claim if cache.is_current()
-      and is_ready
+      and can_add_records
       and old @size + records.size / cache.layout.record_size <= 1 << 56 {
     never fails Problem
   }
 
-  proof if is_ready { size_is_right(storage, storage.node(@top)) }
+  proof if can_add_records { size_is_right(storage, storage.node(@top)) }
   size = Size.of(@size + records.size / cache.layout.record_size) else fail Problem.too_large
   if size == @size { return }
   check_path(cache, @top, @level, @size, position)
@@ -112,31 +115,34 @@ pub fn Tree.append(edit self, cache: Cache, records: [u8]) fails Missing | Probl
 
   spec storage = cache.storage
   spec end = old @size * cache.layout.record_size
-  spec is_ready = cache.is_unforged()
+  spec can_add_records = cache.is_unforged()
     and (old self).is_sound(storage)
     and records.size % cache.layout.record_size == 0
-  claim if succeeds and is_ready {
+  claim if succeeds and can_add_records {
     is_spliced(@records(storage), (old self).records(storage), end, end, records)
       and @is_sound(storage)
       and is_permutation(@numbers(storage), (old self).numbers(storage))
   }
 
-  claim if is_ready and fails Missing(missing) { cache.lacks(missing.pages, @numbers(storage)) }
+  claim if can_add_records and fails Missing(missing) {
+    cache.lacks(missing.pages, @numbers(storage))
+  }
+
   claim if cache.is_current()
-      and is_ready
+      and can_add_records
       and old @size + records.size / cache.layout.record_size <= 1 << 56 {
     never fails Problem
   }
 
-  claim if is_ready and (old self).is_packed(storage) { @is_packed(storage) }
+  claim if can_add_records and (old self).is_packed(storage) { @is_packed(storage) }
 
-  proof if is_ready { size_is_right(storage, storage.node(@top)) }
+  proof if can_add_records { size_is_right(storage, storage.node(@top)) }
   size = Size.of(@size + records.size / cache.layout.record_size) else fail Problem.too_large
   if size == @size { return }
   _ = check_append(cache, @top, @level, @size, size - @size)
 
   is_overfull = append(edit @changes, cache, edit @top, records)
-  proof if is_ready {
+  proof if can_add_records {
     size_grows(storage, storage.node(@top), storage.node(old @top), records)
   }
 
@@ -152,16 +158,19 @@ pub fn Tree.remove(edit self, cache: Cache, position: Size) -> List<u8> fails Mi
   spec storage = cache.storage
   spec start = position * cache.layout.record_size
   spec end = (position + 1) * cache.layout.record_size
-  spec is_ready = cache.is_unforged() and (old self).is_sound(storage)
-  claim if succeeds and is_ready {
+  spec is_tree_sound = cache.is_unforged() and (old self).is_sound(storage)
+  claim if succeeds and is_tree_sound {
     is_range(result, (old self).records(storage), start, end)
       and is_spliced(@records(storage), (old self).records(storage), start, end, [])
       and @is_sound(storage)
       and is_permutation(@numbers(storage), (old self).numbers(storage))
   }
 
-  claim if is_ready and fails Missing(missing) { cache.lacks(missing.pages, @numbers(storage)) }
-  claim if cache.is_current() and is_ready { never fails Problem }
+  claim if is_tree_sound and fails Missing(missing) {
+    cache.lacks(missing.pages, @numbers(storage))
+  }
+
+  claim if cache.is_current() and is_tree_sound { never fails Problem }
 
   var repairs = List<Repair>()
   _ = plan_removal(cache, @top, @level, @size, position, edit repairs)
@@ -191,21 +200,25 @@ pub fn Tree.replace(edit self, cache: Cache, start: Size, end: Size, records: [u
 
   spec storage = cache.storage
   spec width = cache.layout.record_size
-  spec is_ready = cache.is_unforged() and (old self).is_sound(storage) and records.size % width == 0
-  claim if succeeds and is_ready {
+  spec can_add_records =
+    cache.is_unforged() and (old self).is_sound(storage) and records.size % width == 0
+  claim if succeeds and can_add_records {
     is_spliced(@records(storage), (old self).records(storage), start * width, end * width, records)
       and @is_sound(storage)
       and is_permutation(@numbers(storage), (old self).numbers(storage))
   }
 
-  claim if is_ready and fails Missing(missing) { cache.lacks(missing.pages, @numbers(storage)) }
+  claim if can_add_records and fails Missing(missing) {
+    cache.lacks(missing.pages, @numbers(storage))
+  }
+
   claim if cache.is_current()
-      and is_ready
+      and can_add_records
       and old @size - (end - start) + records.size / width <= 1 << 56 {
     never fails Problem
   }
 
-  proof if is_ready { size_is_right(storage, storage.node(@top)) }
+  proof if can_add_records { size_is_right(storage, storage.node(@top)) }
   added = records.size / cache.layout.record_size
   size = Size.of(@size - (end - start) + added) else fail Problem.too_large
   if start == end and added == 0 { return }
@@ -231,8 +244,8 @@ pub fn Tree.rotate(edit self, cache: Cache, start: Size, middle: Size, end: Size
 
   spec storage = cache.storage
   spec width = cache.layout.record_size
-  spec is_ready = cache.is_unforged() and (old self).is_sound(storage)
-  claim if succeeds and is_ready {
+  spec is_tree_sound = cache.is_unforged() and (old self).is_sound(storage)
+  claim if succeeds and is_tree_sound {
     is_rotated(
       @records(storage),
       (old self).records(storage),
@@ -244,10 +257,13 @@ pub fn Tree.rotate(edit self, cache: Cache, start: Size, middle: Size, end: Size
       and is_permutation(@numbers(storage), (old self).numbers(storage))
   }
 
-  claim if is_ready and fails Missing(missing) { cache.lacks(missing.pages, @numbers(storage)) }
-  claim if cache.is_current() and is_ready { never fails Problem }
+  claim if is_tree_sound and fails Missing(missing) {
+    cache.lacks(missing.pages, @numbers(storage))
+  }
 
-  proof if is_ready { size_is_right(storage, storage.node(@top)) }
+  claim if cache.is_current() and is_tree_sound { never fails Problem }
+
+  proof if is_tree_sound { size_is_right(storage, storage.node(@top)) }
   if start == middle or middle == end { return }
   check_ends(cache, @top, @level, @size, start, start)
   check_ends(cache, @top, @level, @size, middle, middle)
@@ -272,22 +288,22 @@ pub fn Tree.rotate(edit self, cache: Cache, start: Size, middle: Size, end: Size
 // Splits an overfull top page under a new one. A large edit can add several levels.
 fn Tree.grow(edit self, cache: Cache, split: Split) {
   spec storage = cache.storage
-  spec is_ready = cache.is_unforged() and (old self).can_split_top(storage)
-  spec packs = is_ready and split is :packed and (old self).is_packed(storage)
+  spec is_top_splittable = cache.is_unforged() and (old self).can_split_top(storage)
+  spec packs = is_top_splittable and split is :packed and (old self).is_packed(storage)
   claim @size == old @size
-  claim if is_ready { @is_sound(storage) and @has_all_of(old self, storage) }
+  claim if is_top_splittable { @is_sound(storage) and @has_all_of(old self, storage) }
   claim if packs { @is_packed(storage) }
 
   while cache.checked(@top).is_overfull(cache.layout) {
-    invariant if is_ready { @can_split_top(storage) and @has_all_of(old self, storage) }
+    invariant if is_top_splittable { @can_split_top(storage) and @has_all_of(old self, storage) }
     invariant if packs { @is_packed(storage) }
 
-    proof if is_ready { size_is_right(storage, storage.node(@top)) }
+    proof if is_top_splittable { size_is_right(storage, storage.node(@top)) }
     overfull = @take_top()
     pieces = @changes.split(cache, overfull, split)
     @level += 1
     top = @changes.new_branch(@level, pieces)
-    proof if is_ready { size_is_right(storage, top) }
+    proof if is_top_splittable { size_is_right(storage, top) }
     @top = :changed(Box.of(top))
   }
 }
@@ -319,18 +335,18 @@ fn Tree.of_pieces(
   size: Size,
 ) -> Tree {
   spec storage = cache.storage
-  spec is_ready = cache.is_unforged()
+  spec can_assemble = cache.is_unforged()
     and are_sound(storage, old pieces)
     and records_in(storage, old pieces).size == size * cache.layout.record_size
   claim result.size == size
-  claim if is_ready {
+  claim if can_assemble {
     result.is_sound(storage)
       and result.records(storage) == records_in(storage, old pieces)
       and is_permutation(result.numbers(storage), (old rebuild).numbers(storage, old pieces))
   }
 
   (top, level) = rebuild.assemble(cache, pieces)
-  proof if is_ready { size_is_right(storage, storage.node(top)) }
+  proof if can_assemble { size_is_right(storage, storage.node(top)) }
   Tree { size, level, top, changes: take rebuild.changes }
 }
 

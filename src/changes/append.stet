@@ -6,7 +6,7 @@
 // branch has at least two children.
 
 import ../cache { Cache }
-import ../changes { Changes, can_take, open }
+import ../changes { Changes, is_usable, open }
 import ../layout { Layout }
 import ../node { Branch, Link, Node, resizes_child }
 import ../packed { are_full, full_then_packed, is_packed }
@@ -22,26 +22,26 @@ pub fn append(edit changes: Changes, cache: Cache, edit link: Link, added: [u8])
   spec storage = cache.storage
   spec was = storage.node(old link)
   spec count = added.size / cache.layout.record_size
-  spec is_ready = cache.is_unforged()
+  spec is_append_checked = cache.is_unforged()
     and storage.has(old link)
     and has_end(cache, old link, count)
     and added.size % cache.layout.record_size == 0
 
-  claim if is_ready {
+  claim if is_append_checked {
     can_grow(storage, storage.node(link)) and storage.node(link).level() == was.level()
   }
 
-  claim if is_ready { storage.records_at(link) == storage.records(was) + added }
-  claim if is_ready {
+  claim if is_append_checked { storage.records_at(link) == storage.records(was) + added }
+  claim if is_append_checked {
     storage.node(link).entries(cache.layout) == entries_after(storage, old link, count)
       and storage.node(link).entries(cache.layout) >= was.entries(cache.layout)
   }
 
-  claim if is_ready {
+  claim if is_append_checked {
     is_permutation(changes.numbers(storage, link), (old changes).numbers(storage, old link))
   }
 
-  claim if is_ready and is_packed(storage, was) { is_packed(storage, storage.node(link)) }
+  claim if is_append_checked and is_packed(storage, was) { is_packed(storage, storage.node(link)) }
   claim link is :changed(_) and result == storage.node(link).is_overfull(cache.layout)
 
   edit node = open(edit link, cache, edit changes)
@@ -58,34 +58,34 @@ fn append_below(edit changes: Changes, cache: Cache, edit branch: Branch, added:
   spec storage = cache.storage
   spec was = Node.branch(old branch)
   spec count = added.size / cache.layout.record_size
-  spec is_ready = cache.is_unforged()
+  spec is_append_checked = cache.is_unforged()
     and has_end_below(cache, old branch, count)
     and added.size % cache.layout.record_size == 0
 
-  claim if is_ready {
+  claim if is_append_checked {
     can_grow(storage, :branch(branch)) and branch.level == old branch.level
   }
 
-  claim if is_ready {
+  claim if is_append_checked {
     storage.records(:branch(branch)) == storage.records(was) + added
   }
 
-  claim if is_ready {
+  claim if is_append_checked {
     branch.links.size == children_after(storage, old branch, count)
   }
 
-  claim if is_ready {
+  claim if is_append_checked {
     is_permutation(
       storage.numbers(:branch(branch)) + changes.replaced,
       storage.numbers(was) + old changes.replaced,
     )
   }
 
-  claim if is_ready { branch.links.size >= old branch.links.size }
-  claim if is_ready and is_packed(storage, was) { is_packed(storage, :branch(branch)) }
+  claim if is_append_checked { branch.links.size >= old branch.links.size }
+  claim if is_append_checked and is_packed(storage, was) { is_packed(storage, :branch(branch)) }
 
   last = branch.links.size - 1
-  proof if is_ready {
+  proof if is_append_checked {
     prove storage.is_sound_child(branch.level, branch.children()[last])
     prove storage.is_sound_child(branch.level, branch.children()[last - 1])
     last_child(storage, branch)
@@ -95,7 +95,7 @@ fn append_below(edit changes: Changes, cache: Cache, edit branch: Branch, added:
 
   // allow(may-not-terminate): each call is one level further down the tree.
   is_overfull = append(edit changes, cache, edit branch.links[last], added)
-  proof if is_ready {
+  proof if is_append_checked {
     resizes_child(old branch, branch, last, count)
     prove identical(branch.children()[..last], (old branch).children()[..last])
     prove identical(branch.links[last - 1], (old branch).links[last - 1])
@@ -124,34 +124,34 @@ fn append_below(edit changes: Changes, cache: Cache, edit branch: Branch, added:
 fn pack_end(edit changes: Changes, cache: Cache, edit branch: Branch) {
   spec storage = cache.storage
   spec was = Node.branch(old branch)
-  spec is_ready = can_pack(cache, old branch)
+  spec is_packable = can_pack(cache, old branch)
 
-  claim if is_ready {
+  claim if is_packable {
     can_grow(storage, :branch(branch)) and branch.level == old branch.level
   }
 
-  claim if is_ready { storage.records(:branch(branch)) == storage.records(was) }
-  claim if is_ready {
+  claim if is_packable { storage.records(:branch(branch)) == storage.records(was) }
+  claim if is_packable {
     entries = storage.node((old branch).links[old branch.links.size - 1]).entries(cache.layout)
     branch.links.size == children_packed(storage, old branch, entries)
   }
 
-  claim if is_ready {
+  claim if is_packable {
     is_permutation(
       storage.numbers(:branch(branch)) + changes.replaced,
       storage.numbers(was) + old changes.replaced,
     )
   }
 
-  spec packs = is_ready and is_packed(storage, was)
-  claim if is_ready { branch.links.size >= old branch.links.size }
+  spec packs = is_packable and is_packed(storage, was)
+  claim if is_packable { branch.links.size >= old branch.links.size }
   claim if packs { is_packed(storage, :branch(branch)) }
 
-  var page = take_last(edit changes, cache, edit branch)
+  var page = pop_child(edit changes, cache, edit branch)
   spec capacity = cache.layout.capacity(page.level())
   spec overflow = page.entries(cache.layout)
   prove (capacity + overflow).ceil_div(capacity) == 1 + overflow.ceil_div(capacity)
-  proof if is_ready {
+  proof if is_packable {
     prove storage.is_sound_child(branch.level, (old branch).children()[branch.links.size - 1])
     prove identical(branch.links[branch.links.size - 1], (old branch).links[branch.links.size - 1])
   }
@@ -160,8 +160,8 @@ fn pack_end(edit changes: Changes, cache: Cache, edit branch: Branch) {
   if not is_full_leaf(cache.layout, branch, left)
       and cache.checked(branch.links[left]).entries(cache.layout)
         < cache.layout.capacity(page.level()) {
-    prove if is_ready { can_take(cache, branch.links[left], branch.level - 1) }
-    neighbor = take_last(edit changes, cache, edit branch)
+    prove if is_packable { is_usable(cache, branch.links[left], branch.level - 1) }
+    neighbor = pop_child(edit changes, cache, edit branch)
     proof if packs and page.level() > 0 {
       full_then_packed(storage, page.level(), neighbor.children(), page.children())
     }
@@ -169,7 +169,7 @@ fn pack_end(edit changes: Changes, cache: Cache, edit branch: Branch) {
     page = changes.join(cache, neighbor, page)
   }
 
-  prove if is_ready {
+  prove if is_packable {
     is_permutation(
       storage.numbers(:branch(branch)) + storage.numbers(page) + changes.replaced,
       storage.numbers(was) + old changes.replaced,
@@ -187,15 +187,15 @@ fn pack_end(edit changes: Changes, cache: Cache, edit branch: Branch) {
   branch.append(pieces)
 }
 
-fn take_last(edit changes: Changes, cache: Cache, edit branch: Branch) -> Node {
+fn pop_child(edit changes: Changes, cache: Cache, edit branch: Branch) -> Node {
   spec storage = cache.storage
   spec was = Node.branch(old branch)
   spec last = old branch.links.size - 1
-  spec is_ready = (old branch).is_counted()
+  spec is_last_child_usable = (old branch).is_counted()
     and last >= 0
-    and can_take(cache, (old branch).links[last], old branch.level - 1)
+    and is_usable(cache, (old branch).links[last], old branch.level - 1)
 
-  claim if is_ready {
+  claim if is_last_child_usable {
     identical(result, storage.node((old branch).links[last]))
       and branch.level == old branch.level
       and branch.is_counted()
@@ -207,7 +207,7 @@ fn take_last(edit changes: Changes, cache: Cache, edit branch: Branch) -> Node {
       )
   }
 
-  proof if is_ready { last_child(storage, branch) }
+  proof if is_last_child_usable { last_child(storage, branch) }
   changes.take_node(cache, branch.pop_link())
 }
 
@@ -278,7 +278,7 @@ spec fn can_pack(cache: Cache, branch: Branch) -> Bool {
   branch.level > 0
     and last > 0
     and branch.is_counted()
-    and can_take(cache, branch.links[last], branch.level - 1)
+    and is_usable(cache, branch.links[last], branch.level - 1)
     and is_neighbor_known(cache, branch.links[last - 1])
     and every child in branch.children()[..last] {
       cache.storage.is_sound_child(branch.level, child)

@@ -15,16 +15,16 @@ pub fn insert(
 ) -> Bool {
   spec storage = cache.storage
   spec was = storage.node(old link)
-  spec is_ready = can_edit(cache, old link, position)
+  spec is_insertion_checked = can_edit(cache, old link, position)
     and position <= was.size(cache.layout)
     and added.size % cache.layout.record_size == 0
 
-  claim if is_ready { storage.is_edit(storage.node(link), was, position, 0, added) }
-  claim if is_ready {
+  claim if is_insertion_checked { storage.is_edit(storage.node(link), was, position, 0, added) }
+  claim if is_insertion_checked {
     storage.node(link).entries(cache.layout) >= was.entries(cache.layout)
   }
 
-  claim if is_ready {
+  claim if is_insertion_checked {
     is_permutation(changes.numbers(storage, link), (old changes).numbers(storage, old link))
   }
 
@@ -37,9 +37,9 @@ pub fn insert(
     :branch(branch) => {
       spec before = branch
       (index, offset) = branch.locate(position)
-      proof if is_ready { child_is_in_place(storage, branch, index) }
+      proof if is_insertion_checked { child_is_in_place(storage, branch, index) }
       spec opened = changes.replaced
-      prove if is_ready {
+      prove if is_insertion_checked {
         is_permutation(
           storage.numbers(:branch(before)) + opened,
           (old changes).numbers(storage, old link),
@@ -51,12 +51,12 @@ pub fn insert(
       // allow(may-not-terminate): each call is one level further down the tree.
       is_overfull = insert(edit changes, cache, edit branch.links[index], offset, added)
       spec child = branch.children()[index]
-      proof if is_ready {
+      proof if is_insertion_checked {
         resizes_child(before, branch, index, added.size / layout.record_size)
       }
 
       if is_overfull { split_child(edit changes, cache, edit branch, index) }
-      proof if is_ready {
+      proof if is_insertion_checked {
         pieces = if is_overfull {
           branch.children()[index..index + 1 + branch.links.size - before.links.size]
         } else {

@@ -41,8 +41,8 @@ pub fn Rebuild.take_last(
   count: Size,
 ) -> List<Node> {
   spec storage = cache.storage
-  spec is_ready = cache.is_unforged() and are_sound(storage, old pieces)
-  claim if is_ready {
+  spec are_pieces_sound = cache.is_unforged() and are_sound(storage, old pieces)
+  claim if are_pieces_sound {
     are_sound(storage, pieces)
       and are_sound(storage, result)
       and records_in(storage, pieces) + records_in(storage, result)
@@ -56,15 +56,15 @@ pub fn Rebuild.take_last(
 
   var taken = List<Node>(), wanted = count
   while wanted > 0 {
-    invariant if is_ready { @keeps(storage, pieces + taken, old self, old pieces) }
-    invariant if is_ready {
+    invariant if are_pieces_sound { @keeps(storage, pieces + taken, old self, old pieces) }
+    invariant if are_pieces_sound {
       records_in(storage, taken).size == (count - wanted) * cache.layout.record_size
     }
 
     last = pieces.size - 1
     size = pieces[last].size(cache.layout)
     if size <= wanted {
-      proof if is_ready { size_is_right(storage, pieces[last]) }
+      proof if are_pieces_sound { size_is_right(storage, pieces[last]) }
       spec all = pieces + taken
       taken.insert(0, pieces.remove(last))
       prove identical(pieces + taken, all)
@@ -83,8 +83,8 @@ pub fn Rebuild.take_last(
 // Takes one step toward a position in a piece: divides it there, or opens its only child.
 fn Rebuild.break_up(edit self, cache: Cache, edit pieces: List<Node>, at: Size, position: Size) {
   spec storage = cache.storage
-  spec is_ready = cache.is_unforged() and are_sound(storage, old pieces)
-  claim if is_ready { @keeps(storage, pieces, old self, old pieces) }
+  spec are_pieces_sound = cache.is_unforged() and are_sound(storage, old pieces)
+  claim if are_pieces_sound { @keeps(storage, pieces, old self, old pieces) }
 
   piece = pieces.remove(at)
   proof one_piece(storage, piece)
@@ -94,7 +94,7 @@ fn Rebuild.break_up(edit self, cache: Cache, edit pieces: List<Node>, at: Size, 
     proof one_piece(storage, page)
     spec made: List<Node> = [page]
     pieces.insert(at, page)
-    proof if is_ready {
+    proof if are_pieces_sound {
       replaces_pieces(storage, self, pieces, old self, old pieces, at, [(old pieces)[at]], made)
     }
   } else {
@@ -102,7 +102,7 @@ fn Rebuild.break_up(edit self, cache: Cache, edit pieces: List<Node>, at: Size, 
     (left, right) = @changes.divide(cache, piece, entries)
     spec made: List<Node> = [left, right]
     pieces.replace_range(at, at, [left, right])
-    proof if is_ready {
+    proof if are_pieces_sound {
       replaces_pieces(storage, self, pieces, old self, old pieces, at, [(old pieces)[at]], made)
     }
   }
@@ -111,8 +111,8 @@ fn Rebuild.break_up(edit self, cache: Cache, edit pieces: List<Node>, at: Size, 
 // Notes that these pieces, and all the pages below them, have left the tree.
 pub fn Rebuild.discard(edit self, cache: Cache, pieces: [Node]) {
   spec storage = cache.storage
-  spec is_ready = cache.is_unforged() and are_sound(storage, pieces)
-  claim if is_ready {
+  spec are_pieces_sound = cache.is_unforged() and are_sound(storage, pieces)
+  claim if are_pieces_sound {
     @changes.replaced == old @changes.replaced + numbers_in(storage, pieces)
   }
 
@@ -122,8 +122,8 @@ pub fn Rebuild.discard(edit self, cache: Cache, pieces: [Node]) {
 // Makes one tree of some pieces, from the leaves up. It returns the top page and its level.
 pub fn Rebuild.assemble(edit self, cache: Cache, take pieces: List<Node>) -> (Link, Level) {
   spec storage = cache.storage
-  spec is_ready = cache.is_unforged() and are_sound(storage, old pieces)
-  claim if is_ready {
+  spec are_pieces_sound = cache.is_unforged() and are_sound(storage, old pieces)
+  claim if are_pieces_sound {
     top = storage.node(result.0)
     storage.is_sound_at(result.0)
       and top.level() == result.1
@@ -131,17 +131,17 @@ pub fn Rebuild.assemble(edit self, cache: Cache, take pieces: List<Node>) -> (Li
       and (result.1 == 0 or top.entries(cache.layout) >= 2)
   }
 
-  claim if is_ready {
+  claim if are_pieces_sound {
     storage.records_at(result.0) == records_in(storage, old pieces)
   }
 
-  claim if is_ready {
+  claim if are_pieces_sound {
     is_permutation(@changes.numbers(storage, result.0), (old self).numbers(storage, old pieces))
   }
 
   if pieces.is_empty() { return (:changed(Box.of(@changes.new_leaf([]))), 0) }
   while pieces.size > 1 or @makes_several_pages(pieces[0], cache.layout) {
-    invariant if is_ready { @keeps(storage, pieces, old self, old pieces) }
+    invariant if are_pieces_sound { @keeps(storage, pieces, old self, old pieces) }
 
     @build_on_lowest(cache, edit pieces)
   }
@@ -159,8 +159,8 @@ pub fn Rebuild.assemble(edit self, cache: Cache, take pieces: List<Node>) -> (Li
 // Takes one step toward giving the first of the lowest pieces a parent.
 fn Rebuild.build_on_lowest(edit self, cache: Cache, edit pieces: List<Node>) {
   spec storage = cache.storage
-  spec is_ready = cache.is_unforged() and are_sound(storage, old pieces)
-  claim if is_ready { @keeps(storage, pieces, old self, old pieces) }
+  spec are_pieces_sound = cache.is_unforged() and are_sound(storage, old pieces)
+  claim if are_pieces_sound { @keeps(storage, pieces, old self, old pieces) }
 
   layout = cache.layout
   at = pieces.find_min_by(piece => piece.level()) else panic("there's always a piece")
@@ -170,7 +170,7 @@ fn Rebuild.build_on_lowest(edit self, cache: Cache, edit pieces: List<Node>) {
     right = pieces.remove(at + 1)
     left = pieces.remove(at)
     pieces.insert(at, @changes.join(cache, left, right))
-    proof if is_ready {
+    proof if are_pieces_sound {
       replaces_pieces(storage, self, pieces, old self, old pieces, at, both, [pieces[at]])
     }
   } else if is_underfull(pieces[at].entries(layout), layout.capacity(level)) {
@@ -180,7 +180,7 @@ fn Rebuild.build_on_lowest(edit self, cache: Cache, edit pieces: List<Node>) {
   } else {
     parent = @make_parent(cache, pieces.remove(at))
     pieces.insert(at, parent)
-    proof if is_ready {
+    proof if are_pieces_sound {
       replaces_pieces(
         storage,
         self,
@@ -206,9 +206,9 @@ fn Rebuild.makes_several_pages(self, piece: Node, layout: Layout) -> Bool {
 // Returns a branch over the balanced pages that a piece becomes.
 fn Rebuild.make_parent(edit self, cache: Cache, take piece: Node) -> Node {
   spec storage = cache.storage
-  spec is_ready = storage.is_sound(old piece)
+  spec is_sound_and_half_full = storage.is_sound(old piece)
     and 2 * (old piece).entries(cache.layout) >= cache.layout.capacity((old piece).level())
-  claim if is_ready {
+  claim if is_sound_and_half_full {
     storage.is_sound(result)
       and storage.records(result) == storage.records(old piece)
       and storage.numbers(result) == storage.numbers(old piece)
@@ -227,7 +227,7 @@ fn Rebuild.make_parent(edit self, cache: Cache, take piece: Node) -> Node {
     [Child.of(piece, layout)]
   }
 
-  proof if is_ready {
+  proof if is_sound_and_half_full {
     if pages.size == 1 { one_child(storage, level, pages[0]) }
     if pages.size == 2 { two_children(storage, level, pages) }
   }

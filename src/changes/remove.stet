@@ -4,7 +4,7 @@ part lemmas/remove
 
 import ../balance { Repair, choose_repair }
 import ../cache { Cache }
-import ../changes { Changes, can_take, open }
+import ../changes { Changes, is_usable, open }
 import ../layout { Level }
 import ../node { Branch, Child, Link, Node, resizes_child }
 import ../storage {
@@ -23,21 +23,21 @@ pub fn remove(
   spec storage = cache.storage
   spec was = storage.node(old link)
   spec record_size = cache.layout.record_size
-  spec is_ready = cache.is_unforged()
+  spec is_removal_planned = cache.is_unforged()
     and storage.is_sound_at(old link)
     and position < was.size(cache.layout)
     and is_planned(cache, old link, position, repairs)
 
-  claim if is_ready {
+  claim if is_removal_planned {
     is_range(result, storage.records(was), position * record_size, (position + 1) * record_size)
   }
 
-  claim if is_ready { storage.is_edit(storage.node(link), was, position, 1, []) }
-  claim if is_ready {
+  claim if is_removal_planned { storage.is_edit(storage.node(link), was, position, 1, []) }
+  claim if is_removal_planned {
     storage.node(link).entries(cache.layout) == entries_left(cache, old link, repairs)
   }
 
-  claim if is_ready {
+  claim if is_removal_planned {
     is_permutation(changes.numbers(storage, link), (old changes).numbers(storage, old link))
   }
 
@@ -65,17 +65,17 @@ fn remove_below(
   spec storage = cache.storage
   spec was = Node.branch(old branch)
   spec record_size = cache.layout.record_size
-  spec is_ready = cache.is_unforged()
+  spec is_removal_planned = cache.is_unforged()
     and position < was.size(cache.layout)
     and is_planned_below(cache, old branch, position, repairs)
 
-  claim if is_ready {
+  claim if is_removal_planned {
     is_range(result, storage.records(was), position * record_size, (position + 1) * record_size)
   }
 
-  claim if is_ready { storage.is_edit(:branch(branch), was, position, 1, []) }
-  claim if is_ready { branch.links.size == children_left(old branch, repairs) }
-  claim if is_ready {
+  claim if is_removal_planned { storage.is_edit(:branch(branch), was, position, 1, []) }
+  claim if is_removal_planned { branch.links.size == children_left(old branch, repairs) }
+  claim if is_removal_planned {
     is_permutation(
       storage.numbers(:branch(branch)) + changes.replaced,
       storage.numbers(was) + old changes.replaced,
@@ -83,13 +83,13 @@ fn remove_below(
   }
 
   (index, offset) = branch.locate(position)
-  proof if is_ready { child_is_in_place(storage, branch, index) }
+  proof if is_removal_planned { child_is_in_place(storage, branch, index) }
   branch.resize_child(index, -1)
 
   // allow(may-not-terminate): each call is one level further down the tree.
   record = remove(edit changes, cache, edit branch.links[index], offset, repairs)
   spec child = branch.children()[index]
-  proof if is_ready {
+  proof if is_removal_planned {
     resizes_child(old branch, branch, index, -1)
     prove identical(branch.children(), (old branch).children().with_item_at(index, child))
     prove storage.is_edit(child.node(), storage.node((old branch).links[index]), offset, 1, [])
@@ -104,7 +104,7 @@ fn remove_below(
 
   if repairs.get(branch.level - 1) is some(repair) {
     spec first = first_of_pair(index, repair)
-    prove if is_ready {
+    prove if is_removal_planned {
       can_repair(cache, branch.level, branch.children(), index, repair)
     }
 
@@ -113,7 +113,7 @@ fn remove_below(
     branch.edit_children(
       (edit children) => make_repair(edit changes, cache, level, edit children, index, repair)
     )
-    proof if is_ready {
+    proof if is_removal_planned {
       pieces = branch.children()[first..first + pages_left(repair)]
       both = (old branch).children().with_item_at(index, child)[first..first + 2]
       prove every piece in pieces { storage.is_sound_child(level, piece) }
@@ -128,7 +128,7 @@ fn remove_below(
       )
     }
   } else {
-    proof if is_ready {
+    proof if is_removal_planned {
       one_child(storage, branch.level, child)
       edits_child(storage, old branch, branch, index, [child], child.node(), offset, 1, [])
     }
@@ -148,10 +148,10 @@ fn make_repair(
   spec storage = cache.storage
   spec start = first_of_pair(underfull, repair)
   spec end = start + pages_left(repair)
-  spec is_ready = can_repair(cache, level, old children, underfull, repair)
+  spec is_repair_valid = can_repair(cache, level, old children, underfull, repair)
 
   // The two pages become one or two that are at least half full, and have all that they had.
-  claim if is_ready {
+  claim if is_repair_valid {
     end <= children.size
       and identical(
         children,
@@ -159,7 +159,7 @@ fn make_repair(
       )
   }
 
-  claim if is_ready {
+  claim if is_repair_valid {
     (both, pieces) = ((old children)[start..start + 2], children[start..end])
     (every piece in pieces { storage.is_sound_child(level, piece) })
       and storage.records_below(level, pieces) == storage.records_below(level, both)
@@ -169,7 +169,7 @@ fn make_repair(
       )
   }
 
-  proof if is_ready { two_children(storage, level, children[start..start + 2]) }
+  proof if is_repair_valid { two_children(storage, level, children[start..start + 2]) }
   layout = cache.layout
   first = if repair is :borrow(:left, _) | :merge(:left) { underfull - 1 } else { underfull }
   var left = changes.take_node(cache, children.remove(first).link)
@@ -177,7 +177,7 @@ fn make_repair(
   match repair {
     :merge(_) => children.insert(first, Child.of(changes.join(cache, left, right), layout))
     :borrow(side, count) => {
-      proof if is_ready {
+      proof if is_repair_valid {
         pair_joins(storage, left, right)
         prove every child in left.children() + right.children() {
           storage.is_sound_child(level - 1, child)
@@ -186,7 +186,7 @@ fn make_repair(
 
       gained = if side is :left { -count } else { count }
       left.share_with(edit right, left.entries(layout) + gained, layout)
-      proof if is_ready {
+      proof if is_repair_valid {
         pair_joins(storage, left, right)
         prove storage.is_sound(left) and storage.is_sound(right)
       }
@@ -196,7 +196,7 @@ fn make_repair(
     }
   }
 
-  proof if is_ready {
+  proof if is_repair_valid {
     if repair is :merge(_) {
       prove identical(children[start..end], [children[start]])
       one_child(storage, level, children[start])
@@ -309,7 +309,7 @@ spec fn can_repair(
     cache.storage.node(right).entries(cache.layout),
   )
   capacity = cache.layout.capacity(level - 1)
-  can_take(cache, left, level - 1) and can_take(cache, right, level - 1) and match repair {
+  is_usable(cache, left, level - 1) and is_usable(cache, right, level - 1) and match repair {
     :borrow(:left, count) => fits(on_left - count, capacity) and fits(on_right + count, capacity)
     :borrow(:right, count) => fits(on_left + count, capacity) and fits(on_right - count, capacity)
     :merge(_) => fits(on_left + on_right, capacity)

@@ -21,7 +21,7 @@ proof fn call_is_right(cache: Cache, branch: Branch, index: Size, edited: Child,
   spec entries = edited.node().entries(cache.layout)
 
   require cache.is_unforged(), cache.storage.is_sound(:branch(branch)), index < branch.links.size
-  require edited.link is :changed(_), can_take(cache, edited.link, branch.level - 1)
+  require edited.link is :changed(_), is_usable(cache, edited.link, branch.level - 1)
   require entries <= cache.storage.node(branch.links[index]).entries(cache.layout) <= entries + 1
   require is_called_for(cache, branch, index, entries, repair)
 
