@@ -30,9 +30,10 @@ pub fn open(edit link: Link, cache: Cache, edit changes: Changes) -> edit Node {
 
 // Returns a link's page as a changed one, which the caller has to put back in the tree.
 pub fn Changes.take_node(edit self, cache: Cache, take link: Link) -> Node {
-  spec is_page_genuine = cache.is_unforged() and cache.storage.has(old link)
-  claim if is_page_genuine { identical(result, cache.storage.node(link)) }
-  claim if is_page_genuine {
+  spec is_page_checked =
+    cache.is_unforged() and cache.is_at_hand(old link) and cache.storage.has(old link)
+  claim if is_page_checked { identical(result, cache.storage.node(link)) }
+  claim if is_page_checked {
     is_permutation(
       cache.storage.numbers(result) + @replaced,
       cache.storage.numbers_at(link) + old @replaced,

@@ -28,9 +28,8 @@ pub fn Rebuild.open(edit self, cache: Cache, take link: Link) -> Node {
       )
   }
 
-  piece = @changes.take_node(cache, link)
-  @opened.push(piece.level())
-  piece
+  @opened.push(cache.checked(link).level())
+  @changes.take_node(cache, link)
 }
 
 // Takes the last `count` records off some pieces.
