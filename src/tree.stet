@@ -17,7 +17,7 @@ import ./cache { Cache }
 import ./changes { Changes, has_one_child }
 import ./changes/append { append, can_grow }
 import ./changes/insert { insert }
-import ./changes/range { Rebuild, are_sound, records_in, runs_join }
+import ./changes/range { Rebuild, are_sound, one_piece, records_in, runs_join }
 import ./changes/remove { remove }
 import ./changes/set { set }
 import ./checks { check_append, check_branches, check_ends, check_path, plan_removal }
@@ -230,6 +230,15 @@ pub fn Tree.replace(edit self, cache: Cache, start: Size, end: Size, records: [u
   tail = rebuild.take_last(cache, edit pieces, @size - end)
   dropped = rebuild.take_last(cache, edit pieces, end - start)
   rebuild.discard(cache, dropped)
+
+  // Without these, the proof is only just found.
+  proof {
+    one_piece(storage, :leaf(records))
+    runs_join(storage, pieces, [Node.leaf(records)])
+    runs_join(storage, pieces + [Node.leaf(records)], tail)
+    runs_join(storage, pieces, tail)
+  }
+
   if added > 0 { pieces.push(rebuild.changes.new_leaf(records)) }
   pieces.append(tail)
   self = Tree.of_pieces(cache, rebuild, pieces, size)

@@ -2,7 +2,7 @@
 
 part of range
 
-proof fn one_piece(storage: Storage, piece: Node) {
+pub proof fn one_piece(storage: Storage, piece: Node) {
   claim records_in(storage, [piece]) == storage.records(piece)
   claim numbers_in(storage, [piece]) == storage.numbers(piece)
 }
