@@ -116,7 +116,6 @@ fn Writer.write(edit self, link: Link, storage: ProofOnly<Storage>) -> Address {
         page = encode_branch(@layout, @next_number(), branch.level, children)
         proof if is_writable {
           starts_are_sums(branch, branch.links.size)
-          prove children.size >= 2
           branch_is_saved(storage, link, branch, children, @since(old self), page)
         }
 
@@ -213,7 +212,6 @@ fn Writer.write_free_list(
       contents: FreePage { next: first, numbers: listed },
     }
 
-    prove listed_in([entry] + list) == listed + listed_in(list)
     prove own_numbers([entry] + list) == [page.number] + own_numbers(list)
     prove numbers_of(written + [page]) == numbers_of(written) + [page.number]
     spec list = [entry] + list

@@ -90,7 +90,6 @@ fn Rebuild.break_up(edit self, cache: Cache, edit pieces: List<Node>, at: Size, 
   if has_one_child(piece) {
     child = @changes.only_child(piece, cache.storage)
     page = @open(cache, take child.link)
-    proof one_piece(storage, page)
     spec made: List<Node> = [page]
     pieces.insert(at, page)
     proof if are_pieces_sound {
