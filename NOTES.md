@@ -41,7 +41,9 @@
 
 ### The cache and runs
 - When an operation finishes, the cache drops the pages that were supplied first. The free-list pages
-  that a commit needs are kept apart from the cache until it's confirmed.
+  that a commit needs are kept apart from the cache until it's confirmed, and one that was supplied
+  before its turn is asked for again.
+- An operation that asks for pages copies no record. A read lists all the missing pages that it can reach.
 - Inside `run`, an operation answers `:needs` for a wrong page that was cached before the run. A page
   that the operation supplies itself counts as one that the run loaded.
 - `supply`, `confirm` and the counts aren't operations, so they work after a run's call has finished.
